@@ -1,0 +1,21 @@
+# Notes
+
+## Open questions about the spec
+- **Is a mere tendency "evidence" that can conflict?** Most given names in -а are women's, but
+  Мустафа Иванов is a man. We let the rules' author choose. A rule is sure unless it's marked
+  `usually`, and a `usually` rule gives way to a sure one, with the answer marked as guessed. Sure
+  rules that disagree are a conflict, however many are on each side.
+- **What if there's no evidence at all, and the forms would differ?** The spec only speaks of a
+  conflict. We flag that too, with a reason of its own, and assume no gender.
+- **What if a person supplies the form of one part, and another part is in doubt?** The whole name
+  comes back unchanged and flagged, since a name that's half declined is wrong in any sentence. A
+  form of the whole name always wins.
+
+## Rules that must always hold
+1. If I've said how my name is written in a case, it's written that way.
+2. If I've stated my gender, my name is never declined under the other one.
+3. My name is never declined partly as a man's and partly as a woman's.
+4. If the parts of my name disagree about my gender, and it makes a difference, nobody picks one
+   for me. The name is flagged.
+5. A flagged name comes back exactly as I wrote it.
+6. Only the forms of words change. My spaces, hyphens and initials stay as they were.
