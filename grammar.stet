@@ -1,0 +1,6 @@
+// The grammatical terms that rules and callers share.
+
+// Russian grammars call the locative "prepositional".
+pub type Case = nominative | genitive | dative | accusative | instrumental | locative | vocative
+pub type Role = given | patronymic | family
+pub type Gender = male | female

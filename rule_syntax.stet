@@ -1,0 +1,171 @@
+// Reads rules from text. README.md describes the format.
+
+part of rules
+
+// `line` counts from 1.
+pub data InvalidRules { line: Int, problem: Text }
+
+InvalidRules is Shown {
+  fn text(self) -> Text { "line {@line} of the rules: {@problem}" }
+}
+
+type Mistake { problem: Text }
+
+// A pattern as it's written, where `dropped` counts the letters that a form replaces.
+type Match { is_whole: Bool, key: Text, dropped: Int }
+
+pub fn Rules.parse(text: Str) -> Rules fails InvalidRules {
+  var rules = Rules {}, section: Role? = none
+  for index, line in text.lines() {
+    rules.read_line(line.cut('#').0, edit section) catch mistake {
+      fail InvalidRules { line: index + 1, problem: mistake.problem }
+    }
+  }
+
+  rules
+}
+
+fn Rules.read_line(edit self, line: Str, edit section: Role?) {
+  fields = unicode.words(line)
+  first = fields.first() else return
+  if first == "cases" { return @read_cases(fields[1..]) }
+
+  if first.starts_with("[") {
+    section = Role.all.first_where(role => fields == ["[{role.name}]"])
+      else fail Mistake { problem: "a section is [given], [patronymic] or [family]" }
+
+    return
+  }
+
+  role = section else fail Mistake { problem: "a rule has to be in a section, such as [family]" }
+  @read_rule(line, role)
+}
+
+fn Rules.read_cases(edit self, names: [Str]) {
+  if not @cases.is_empty() { fail Mistake { problem: "the cases are already listed" } }
+
+  for name in names {
+    case = Case.from_name(name) else fail Mistake {
+      problem: "\"{name}\" isn't one of the cases {Case.all[1..].map(it => it.name).join(", ")}",
+    }
+
+    if case == :nominative {
+      fail Mistake { problem: "the nominative is the name as it's given" }
+    }
+
+    if @cases.has(case) { fail Mistake { problem: "{name} is listed twice" } }
+    @cases.push(case)
+  }
+}
+
+fn Rules.read_rule(edit self, line: Str, role: Role) {
+  (head, tail) = line.cut(':')
+  fields = unicode.words(head)
+  if fields.size < 2 {
+    fail Mistake { problem: "a rule needs a gender, and a name or an ending" }
+  }
+
+  genders = read_genders(fields[0])
+  forms = tail else fail Mistake { problem: "a rule needs a colon, and then its forms" }
+
+  for field in fields[1..] {
+    for found in read_pattern(field) {
+      change = @read_change(unicode.words(forms), found)
+      if found.is_whole and change is not :fixed and fields.size > 2 {
+        fail Mistake { problem: "a name with forms of its own needs a line of its own" }
+      }
+
+      if not found.is_whole {
+        @longest_ending = max(@longest_ending, found.key.char_count())
+      }
+
+      pattern = Pattern { role, is_whole: found.is_whole, key: found.key }
+      edit entry = @entries.get_or_insert(pattern, Entry {})
+      for gender in genders {
+        // If one of them won, the order of the lines would silently decide someone's name.
+        if not entry.slot(gender).merge(Slot { change }) {
+          fail Mistake { problem: "an earlier rule says something else about \"{found.key}\"" }
+        }
+      }
+    }
+  }
+}
+
+// Returns false if the two disagree.
+fn Slot.merge(edit self, other: Slot) -> Bool {
+  if @change is not none and @change != other.change { return false }
+  @change = other.change
+  true
+}
+
+fn read_genders(field: Str) -> List<Gender> {
+  if field == "either" { return [:male, :female] }
+  [
+    Gender.from_name(field)
+      else fail Mistake { problem: "\"{field}\" isn't male, female or either" },
+  ]
+}
+
+// Reads "Лев", "-а" or "-(г|к|х)а". The last has a match for each choice.
+fn read_pattern(field: Str) -> List<Match> {
+  ending =
+    field.strip_prefix("-") else return [Match { is_whole: true, key: name_key(field), dropped: 0 }]
+
+  (choices, rest) = if ending.strip_prefix("(") is some(inside) {
+    inside.cut(')')
+  } else {
+    ("", some(ending))
+  }
+
+  replaced = ending_key(rest else fail Mistake { problem: "\"{field}\" has no closing bracket" })
+  choices.split('|').list().map(kept => Match {
+    is_whole: false,
+    key: ending_key(kept) + replaced,
+    dropped: replaced.char_count(),
+  })
+}
+
+fn Rules.read_change(self, fields: [Str], found: Match) -> Change {
+  if fields == ["fixed"] { return :fixed }
+  if @cases.is_empty() {
+    fail Mistake { problem: "list the cases before giving forms" }
+  }
+
+  if fields.size != @cases.size {
+    fail Mistake { problem: "expected {@cases.size} forms, and found {fields.size}" }
+  }
+
+  var forms = Map<Case, Text>()
+  for at, field in fields {
+    forms[@cases[at]] = if found.is_whole { read_name_form(field) } else { read_ending_form(field) }
+  }
+
+  if found.is_whole { :whole(forms) } else { :ending(Ending { dropped: found.dropped, forms }) }
+}
+
+fn read_name_form(field: Str) -> Text {
+  _ = name_key(field)
+  field
+}
+
+fn read_ending_form(field: Str) -> Text {
+  ending = field.strip_prefix("-") else fail Mistake {
+    problem: "\"{field}\" is an ending's form, so it has to begin with a hyphen",
+  }
+
+  _ = ending_key(ending)
+  unicode.lower(ending)
+}
+
+// A name is matched a word at a time, so anything else could never match.
+fn name_key(name: Str) -> Text {
+  words.key_of_word(name) else fail Mistake { problem: "\"{name}\" isn't a single word" }
+}
+
+// An ending may be empty or begin with an apostrophe, so it's read with a letter before it.
+fn ending_key(ending: Str) -> Text {
+  key = words.key_of_word("0{ending}")
+    else fail Mistake { problem: "\"{ending}\" isn't the end of a word" }
+
+  key[1..]
+}

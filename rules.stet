@@ -1,0 +1,60 @@
+// A language's rules, indexed by the names and endings that they match.
+
+part rule_syntax
+
+import unicode
+
+import ./grammar { Case, Gender, Role }
+import ./words { Word }
+
+pub type Rules {
+  cases: List<Case> = [],
+  entries: Map<Pattern, Entry> = Map(),
+  // In letters. No longer ending is looked up.
+  longest_ending: Int = 0,
+}
+
+// A whole name, or an ending together with the letters that have to come before it.
+type Pattern { role: Role, is_whole: Bool, key: Text }
+
+// What the rules say about one pattern.
+type Entry { male: Slot = Slot {}, female: Slot = Slot {} }
+type Slot { change: Change? = none }
+
+type Change = fixed | whole(Map<Case, Text>) | ending(Ending)
+type Ending { dropped: Int, forms: Map<Case, Text> }
+
+fn Entry.slot(self, gender: Gender) -> edit Slot {
+  match gender {
+    :male => @male
+    :female => @female
+  }
+}
+
+pub fn Rules.has_case(self, case: Case) -> Bool { case == :nominative or @cases.has(case) }
+
+// Returns none if no rule gives this form.
+pub fn Rules.inflect(self, word: Word, role: Role, gender: Gender, case: Case) -> Text? {
+  for pattern in @patterns_of(word, role) {
+    entry = @entries.get(pattern) else continue
+    change = entry.slot(gender).change else continue
+
+    return match change {
+      :fixed => word.text
+      :whole(forms) => word.replaced_by(try forms.get(case))
+      :ending(ending) => word.with_ending(ending.dropped, try ending.forms.get(case))
+    }
+  }
+
+  none
+}
+
+// Lists what a word could match, most specific first. An ending is never the whole word.
+fn Rules.patterns_of(self, word: Word, role: Role) -> List<Pattern> {
+  var patterns: List<Pattern> = [Pattern { role, is_whole: true, key: word.key }]
+  for size in reverse 0..=min(@longest_ending, word.letter_count() - 1) {
+    patterns.push(Pattern { role, is_whole: false, key: word.last_letters(size) })
+  }
+
+  patterns
+}

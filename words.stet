@@ -1,0 +1,96 @@
+// Splits a name into words, and changes a word's letters without disturbing how it was written.
+
+import unicode
+
+// A run of letters. Each half of a hyphenated name is a word.
+pub data Word {
+  // The spaces and punctuation between the previous word and this one.
+  before: Text,
+  text: Text,
+  // What rules are matched against: one lower-case Char for each letter, without stress marks.
+  key: Text,
+  // Where each letter of the key starts in the text.
+  starts: List<Int>,
+}
+
+// `after` is whatever follows the last word.
+pub data Spelling { words: List<Word>, after: Text }
+
+pub fn split(name: Str) -> Spelling {
+  var words = List<Word>(), gap = ""
+  for grapheme in unicode.graphemes(name) {
+    letter = letter_of(grapheme) else {
+      gap.add(grapheme)
+      continue
+    }
+
+    if words.is_empty() or not gap.chars.all(c => is_apostrophe(c) or is_invisible(c)) {
+      words.push(Word { before: gap, text: "", key: "", starts: [] })
+      gap = ""
+    }
+
+    edit word = words[words.size - 1]
+    if gap.chars.any(is_apostrophe) { word.add('\'', gap) } else { word.text.add(gap) }
+    word.add(letter, grapheme)
+    gap = ""
+  }
+
+  Spelling { words, after: gap }
+}
+
+// Returns none unless the text is one word, with nothing around it.
+pub fn key_of_word(text: Str) -> Text? {
+  word = try split(text).words.first()
+  if word.text == text { word.key } else { none }
+}
+
+// A digit counts as a letter, so that "Ива0нов" isn't taken for two names.
+fn letter_of(grapheme: Str) -> Char? {
+  base = try unicode.nfc(grapheme).chars.first()
+  if is_apostrophe(base) or not (unicode.is_letter(base) or base.is_digit()) { return none }
+  unicode.lower_char(base)
+}
+
+fn is_apostrophe(c: Char) -> Bool { c is '\'' | '’' | 'ʼ' }
+
+// A soft hyphen or a zero-width space doesn't end a word.
+fn is_invisible(c: Char) -> Bool { unicode.is_default_ignorable(c) }
+
+fn Word.add(edit self, letter: Char, written: Str) {
+  @starts.push(@text.size)
+  @key.push_char(letter)
+  @text.add(written)
+}
+
+pub fn Word.letter_count(self) -> Int { @starts.size }
+
+// Returns the end of the key.
+pub fn Word.last_letters(self, count: Int) -> Str {
+  var stem = @key[..]
+  for _ in 0..count { _ = stem.next_back() }
+  @key[stem.size..]
+}
+
+// This is also true after an initial's dot, as in "Ж.-П.", and with spaces around the hyphen.
+pub fn Word.follows_hyphen(self) -> Bool {
+  marks = @before.chars.filter(c => not (c.is_space() or c == '.' or is_invisible(c)))
+  marks is [mark] and unicode.category(mark) is :dash_punctuation
+}
+
+// Replaces the last `dropped` letters with a lower-case ending.
+pub fn Word.with_ending(self, dropped: Int, ending: Str) -> Text {
+  require 0 <= dropped <= @starts.size
+
+  stem = if dropped == 0 { @text[..] } else { @text[..@starts[@starts.size - dropped]] }
+  if @is_in_capitals() { stem + unicode.upper(ending) } else { stem + ending }
+}
+
+// Replaces the whole word. If it was all in capitals or all in lower case, so is the result.
+pub fn Word.replaced_by(self, form: Str) -> Text {
+  if @is_in_capitals() { return unicode.upper(form) }
+  if @text.chars.any(unicode.is_upper) { form } else { unicode.lower(form) }
+}
+
+fn Word.is_in_capitals(self) -> Bool {
+  @text.chars.any(unicode.is_upper) and not @text.chars.any(unicode.is_lower)
+}

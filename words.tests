@@ -1,0 +1,52 @@
+fn keys(name: Str) -> List<Text> { split(name).words.map(word => word.key) }
+fn word(text: Str) -> Word { split(text).words[0] }
+
+fn joined(spelling: Spelling) -> Text {
+  spelling.words.map(each_word => each_word.before + each_word.text).join("") + spelling.after
+}
+
+test "a name splits at spaces and punctuation" {
+  expect keys(" Римский-Корсаков,\u{a0}Н.А. ") == ["римский", "корсаков", "н", "а"]
+  expect keys("Ива0нов") == ["ива0нов"]
+  expect keys(each("", " - ", "'")).is_empty()
+}
+
+test "an apostrophe or an invisible character between letters doesn't end a word" {
+  expect keys(each("Дем'ян", "Дем’ян", "Демʼян")) == ["дем'ян"]
+  expect keys("Ива\u{ad}нов") == ["иванов"]
+  expect keys("'Иван'") == ["иван"]
+}
+
+test "a key keeps a letter's own accent, however it's encoded, and drops a stress mark" {
+  expect keys("Андреи\u{306} Ивано\u{301}в") == ["андрей", "иванов"]
+  expect keys("Kro\u{301}l") == ["król"]
+}
+
+test "a hyphen joins two words, and a space or a comma doesn't" {
+  expect split(each("А-Б", "А‑Б", "А – Б", "А.-Б.")).words[1].follows_hyphen()
+  expect not split(each("А Б", "А, Б", "А.Б.", "А, - Б")).words[1].follows_hyphen()
+}
+
+test "a new ending leaves the stem as it was written" {
+  expect word("Ивано\u{301}в").with_ending(0, "у") == "Ивано\u{301}ву"
+  expect word("Андреи\u{306}").with_ending(1, "ю") == "Андрею"
+  expect word("McDonald").with_ending(0, "a") == "McDonalda"
+  expect word("ИВАНОВА").with_ending(1, "ой") == "ИВАНОВОЙ"
+}
+
+test "a replacement follows the word's capitals" {
+  expect word("Лев").replaced_by("Льва") == "Льва"
+  expect word("ЛЕВ").replaced_by("Льва") == "ЛЬВА"
+  expect word("лев").replaced_by("Льва") == "льва"
+}
+
+test "splitting loses nothing" (name: Text) { expect joined(split(name)) == name }
+
+const awkward: List<Text> = ["и", "Z", " ", "-", ".", "’", "\u{ad}", "\u{301}", "\u{306}", "7", "İ"]
+
+test "splitting loses nothing among marks and punctuation" (picks: List<u8>) {
+  name = picks.map(pick => awkward[Int(pick) % awkward.size]).join("")
+  spelling = split(name)
+  expect joined(spelling) == name
+  expect spelling.words.all(found => found.key.char_count() == found.letter_count())
+}
