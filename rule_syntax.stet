@@ -29,6 +29,7 @@ fn Rules.read_line(edit self, line: Str, edit section: Role?) {
   fields = unicode.words(line)
   first = fields.first() else return
   if first == "cases" { return @read_cases(fields[1..]) }
+  if first == "particles" { return @particles.extend(fields[1..].map(name_key)) }
 
   if first.starts_with("[") {
     section = Role.all.first_where(role => fields == ["[{role.name}]"])

@@ -9,6 +9,7 @@ import ./words { Word }
 
 pub type Rules {
   cases: List<Case> = [],
+  particles: Set<Text> = Set(),
   entries: Map<Pattern, Entry> = Map(),
   // In letters. No longer ending is looked up.
   longest_ending: Int = 0,
@@ -32,6 +33,8 @@ fn Entry.slot(self, gender: Gender) -> edit Slot {
 }
 
 pub fn Rules.has_case(self, case: Case) -> Bool { case == :nominative or @cases.has(case) }
+
+pub fn Rules.is_particle(self, word: Word) -> Bool { @particles.has(word.key) }
 
 // Returns none if no rule gives this form.
 pub fn Rules.inflect(self, word: Word, role: Role, gender: Gender, case: Case) -> Text? {

@@ -1,0 +1,24 @@
+// The ways in which a name could be read, and the form that each of them gives.
+
+import ./grammar { Case, Gender, Role }
+import ./parts { Name, Piece }
+import ./rules { Rules }
+
+// There's one gender for the whole name, so its parts can't be declined under different ones.
+pub data Reading { roles: List<Role>, gender: Gender }
+
+// Returns none if any word has no rule, since half a declension is wrong in every sentence.
+pub fn Reading.form(self, name: Name, case: Case, rules: Rules) -> Text? {
+  var text = ""
+  for piece in name.pieces {
+    text.add(piece.word.before)
+    text.add(try @piece_form(piece, case, rules))
+  }
+
+  text + name.after
+}
+
+fn Reading.piece_form(self, piece: Piece, case: Case, rules: Rules) -> Text? {
+  if piece.kind is not :name or case is :nominative { return piece.word.text }
+  rules.inflect(piece.word, try piece.role(@roles), @gender, case)
+}
