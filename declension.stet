@@ -7,9 +7,7 @@ import ./grammar
 import ./parts
 import ./readings { Reading }
 import ./rules as rulebook
-import ./words
 
-pub type Word = words.Word
 
 pub type Case = grammar.Case
 pub type Gender = grammar.Gender

@@ -32,12 +32,12 @@ fn Entry.slot(self, gender: Gender) -> edit Slot {
   }
 }
 
-pub fn Rules.has_case(self, case: Case) -> Bool { case == :nominative or @cases.has(case) }
+internal fn Rules.has_case(self, case: Case) -> Bool { case == :nominative or @cases.has(case) }
 
-pub fn Rules.is_particle(self, word: Word) -> Bool { @particles.has(word.key) }
+internal fn Rules.is_particle(self, word: Word) -> Bool { @particles.has(word.key) }
 
 // Returns none if no rule gives this form.
-pub fn Rules.inflect(self, word: Word, role: Role, gender: Gender, case: Case) -> Text? {
+internal fn Rules.inflect(self, word: Word, role: Role, gender: Gender, case: Case) -> Text? {
   for pattern in @patterns_of(word, role) {
     entry = @entries.get(pattern) else continue
     change = entry.slot(gender).change else continue
