@@ -3,11 +3,11 @@
 
 pub module
 
+import ./evidence
 import ./grammar
-import ./parts
+import ./parts { Name }
 import ./readings { Reading }
 import ./rules as rulebook
-
 
 pub type Case = grammar.Case
 pub type Gender = grammar.Gender
@@ -18,19 +18,45 @@ pub type InvalidRules = rulebook.InvalidRules
 pub data Person {
   // In the nominative.
   name: Text,
-  gender: Gender,
+  gender: Gender? = none,
   // One for each part. A hyphenated name is one part, an initial is one, and a particle is none.
   roles: List<Role>,
 }
 
 pub type Answer = declined(Declined) | flagged(Flagged)
 
-pub data Declined { text: Text }
+pub data Declined {
+  text: Text,
+  confidence: Confidence,
+  // This is none if the gender was left open, because the form is the same for both.
+  gender: Gender?,
+}
 
-// `text` is the name as it was given.
-pub data Flagged { text: Text, reason: Reason }
+pub type Confidence =
+  // No rule was needed.
+  | certain
+  // The gender was stated, or made no difference, or a sure rule gave it and nothing disagreed.
+  | likely
+  // The form depends on a gender that came from a `usually` rule, or that went against one.
+  | guessed
 
-pub type Reason = no_rule
+pub data Flagged {
+  // The name as it was given.
+  text: Text,
+  reason: Reason,
+  // The forms that it might have, for a person to choose from.
+  candidates: List<Candidate>,
+}
+
+pub data Candidate { text: Text, gender: Gender, roles: List<Role> }
+
+pub type Reason =
+  // The parts point to different genders.
+  | conflicting_gender
+  // No part says which gender it is.
+  | unknown_gender
+  // No rule gives the form of one of the words.
+  | no_rule
 
 // A mistake by the caller. A name that can't be declined is flagged, and isn't an error.
 pub type Error = unsupported_case(Case) | wrong_role_count(Int)
@@ -60,9 +86,54 @@ pub fn decline(rules: Rules, person: Person, case: Case) -> Answer fails Error {
   name = parts.read(person.name, rules)
   if person.roles.size != name.part_count { fail :wrong_role_count(name.part_count) }
 
-  reading = Reading { roles: person.roles, gender: person.gender }
-  text = reading.form(name, case, rules)
-    else return :flagged(Flagged { text: person.name, reason: :no_rule })
+  if case is :nominative {
+    return :declined(Declined { text: person.name, confidence: :certain, gender: person.gender })
+  }
 
-  :declined(Declined { text })
+  open = readings.possible(name, person.roles, person.gender, rules)
+  if agreed_form(open, name, case, rules) is some(text) {
+    is_guess = person.gender is none and open.any(reading => is_guessed(reading, name, case, rules))
+    gender = Gender.all.first_where(gender => open.all(reading => reading.gender == gender))
+    return :declined(Declined {
+      text,
+      confidence: if is_guess { :guessed } else { :likely },
+      gender,
+    })
+  }
+
+  candidates = open.filter_map(reading => Candidate {
+    text: try reading.form(name, case, rules),
+    gender: reading.gender,
+    roles: reading.roles,
+  })
+
+  :flagged(Flagged { text: person.name, reason: reason(open, name, case, rules), candidates })
+}
+
+// Returns none unless every reading gives the same form.
+fn agreed_form(open: [Reading], name: Name, case: Case, rules: Rules) -> Text? {
+  text = try (try open.first()).form(name, case, rules)
+  if open[1..].all(reading => reading.form(name, case, rules) == text) { text } else { none }
+}
+
+fn is_guessed(reading: Reading, name: Name, case: Case, rules: Rules) -> Bool {
+  not evidence.weigh(name, reading.roles, rules).confirms(reading.gender)
+    and depends_on_gender(reading, name, case, rules)
+}
+
+fn depends_on_gender(reading: Reading, name: Name, case: Case, rules: Rules) -> Bool {
+  reading.with_other_gender().form(name, case, rules) != reading.form(name, case, rules)
+}
+
+// Says why the readings have no form in common.
+fn reason(open: [Reading], name: Name, case: Case, rules: Rules) -> Reason {
+  undecided = open.filter(reading => {
+    open.has(reading.with_other_gender()) and depends_on_gender(reading, name, case, rules)
+  })
+
+  if undecided.any(reading => evidence.weigh(name, reading.roles, rules).conflicts()) {
+    return :conflicting_gender
+  }
+
+  if undecided.is_empty() { :no_rule } else { :unknown_gender }
 }

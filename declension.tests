@@ -3,20 +3,26 @@ const small_russian = """
   particles фон де бонч
 
   [given]
-  male   -(н|р|д|л|г) : -а -у
-  either -а           : -ы -е
-  either -(ш)а        : -и -е
+  male           Иван Никита
+  female         Анна
+  either         Саша
+  usually male   -(н|р|д|л|г) : -а -у
+  if female      -(н|р|д|л|г) : fixed
+  usually female -а
+  if either      -а           : -ы -е
+  if either      -(ш)а        : -и -е
 
   [patronymic]
-  male   -(ич)        : -а -у
-  female -(вн)а       : -ы -е
+  male           -(ич)        : -а -у
+  female         -(вн)а       : -ы -е
 
   [family]
-  male   -(ов|ин)     : -а -у
-  female -(ов|ин)а    : -ой -ой
-  male   -(к|т|ч)     : -а -у
-  female -(к|т|ч)     : fixed
-  either -ко          : fixed
+  male           -(ов|ин)     : -а -у
+  female         -(ов|ин)а    : -ой -ой
+  if male        -(к|т|ч)     : -а -у
+  if female      -(к|т|ч|в|н) : fixed
+  if either      -а           : -ы -е
+  either         -ко          : fixed
   """
 
 fn dative(person: Person) -> Answer { decline(Rules.parse(small_russian), person, :dative) }
@@ -65,4 +71,65 @@ test "a case that the rules lack, or the wrong number of roles, is the caller's 
   person = Person { name: "Иван Петров", gender: :male, roles: [:given, :family] }
   expect decline(Rules.parse(small_russian), person, :vocative) fails :unsupported_case(:vocative)
   expect stated("Иван Петров-Водкин", :male, [:given, :family, :family]) fails :wrong_role_count(2)
+}
+
+fn inferred(name: Str, roles: List<Role> = [:given, :family]) -> Answer {
+  dative(Person { name, roles })
+}
+
+fn declined(text: Str, confidence: Confidence, gender: Gender?) -> Answer {
+  :declined(Declined { text, confidence, gender })
+}
+
+fn reason_of(answer: Answer) -> Reason? {
+  if answer is :flagged(flag) { flag.reason } else { none }
+}
+
+test "any part can settle the gender of the others" {
+  expect inferred("Анна Шмидт") == declined("Анне Шмидт", :likely, :female)
+  expect inferred("Никита Шмидт") == declined("Никите Шмидту", :likely, :male)
+  expect inferred("Саша Шмидт-Петров") == declined("Саше Шмидту-Петрову", :likely, :male)
+  expect inferred("Саша Ивановна Шмидт", Role.all)
+    == declined("Саше Ивановне Шмидт", :likely, :female)
+}
+
+test "a form that rests on a tendency, or goes against one, is only a guess" {
+  expect inferred("Эльвира Шмидт") == declined("Эльвире Шмидт", :guessed, :female)
+  expect inferred("Мустафа Петров") == declined("Мустафе Петрову", :guessed, :male)
+  expect inferred("Эльвира Бойко") == declined("Эльвире Бойко", :likely, :female)
+}
+
+test "a conflict is flagged, with the form for each gender" {
+  roles: List<Role> = [:given, :family]
+  expect inferred("Иван Петрова") == :flagged(Flagged {
+    text: "Иван Петрова",
+    reason: :conflicting_gender,
+    candidates: [
+      Candidate { text: "Ивану Петрове", gender: :male, roles },
+      Candidate { text: "Иван Петровой", gender: :female, roles },
+    ],
+  })
+}
+
+test "one dissenting word is a conflict, and so are two tendencies" {
+  expect reason_of(inferred("Иван Иванович Петрова", Role.all)) == :conflicting_gender
+  expect reason_of(inferred("Анна Петрова-Водкин")) == :conflicting_gender
+  expect reason_of(inferred("Эльвира-Ингрид Шмидт")) == :conflicting_gender
+}
+
+test "a conflict or a lack of evidence is harmless when the forms are the same" {
+  expect inferred("Анна-Никита Бойко") == declined("Анне-Никите Бойко", :likely, none)
+  expect inferred("Саша Бойко") == declined("Саше Бойко", :likely, none)
+}
+
+test "no gender is assumed when nothing points to one" {
+  expect reason_of(inferred(each("Саша Шмидт", "А. Шмидт"))) == :unknown_gender
+  expect reason_of(inferred("John Smith")) == :no_rule
+}
+
+test "a stated gender overrides all of the evidence" {
+  expect stated("Анна Дарвин", :female) == "Анне Дарвин"
+  expect stated("Иван Петров", :female) == "Иван Петров"
+  person = Person { name: "Анна Петрова", gender: :male, roles: [:given, :family] }
+  expect dative(person) == declined("Анне Петрове", :likely, :male)
 }

@@ -4,3 +4,10 @@
 pub type Case = nominative | genitive | dative | accusative | instrumental | locative | vocative
 pub type Role = given | patronymic | family
 pub type Gender = male | female
+
+internal fn Gender.other(self) -> Gender {
+  match self {
+    :male => :female
+    :female => :male
+  }
+}

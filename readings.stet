@@ -1,11 +1,24 @@
 // The ways in which a name could be read, and the form that each of them gives.
 
+import ./evidence
 import ./grammar { Case, Gender, Role }
 import ./parts { Name, Piece }
 import ./rules { Rules }
 
 // There's one gender for the whole name, so its parts can't be declined under different ones.
 pub data Reading { roles: List<Role>, gender: Gender }
+
+// Lists the readings that the stated gender, or else the evidence, leaves open.
+pub fn possible(name: Name, roles: [Role], stated: Gender?, rules: Rules) -> List<Reading> {
+  found = evidence.weigh(name, roles, rules)
+  Gender.all
+    .filter(gender => if stated is some(only) { gender == only } else { found.allows(gender) })
+    .map(gender => Reading { roles, gender })
+}
+
+pub fn Reading.with_other_gender(self) -> Reading {
+  Reading { roles: @roles, gender: @gender.other() }
+}
 
 // Returns none if any word has no rule, since half a declension is wrong in every sentence.
 pub fn Reading.form(self, name: Name, case: Case, rules: Rules) -> Text? {
@@ -19,6 +32,6 @@ pub fn Reading.form(self, name: Name, case: Case, rules: Rules) -> Text? {
 }
 
 fn Reading.piece_form(self, piece: Piece, case: Case, rules: Rules) -> Text? {
-  if piece.kind is not :name or case is :nominative { return piece.word.text }
+  if piece.kind is not :name { return piece.word.text }
   rules.inflect(piece.word, try piece.role(@roles), @gender, case)
 }

@@ -59,52 +59,79 @@ fn Rules.read_cases(edit self, names: [Str]) {
   }
 }
 
+// Reads `[usually | if] GENDER PATTERN… [: FORM…]`.
 fn Rules.read_rule(edit self, line: Str, role: Role) {
-  (head, tail) = line.cut(':')
+  (head, forms) = line.cut(':')
   fields = unicode.words(head)
-  if fields.size < 2 {
+  (weight, rest) = read_weight(fields)
+  if rest.size < 2 {
     fail Mistake { problem: "a rule needs a gender, and a name or an ending" }
   }
 
-  genders = read_genders(fields[0])
-  forms = tail else fail Mistake { problem: "a rule needs a colon, and then its forms" }
+  if weight is none and forms is none { fail Mistake { problem: "an \"if\" rule needs forms" } }
 
-  for field in fields[1..] {
+  genders = read_genders(rest[0])
+  patterns = rest[1..]
+  for field in patterns {
     for found in read_pattern(field) {
-      change = @read_change(unicode.words(forms), found)
-      if found.is_whole and change is not :fixed and fields.size > 2 {
+      change: Change? = if forms is some(text) {
+        @read_change(unicode.words(text), found)
+      } else {
+        none
+      }
+
+      if change is some(:whole(_)) and patterns.size > 1 {
         fail Mistake { problem: "a name with forms of its own needs a line of its own" }
       }
 
-      if not found.is_whole {
-        @longest_ending = max(@longest_ending, found.key.char_count())
-      }
+      @add(Pattern { role, is_whole: found.is_whole, key: found.key }, genders, Slot {
+        change,
+        weight,
+      })
+    }
+  }
+}
 
-      pattern = Pattern { role, is_whole: found.is_whole, key: found.key }
-      edit entry = @entries.get_or_insert(pattern, Entry {})
-      for gender in genders {
-        // If one of them won, the order of the lines would silently decide someone's name.
-        if not entry.slot(gender).merge(Slot { change }) {
-          fail Mistake { problem: "an earlier rule says something else about \"{found.key}\"" }
-        }
-      }
+fn Rules.add(edit self, pattern: Pattern, genders: [Gender], slot: Slot) {
+  if not pattern.is_whole {
+    @longest_ending = max(@longest_ending, pattern.key.char_count())
+  }
+
+  edit entry = @entries.get_or_insert(pattern, Entry {})
+  for gender in genders {
+    // If one of them won, the order of the lines would silently decide someone's name.
+    if not entry.slot(gender).merge(slot) {
+      fail Mistake { problem: "an earlier rule says something else about \"{pattern.key}\"" }
     }
   }
 }
 
 // Returns false if the two disagree.
 fn Slot.merge(edit self, other: Slot) -> Bool {
-  if @change is not none and @change != other.change { return false }
-  @change = other.change
+  if disagree(@change, other.change) or disagree(@weight, other.weight) { return false }
+  @change = other.change else @change
+  @weight = other.weight else @weight
   true
+}
+
+fn disagree<T: Equal>(a: T?, b: T?) -> Bool { a is not none and b is not none and a != b }
+
+// Also returns the fields that are left.
+fn read_weight(fields: [Str]) -> (Weight?, [Str]) {
+  match fields {
+    ["if", ..] => (none, fields[1..])
+    ["usually", ..] => (:usual, fields[1..])
+    else => (:sure, fields)
+  }
 }
 
 fn read_genders(field: Str) -> List<Gender> {
   if field == "either" { return [:male, :female] }
-  [
-    Gender.from_name(field)
-      else fail Mistake { problem: "\"{field}\" isn't male, female or either" },
-  ]
+
+  gender = Gender.from_name(field)
+    else fail Mistake { problem: "\"{field}\" isn't male, female or either" }
+
+  [gender]
 }
 
 // Reads "Лев", "-а" or "-(г|к|х)а". The last has a match for each choice.

@@ -20,7 +20,13 @@ type Pattern { role: Role, is_whole: Bool, key: Text }
 
 // What the rules say about one pattern.
 type Entry { male: Slot = Slot {}, female: Slot = Slot {} }
-type Slot { change: Change? = none }
+type Slot { change: Change? = none, weight: Weight? = none }
+
+// How much a match says about a word.
+pub type Weight = usual | sure
+
+// What a word's spelling says in one role. `gender` is none if both men and women have such a name.
+pub data Sign { gender: Gender?, weight: Weight }
 
 type Change = fixed | whole(Map<Case, Text>) | ending(Ending)
 type Ending { dropped: Int, forms: Map<Case, Text> }
@@ -50,6 +56,27 @@ internal fn Rules.inflect(self, word: Word, role: Role, gender: Gender, case: Ca
   }
 
   none
+}
+
+// Returns none if no rule says anything about the word.
+internal fn Rules.sign(self, word: Word, role: Role) -> Sign? {
+  for pattern in @patterns_of(word, role) {
+    if @entries.get(pattern)?.sign() is some(sign) { return sign }
+  }
+
+  none
+}
+
+fn Entry.sign(self) -> Sign? {
+  match (@male.weight, @female.weight) {
+    (none, none) => none
+    (some(weight), none) => Sign { gender: :male, weight }
+    (none, some(weight)) => Sign { gender: :female, weight }
+    (some(male), some(female)) => Sign {
+      gender: none,
+      weight: if male is :usual { female } else { male },
+    }
+  }
 }
 
 // Lists what a word could match, most specific first. An ending is never the whole word.

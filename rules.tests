@@ -67,6 +67,25 @@ test "a mistake in a rule is reported with its line" {
   expect problem_in("male -ка : -ке\neither -(к)а : -и").starts_with("4: an earlier rule says")
 }
 
+test "rules about one pattern combine unless they disagree" {
+  expect problem_in("if either -а : -е\nusually female -а") == "accepted"
+  expect problem_in("female -а : -е\nusually female -а").starts_with("4: an earlier rule says")
+  expect problem_in("if male -а") == "3: an \"if\" rule needs forms"
+}
+
+fn sign(name: Str) -> Sign? {
+  signs = "[given]\nusually female -а\nif either -ка : fixed\nmale -ила Лука\neither Саша"
+  Rules.parse(signs).sign(words.split(name).words[0], :given)
+}
+
+test "the most specific rule gives a word's sign, and an if rule gives none" {
+  expect sign(each("Анна", "Вика")) == Sign { gender: :female, weight: :usual }
+  expect sign("Данила") == Sign { gender: :male, weight: :sure }
+  expect sign("Лука")?.gender == :male
+  expect sign("Саша") is some(Sign { gender: none, .. })
+  expect sign("Иван") is none
+}
+
 test "any text is read or refused" (junk: Text) {
   _ = problem(junk)
   _ = problem_in(junk)

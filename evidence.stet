@@ -1,0 +1,58 @@
+// Combines what each word says about the person's gender.
+
+import ./grammar { Gender, Role }
+import ./parts { Name, Piece }
+import ./rules { Rules, Sign }
+
+// The genders that the words point to, by sure rules and by rules marked `usually`.
+pub data Evidence { sure: Votes, usual: Votes }
+pub data Votes { male: Bool, female: Bool }
+
+// An initial or a particle says nothing.
+pub fn sign_of(piece: Piece, roles: [Role], rules: Rules) -> Sign? {
+  if piece.kind is not :name { return none }
+  rules.sign(piece.word, try piece.role(roles))
+}
+
+pub fn weigh(name: Name, roles: [Role], rules: Rules) -> Evidence {
+  var sure = Votes { male: false, female: false }, usual = Votes { male: false, female: false }
+  for piece in name.pieces {
+    sign = sign_of(piece, roles, rules) else continue
+    gender = sign.gender else continue
+    if sign.weight is :usual { usual.add(gender) } else { sure.add(gender) }
+  }
+
+  Evidence { sure, usual }
+}
+
+fn Votes.add(edit self, gender: Gender) {
+  match gender {
+    :male => @male = true
+    :female => @female = true
+  }
+}
+
+pub fn Votes.has(self, gender: Gender) -> Bool {
+  match gender {
+    :male => @male
+    :female => @female
+  }
+}
+
+// What's usual only counts when nothing is sure. Votes aren't counted, since one part that
+// disagrees with two others is still a reason to ask.
+fn Evidence.deciding(self) -> Votes {
+  if @sure.male or @sure.female { @sure } else { @usual }
+}
+
+pub fn Evidence.conflicts(self) -> Bool { @deciding().male and @deciding().female }
+
+// Both genders are possible when the evidence conflicts, and when there's none.
+pub fn Evidence.allows(self, gender: Gender) -> Bool {
+  @deciding().has(gender) or not @deciding().has(gender.other())
+}
+
+// True if a sure rule points to this gender, and no word even tends toward the other.
+pub fn Evidence.confirms(self, gender: Gender) -> Bool {
+  @sure.has(gender) and not @sure.has(gender.other()) and not @usual.has(gender.other())
+}
