@@ -7,6 +7,7 @@ import ./evidence
 import ./grammar
 import ./parts { Name }
 import ./readings { Reading }
+import ./roles { best_orders }
 import ./rules as rulebook
 
 pub type Case = grammar.Case
@@ -20,7 +21,7 @@ pub data Person {
   name: Text,
   gender: Gender? = none,
   // One for each part. A hyphenated name is one part, an initial is one, and a particle is none.
-  roles: List<Role>,
+  roles: List<Role>? = none,
 }
 
 pub type Answer = declined(Declined) | flagged(Flagged)
@@ -30,6 +31,8 @@ pub data Declined {
   confidence: Confidence,
   // This is none if the gender was left open, because the form is the same for both.
   gender: Gender?,
+  // This is none if the roles were left open in the same way.
+  roles: List<Role>?,
 }
 
 pub type Confidence =
@@ -55,6 +58,10 @@ pub type Reason =
   | conflicting_gender
   // No part says which gender it is.
   | unknown_gender
+  // The name fits several orders equally well.
+  | unclear_roles
+  // The rules have no order with this many parts.
+  | no_order
   // No rule gives the form of one of the words.
   | no_rule
 
@@ -84,20 +91,27 @@ pub fn decline(rules: Rules, person: Person, case: Case) -> Answer fails Error {
 
   if not rules.has_case(case) { fail :unsupported_case(case) }
   name = parts.read(person.name, rules)
-  if person.roles.size != name.part_count { fail :wrong_role_count(name.part_count) }
-
-  if case is :nominative {
-    return :declined(Declined { text: person.name, confidence: :certain, gender: person.gender })
+  if person.roles is some(roles) and roles.size != name.part_count {
+    fail :wrong_role_count(name.part_count)
   }
 
-  open = readings.possible(name, person.roles, person.gender, rules)
+  if case is :nominative { return certain(person.name, person) }
+
+  orders: List<List<Role>> = if person.roles is some(roles) {
+    [roles]
+  } else {
+    best_orders(name, person.gender, rules)
+  }
+
+  open = readings.possible(name, orders, person.gender, rules)
   if agreed_form(open, name, case, rules) is some(text) {
     is_guess = person.gender is none and open.any(reading => is_guessed(reading, name, case, rules))
-    gender = Gender.all.first_where(gender => open.all(reading => reading.gender == gender))
+
     return :declined(Declined {
       text,
       confidence: if is_guess { :guessed } else { :likely },
-      gender,
+      gender: Gender.all.first_where(gender => open.all(reading => reading.gender == gender)),
+      roles: if orders is [only] { only } else { none },
     })
   }
 
@@ -108,6 +122,10 @@ pub fn decline(rules: Rules, person: Person, case: Case) -> Answer fails Error {
   })
 
   :flagged(Flagged { text: person.name, reason: reason(open, name, case, rules), candidates })
+}
+
+fn certain(text: Str, person: Person) -> Answer {
+  :declined(Declined { text, confidence: :certain, gender: person.gender, roles: person.roles })
 }
 
 // Returns none unless every reading gives the same form.
@@ -127,6 +145,8 @@ fn depends_on_gender(reading: Reading, name: Name, case: Case, rules: Rules) -> 
 
 // Says why the readings have no form in common.
 fn reason(open: [Reading], name: Name, case: Case, rules: Rules) -> Reason {
+  if open.is_empty() { return :no_order }
+
   undecided = open.filter(reading => {
     open.has(reading.with_other_gender()) and depends_on_gender(reading, name, case, rules)
   })
@@ -135,5 +155,10 @@ fn reason(open: [Reading], name: Name, case: Case, rules: Rules) -> Reason {
     return :conflicting_gender
   }
 
-  if undecided.is_empty() { :no_rule } else { :unknown_gender }
+  if not undecided.is_empty() { return :unknown_gender }
+  if open.any(reading => reading.form(name, case, rules) is not none) {
+    :unclear_roles
+  } else {
+    :no_rule
+  }
 }

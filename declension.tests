@@ -1,5 +1,12 @@
 const small_russian = """
   cases genitive dative
+  order given
+  order family
+  order given family
+  order family given
+  order given patronymic
+  order given patronymic family
+  order family given patronymic
   particles фон де бонч
 
   [given]
@@ -22,6 +29,7 @@ const small_russian = """
   if male        -(к|т|ч)     : -а -у
   if female      -(к|т|ч|в|н) : fixed
   if either      -а           : -ы -е
+  either         -ович
   either         -ко          : fixed
   """
 
@@ -77,8 +85,13 @@ fn inferred(name: Str, roles: List<Role> = [:given, :family]) -> Answer {
   dative(Person { name, roles })
 }
 
-fn declined(text: Str, confidence: Confidence, gender: Gender?) -> Answer {
-  :declined(Declined { text, confidence, gender })
+fn declined(
+  text: Str,
+  confidence: Confidence,
+  gender: Gender?,
+  roles: List<Role>? = [:given, :family],
+) -> Answer {
+  :declined(Declined { text, confidence, gender, roles })
 }
 
 fn reason_of(answer: Answer) -> Reason? {
@@ -90,7 +103,7 @@ test "any part can settle the gender of the others" {
   expect inferred("Никита Шмидт") == declined("Никите Шмидту", :likely, :male)
   expect inferred("Саша Шмидт-Петров") == declined("Саше Шмидту-Петрову", :likely, :male)
   expect inferred("Саша Ивановна Шмидт", Role.all)
-    == declined("Саше Ивановне Шмидт", :likely, :female)
+    == declined("Саше Ивановне Шмидт", :likely, :female, copy Role.all)
 }
 
 test "a form that rests on a tendency, or goes against one, is only a guess" {
@@ -132,4 +145,48 @@ test "a stated gender overrides all of the evidence" {
   expect stated("Иван Петров", :female) == "Иван Петров"
   person = Person { name: "Анна Петрова", gender: :male, roles: [:given, :family] }
   expect dative(person) == declined("Анне Петрове", :likely, :male)
+}
+
+fn unaided(name: Str) -> Answer { dative(Person { name }) }
+
+fn roles_of(name: Str) -> List<Role>? {
+  if unaided(name) is :declined(it) { it.roles } else { none }
+}
+
+test "roles come from listed names and telling endings, in any of the rules' orders" {
+  expect roles_of("Анна Шмидт") == [:given, :family]
+  expect roles_of("Шмидт Анна") == [:family, :given]
+  expect roles_of("Петрова Эльвира") == [:family, :given]
+  expect roles_of("Эльвира Ивановна") == [:given, :patronymic]
+  expect roles_of("Шмидт Эльвира Ивановна") == [:family, :given, :patronymic]
+  expect roles_of("Петрова") == [:family]
+}
+
+test "an initial stands for a given name or a patronymic" {
+  expect unaided("А. С. Пушкин").text() == "А. С. Пушкину"
+  expect unaided("Петрова А.С.").text() == "Петровой А.С."
+}
+
+test "a conflict isn't explained away by swapping the roles" {
+  expect reason_of(unaided(each("Иван Петрова", "Петрова Иван"))) == :conflicting_gender
+}
+
+test "of two orders that fit equally, one without a conflict is preferred" {
+  expect unaided("Анна Петрович") == declined("Анне Петрович", :likely, :female)
+  expect dative(Person { name: "Саша Петрович", gender: :female }).text() == "Саше Петрович"
+}
+
+test "unclear roles are flagged only if they change the form" {
+  expect unaided("Иван Петрович") == declined("Ивану Петровичу", :likely, :male, none)
+  expect reason_of(unaided("Петрова Иванова")) == :unclear_roles
+}
+
+test "stated roles override the evidence, and needn't be one of the orders" {
+  expect inferred("Петрова Анна").text() == "Петрове Анне"
+  expect inferred("Анна Петрова Иванова", [:given, :family, :family]).text()
+    == "Анне Петровой Ивановой"
+}
+
+test "a name with too many parts, or none, is flagged" {
+  expect reason_of(unaided(each("Иван Иван Иван Петров", "", " - "))) == :no_order
 }

@@ -56,3 +56,12 @@ pub fn Evidence.allows(self, gender: Gender) -> Bool {
 pub fn Evidence.confirms(self, gender: Gender) -> Bool {
   @sure.has(gender) and not @sure.has(gender.other()) and not @usual.has(gender.other())
 }
+
+// True unless a sure rule goes against another, or against the stated gender.
+pub fn Evidence.is_consistent(self, stated: Gender?) -> Bool {
+  if stated is some(gender) {
+    not @sure.has(gender.other())
+  } else {
+    not (@sure.male and @sure.female)
+  }
+}

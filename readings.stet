@@ -9,11 +9,17 @@ import ./rules { Rules }
 pub data Reading { roles: List<Role>, gender: Gender }
 
 // Lists the readings that the stated gender, or else the evidence, leaves open.
-pub fn possible(name: Name, roles: [Role], stated: Gender?, rules: Rules) -> List<Reading> {
-  found = evidence.weigh(name, roles, rules)
-  Gender.all
-    .filter(gender => if stated is some(only) { gender == only } else { found.allows(gender) })
-    .map(gender => Reading { roles, gender })
+pub fn possible(name: Name, orders: [List<Role>], stated: Gender?, rules: Rules) -> List<Reading> {
+  var open = List<Reading>()
+  for roles in orders {
+    found = evidence.weigh(name, roles, rules)
+    for gender in Gender.all {
+      is_open = if stated is some(only) { gender == only } else { found.allows(gender) }
+      if is_open { open.push(Reading { roles, gender }) }
+    }
+  }
+
+  open
 }
 
 pub fn Reading.with_other_gender(self) -> Reading {

@@ -29,6 +29,7 @@ fn Rules.read_line(edit self, line: Str, edit section: Role?) {
   fields = unicode.words(line)
   first = fields.first() else return
   if first == "cases" { return @read_cases(fields[1..]) }
+  if first == "order" { return @read_order(fields[1..]) }
   if first == "particles" { return @particles.extend(fields[1..].map(name_key)) }
 
   if first.starts_with("[") {
@@ -59,6 +60,15 @@ fn Rules.read_cases(edit self, names: [Str]) {
   }
 }
 
+fn Rules.read_order(edit self, names: [Str]) {
+  if names.is_empty() { fail Mistake { problem: "an order needs at least one role" } }
+
+  order = names.map(name => Role.from_name(name)
+    else fail Mistake { problem: "\"{name}\" isn't given, patronymic or family" })
+
+  if not @orders.has(order) { @orders.push(order) }
+}
+
 // Reads `[usually | if] GENDER PATTERN… [: FORM…]`.
 fn Rules.read_rule(edit self, line: Str, role: Role) {
   (head, forms) = line.cut(':')
@@ -84,10 +94,9 @@ fn Rules.read_rule(edit self, line: Str, role: Role) {
         fail Mistake { problem: "a name with forms of its own needs a line of its own" }
       }
 
-      @add(Pattern { role, is_whole: found.is_whole, key: found.key }, genders, Slot {
-        change,
-        weight,
-      })
+      is_listed = found.is_whole and weight == :sure
+      slot = Slot { change, weight: if is_listed { :listed } else { weight } }
+      @add(Pattern { role, is_whole: found.is_whole, key: found.key }, genders, slot)
     }
   }
 }

@@ -9,6 +9,7 @@ import ./words { Word }
 
 pub type Rules {
   cases: List<Case> = [],
+  orders: List<List<Role>> = [],
   particles: Set<Text> = Set(),
   entries: Map<Pattern, Entry> = Map(),
   // In letters. No longer ending is looked up.
@@ -22,8 +23,8 @@ type Pattern { role: Role, is_whole: Bool, key: Text }
 type Entry { male: Slot = Slot {}, female: Slot = Slot {} }
 type Slot { change: Change? = none, weight: Weight? = none }
 
-// How much a match says about a word.
-pub type Weight = usual | sure
+// How much a match says about a word. `listed` is a sure rule for the whole name.
+pub type Weight = usual | sure | listed
 
 // What a word's spelling says in one role. `gender` is none if both men and women have such a name.
 pub data Sign { gender: Gender?, weight: Weight }
@@ -39,6 +40,10 @@ fn Entry.slot(self, gender: Gender) -> edit Slot {
 }
 
 internal fn Rules.has_case(self, case: Case) -> Bool { case == :nominative or @cases.has(case) }
+
+internal fn Rules.orders_of_size(self, size: Int) -> List<List<Role>> {
+  @orders.filter(order => order.size == size)
+}
 
 internal fn Rules.is_particle(self, word: Word) -> Bool { @particles.has(word.key) }
 
@@ -56,6 +61,11 @@ internal fn Rules.inflect(self, word: Word, role: Role, gender: Gender, case: Ca
   }
 
   none
+}
+
+// True if any rule for this role matches the word.
+internal fn Rules.covers(self, word: Word, role: Role) -> Bool {
+  @patterns_of(word, role).any(pattern => @entries.has(pattern))
 }
 
 // Returns none if no rule says anything about the word.

@@ -48,6 +48,8 @@ test "a mistake in the heading is reported with its line" {
   expect problem("cases dative dative") == "1: dative is listed twice"
   expect problem("cases dative\ncases genitive") == "2: the cases are already listed"
   expect problem(each("[surname]", "[given] male")).starts_with("1: a section is [given]")
+  expect problem("order given surname") == "1: \"surname\" isn't given, patronymic or family"
+  expect problem("order") == "1: an order needs at least one role"
   expect problem("male -а : fixed") == "1: a rule has to be in a section, such as [family]"
   expect problem("[given]\nmale -а : -ы") == "2: list the cases before giving forms"
 }
@@ -81,7 +83,7 @@ fn sign(name: Str) -> Sign? {
 test "the most specific rule gives a word's sign, and an if rule gives none" {
   expect sign(each("Анна", "Вика")) == Sign { gender: :female, weight: :usual }
   expect sign("Данила") == Sign { gender: :male, weight: :sure }
-  expect sign("Лука")?.gender == :male
+  expect sign("Лука") == Sign { gender: :male, weight: :listed }
   expect sign("Саша") is some(Sign { gender: none, .. })
   expect sign("Иван") is none
 }
