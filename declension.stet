@@ -5,6 +5,7 @@ pub module
 
 import ./evidence
 import ./grammar
+import ./own_forms
 import ./parts { Name }
 import ./readings { Reading }
 import ./roles { best_orders }
@@ -15,6 +16,8 @@ pub type Gender = grammar.Gender
 pub type Role = grammar.Role
 pub type Rules = rulebook.Rules
 pub type InvalidRules = rulebook.InvalidRules
+pub type PartForm = own_forms.PartForm
+pub type InvalidPart = own_forms.InvalidPart
 
 pub data Person {
   // In the nominative.
@@ -22,6 +25,12 @@ pub data Person {
   gender: Gender? = none,
   // One for each part. A hyphenated name is one part, an initial is one, and a particle is none.
   roles: List<Role>? = none,
+  // The person's own forms of the whole name, which are returned exactly as they're written.
+  forms: Map<Case, Text> = Map(),
+  // Their own forms of some of its words. The rules decline the rest.
+  part_forms: List<PartForm> = [],
+  // Words that they keep the same in every case.
+  fixed_parts: List<Text> = [],
 }
 
 pub type Answer = declined(Declined) | flagged(Flagged)
@@ -36,7 +45,7 @@ pub data Declined {
 }
 
 pub type Confidence =
-  // No rule was needed.
+  // No rule was needed, as when the person supplied the form.
   | certain
   // The gender was stated, or made no difference, or a sure rule gave it and nothing disagreed.
   | likely
@@ -85,18 +94,32 @@ pub fn Answer.text(self) -> Str {
   }
 }
 
-pub fn decline(rules: Rules, person: Person, case: Case) -> Answer fails Error {
+pub fn decline(rules: Rules, person: Person, case: Case) -> Answer fails Error | InvalidPart {
+  // A person's own form of their name always wins.
+  claim if person.forms.get(case) is some(own) {
+    succeeds and result is :declined(declined) and declined.text == own
+  }
+
   // A flagged name comes back exactly as it was written.
   claim if succeeds and result is :flagged(_) { result.text() == person.name }
 
-  if not rules.has_case(case) { fail :unsupported_case(case) }
-  name = parts.read(person.name, rules)
+  if person.forms.get(case) is some(own) { return certain(own, person) }
+
+  var name = parts.read(person.name, rules)
+  own_forms.apply(edit name, case, person.part_forms, person.fixed_parts)
   if person.roles is some(roles) and roles.size != name.part_count {
-    fail :wrong_role_count(name.part_count)
+    fail Error.wrong_role_count(name.part_count)
   }
 
-  if case is :nominative { return certain(person.name, person) }
+  if name.pieces.size > 0 and name.write(piece => piece.known_form(case)) is some(text) {
+    return certain(text, person)
+  }
 
+  if not rules.has_case(case) { fail Error.unsupported_case(case) }
+  infer(name, person, case, rules)
+}
+
+fn infer(name: Name, person: Person, case: Case, rules: Rules) -> Answer {
   orders: List<List<Role>> = if person.roles is some(roles) {
     [roles]
   } else {

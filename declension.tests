@@ -190,3 +190,63 @@ test "stated roles override the evidence, and needn't be one of the orders" {
 test "a name with too many parts, or none, is flagged" {
   expect reason_of(unaided(each("Иван Иван Иван Петров", "", " - "))) == :no_order
 }
+
+test "a person's form of their whole name beats a conflict, a lack of rules and a missing case" {
+  case = each(Case.all)
+  person = Person {
+    name: each("Иван Петрова", "John Smith", ""),
+    forms: Map.of_pairs([(case, "Ванюше")]),
+  }
+
+  expect decline(Rules.parse(small_russian), person, case)
+    == declined("Ванюше", :certain, none, none)
+}
+
+test "a form for another case is left alone" {
+  person = Person {
+    name: "Иван Петров",
+    forms: Map.of_pairs([(:genitive, "Вани")]),
+    part_forms: [PartForm { part: "Иван", case: :genitive, form: "Вани" }],
+  }
+
+  expect dative(person).text() == "Ивану Петрову"
+}
+
+fn with_own(name: Str, forms: [(Str, Str)], fixed_parts: List<Text> = []) -> Answer {
+  part_forms = forms.map(((part, form)) => PartForm { part, case: :dative, form })
+  dative(Person { name, part_forms, fixed_parts })
+}
+
+test "a person's form of one word is used, and the rules decline the rest" {
+  expect with_own("Иван Петров-Волк", [("волк", "Вовку")]).text() == "Ивану Петрову-Вовку"
+  expect with_own("Иван Smith", [("Smith", "Smith'у")]).text() == "Ивану Smith'у"
+  expect with_own("Петров, Иван", [], ["Петров"]).text() == "Петров, Ивану"
+}
+
+test "a form can stand for several words" {
+  expect with_own("Иван де Голль.", [("де Голль", "Деголлю")]).text() == "Ивану Деголлю."
+  expect with_own("Иван Волк-Петров", [], ["Волк-Петров"]).text() == "Ивану Волк-Петров"
+}
+
+test "a name whose every word is supplied needs no inference" {
+  answer = with_own("Иван Петрова", [("Иван", "Ване")], ["Петрова"])
+  expect answer == declined("Ване Петрова", :certain, none, none)
+}
+
+test "a supplied word's ending is no longer evidence, but a listed name still is" {
+  expect with_own("Эльвира-Анна Дарвин", [], ["Дарвин"]).text() == "Эльвире-Анне Дарвин"
+  expect with_own("Ингрид-Анна Дарвин", [], ["Дарвин"]).text() == "Ингрид-Анне Дарвин"
+  expect with_own("Иван Шмидт", [("Иван", "Ване")]).text() == "Ване Шмидту"
+}
+
+test "a supplied word doesn't settle the doubt about another" {
+  answer = with_own("Саша Шмидт", [("Саша", "Сане")])
+  expect answer.text() == "Саша Шмидт" and reason_of(answer) == :unknown_gender
+}
+
+test "a supplied form that can't be used is refused, and never ignored" {
+  expect with_own("Иван Петров", [(each("Петр", "", "Петров."), "Петру")]) fails :not_in_name(_)
+  expect with_own("Иван Петров", [], ["Петров Иван"]) fails :not_in_name(_)
+  expect with_own("Иван Петров", [("Иван", "Ване"), ("ИВАН", "Ивану")]) fails :overlapping(_)
+  expect with_own("Иван Петров", [("Иван Петров", "Ване")], ["Петров"]) fails :overlapping(_)
+}

@@ -11,7 +11,10 @@ pub data Votes { male: Bool, female: Bool }
 // An initial or a particle says nothing.
 pub fn sign_of(piece: Piece, roles: [Role], rules: Rules) -> Sign? {
   if piece.kind is not :name { return none }
-  rules.sign(piece.word, try piece.role(roles))
+  sign = try rules.sign(piece.word, try piece.role(roles))
+
+  // Someone who supplies a word's form is telling us not to go by its ending.
+  if piece.own_form is none or sign.weight is :listed { sign } else { none }
 }
 
 pub fn weigh(name: Name, roles: [Role], rules: Rules) -> Evidence {

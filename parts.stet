@@ -1,14 +1,20 @@
 // Groups a name's words into parts, such as a given name or a hyphenated family name.
 
-import ./grammar { Role }
+import ./grammar { Case, Role }
 import ./rules { Rules }
 import ./words { Word }
 
 // An initial and a particle, such as "фон", never change.
 pub type Kind = name | initial | particle
 
-// `part` counts from 0. A particle isn't in any part.
-pub data Piece { word: Word, kind: Kind, part: Int? }
+pub data Piece {
+  word: Word,
+  kind: Kind,
+  // This counts from 0. A particle isn't in any part.
+  part: Int?,
+  // What the person has supplied for the case that's wanted.
+  own_form: Text? = none,
+}
 
 pub data Name { pieces: List<Piece>, after: Text, part_count: Int }
 
@@ -44,3 +50,21 @@ fn kind_of(word: Word, gap: Str?, after: Str, rules: Rules) -> Kind {
 
 // `roles` has a role for each part.
 pub fn Piece.role(self, roles: [Role]) -> Role? { roles[try @part] }
+
+// Returns the word's form if it takes no rule to know it.
+pub fn Piece.known_form(self, case: Case) -> Text? {
+  if @own_form is some(form) { return form }
+  if @kind is not :name or case is :nominative { @word.text } else { none }
+}
+
+// Puts the name back together. Returns none if any word has no form, since half a declension is
+// wrong in every sentence.
+pub fn Name.write(self, form_of: fn(Piece) -> Text?) -> Text? {
+  var text = ""
+  for piece in @pieces {
+    text.add(piece.word.before)
+    text.add(try form_of(piece))
+  }
+
+  text + @after
+}

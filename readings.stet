@@ -26,18 +26,11 @@ pub fn Reading.with_other_gender(self) -> Reading {
   Reading { roles: @roles, gender: @gender.other() }
 }
 
-// Returns none if any word has no rule, since half a declension is wrong in every sentence.
+// Returns none if any word has no rule.
 pub fn Reading.form(self, name: Name, case: Case, rules: Rules) -> Text? {
-  var text = ""
-  for piece in name.pieces {
-    text.add(piece.word.before)
-    text.add(try @piece_form(piece, case, rules))
-  }
-
-  text + name.after
+  name.write(piece => @piece_form(piece, case, rules))
 }
 
 fn Reading.piece_form(self, piece: Piece, case: Case, rules: Rules) -> Text? {
-  if piece.kind is not :name { return piece.word.text }
-  rules.inflect(piece.word, try piece.role(@roles), @gender, case)
+  piece.known_form(case) else rules.inflect(piece.word, try piece.role(@roles), @gender, case)
 }
