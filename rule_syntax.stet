@@ -15,7 +15,7 @@ type Mistake { problem: Text }
 type Match { is_whole: Bool, key: Text, dropped: Int }
 
 pub fn Rules.parse(text: Str) -> Rules fails InvalidRules {
-  var rules = Rules {}, section: Role? = none
+  var rules = Rules {}, section = List<Role>()
   for index, line in text.lines() {
     rules.read_line(line.cut('#').0, edit section) catch mistake {
       fail InvalidRules { line: index + 1, problem: mistake.problem }
@@ -25,22 +25,38 @@ pub fn Rules.parse(text: Str) -> Rules fails InvalidRules {
   rules
 }
 
-fn Rules.read_line(edit self, line: Str, edit section: Role?) {
+fn Rules.read_line(edit self, line: Str, edit section: List<Role>) {
   fields = unicode.words(line)
   first = fields.first() else return
   if first == "cases" { return @read_cases(fields[1..]) }
-  if first == "order" { return @read_order(fields[1..]) }
+  if first == "order" { return @add_order(read_roles(fields[1..])) }
   if first == "particles" { return @particles.extend(fields[1..].map(name_key)) }
 
   if first.starts_with("[") {
-    section = Role.all.first_where(role => fields == ["[{role.name}]"])
-      else fail Mistake { problem: "a section is [given], [patronymic] or [family]" }
-
+    section = read_section(unicode.trim(line))
     return
   }
 
-  role = section else fail Mistake { problem: "a rule has to be in a section, such as [family]" }
-  @read_rule(line, role)
+  if section.is_empty() {
+    fail Mistake { problem: "a rule has to be in a section, such as [family]" }
+  }
+
+  for role in section { @read_rule(line, role) }
+}
+
+// Reads "[family]", or "[given family]" for rules that both roles share.
+fn read_section(line: Str) -> List<Role> {
+  inside = line.strip_prefix("[")?.strip_suffix("]")
+    else fail Mistake { problem: "a section's line has to end with its closing bracket" }
+
+  read_roles(unicode.words(inside))
+}
+
+fn read_roles(names: [Str]) -> List<Role> {
+  if names.is_empty() { fail Mistake { problem: "expected at least one role" } }
+
+  names.map(name => Role.from_name(name)
+    else fail Mistake { problem: "\"{name}\" isn't given, patronymic or family" })
 }
 
 fn Rules.read_cases(edit self, names: [Str]) {
@@ -60,12 +76,7 @@ fn Rules.read_cases(edit self, names: [Str]) {
   }
 }
 
-fn Rules.read_order(edit self, names: [Str]) {
-  if names.is_empty() { fail Mistake { problem: "an order needs at least one role" } }
-
-  order = names.map(name => Role.from_name(name)
-    else fail Mistake { problem: "\"{name}\" isn't given, patronymic or family" })
-
+fn Rules.add_order(edit self, order: List<Role>) {
   if not @orders.has(order) { @orders.push(order) }
 }
 

@@ -33,6 +33,13 @@ test "a rule applies to its own gender and role alone" {
 
 test "an ending is never the whole word" { expect genitive("Га", :male) == "Гы" }
 
+test "a section can be for several roles" {
+  shared_rules = Rules.parse("cases dative\n[given family]\neither -а : -е")
+  forms =
+    Role.all.map(role => shared_rules.inflect(words.split("Лука").words[0], role, :male, :dative))
+  expect forms == ["Луке", none, "Луке"]
+}
+
 test "saying the same thing twice is harmless" {
   _ = Rules.parse("[family]\neither Дюма : fixed\nmale ДЮМА : fixed")
 }
@@ -47,9 +54,10 @@ test "a mistake in the heading is reported with its line" {
   expect problem("cases nominative") == "1: the nominative is the name as it's given"
   expect problem("cases dative dative") == "1: dative is listed twice"
   expect problem("cases dative\ncases genitive") == "2: the cases are already listed"
-  expect problem(each("[surname]", "[given] male")).starts_with("1: a section is [given]")
+  expect problem("[surname]") == "1: \"surname\" isn't given, patronymic or family"
+  expect problem("[given] male") == "1: a section's line has to end with its closing bracket"
   expect problem("order given surname") == "1: \"surname\" isn't given, patronymic or family"
-  expect problem("order") == "1: an order needs at least one role"
+  expect problem(each("order", "[]")) == "1: expected at least one role"
   expect problem("male -а : fixed") == "1: a rule has to be in a section, such as [family]"
   expect problem("[given]\nmale -а : -ы") == "2: list the cases before giving forms"
 }
