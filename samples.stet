@@ -1,0 +1,6 @@
+// Rules to start from, as text for `Rules.parse`. They cover the regular patterns and some common
+// names. Add lines to the end for the names that your own data has.
+
+pub module
+
+pub const russian: Str = embed "samples/russian.txt"

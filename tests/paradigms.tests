@@ -1,0 +1,13 @@
+import declension { Answer, Case, Gender, Person, Reason, Rules, decline }
+
+// Declines a name in each of the cases, and joins the forms with commas.
+pub fn paradigm(rules: Rules, name: Str, cases: [Case], gender: Gender? = none) -> Text {
+  cases.map(case => show(decline(rules, Person { name, gender }, case))).join(", ")
+}
+
+fn show(answer: Answer) -> Text {
+  match answer {
+    :declined(declined) => declined.text
+    :flagged(flagged) => flagged.reason.name
+  }
+}

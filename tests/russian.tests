@@ -1,0 +1,67 @@
+import declension { Case, Gender, Rules }
+
+import ../samples
+import ./paradigms { paradigm }
+
+const cases: List<Case> = [:genitive, :dative, :accusative, :instrumental, :locative]
+
+fn forms(name: Str) -> Text { paradigm(Rules.parse(samples.russian), name, cases) }
+
+fn by(name: Str, gender: Gender? = none) -> Text {
+  paradigm(Rules.parse(samples.russian), name, [:instrumental], gender)
+}
+
+test "Russian given names" {
+  expect forms("Андрей") == "Андрея, Андрею, Андрея, Андреем, Андрее"
+  expect forms("Василий") == "Василия, Василию, Василия, Василием, Василии"
+  expect forms("Игорь") == "Игоря, Игорю, Игоря, Игорем, Игоре"
+  expect forms("Пётр") == "Петра, Петру, Петра, Петром, Петре"
+  expect forms("Ольга") == "Ольги, Ольге, Ольгу, Ольгой, Ольге"
+  expect forms("Мария") == "Марии, Марии, Марию, Марией, Марии"
+  expect forms("Наталья") == "Натальи, Наталье, Наталью, Натальей, Наталье"
+  expect forms("Саша") == "Саши, Саше, Сашу, Сашей, Саше"
+  expect forms("Любовь") == "Любови, Любови, Любовь, Любовью, Любови"
+}
+
+test "Russian patronymics and family names" {
+  expect forms("Ильич") == "Ильича, Ильичу, Ильича, Ильичом, Ильиче"
+  expect forms("Петровна") == "Петровны, Петровне, Петровну, Петровной, Петровне"
+  expect forms("Чехов") == "Чехова, Чехову, Чехова, Чеховым, Чехове"
+  expect forms("Ахматова") == "Ахматовой, Ахматовой, Ахматову, Ахматовой, Ахматовой"
+  expect forms("Горький") == "Горького, Горькому, Горького, Горьким, Горьком"
+  expect forms("Толстой") == "Толстого, Толстому, Толстого, Толстым, Толстом"
+  expect forms("Толстая") == "Толстой, Толстой, Толстую, Толстой, Толстой"
+}
+
+test "full Russian names, with nothing stated" {
+  expect by("Лев Николаевич Толстой") == "Львом Николаевичем Толстым"
+  expect by("ЦВЕТАЕВА МАРИНА ИВАНОВНА") == "ЦВЕТАЕВОЙ МАРИНОЙ ИВАНОВНОЙ"
+  expect by("Н. А. Римский-Корсаков") == "Н. А. Римским-Корсаковым"
+  expect by("Михаил Салтыков-Щедрин") == "Михаилом Салтыковым-Щедриным"
+  expect by("Владимир Бонч-Бруевич") == "Владимиром Бонч-Бруевичем"
+  expect by("Дмитрий Шостакович") == "Дмитрием Шостаковичем"
+  expect by("Светлана Алексиевич") == "Светланой Алексиевич"
+  expect by("Майя Плисецкая") == "Майей Плисецкой"
+  expect by("Булат Шалвович Окуджава") == "Булатом Шалвовичем Окуджавой"
+  expect by("Виктор Цой") == "Виктором Цоем"
+  expect by("Николай Гоголь") == "Николаем Гоголем"
+  expect by("Людвиг ван Бетховен") == "Людвигом ван Бетховеном"
+  expect by("Чарльз Дарвин") == "Чарльзом Дарвином"
+}
+
+test "Russian names that never change" {
+  expect by("Тарас Шевченко") == "Тарасом Шевченко"
+  expect by("Иван Черных") == "Иваном Черных"
+  expect by("Александр Дюма") == "Александром Дюма"
+  expect by("Анна Герман") == "Анной Герман"
+  expect by("Шота Руставели", :male) == "Шотой Руставели"
+}
+
+test "Russian names in doubt, and the same with a stated gender" {
+  expect by("Иван Петрова") == "conflicting_gender"
+  expect by("Жаклин Пэйлин") == "conflicting_gender"
+  expect by("Жаклин Пэйлин", :female) == "Жаклин Пэйлин"
+  expect by("Женя Коваль") == "unknown_gender"
+  expect by("Женя Коваль", :male) == "Женей Ковалем"
+  expect by("Анна Иванович Петрова", :female) == "Анной Иванович Петровой"
+}
