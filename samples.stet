@@ -4,3 +4,4 @@
 pub module
 
 pub const russian: Str = embed "samples/russian.txt"
+pub const polish: Str = embed "samples/polish.txt"
