@@ -250,3 +250,45 @@ test "a supplied form that can't be used is refused, and never ignored" {
   expect with_own("Иван Петров", [("Иван", "Ване"), ("ИВАН", "Ивану")]) fails :overlapping(_)
   expect with_own("Иван Петров", [("Иван Петров", "Ване")], ["Петров"]) fails :overlapping(_)
 }
+
+test "a name of any text is answered, and a flagged one is untouched" (
+  name: Text,
+  gender: Gender?,
+) {
+  answer = dative(Person { name, gender })
+  if answer is :flagged(_) { expect answer.text() == name }
+}
+
+const scraps: List<Text> = [
+  "Иван",
+  "Петров",
+  "а",
+  "А",
+  "ко",
+  "де",
+  " ",
+  " ",
+  "-",
+  ".",
+  ",",
+  "\u{301}",
+  "’",
+]
+
+fn assemble(picks: [u8]) -> Text { picks.map(pick => scraps[Int(pick) % scraps.size]).join("") }
+fn punctuation(text: Str) -> List<Char> { text.chars.filter(c => c is ' ' | '-' | '.' | ',') }
+
+test "declining never moves a space, a hyphen or a dot" (picks: List<u8>, gender: Gender?) {
+  name = assemble(picks)
+  expect punctuation(dative(Person { name, gender }).text()) == punctuation(name)
+}
+
+test "a supplied form is used, flagged or refused" (
+  before: [u8; 2],
+  part: [u8; 2],
+  after: [u8; 2],
+) {
+  name = assemble(before) + assemble(part) + assemble(after)
+  answer = with_own(name, [(assemble(part), "OWN")]) catch InvalidPart(_) { return }
+  expect answer is :flagged(_) or answer.text().contains("OWN")
+}
