@@ -103,10 +103,21 @@ pub fn decline(rules: Rules, person: Person, case: Case) -> Answer fails Error |
   // A flagged name comes back exactly as it was written.
   claim if succeeds and result is :flagged(_) { result.text() == person.name }
 
+  // An answer is only certain if no word needed a rule.
+  claim if succeeds and result is :declined(declined) and declined.confidence is :certain {
+    person.forms.has(case) or every piece in read_name(person, case, rules).pieces {
+      piece.own_form is not none or piece.kind is not :name or case is :nominative
+    }
+  }
+
+  // Any other form keeps the rules about gender.
+  claim if succeeds and result is :declined(declined) and declined.confidence is not :certain {
+    respects_gender(declined.text, read_name(person, case, rules), person, case, rules)
+  }
+
   if person.forms.get(case) is some(own) { return certain(own, person) }
 
-  var name = parts.read(person.name, rules)
-  own_forms.apply(edit name, case, person.part_forms, person.fixed_parts)
+  name = read_name(person, case, rules)
   if person.roles is some(roles) and roles.size != name.part_count {
     fail Error.wrong_role_count(name.part_count)
   }
@@ -119,13 +130,60 @@ pub fn decline(rules: Rules, person: Person, case: Case) -> Answer fails Error |
   infer(name, person, case, rules)
 }
 
+spec fn respects_gender(text: Str, name: Name, person: Person, case: Case, rules: Rules) -> Bool {
+  orders = orders_of(name, person, rules)
+  orders.size > 0
+    and every roles in orders { fits_order(text, roles, name, person.gender, case, rules) }
+}
+
+spec fn fits_order(
+  text: Str,
+  roles: List<Role>,
+  name: Name,
+  stated: Gender?,
+  case: Case,
+  rules: Rules,
+) -> Bool {
+  is_his = Reading { roles, gender: :male }.form(name, case, rules) == text
+  is_hers = Reading { roles, gender: :female }.form(name, case, rules) == text
+  says_male = name.pieces.any(piece => evidence.surely_says(piece, roles, :male, rules))
+  says_female = name.pieces.any(piece => evidence.surely_says(piece, roles, :female, rules))
+
+  match stated {
+    some(:male) => is_his
+    some(:female) => is_hers
+    // One gender gives the whole form, and so does each gender that any word surely points to. So
+    // if two words disagree and it makes a difference, no text fits.
+    none => (is_his or is_hers) and (is_his or not says_male) and (is_hers or not says_female)
+  }
+}
+
+fn read_name(person: Person, case: Case, rules: Rules) -> Name {
+  var name = parts.read(person.name, rules)
+  own_forms.apply(edit name, case, person.part_forms, person.fixed_parts)
+  name
+}
+
+fn orders_of(name: Name, person: Person, rules: Rules) -> List<List<Role>> {
+  if person.roles is some(roles) { [roles] } else { best_orders(name, person.gender, rules) }
+}
+
 fn infer(name: Name, person: Person, case: Case, rules: Rules) -> Answer {
-  orders: List<List<Role>> = if person.roles is some(roles) {
-    [roles]
-  } else {
-    best_orders(name, person.gender, rules)
+  claim match result {
+    :declined(declined) => declined.confidence is not :certain
+      and respects_gender(declined.text, name, person, case, rules)
+    :flagged(flagged) => flagged.text == person.name
   }
 
+  // A name is declined whenever all of its open readings give one form.
+  claim every text: Text {
+    spec possible = readings.possible(name, orders_of(name, person, rules), person.gender, rules)
+    if possible.size > 0 and possible.all(reading => reading.form(name, case, rules) == text) {
+      result is :declined(declined) and declined.text == text
+    }
+  }
+
+  orders = orders_of(name, person, rules)
   open = readings.possible(name, orders, person.gender, rules)
   if agreed_form(open, name, case, rules) is some(text) {
     is_guess = person.gender is none and open.any(reading => is_guessed(reading, name, case, rules))
@@ -153,6 +211,14 @@ fn certain(text: Str, person: Person) -> Answer {
 
 // Returns none unless every reading gives the same form.
 fn agreed_form(open: [Reading], name: Name, case: Case, rules: Rules) -> Text? {
+  claim if result is some(text) {
+    open.size > 0 and every reading in open { reading.form(name, case, rules) == text }
+  }
+
+  claim if result is none and open.size > 0 and open[0].form(name, case, rules) is some(text) {
+    any reading in open { reading.form(name, case, rules) != text }
+  }
+
   text = try (try open.first()).form(name, case, rules)
   if open[1..].all(reading => reading.form(name, case, rules) == text) { text } else { none }
 }

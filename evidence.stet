@@ -17,7 +17,16 @@ pub fn sign_of(piece: Piece, roles: [Role], rules: Rules) -> Sign? {
   if piece.own_form is none or sign.weight is :listed { sign } else { none }
 }
 
+pub spec fn surely_says(piece: Piece, roles: [Role], gender: Gender, rules: Rules) -> Bool {
+  sign_of(piece, roles, rules) is some(sign) and sign.gender == gender and sign.weight is not :usual
+}
+
 pub fn weigh(name: Name, roles: [Role], rules: Rules) -> Evidence {
+  // No word's sure evidence is lost, and none is made up.
+  claim every gender: Gender {
+    result.sure.has(gender) == name.pieces.any(piece => surely_says(piece, roles, gender, rules))
+  }
+
   var sure = Votes { male: false, female: false }, usual = Votes { male: false, female: false }
   for piece in name.pieces {
     sign = sign_of(piece, roles, rules) else continue

@@ -10,16 +10,32 @@ pub data Reading { roles: List<Role>, gender: Gender }
 
 // Lists the readings that the stated gender, or else the evidence, leaves open.
 pub fn possible(name: Name, orders: [List<Role>], stated: Gender?, rules: Rules) -> List<Reading> {
+  claim every roles in orders {
+    every gender: Gender {
+      if is_open(name, roles, gender, stated, rules) { result.has(Reading { roles, gender }) }
+    }
+  }
+
+  claim every reading in result {
+    orders.has(reading.roles) and is_open(name, reading.roles, reading.gender, stated, rules)
+  }
+
   var open = List<Reading>()
   for roles in orders {
-    found = evidence.weigh(name, roles, rules)
     for gender in Gender.all {
-      is_open = if stated is some(only) { gender == only } else { found.allows(gender) }
-      if is_open { open.push(Reading { roles, gender }) }
+      if is_open(name, roles, gender, stated, rules) { open.push(Reading { roles, gender }) }
     }
   }
 
   open
+}
+
+fn is_open(name: Name, roles: [Role], gender: Gender, stated: Gender?, rules: Rules) -> Bool {
+  if stated is some(only) {
+    gender == only
+  } else {
+    evidence.weigh(name, roles, rules).allows(gender)
+  }
 }
 
 pub fn Reading.with_other_gender(self) -> Reading {
@@ -28,9 +44,26 @@ pub fn Reading.with_other_gender(self) -> Reading {
 
 // Returns none if any word has no rule.
 pub fn Reading.form(self, name: Name, case: Case, rules: Rules) -> Text? {
+  // The form is the name's own punctuation around each word's form, under this one gender.
+  claim (result is not none) == name.pieces.all(piece => @word_form(piece, case, rules) is not none)
+  claim if result is some(text) {
+    text.bytes == name.pieces.flat_map(piece => @written(piece, case, rules)) + name.after.bytes
+  }
+
   name.write(piece => @piece_form(piece, case, rules))
 }
 
 fn Reading.piece_form(self, piece: Piece, case: Case, rules: Rules) -> Text? {
   piece.known_form(case) else rules.inflect(piece.word, try piece.role(@roles), @gender, case)
+}
+
+// Says what a word should become, apart from the code that works it out.
+spec fn Reading.word_form(self, piece: Piece, case: Case, rules: Rules) -> Text? {
+  if piece.own_form is not none { return piece.own_form }
+  if piece.kind is :initial | :particle or case is :nominative { return piece.word.text }
+  rules.inflect(piece.word, try @roles.get(try piece.part), @gender, case)
+}
+
+spec fn Reading.written(self, piece: Piece, case: Case, rules: Rules) -> [u8] {
+  piece.word.before.bytes + (@word_form(piece, case, rules) else "").bytes
 }
