@@ -165,6 +165,7 @@ fn read_name(person: Person, case: Case, rules: Rules) -> Name {
 }
 
 fn orders_of(name: Name, person: Person, rules: Rules) -> List<List<Role>> {
+  if name.pieces.is_empty() { return [] }
   if person.roles is some(roles) { [roles] } else { best_orders(name, person.gender, rules) }
 }
 

@@ -189,6 +189,7 @@ test "stated roles override the evidence, and needn't be one of the orders" {
 
 test "a name with too many parts, or none, is flagged" {
   expect reason_of(unaided(each("Иван Иван Иван Петров", "", " - "))) == :no_order
+  expect reason_of(inferred("", [])) == :no_order
 }
 
 test "a person's form of their whole name beats a conflict, a lack of rules and a missing case" {
