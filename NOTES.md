@@ -19,3 +19,19 @@
    for me. The name is flagged.
 5. A flagged name comes back exactly as I wrote it.
 6. Only the forms of words change. My spaces, hyphens and initials stay as they were.
+
+## Other rules that a user would notice
+- A single letter is an initial. So is any word with a dot after it, except that at the end of the
+  name it needs two letters or fewer, since that dot may be a full stop.
+- A particle only counts as one when another word follows it.
+- Any dash joins two words into one part, even with spaces around it. A comma says nothing about
+  the order.
+- A digit counts as a letter, so a word that ends in one usually has no rule.
+- A stress mark is kept in the stem, and lost if its letter is replaced. A listed name with forms
+  of its own is written as the rules spell it, in capitals or lower case if the original was.
+- е and ё are different letters, so rules list both spellings.
+- A word whose form the person supplies says nothing about their gender, unless it's a listed name.
+- Of the orders that fit equally well, those whose sure evidence conflicts, with itself or with the
+  stated gender, are dropped if any other is left.
+- A name with no words is flagged as `no_order`, in every case that the rules cover.
+- A case that the rules don't cover is no error if no word needs a rule.
