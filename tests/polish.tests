@@ -1,13 +1,17 @@
-import declension { Case, Gender, Rules }
+import declension { Answer, Case, Declined, Gender, Person, Rules, decline }
 
 import ../samples
 import ./paradigms { paradigm }
 
 fn forms(name: Str) -> Text { paradigm(Rules.parse(samples.polish), name, Case.all[1..]) }
 
-fn to(name: Str, gender: Gender? = none) -> Text {
-  paradigm(Rules.parse(samples.polish), name, [:dative], gender)
+fn form(name: Str, case: Case, gender: Gender? = none) -> Text {
+  paradigm(Rules.parse(samples.polish), name, [case], gender)
 }
+
+fn to(name: Str, gender: Gender? = none) -> Text { form(name, :dative, gender) }
+
+fn genitive(person: Person) -> Answer { decline(Rules.parse(samples.polish), person, :genitive) }
 
 test "Polish given names" {
   expect forms("Piotr") == "Piotra, Piotrowi, Piotra, Piotrem, Piotrze, Piotrze"
@@ -44,4 +48,54 @@ test "Polish names in doubt, and the same with a stated gender" {
   expect to("Jan Maria Rokita") == "conflicting_gender"
   expect to("Jan Maria Rokita", :male) == "Janowi Marii Rokicie"
   expect to("J. Nowak") == "unknown_gender"
+}
+
+test "a surname may come before two given names" {
+  name = "Kowalska Anna Maria"
+  expect genitive(Person { name }) == :declined(Declined {
+    text: "Kowalskiej Anny Marii",
+    confidence: :likely,
+    gender: :female,
+    roles: [:family, :given, :given],
+  })
+
+  expect form(name, :genitive, :female) == "Kowalskiej Anny Marii"
+  expect form(name, :dative) == "Kowalskiej Annie Marii"
+  expect form(name, :accusative) == "Kowalską Annę Marię"
+  expect form(name, :vocative) == "Kowalska Anno Mario"
+  expect form("Kowalska A. M.", :genitive) == "Kowalskiej A. M."
+  expect form("Kościuszko Tadeusz Andrzej", :genitive) == "Kościuszki Tadeusza Andrzeja"
+}
+
+test "two surnames may come before or after a given name" {
+  expect form("Maria Skłodowska Curie", :genitive) == "Marii Skłodowskiej Curie"
+  expect form("Nowak Kowalska Anna", :accusative) == "Nowak Kowalską Annę"
+}
+
+test "a surname may come after two given names, even if it's a given name too" {
+  expect form("Anna Maria Kowalska", :genitive) == "Anny Marii Kowalskiej"
+  expect form("Jan Piotr Nowak", :dative) == "Janowi Piotrowi Nowakowi"
+  expect form("Anna Maria Marek", :genitive) == "Anny Marii Marek"
+}
+
+test "a surname that conflicts with the two given names after it is flagged" {
+  name = "Kowalski Anna Maria"
+  expect genitive(Person { name }).text() == name
+  expect form(name, :genitive) == "conflicting_gender"
+  expect form(name, :genitive, :female) == "Kowalski Anny Marii"
+}
+
+test "three parts are flagged if equally good readings differ, unless the roles are stated" {
+  name = "Leon Jan Wróbel"
+  expect form(name, :genitive) == "unclear_roles"
+  expect genitive(Person { name, roles: [:given, :given, :family] }).text() == "Leona Jana Wróbla"
+}
+
+test "stated roles beat the order that fits best" {
+  person = Person { name: "Mariska Anna Marek", roles: [:given, :given, :family] }
+  expect genitive(person).text() == "Mariski Anny Marek"
+}
+
+test "a Polish name of four parts is flagged" {
+  expect form("Anna Maria Kowalska Nowak", :genitive) == "no_order"
 }
