@@ -1,0 +1,120 @@
+// Tries every Polish name of up to three parts that a few words can make, with the surnames after
+// the given names and before them.
+
+import declension { Answer, Case, Gender, Person, Role, Rules, decline }
+
+import ../samples
+
+const listed_names: List<Text> = ["Anna", "Ola", "Jan", "Paweł"]
+const given_names: List<Text> = listed_names + ["Oliwia", "Leon", "Zosia", "A."]
+
+const surnames: List<Text> = [
+  "Kowalska", "Kowalski", "Nowak", "Sowa", "Król", "Wróbel", "Kościuszko", "Curie", "Sowa-Górska",
+]
+
+// The words that are sure evidence of a gender, in their own roles.
+const mens: List<Text> = ["Jan", "Paweł", "Kowalski"]
+const womens: List<Text> = ["Anna", "Ola", "Kowalska", "Sowa-Górska"]
+
+data FullName { given: List<Text>, family: List<Text> }
+type Order = given_first | family_first
+
+fn full_names(given: [Text], family: [Text]) -> List<FullName> {
+  var names = List<FullName>()
+  for first in given {
+    for last in family {
+      names.push(FullName { given: [first], family: [last] })
+      for middle in given {
+        names.push(FullName { given: [first, middle], family: [last] })
+      }
+
+      for middle in family {
+        names.push(FullName { given: [first], family: [middle, last] })
+      }
+    }
+  }
+
+  names
+}
+
+fn FullName.written(self, order: Order) -> Text {
+  parts = if order is :given_first { @given + @family } else { @family + @given }
+  parts.join(" ")
+}
+
+fn FullName.roles(self, order: Order) -> List<Role> {
+  given = List.filled(@given.size, Role.given)
+  family = List.filled(@family.size, Role.family)
+  if order is :given_first { given + family } else { family + given }
+}
+
+// Returns none if the name is flagged.
+fn FullName.surname_in(self, answer: Answer, order: Order) -> Text? {
+  if answer is :flagged(_) { return none }
+  parts = answer.text().split(' ').list()
+  if order is :given_first {
+    parts[@given.size..].join(" ")
+  } else {
+    parts[..@family.size].join(" ")
+  }
+}
+
+test "with listed given names, a name is declined as if its roles were stated" {
+  rules = Rules.parse(samples.polish)
+  order = each(Order.all)
+  gender: Gender? = each(none, some(Gender.male), some(Gender.female))
+  for full in full_names(listed_names, surnames) {
+    name = full.written(order)
+    answer = decline(rules, Person { name, gender }, :genitive)
+    expected = decline(rules, Person { name, gender, roles: full.roles(order) }, :genitive)
+
+    // A surname in the middle may fit as well as a second given name.
+    if full.family.size == 2 and answer is :flagged(flag) and flag.reason is :unclear_roles {
+      expect flag.candidates.any(candidate => candidate.text == expected.text())
+    } else {
+      expect answer.text() == expected.text()
+    }
+  }
+}
+
+test "a surname has the same form before the given names as after them, unless it's flagged" {
+  rules = Rules.parse(samples.polish)
+  case = each(Case.genitive, Case.vocative)
+  gender: Gender? = each(none, some(Gender.male), some(Gender.female))
+  names = full_names(given_names, surnames)
+  var compared = 0
+  for full in names {
+    forms = Order.all.filter_map(order => {
+      full.surname_in(decline(rules, Person { name: full.written(order), gender }, case), order)
+    })
+
+    if forms is [last, first] {
+      expect (full, last) == (full, first)
+      compared += 1
+    }
+  }
+
+  expect compared > names.size / 3
+}
+
+test "a name whose parts disagree about gender is flagged in either order, if it matters" {
+  rules = Rules.parse(samples.polish)
+  case = each(Case.genitive, Case.vocative)
+  order = each(Order.all)
+  var conflicts = 0
+  for full in full_names(given_names, surnames) {
+    parts = full.given + full.family
+    if not (parts.any(part => mens.has(part)) and parts.any(part => womens.has(part))) { continue }
+
+    name = full.written(order)
+    his = decline(rules, Person { name, gender: :male, roles: full.roles(order) }, case)
+    hers = decline(rules, Person { name, gender: :female, roles: full.roles(order) }, case)
+    if his.text() == hers.text() { continue }
+
+    answer = decline(rules, Person { name }, case)
+    expect (answer is :flagged(_), answer.text()) == (true, name)
+    conflicts += 1
+  }
+
+  expect conflicts > 100
+}
