@@ -30,6 +30,9 @@ demo/main.stet is a longer example. `samples.russian` and `samples.polish` are r
 They have the regular patterns and some common names, and don't know where a word is stressed, so
 add lines for the names in your own data.
 
+The Polish rules read names of up to three parts. Three parts are two given names and a surname, or
+a given name and two surnames, and either the given names or the surnames may come first.
+
 ## What you pass
 The cases are `nominative`, `genitive`, `dative`, `accusative`, `instrumental`, `locative` (Russian's
 prepositional) and `vocative`. A `Person` needs only its `name`, and each other field overrides
@@ -104,7 +107,9 @@ matter, and `Rules.parse` refuses two that contradict each other, giving the lin
 capitals and stress marks, and each half of a hyphenated name is matched by itself.
 
 The roles come from the order that fits best. A part scores 3 as a sure whole name, 2 for a sure
-ending, and 1 for any other rule in that role.
+ending, and 1 for any other rule in that role. A name in an order that the rules don't list is read
+as the listed order that fits best, so its form can be wrong without a flag. List every order that
+your data has, or state the roles.
 
 ## What's proved
 These hold for any rules and any name, in every call that returns:

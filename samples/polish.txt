@@ -7,6 +7,9 @@ order family
 order given family
 order family given
 order given given family
+order family given given
+order given family family
+order family family given
 
 particles da de der di du van vel von
 
