@@ -99,3 +99,25 @@ test "stated roles beat the order that fits best" {
 test "a Polish name of four parts is flagged" {
   expect form("Anna Maria Kowalska Nowak", :genitive) == "no_order"
 }
+
+test "a woman's surname may be an adjective" {
+  expect form("Ewa Konieczna", :genitive) == "Ewy Koniecznej"
+  expect form("Ewa Konieczna", :accusative) == "Ewę Konieczną"
+  expect form("Ewa Konieczna", :vocative) == "Ewo Konieczna"
+  expect form("Anna Biała", :genitive) == "Anny Białej"
+  expect form("Biała Anna", :dative) == "Białej Annie"
+  expect form("Anna Cicha-Nowak", :locative) == "Annie Cichej-Nowak"
+}
+
+test "a feminine adjective is sure evidence of a woman" {
+  expect genitive(Person { name: "A. Wesoła" })
+    is :declined(Declined { text: "A. Wesołej", gender: some(:female), .. })
+  expect genitive(Person { name: "Jan Konieczna" }).text() == "Jan Konieczna"
+  expect form("Jan Konieczna", :genitive) == "conflicting_gender"
+}
+
+test "nouns that look like adjectives, and men's adjectives, keep their own forms" {
+  expect form("Anna Sarna", :genitive) == "Anny Sarny"
+  expect form("Anna Sowa", :accusative) == "Annę Sowę"
+  expect form("Jan Konieczny", :genitive) == "Jana Koniecznego"
+}
