@@ -121,3 +121,27 @@ test "nouns that look like adjectives, and men's adjectives, keep their own form
   expect form("Anna Sowa", :accusative) == "Annę Sowę"
   expect form("Jan Konieczny", :genitive) == "Jana Koniecznego"
 }
+
+// Every surname in -czna is an adjective, whatever letter comes before that.
+fn adjectives() -> List<Text> {
+  ["Biała", "Cicha", "Czarna", "Wesoła"]
+    + "aąbcćdeęfghijklłmnńoóprsśtuwyzźż".chars.map(letter => "Kon{letter}czna")
+}
+
+test "each adjective has a woman's forms wherever it stands, and settles her gender" {
+  rules = Rules.parse(samples.polish)
+  (before, after) = each(("", ""), ("A. ", ""), ("", " A. M."), ("A. Nowak ", ""), ("", "-Król A."))
+  for surname in adjectives() {
+    stem = surname.trim_suffix("a")
+    expected = ["ej", "ej", "ą", "ą", "ej", "a"].map(ending => "{before}{stem}{ending}{after}")
+    expect paradigm(rules, "{before}{surname}{after}", Case.all[1..]) == expected.join(", ")
+    expect paradigm(rules, "Jan {surname}", [:genitive]) == "conflicting_gender"
+  }
+}
+
+test "any other surname in -a is a noun, which men have too" {
+  surname = each("Sarna", "Mała", "Musiała", "Mucha", "Kocicha", "Smoła", "Niewesoła", "Szczęsna")
+  stem = surname.trim_suffix("a")
+  expect form("Anna {surname}", :genitive) == "Anny {stem}y"
+  expect form("Jan {surname}", :accusative) == "Jana {stem}ę"
+}

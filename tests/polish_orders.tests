@@ -10,11 +10,12 @@ const given_names: List<Text> = listed_names + ["Oliwia", "Leon", "Zosia", "A."]
 
 const surnames: List<Text> = [
   "Kowalska", "Kowalski", "Nowak", "Sowa", "Król", "Wróbel", "Kościuszko", "Curie", "Sowa-Górska",
+  "Konieczna", "Biała",
 ]
 
 // The words that are sure evidence of a gender, in their own roles.
 const mens: List<Text> = ["Jan", "Paweł", "Kowalski"]
-const womens: List<Text> = ["Anna", "Ola", "Kowalska", "Sowa-Górska"]
+const womens: List<Text> = ["Anna", "Ola", "Kowalska", "Sowa-Górska", "Konieczna", "Biała"]
 
 data FullName { given: List<Text>, family: List<Text> }
 type Order = given_first | family_first
