@@ -33,6 +33,14 @@ add lines for the names in your own data.
 The Polish rules read names of up to three parts. Three parts are two given names and a surname, or
 a given name and two surnames, and either the given names or the surnames may come first.
 
+Spelling can't always tell a Polish adjective from a noun (Czarna, Sarna). So the only women's
+surnames that decline as adjectives are those in -ska, -cka, -dzka and -czna, and Biała, Cicha,
+Czarna and Wesoła. Any other in -a declines as a noun, without a flag. For another adjective, add a
+line like this to the end of `samples.polish`, which is in its `[family]` section:
+```text
+female Mała : Małej Małej Małą Małą Małej Mała
+```
+
 ## What you pass
 The cases are `nominative`, `genitive`, `dative`, `accusative`, `instrumental`, `locative` (Russian's
 prepositional) and `vocative`. A `Person` needs only its `name`, and each other field overrides

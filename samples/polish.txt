@@ -78,6 +78,13 @@ male      -(ski|cki|dzki)
 female    -(sk|ck|dzk)a             : -iej -iej -ą -ą -iej -a
 either    -(ak|czyk|czuk|icz)
 
+# Other feminine adjectives. Most are spelled like nouns (Czarna, Sarna), so they have to be listed.
+female    -(czn)a                   : -ej -ej -ą -ą -ej -a
+female    Biała                     : Białej Białej Białą Białą Białej Biała
+female    Cicha                     : Cichej Cichej Cichą Cichą Cichej Cicha
+female    Czarna                    : Czarnej Czarnej Czarną Czarną Czarnej Czarna
+female    Wesoła                    : Wesołej Wesołej Wesołą Wesołą Wesołej Wesoła
+
 if male   -ko                       : -ki -ce -kę -ką -ce -ko
 if male   -ło                       : -ły -le -łę -łą -le -ło
 if male   -(r)o                     : -y -ze -ę -ą -ze -o

@@ -145,3 +145,9 @@ test "any other surname in -a is a noun, which men have too" {
   expect form("Anna {surname}", :genitive) == "Anny {stem}y"
   expect form("Jan {surname}", :accusative) == "Jana {stem}ę"
 }
+
+test "a user adds an adjective with the line that README.md shows" {
+  rules = Rules.parse(samples.polish + "female Mała : Małej Małej Małą Małą Małej Mała")
+  expect paradigm(rules, "Anna Mała", Case.all[1..])
+    == "Anny Małej, Annie Małej, Annę Małą, Anną Małą, Annie Małej, Anno Mała"
+}
