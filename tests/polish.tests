@@ -151,3 +151,24 @@ test "a user adds an adjective with the line that README.md shows" {
   expect paradigm(rules, "Anna Mała", Case.all[1..])
     == "Anny Małej, Annie Małej, Annę Małą, Anną Małą, Annie Małej, Anno Mała"
 }
+
+test "a surname that fits better as a given name isn't silently declined as one" {
+  expect form("Anna Oliwia Kowalska-Lech", :genitive, :female) == "Anny Oliwii Kowalskiej-Lech"
+  expect form("Kowalska-Lech Anna Oliwia", :genitive, :female) == "unclear_roles"
+  expect form("Oliwia Nikola Kowalska-Lech", :genitive, :female) == "unclear_roles"
+  expect form(each("Oliwia Kowalska-Lech", "Skłodowska Curie"), :genitive, :female)
+    == "unclear_roles"
+}
+
+test "a given name that looks like a surname doesn't hide the real one" {
+  expect form("Jan Izaak Wróbel", :genitive) == "Jana Izaaka Wróbla"
+  expect form(each("Wróbel Jan Izaak", "Izaak Jan Wróbel"), :genitive) == "unclear_roles"
+  expect form("Hugo Jan Kowalska", :genitive) == "conflicting_gender"
+}
+
+test "an unlisted given name is no reason to doubt a name" {
+  expect form("Leon A. Nowak", :genitive) == "Leona A. Nowaka"
+  expect form("Zosia Nowak Kowalska", :genitive) == "Zosi Nowak Kowalskiej"
+  expect genitive(Person { name: "Oliwia Anna Nowak" })
+    is :declined(Declined { text: "Oliwii Anny Nowak", roles: some([:given, :given, :family]), .. })
+}
