@@ -13,9 +13,16 @@ const surnames: List<Text> = [
   "Konieczna", "Biała",
 ]
 
+// These fit the other role as well as their own, or better.
+const odd_given_names: List<Text> = ["Izaak", "Hugo", "Mariska", "Anna-Biała"]
+const odd_surnames: List<Text> = ["Garcia", "Kowalska-Lech", "Nowak-Aleksander"]
+
 // The words that are sure evidence of a gender, in their own roles.
 const mens: List<Text> = ["Jan", "Paweł", "Kowalski"]
-const womens: List<Text> = ["Anna", "Ola", "Kowalska", "Sowa-Górska", "Konieczna", "Biała"]
+
+const womens: List<Text> = [
+  "Anna", "Ola", "Kowalska", "Sowa-Górska", "Konieczna", "Biała", "Kowalska-Lech",
+]
 
 data FullName { given: List<Text>, family: List<Text> }
 type Order = given_first | family_first
@@ -82,7 +89,7 @@ test "a surname has the same form before the given names as after them, unless i
   rules = Rules.parse(samples.polish)
   case = each(Case.genitive, Case.vocative)
   gender: Gender? = each(none, some(Gender.male), some(Gender.female))
-  names = full_names(given_names, surnames)
+  names = full_names(given_names + odd_given_names, surnames + odd_surnames + listed_names)
   var compared = 0
   for full in names {
     forms = Order.all.filter_map(order => {
@@ -103,7 +110,10 @@ test "a name whose parts disagree about gender is flagged in either order, if it
   case = each(Case.genitive, Case.vocative)
   order = each(Order.all)
   var conflicts = 0
-  for full in full_names(given_names, surnames) {
+
+  // No surname here is a listed given name, since "Jan Anna Maria" can't be told from "Marek Anna
+  // Maria". NOTES.md has that as an open question.
+  for full in full_names(given_names + odd_given_names, surnames + odd_surnames) {
     parts = full.given + full.family
     if not (parts.any(part => mens.has(part)) and parts.any(part => womens.has(part))) { continue }
 
