@@ -69,7 +69,8 @@ or a part that isn't in the name or has two forms in one case.
 `reason`:
 - `conflicting_gender`: the parts disagree, as in Иван Петрова.
 - `unknown_gender`: no part says, as in Саша Шмидт.
-- `unclear_roles`: several orders fit equally well. State the roles, or list fewer orders.
+- `unclear_roles`: several orders fit equally well, or `cautious` rules doubt the best one. State the
+  roles, list the given names, or list fewer orders.
 - `no_order`: no order has that many parts.
 - `no_rule`: a word has no rule. A name is never half declined.
 
@@ -81,6 +82,7 @@ gives the text of either kind of answer.
 cases genitive dative            # Each rule gives its forms in this order.
 order given family               # The orders that names may come in.
 order family given
+cautious                         # Optional. Flags more names whose roles are in doubt.
 particles фон де Бонч            # Words that never change, and take no place in an order.
 
 [given]                          # Or [patronymic], [family], or several: [given family].
@@ -118,6 +120,12 @@ The roles come from the order that fits best. A part scores 3 as a sure whole na
 ending, and 1 for any other rule in that role. A name in an order that the rules don't list is read
 as the listed order that fits best, so its form can be wrong without a flag. List every order that
 your data has, or state the roles.
+
+In a name of three parts, the best order can make a part a given name just because of where it
+stands, as with Wróbel in Wróbel Jan Izaak. Rules with the line `cautious`, as the Polish ones have,
+also try each part in the role that it looks like, and flag the name if that changes its form. A
+listed given name looks like one. Otherwise a part looks like a family name if it would show a gender
+as one, or scores more as one, or if another part leans further toward a given name.
 
 ## What's proved
 These hold for any rules and any name, in every call that returns:

@@ -8,7 +8,7 @@ import ./grammar
 import ./own_forms
 import ./parts { Name }
 import ./readings { Reading }
-import ./roles { best_orders }
+import ./roles { open_orders }
 import ./rules as rulebook
 
 pub type Case = grammar.Case
@@ -131,7 +131,7 @@ pub fn decline(rules: Rules, person: Person, case: Case) -> Answer fails Error |
 }
 
 spec fn respects_gender(text: Str, name: Name, person: Person, case: Case, rules: Rules) -> Bool {
-  orders = orders_of(name, person, rules)
+  orders = orders_of(name, person, case, rules)
   orders.size > 0
     and every roles in orders { fits_order(text, roles, name, person.gender, case, rules) }
 }
@@ -164,9 +164,9 @@ fn read_name(person: Person, case: Case, rules: Rules) -> Name {
   name
 }
 
-fn orders_of(name: Name, person: Person, rules: Rules) -> List<List<Role>> {
+fn orders_of(name: Name, person: Person, case: Case, rules: Rules) -> List<List<Role>> {
   if name.pieces.is_empty() { return [] }
-  if person.roles is some(roles) { [roles] } else { best_orders(name, person.gender, rules) }
+  if person.roles is some(roles) { [roles] } else { open_orders(name, person.gender, case, rules) }
 }
 
 fn infer(name: Name, person: Person, case: Case, rules: Rules) -> Answer {
@@ -178,13 +178,14 @@ fn infer(name: Name, person: Person, case: Case, rules: Rules) -> Answer {
 
   // A name is declined whenever all of its open readings give one form.
   claim every text: Text {
-    spec possible = readings.possible(name, orders_of(name, person, rules), person.gender, rules)
+    spec possible =
+      readings.possible(name, orders_of(name, person, case, rules), person.gender, rules)
     if possible.size > 0 and possible.all(reading => reading.form(name, case, rules) == text) {
       result is :declined(declined) and declined.text == text
     }
   }
 
-  orders = orders_of(name, person, rules)
+  orders = orders_of(name, person, case, rules)
   open = readings.possible(name, orders, person.gender, rules)
   if agreed_form(open, name, case, rules) is some(text) {
     is_guess = person.gender is none and open.any(reading => is_guessed(reading, name, case, rules))

@@ -57,6 +57,8 @@ fn Evidence.deciding(self) -> Votes {
   if @sure.male or @sure.female { @sure } else { @usual }
 }
 
+pub fn Evidence.points_to(self, gender: Gender) -> Bool { @deciding().has(gender) }
+
 pub fn Evidence.conflicts(self) -> Bool { @deciding().male and @deciding().female }
 
 // Both genders are possible when the evidence conflicts, and when there's none.

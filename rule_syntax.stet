@@ -32,6 +32,11 @@ fn Rules.read_line(edit self, line: Str, edit section: List<Role>) {
   if first == "order" { return @add_order(read_roles(fields[1..])) }
   if first == "particles" { return @particles.extend(fields[1..].map(name_key)) }
 
+  if fields == ["cautious"] {
+    @is_cautious = true
+    return
+  }
+
   if first.starts_with("[") {
     section = read_section(unicode.trim(line))
     return

@@ -10,6 +10,8 @@ import ./words { Word }
 pub type Rules {
   cases: List<Case> = [],
   orders: List<List<Role>> = [],
+  // True if each part is also tried in the role that it looks like, whatever the orders say.
+  internal readonly is_cautious: Bool = false,
   particles: Set<Text> = Set(),
   entries: Map<Pattern, Entry> = Map(),
   // In letters. No longer ending is looked up.

@@ -10,6 +10,7 @@ order given given family
 order family given given
 order given family family
 order family family given
+cautious
 
 particles da de der di du van vel von
 

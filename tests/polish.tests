@@ -166,6 +166,22 @@ test "a given name that looks like a surname doesn't hide the real one" {
   expect form("Hugo Jan Kowalska", :genitive) == "conflicting_gender"
 }
 
+test "a surname that's made of given names doesn't take its form from its place" {
+  expect form("Nowak Wanda-Aleksander Jan", :genitive, :male) == "Nowaka Wandy-Aleksandra Jana"
+  expect form("Jan Nowak Wanda-Aleksander", :genitive, :male) == "unclear_roles"
+}
+
+test "a pet name beside a surer given name may be a surname, until it's listed" {
+  expect form(each("Zosia Anna Kowalska", "Garcia Anna Mariska"), :genitive) == "unclear_roles"
+  rules = Rules.parse(samples.polish + "[given]\nfemale Zosia")
+  expect paradigm(rules, "Zosia Anna Kowalska", [:genitive]) == "Zosi Anny Kowalskiej"
+}
+
+test "rules that aren't cautious go by the best order alone" {
+  rules = Rules.parse(samples.polish.replace("\ncautious", "\n"))
+  expect paradigm(rules, "Wróbel Jan Izaak", [:genitive]) == "Wróbela Jana Izaaka"
+}
+
 test "an unlisted given name is no reason to doubt a name" {
   expect form("Leon A. Nowak", :genitive) == "Leona A. Nowaka"
   expect form("Zosia Nowak Kowalska", :genitive) == "Zosi Nowak Kowalskiej"
