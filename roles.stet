@@ -18,15 +18,17 @@ pub fn open_orders(name: Name, stated: Gender?, case: Case, rules: Rules) -> Lis
     role = natural_role(name, part, rules)
     if best.any(order => order[part] == role or order[part] is :patronymic) { continue }
 
-    for reading in readings.possible(name, best, stated, rules) {
+    possible = readings.possible(name, best, stated, rules)
+    for reading in possible {
       var rival = copy reading
       rival.roles[part] = role
 
       changes_form = rival.form(name, case, rules) != reading.form(name, case, rules)
 
-      // A surname that's also a listed given name, such as Marek, says nothing about gender.
+      // This leaves out a surname that's tried as a given name, or Anna Maria Marek would conflict.
       changes_gender = stated is none
         and role is :family
+        and not possible.has(reading.with_other_gender())
         and evidence.weigh(name, rival.roles, rules).points_to(reading.gender.other())
 
       if changes_form or changes_gender { open.push_unique(rival.roles) }

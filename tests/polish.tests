@@ -177,6 +177,12 @@ test "a pet name beside a surer given name may be a surname, until it's listed" 
   expect paradigm(rules, "Zosia Anna Kowalska", [:genitive]) == "Zosi Anny Kowalskiej"
 }
 
+test "a conflict that's already found gets no further candidates" {
+  answer = genitive(Person { name: "Kowalski A. Maria" })
+  expect answer is :flagged(flag)
+    and flag.candidates.map(it => it.text) == ["Kowalskiego A. Marii", "Kowalski A. Marii"]
+}
+
 test "rules that aren't cautious go by the best order alone" {
   rules = Rules.parse(samples.polish.replace("\ncautious", "\n"))
   expect paradigm(rules, "Wróbel Jan Izaak", [:genitive]) == "Wróbela Jana Izaaka"
