@@ -1,26 +1,31 @@
 # Notes
 
 ## Open questions about the spec
-- **Is a mere tendency "evidence" that can conflict?** Most given names in -а are women's, but
-  Мустафа Иванов is a man. We let the rules' author choose. A rule is sure unless it's marked
-  `usually`, and a `usually` rule gives way to a sure one, with the answer marked as guessed. Sure
-  rules that disagree are a conflict, however many are on each side.
-- **What if there's no evidence at all, and the forms would differ?** The spec only speaks of a
-  conflict. We flag that too, with a reason of its own, and assume no gender.
-- **What if a person supplies the form of one part, and another part is in doubt?** The whole name
-  comes back unchanged and flagged, since a name that's half declined is wrong in any sentence. A
-  form of the whole name always wins.
+- **Should gender break a tie when a Polish surname is also a listed given name?** Today it does, so
+  Anna Maria Marek and Marek Anna Maria are declined as a woman's. But then a name whose parts do
+  disagree isn't flagged if an equally good reading has no conflict. Jan Anna Maria is read as Ms
+  Jan, and Anna Kowalski Lech as a man called Lech. That's an exception to rule 4, and closing it
+  would flag every Anna Maria Marek too.
+- **Does rule 7 have to cover two hyphenated parts that each join a given name to a surname?** With
+  no gender stated, A. Anna-Nowak Jan-Nowak is a woman and Anna-Nowak Jan-Nowak A. is a man. Such
+  names are the only exceptions that we know of.
 
 ## Rules that must always hold
 1. If I've said how my name is written in a case, it's written that way.
 2. If I've stated my gender, my name is never declined under the other one.
 3. My name is never declined partly as a man's and partly as a woman's.
 4. If the parts of my name disagree about my gender, and it makes a difference, nobody picks one
-   for me. The name is flagged.
+   for me. The name is flagged, whichever of the listed orders it's in.
 5. A flagged name comes back exactly as I wrote it.
 6. Only the forms of words change. My spaces, hyphens and initials stay as they were.
+7. With the Polish starter rules, my surname gets the same form whether I write it before or after
+   my given names, in a name of up to three parts, unless the name is flagged.
 
 ## Other rules that a user would notice
+- A `usually` rule gives way to a sure one, and the answer is `guessed`. Sure rules that disagree are
+  a conflict, however many are on each side.
+- A name with no evidence of gender is flagged if the forms would differ.
+- A supplied form of one word doesn't stop the name being flagged for doubt about another.
 - A single letter is an initial. So is any word with a dot after it, except that at the end of the
   name it needs two letters or fewer, since that dot may be a full stop.
 - A particle only counts as one when another word follows it.
@@ -31,7 +36,10 @@
   of its own is written as the rules spell it, in capitals or lower case if the original was.
 - е and ё are different letters, so rules list both spellings.
 - A word whose form the person supplies says nothing about their gender, unless it's a listed name.
+  Biała, Cicha, Czarna and Wesoła are listed, so a man who supplies one also has to state his gender.
 - Of the orders that fit equally well, those whose sure evidence conflicts, with itself or with the
   stated gender, are dropped if any other is left.
+- With the Polish rules, an unlisted name in -cia, -sia or -zia beside a listed given name or an
+  initial may be a surname such as Garcia, so Zosia Anna Kowalska is flagged where that matters.
 - A name with no words is flagged as `no_order`, in every case that the rules cover.
 - A case that the rules don't cover is no error if no word needs a rule.
