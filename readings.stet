@@ -20,6 +20,19 @@ pub fn possible(name: Name, orders: [List<Role>], stated: Gender?, rules: Rules)
     orders.has(reading.roles) and is_open(name, reading.roles, reading.gender, stated, rules)
   }
 
+  // Every order is open under some gender, and under each that's stated or surely pointed to.
+  claim every roles in orders {
+    spec is_his = result.has(Reading { roles, gender: :male })
+    spec is_hers = result.has(Reading { roles, gender: :female })
+    spec says_male = name.pieces.any(piece => evidence.surely_says(piece, roles, :male, rules))
+    spec says_female = name.pieces.any(piece => evidence.surely_says(piece, roles, :female, rules))
+    match stated {
+      some(:male) => is_his
+      some(:female) => is_hers
+      none => (is_his or is_hers) and (is_his or not says_male) and (is_hers or not says_female)
+    }
+  }
+
   var open = List<Reading>()
   for roles in orders {
     for gender in Gender.all {
