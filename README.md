@@ -119,7 +119,8 @@ capitals and stress marks, and each half of a hyphenated name is matched by itse
 The roles come from the order that fits best. A part scores 3 as a sure whole name, 2 for a sure
 ending, and 1 for any other rule in that role. A name in an order that the rules don't list is read
 as the listed order that fits best, so its form can be wrong without a flag. List every order that
-your data has, or state the roles.
+your data has, or state the roles. A form can also be wrong if the family name is the only listed
+given name in it, as in Oliwia Nikola Marek, so list the given names that your data has.
 
 In a name of three parts, the best order can make a part a given name just because of where it
 stands, as with Wróbel in Wróbel Jan Izaak. Rules with the line `cautious`, as the Polish ones have,
@@ -145,4 +146,6 @@ The proofs take the words, the roles and each word's rule as they were found. Th
 reading rules, splitting a name, matching a word to a rule or to a supplied part, choosing the order,
 weighing `usually` rules, `likely` against `guessed`, a flag's reason and candidates, and the sample
 rules. The tests include a comparison with a plain model on every name of up to three words from a
-small vocabulary. Indexes are checked at run time.
+small vocabulary. That a Polish surname has one form before and after the given names, and that a
+conflict is flagged in either order, is only tested, in the same exhaustive way. NOTES.md has the
+known exceptions. Indexes are checked at run time.
