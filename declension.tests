@@ -293,3 +293,9 @@ test "a supplied form is used, flagged or refused" (
   answer = with_own(name, [(assemble(part), "OWN")]) catch InvalidPart(_) { return }
   expect answer is :flagged(_) or answer.text().contains("OWN")
 }
+
+test "an ending doesn't replace a space or a hyphen that's in its last letter's grapheme" {
+  rules = Rules.parse("cases dative\norder given\n[given]\neither -\u{d4e} : -у\neither - : fixed")
+  name = each("Иван\u{d4e} ", "Иван\u{d4e}-")
+  expect decline(rules, Person { name }, :dative).text() == name
+}

@@ -18,10 +18,53 @@ pub data Piece {
 
 pub data Name { pieces: List<Piece>, after: Text, part_count: Int }
 
+pub spec fn Name.spelled(self) -> [u8] {
+  @pieces.flat_map(piece => piece.word.spelled()) + @after.bytes
+}
+
+// One letter is an initial, and so is a word with a dot after it, unless that may be a full stop.
+spec fn Name.has_initial_at(self, at: Int) -> Bool {
+  letters = @pieces[at].word.starts.size
+  if at + 1 < @pieces.size {
+    letters == 1 or @pieces[at + 1].word.before.starts_with(".")
+  } else {
+    letters == 1 or (letters <= 2 and @after.starts_with("."))
+  }
+}
+
 pub fn read(text: Str, rules: Rules) -> Name {
+  // No text is lost, added or moved.
+  claim result.spelled() == text.bytes
+  claim every piece in result.pieces { piece.own_form is none }
+
+  // A listed word before another is a particle. Any other is a name, unless it's an initial.
+  claim every at, piece in result.pieces {
+    if rules.is_particle(piece.word) and at + 1 < result.pieces.size {
+      piece.kind is :particle
+    } else {
+      piece.kind == if result.has_initial_at(at) { Kind.initial } else { Kind.name }
+    }
+  }
+
+  // Every word but a particle is in one of the parts.
+  claim every piece in result.pieces {
+    if piece.part is some(part) { 0 <= part < result.part_count } else { piece.kind is :particle }
+  }
+
   spelling = words.split(text)
   var pieces = List<Piece>(), part_count = 0, is_in_part = false
   for at, word in spelling.words {
+    invariant pieces.size == at and part_count >= (if is_in_part { 1 } else { 0 })
+    invariant every done, piece in pieces {
+      gap = spelling.words.get(done + 1)?.before
+      piece.word == spelling.words[done]
+        and piece.kind == kind_of(piece.word, gap, spelling.after, rules)
+    }
+
+    invariant every piece in pieces {
+      if piece.part is some(part) { 0 <= part < part_count } else { piece.kind is :particle }
+    }
+
     if not word.follows_hyphen() { is_in_part = false }
     kind = kind_of(word, spelling.words.get(at + 1)?.before, spelling.after, rules)
     if kind is not :particle and not is_in_part {

@@ -16,9 +16,17 @@ pub data Word {
 // `after` is whatever follows the last word.
 pub data Spelling { words: List<Word>, after: Text }
 
+pub spec fn Word.spelled(self) -> [u8] { @before.bytes + @text.bytes }
+
 pub fn split(name: Str) -> Spelling {
-  var words = List<Word>(), gap = ""
-  for grapheme in unicode.graphemes(name) {
+  // No text is lost, added or moved.
+  claim result.words.flat_map(word => word.spelled()) + result.after.bytes == name.bytes
+
+  var words = List<Word>(), gap = "", graphemes = unicode.graphemes(name)
+  while graphemes.next() is some(grapheme) {
+    invariant words.flat_map(word => word.spelled()) + gap.bytes + graphemes.rest.bytes
+      == name.bytes
+
     letter = letter_of(grapheme) else {
       gap.add(grapheme)
       continue
@@ -35,7 +43,8 @@ pub fn split(name: Str) -> Spelling {
     gap = ""
   }
 
-  Spelling { words, after: gap }
+  // Nothing should be left, but `graphemes` doesn't promise that.
+  Spelling { words, after: gap + graphemes.rest }
 }
 
 // Returns none unless the text is one word, with nothing around it.
@@ -46,9 +55,19 @@ pub fn key_of_word(text: Str) -> Text? {
 
 // A digit counts as a letter, so that "Ива0нов" isn't taken for two names.
 fn letter_of(grapheme: Str) -> Char? {
+  // A few Indic letters take whatever follows them into their grapheme. If that were part of a
+  // word, a new ending could replace someone's space or hyphen.
+  var joined = grapheme
+  _ = joined.next_char()
+  if joined.chars.any(is_separator) { return none }
+
   base = try unicode.nfc(grapheme).chars.first()
   if is_apostrophe(base) or not (unicode.is_letter(base) or base.is_digit()) { return none }
   unicode.lower_char(base)
+}
+
+fn is_separator(c: Char) -> Bool {
+  c.is_space() or unicode.category(c) is :dash_punctuation | :other_punctuation
 }
 
 fn is_apostrophe(c: Char) -> Bool { c is '\'' | '’' | 'ʼ' }

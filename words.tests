@@ -50,3 +50,32 @@ test "splitting loses nothing among marks and punctuation" (picks: List<u8>) {
   expect joined(spelling) == name
   expect spelling.words.all(found => found.key.char_count() == found.letter_count())
 }
+
+fn all_chars() -> List<Char> {
+  var chars = List<Char>()
+  for code in 0..=0x10ffff {
+    if Char.of(u32(code)) is some(c) and unicode.category(c) is not :unassigned | :private_use {
+      chars.push(c)
+    }
+  }
+
+  chars
+}
+
+// Only a word's text is ever rewritten, so a space or a hyphen is safe if it's never in one.
+test "every space and dash in Unicode ends a word" {
+  marks = all_chars().filter(c => c.is_space() or unicode.category(c) is :dash_punctuation)
+  expect marks.size > 40
+  for mark in marks {
+    expect split("Ан{mark}на").words.map(found => found.text) == ["Ан", "на"]
+  }
+}
+
+test "no character takes the space, hyphen or dot beside it into a word" {
+  greedy = all_chars().filter(c => {
+    split("а{c} {c}б{c}-{c}в{c}.{c}").words
+      .any(found => " -.".bytes.any(mark => found.text.has(mark)))
+  })
+
+  expect greedy.map(c => Int(c).hex(4)) == []
+}
