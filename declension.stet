@@ -159,6 +159,17 @@ spec fn fits_order(
 }
 
 fn read_name(person: Person, case: Case, rules: Rules) -> Name {
+  // It's the name as it was written, with each form that the person supplied and no others.
+  claim if succeeds {
+    own_forms.is_applied(
+      result,
+      parts.read(person.name, rules),
+      case,
+      person.part_forms,
+      person.fixed_parts,
+    )
+  }
+
   var name = parts.read(person.name, rules)
   own_forms.apply(edit name, case, person.part_forms, person.fixed_parts)
   name

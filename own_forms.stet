@@ -20,23 +20,176 @@ InvalidPart is Shown {
   }
 }
 
-pub fn apply(edit name: Name, case: Case, forms: [PartForm], fixed: [Text]) fails InvalidPart {
-  for supplied in forms {
-    for (from, to) in find(name, supplied.part) {
-      if supplied.case != case { continue }
+spec fn word_count(part: Str) -> Int { words.split(part).words.size }
 
-      // The form stands for all of these words, and for the spaces or hyphens between them.
-      for at in from..to {
-        supply(edit name.pieces[at], if at == from { supplied.form[..] } else { "" }, supplied.part)
-        if at > from { name.pieces[at].word.before = "" }
+// True if the name's words from this one on are the part's words.
+pub spec fn stands_at(part: Str, name: Name, from: Int) -> Bool {
+  wanted = words.split(part).words
+  wanted.size > 0
+    and 0 <= from <= name.pieces.size - wanted.size
+    and every at, word in wanted { name.pieces[from + at].word.key == word.key }
+}
+
+pub spec fn is_in(part: Str, name: Name) -> Bool {
+  any from in 0..name.pieces.size { stands_at(part, name, from) }
+}
+
+// True if the word at `at` is the part's first word, or a later one, somewhere that it stands.
+spec fn covers(part: Str, name: Name, at: Int) -> Bool {
+  stands_at(part, name, at) or continues(part, name, at)
+}
+
+spec fn continues(part: Str, name: Name, at: Int) -> Bool {
+  any from in 0..at { stands_at(part, name, from) and at < from + word_count(part) }
+}
+
+// True if the form takes the place of the part, wherever that stands in the original name.
+spec fn has_form(name: Name, original: Name, supplied: PartForm) -> Bool {
+  every at, piece in name.pieces {
+    (if stands_at(supplied.part, original, at) { piece.own_form == supplied.form })
+      and (if continues(supplied.part, original, at) {
+        piece.own_form == "" and piece.word.before == ""
+      })
+  }
+}
+
+spec fn has_fixed(name: Name, original: Name, part: Str) -> Bool {
+  every at, piece in name.pieces {
+    if covers(part, original, at) { piece.own_form == piece.word.text }
+  }
+}
+
+// True if they differ only in their supplied forms, and in the text between words.
+spec fn has_same_words(name: Name, original: Name) -> Bool {
+  name.after == original.after
+    and name.part_count == original.part_count
+    and name.pieces.size == original.pieces.size
+    and every at, piece in name.pieces {
+      was = original.pieces[at]
+      piece.kind == was.kind
+        and piece.part == was.part
+        and piece.word.text == was.word.text
+        and piece.word.key == was.word.key
+        and piece.word.starts == was.word.starts
+    }
+}
+
+// True if `name` is `original` with all that the person asked for in this case, and nothing else.
+pub spec fn is_applied(
+  name: Name,
+  original: Name,
+  case: Case,
+  forms: [PartForm],
+  fixed: [Text],
+) -> Bool {
+  has_same_words(name, original)
+    and every supplied in forms {
+      if supplied.case == case { has_form(name, original, supplied) }
+    }
+    and every part in fixed { has_fixed(name, original, part) }
+    and every at, piece in name.pieces {
+      piece.own_form == original.pieces[at].own_form
+        or any supplied in forms {
+          supplied.case == case and covers(supplied.part, original, at)
+        }
+        or any part in fixed { covers(part, original, at) }
+    }
+    and every at, piece in name.pieces {
+      piece.word.before == original.pieces[at].word.before or any supplied in forms {
+        supplied.case == case and continues(supplied.part, original, at)
       }
+    }
+}
+
+pub fn apply(edit name: Name, case: Case, forms: [PartForm], fixed: [Text]) fails InvalidPart {
+  claim if succeeds { is_applied(name, old name, case, forms, fixed) }
+  claim if forms.is_empty() and fixed.is_empty() { succeeds }
+
+  // A part that isn't in the name is never ignored.
+  claim if succeeds {
+    every supplied in forms { is_in(supplied.part, old name) }
+      and every part in fixed { is_in(part, old name) }
+  }
+
+  for done, supplied in forms {
+    invariant is_applied(name, old name, case, forms[..done], [])
+
+    places = find(name, supplied.part)
+    prove every (from, to) in places {
+      stands_at(supplied.part, old name, from) and to == from + word_count(supplied.part)
+    }
+
+    prove every at in 0..name.pieces.size {
+      if places.any(place => place.0 < at < place.1) { continues(supplied.part, old name, at) }
+    }
+
+    prove every at in 0..name.pieces.size {
+      if places.any(place => place.0 == at and at < place.1) {
+        stands_at(supplied.part, old name, at)
+      }
+    }
+
+    if supplied.case == case { replace_part(edit name, places, supplied) }
+  }
+
+  for done, part in fixed {
+    invariant is_applied(name, old name, case, forms, fixed[..done])
+
+    places = find(name, part)
+    prove every (from, to) in places {
+      stands_at(part, old name, from) and to == from + word_count(part)
+    }
+
+    prove every at in 0..name.pieces.size {
+      if places.any(place => place.0 <= at < place.1) { covers(part, old name, at) }
+    }
+
+    fix_part(edit name, places, part)
+  }
+}
+
+// The form stands for all of the part's words, and for the spaces or hyphens between them.
+fn replace_part(edit name: Name, places: [(Int, Int)], supplied: PartForm) {
+  claim has_same_words(name, old name)
+  claim if succeeds {
+    every at, piece in name.pieces {
+      was = (old name).pieces[at]
+      is_first = places.any(place => place.0 == at and at < place.1)
+      is_later = places.any(place => place.0 < at < place.1)
+      (if is_first { piece.own_form == supplied.form })
+        and (if is_later {
+          piece.own_form == "" and piece.word.before == ""
+        } else {
+          piece.word.before == was.word.before
+        })
+        and (if was.own_form is not none or not (is_first or is_later) {
+          piece.own_form == was.own_form
+        })
     }
   }
 
-  for part in fixed {
-    for (from, to) in find(name, part) {
-      for edit piece in name.pieces[from..to] { supply(edit piece, piece.word.text, part) }
+  for (from, to) in places {
+    for at in from..to {
+      supply(edit name.pieces[at], if at == from { supplied.form[..] } else { "" }, supplied.part)
+      if at > from { name.pieces[at].word.before = "" }
     }
+  }
+}
+
+fn fix_part(edit name: Name, places: [(Int, Int)], part: Str) {
+  claim has_same_words(name, old name)
+  claim if succeeds {
+    every at, piece in name.pieces {
+      was = (old name).pieces[at]
+      is_fixed = places.any(place => place.0 <= at < place.1)
+      piece.word.before == was.word.before
+        and (if is_fixed { piece.own_form == piece.word.text })
+        and (if was.own_form is not none or not is_fixed { piece.own_form == was.own_form })
+    }
+  }
+
+  for (from, to) in places {
+    for edit piece in name.pieces[from..to] { supply(edit piece, piece.word.text, part) }
   }
 }
 
@@ -47,6 +200,21 @@ fn supply(edit piece: Piece, form: Str, part: Str) {
 
 // Lists each range of pieces that spells the part.
 fn find(name: Name, part: Str) -> List<(Int, Int)> {
+  claim if succeeds { result.size > 0 }
+  claim if succeeds {
+    every (from, to) in result {
+      stands_at(part, name, from) and to == from + words.split(part).words.size
+    }
+  }
+
+  claim if succeeds {
+    every from in 0..name.pieces.size {
+      if stands_at(part, name, from) {
+        any range in result { range.0 == from }
+      }
+    }
+  }
+
   wanted = words.split(part)
   size = wanted.words.size
   var ranges = List<(Int, Int)>()
@@ -63,6 +231,9 @@ fn find(name: Name, part: Str) -> List<(Int, Int)> {
 }
 
 fn spells(pieces: [Piece], wanted: [Word]) -> Bool {
+  require pieces.size == wanted.size
+  claim result == every at, word in wanted { pieces[at].word.key == word.key }
+
   for at, word in wanted {
     if pieces[at].word.key != word.key { return false }
   }
