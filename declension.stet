@@ -103,11 +103,25 @@ pub fn decline(rules: Rules, person: Person, case: Case) -> Answer fails Error |
   // A flagged name comes back exactly as it was written.
   claim if succeeds and result is :flagged(_) { result.text() == person.name }
 
-  // An answer is only certain if no word needed a rule.
-  claim if succeeds and result is :declined(declined) and declined.confidence is :certain {
-    person.forms.has(case) or every piece in read_name(person, case, rules).pieces {
-      piece.own_form is not none or piece.kind is not :name or case is :nominative
+  // Without one, an answer is certain exactly when no word needs a rule. It's then the name with
+  // the supplied forms in it, and nothing else changed.
+  claim if succeeds and not person.forms.has(case) {
+    spec read = read_name(person, case, rules)
+    if read.needs_no_rule(case) {
+      result is :declined(declined)
+        and declined.confidence is :certain
+        and declined.text.bytes == read.as_supplied()
+    } else {
+      result is not :declined(Declined { confidence: :certain, .. })
     }
+  }
+
+  // A name in the nominative is never changed, except by the person.
+  claim if succeeds
+      and case is :nominative
+      and not person.forms.has(case)
+      and person.part_forms.is_empty() {
+    result.text() == person.name
   }
 
   // Any other form keeps the rules about gender.
@@ -122,10 +136,7 @@ pub fn decline(rules: Rules, person: Person, case: Case) -> Answer fails Error |
     fail Error.wrong_role_count(name.part_count)
   }
 
-  if name.pieces.size > 0 and name.write(piece => piece.known_form(case)) is some(text) {
-    return certain(text, person)
-  }
-
+  if name.known_form(case) is some(text) { return certain(text, person) }
   if not rules.has_case(case) { fail Error.unsupported_case(case) }
   infer(name, person, case, rules)
 }
@@ -170,8 +181,24 @@ fn read_name(person: Person, case: Case, rules: Rules) -> Name {
     )
   }
 
+  claim if succeeds and person.part_forms.is_empty() { result.as_supplied() == person.name.bytes }
+
   var name = parts.read(person.name, rules)
+  spec original = name
   own_forms.apply(edit name, case, person.part_forms, person.fixed_parts)
+  prove if person.part_forms.is_empty() { name.as_supplied() == original.spelled() } by {
+    prove every at, piece in name.pieces {
+      piece.as_supplied() == original.pieces[at].word.spelled()
+    }
+
+    flat_map_same(
+      name.pieces,
+      piece => piece.as_supplied(),
+      original.pieces,
+      piece => piece.word.spelled(),
+    )
+  }
+
   name
 }
 

@@ -22,6 +22,15 @@ pub spec fn Name.spelled(self) -> [u8] {
   @pieces.flat_map(piece => piece.word.spelled()) + @after.bytes
 }
 
+// The name with the forms that the person supplied, and every other word as it was.
+pub spec fn Name.as_supplied(self) -> [u8] {
+  @pieces.flat_map(piece => piece.as_supplied()) + @after.bytes
+}
+
+pub spec fn Piece.as_supplied(self) -> [u8] {
+  @word.before.bytes + (@own_form else @word.text).bytes
+}
+
 // One letter is an initial, and so is a word with a dot after it, unless that may be a full stop.
 spec fn Name.has_initial_at(self, at: Int) -> Bool {
   letters = @pieces[at].word.starts.size
@@ -98,6 +107,20 @@ pub fn Piece.role(self, roles: [Role]) -> Role? { roles[try @part] }
 pub fn Piece.known_form(self, case: Case) -> Text? {
   if @own_form is some(form) { return form }
   if @kind is not :name or case is :nominative { @word.text } else { none }
+}
+
+// Returns the whole name's form if it takes no rule to know it.
+pub fn Name.known_form(self, case: Case) -> Text? {
+  claim (result is not none) == @needs_no_rule(case)
+  claim if result is some(text) { text.bytes == @as_supplied() }
+
+  if @pieces.is_empty() { none } else { @write(piece => piece.known_form(case)) }
+}
+
+pub spec fn Name.needs_no_rule(self, case: Case) -> Bool {
+  @pieces.size > 0 and every piece in @pieces {
+    piece.own_form is not none or piece.kind is not :name or case is :nominative
+  }
 }
 
 // Puts the name back together. Returns none if any word has no form, since half a declension is
