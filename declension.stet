@@ -157,15 +157,15 @@ spec fn fits_order(
 ) -> Bool {
   is_his = Reading { roles, gender: :male }.form(name, case, rules) == text
   is_hers = Reading { roles, gender: :female }.form(name, case, rules) == text
-  says_male = name.pieces.any(piece => evidence.surely_says(piece, roles, :male, rules))
-  says_female = name.pieces.any(piece => evidence.surely_says(piece, roles, :female, rules))
+  is_mans = evidence.suggests(name, roles, :male, rules)
+  is_womans = evidence.suggests(name, roles, :female, rules)
 
   match stated {
     some(:male) => is_his
     some(:female) => is_hers
-    // One gender gives the whole form, and so does each gender that any word surely points to. So
-    // if two words disagree and it makes a difference, no text fits.
-    none => (is_his or is_hers) and (is_his or not says_male) and (is_hers or not says_female)
+    // Each gender that the words point to gives the whole form, and both do if they point to
+    // neither. So if two words disagree and it makes a difference, no text fits.
+    none => (is_his or (is_womans and not is_mans)) and (is_hers or (is_mans and not is_womans))
   }
 }
 

@@ -2,14 +2,14 @@
 
 import ./grammar { Gender, Role }
 import ./parts { Name, Piece }
-import ./rules { Rules, Sign }
+import ./rules { Rules, Sign, Weight }
 
 // The genders that the words point to, by sure rules and by rules marked `usually`.
 pub data Evidence { sure: Votes, usual: Votes }
 pub data Votes { male: Bool, female: Bool }
 
 // An initial or a particle says nothing.
-pub fn sign_of(piece: Piece, roles: [Role], rules: Rules) -> Sign? {
+fn sign_of(piece: Piece, roles: [Role], rules: Rules) -> Sign? {
   if piece.kind is not :name { return none }
   sign = try rules.sign(piece.word, try piece.role(roles))
 
@@ -17,14 +17,37 @@ pub fn sign_of(piece: Piece, roles: [Role], rules: Rules) -> Sign? {
   if piece.own_form is none or sign.weight is :listed { sign } else { none }
 }
 
-pub spec fn surely_says(piece: Piece, roles: [Role], gender: Gender, rules: Rules) -> Bool {
-  sign_of(piece, roles, rules) is some(sign) and sign.gender == gender and sign.weight is not :usual
+// Says how strongly a word points to this gender, apart from the code that works it out.
+spec fn weight_for(piece: Piece, roles: [Role], gender: Gender, rules: Rules) -> Weight? {
+  if piece.kind is :initial | :particle { return none }
+  sign = try rules.sign(piece.word, try roles.get(try piece.part))
+  is_overruled = piece.own_form is not none and sign.weight is :usual | :sure
+  if sign.gender == gender and not is_overruled { sign.weight } else { none }
+}
+
+pub spec fn surely_says(name: Name, roles: [Role], gender: Gender, rules: Rules) -> Bool {
+  name.pieces.any(piece => weight_for(piece, roles, gender, rules) is some(:sure | :listed))
+}
+
+pub spec fn tends_to(name: Name, roles: [Role], gender: Gender, rules: Rules) -> Bool {
+  name.pieces.any(piece => weight_for(piece, roles, gender, rules) is some(:usual))
+}
+
+// A tendency only counts if no word is sure of the other gender.
+pub spec fn suggests(name: Name, roles: [Role], gender: Gender, rules: Rules) -> Bool {
+  surely_says(name, roles, gender, rules)
+    or (tends_to(name, roles, gender, rules)
+      and not surely_says(name, roles, gender.other(), rules))
 }
 
 pub fn weigh(name: Name, roles: [Role], rules: Rules) -> Evidence {
-  // No word's sure evidence is lost, and none is made up.
+  // No word's evidence is lost, and none is made up.
   claim every gender: Gender {
-    result.sure.has(gender) == name.pieces.any(piece => surely_says(piece, roles, gender, rules))
+    result.sure.has(gender) == surely_says(name, roles, gender, rules)
+  }
+
+  claim every gender: Gender {
+    result.usual.has(gender) == tends_to(name, roles, gender, rules)
   }
 
   var sure = Votes { male: false, female: false }, usual = Votes { male: false, female: false }

@@ -6,6 +6,8 @@ pub type Role = given | patronymic | family
 pub type Gender = male | female
 
 internal fn Gender.other(self) -> Gender {
+  claim result != self
+
   match self {
     :male => :female
     :female => :male

@@ -8,24 +8,37 @@ import ./rules { Rules }
 // There's one gender for the whole name, so its parts can't be declined under different ones.
 pub data Reading { roles: List<Role>, gender: Gender }
 
+// Only a stated gender rules a gender out, or evidence for the other one with none for it.
+pub spec fn leaves_open(
+  name: Name,
+  roles: [Role],
+  gender: Gender,
+  stated: Gender?,
+  rules: Rules,
+) -> Bool {
+  if stated is not none { return stated == gender }
+  evidence.suggests(name, roles, gender, rules)
+    or not evidence.suggests(name, roles, gender.other(), rules)
+}
+
 // Lists the readings that the stated gender, or else the evidence, leaves open.
 pub fn possible(name: Name, orders: [List<Role>], stated: Gender?, rules: Rules) -> List<Reading> {
   claim every roles in orders {
     every gender: Gender {
-      if is_open(name, roles, gender, stated, rules) { result.has(Reading { roles, gender }) }
+      if leaves_open(name, roles, gender, stated, rules) { result.has(Reading { roles, gender }) }
     }
   }
 
   claim every reading in result {
-    orders.has(reading.roles) and is_open(name, reading.roles, reading.gender, stated, rules)
+    orders.has(reading.roles) and leaves_open(name, reading.roles, reading.gender, stated, rules)
   }
 
   // Every order is open under some gender, and under each that's stated or surely pointed to.
   claim every roles in orders {
     spec is_his = result.has(Reading { roles, gender: :male })
     spec is_hers = result.has(Reading { roles, gender: :female })
-    spec says_male = name.pieces.any(piece => evidence.surely_says(piece, roles, :male, rules))
-    spec says_female = name.pieces.any(piece => evidence.surely_says(piece, roles, :female, rules))
+    spec says_male = evidence.surely_says(name, roles, :male, rules)
+    spec says_female = evidence.surely_says(name, roles, :female, rules)
     match stated {
       some(:male) => is_his
       some(:female) => is_hers
@@ -44,6 +57,8 @@ pub fn possible(name: Name, orders: [List<Role>], stated: Gender?, rules: Rules)
 }
 
 fn is_open(name: Name, roles: [Role], gender: Gender, stated: Gender?, rules: Rules) -> Bool {
+  claim result == leaves_open(name, roles, gender, stated, rules)
+
   if stated is some(only) {
     gender == only
   } else {
