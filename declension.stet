@@ -8,7 +8,7 @@ import ./grammar
 import ./own_forms
 import ./parts { Name }
 import ./readings { Reading }
-import ./roles { open_orders }
+import ./roles { is_best, open_orders }
 import ./rules as rulebook
 
 pub type Case = grammar.Case
@@ -203,6 +203,21 @@ fn read_name(person: Person, case: Case, rules: Rules) -> Name {
 }
 
 fn orders_of(name: Name, person: Person, case: Case, rules: Rules) -> List<List<Role>> {
+  // Stated roles are the only ones tried. Otherwise, every order that fits best is.
+  claim if name.pieces.size > 0 and person.roles is some(stated) { result == [stated] }
+  claim if name.pieces.size > 0 and person.roles is none {
+    every order in rules.orders {
+      if is_best(order, name, person.gender, rules) { result.has(order) }
+    }
+      and (rules.is_cautious
+        or every order in result { is_best(order, name, person.gender, rules) })
+  }
+
+  // There's no order just when the name has no words, or the rules list none of its size.
+  claim result.is_empty()
+    == (name.pieces.is_empty()
+      or (person.roles is none and every order in rules.orders { order.size != name.part_count }))
+
   if name.pieces.is_empty() { return [] }
   if person.roles is some(roles) { [roles] } else { open_orders(name, person.gender, case, rules) }
 }

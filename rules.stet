@@ -9,7 +9,7 @@ import ./words { Word }
 
 pub type Rules {
   cases: List<Case> = [],
-  orders: List<List<Role>> = [],
+  internal readonly orders: List<List<Role>> = [],
   // True if each part is also tried in the role that it looks like, whatever the orders say.
   internal readonly is_cautious: Bool = false,
   particles: Set<Text> = Set(),
