@@ -3,6 +3,8 @@
 
 pub module
 
+part promises
+
 import ./evidence
 import ./grammar
 import ./own_forms
@@ -129,6 +131,24 @@ pub fn decline(rules: Rules, person: Person, case: Case) -> Answer fails Error |
     respects_gender(declined.text, read_name(person, case, rules), person, case, rules)
   }
 
+  // An answer that isn't certain is the one that `infer` gave, so its claims hold here too.
+  claim if succeeds and not person.forms.has(case) {
+    spec read = read_name(person, case, rules)
+    read.needs_no_rule(case) or result == infer(read, person, case, rules)
+  }
+
+  // A certain answer only repeats the gender and roles that were stated.
+  claim if succeeds and result is :declined(declined) and declined.confidence is :certain {
+    declined.gender == person.gender and declined.roles == person.roles
+  }
+
+  // Apart from a supplied part that can't be used, only these two mistakes are refused.
+  claim if not person.forms.has(case) and read_name(person, case, rules) returns read {
+    fails
+      == ((person.roles is some(roles) and roles.size != read.part_count)
+        or not (read.needs_no_rule(case) or rules.has_case(case)))
+  }
+
   if person.forms.get(case) is some(own) { return certain(own, person) }
 
   name = read_name(person, case, rules)
@@ -139,34 +159,6 @@ pub fn decline(rules: Rules, person: Person, case: Case) -> Answer fails Error |
   if name.known_form(case) is some(text) { return certain(text, person) }
   if not rules.has_case(case) { fail Error.unsupported_case(case) }
   infer(name, person, case, rules)
-}
-
-spec fn respects_gender(text: Str, name: Name, person: Person, case: Case, rules: Rules) -> Bool {
-  orders = orders_of(name, person, case, rules)
-  orders.size > 0
-    and every roles in orders { fits_order(text, roles, name, person.gender, case, rules) }
-}
-
-spec fn fits_order(
-  text: Str,
-  roles: List<Role>,
-  name: Name,
-  stated: Gender?,
-  case: Case,
-  rules: Rules,
-) -> Bool {
-  is_his = Reading { roles, gender: :male }.form(name, case, rules) == text
-  is_hers = Reading { roles, gender: :female }.form(name, case, rules) == text
-  is_mans = evidence.suggests(name, roles, :male, rules)
-  is_womans = evidence.suggests(name, roles, :female, rules)
-
-  match stated {
-    some(:male) => is_his
-    some(:female) => is_hers
-    // Each gender that the words point to gives the whole form, and both do if they point to
-    // neither. So if two words disagree and it makes a difference, no text fits.
-    none => (is_his or (is_womans and not is_mans)) and (is_hers or (is_mans and not is_womans))
-  }
 }
 
 fn read_name(person: Person, case: Case, rules: Rules) -> Name {
@@ -181,6 +173,7 @@ fn read_name(person: Person, case: Case, rules: Rules) -> Name {
     )
   }
 
+  claim if person.part_forms.is_empty() and person.fixed_parts.is_empty() { succeeds }
   claim if succeeds and person.part_forms.is_empty() { result.as_supplied() == person.name.bytes }
 
   var name = parts.read(person.name, rules)
@@ -238,6 +231,32 @@ fn infer(name: Name, person: Person, case: Case, rules: Rules) -> Answer {
     }
   }
 
+  // Every open reading gives the text. A gender or roles are named just if all of them agree on it.
+  claim if result is :declined(declined) {
+    spec open = open_readings(name, person, case, rules)
+    spec orders = orders_of(name, person, case, rules)
+    open.size > 0
+      and every reading in open { reading.form(name, case, rules) == declined.text }
+      and every gender: Gender {
+        (declined.gender == gender) == open.all(reading => reading.gender == gender)
+      }
+      and if declined.roles is some(roles) { orders == [roles] } else { orders.size > 1 }
+  }
+
+  // A stated gender is the one that's named, and so are stated roles.
+  claim if result is :declined(declined) {
+    (person.gender is none or declined.gender == person.gender)
+      and (person.roles is none or declined.roles == person.roles)
+  }
+
+  // A form is a guess exactly when it depends on a gender that's neither stated nor beyond doubt.
+  claim if result is :declined(declined) {
+    (declined.confidence is :guessed)
+      == (person.gender is none and any reading in open_readings(name, person, case, rules) {
+        rests_on_guess(reading, name, case, rules)
+      })
+  }
+
   orders = orders_of(name, person, case, rules)
   open = readings.possible(name, orders, person.gender, rules)
   if agreed_form(open, name, case, rules) is some(text) {
@@ -279,11 +298,15 @@ fn agreed_form(open: [Reading], name: Name, case: Case, rules: Rules) -> Text? {
 }
 
 fn is_guessed(reading: Reading, name: Name, case: Case, rules: Rules) -> Bool {
+  claim result == rests_on_guess(reading, name, case, rules)
+
   not evidence.weigh(name, reading.roles, rules).confirms(reading.gender)
     and depends_on_gender(reading, name, case, rules)
 }
 
 fn depends_on_gender(reading: Reading, name: Name, case: Case, rules: Rules) -> Bool {
+  claim result == gender_matters(reading.roles, name, case, rules)
+
   reading.with_other_gender().form(name, case, rules) != reading.form(name, case, rules)
 }
 
