@@ -257,6 +257,35 @@ fn infer(name: Name, person: Person, case: Case, rules: Rules) -> Answer {
       })
   }
 
+  // A flag offers the form of each open reading that has one, and no others.
+  claim if result is :flagged(flag) {
+    spec open = open_readings(name, person, case, rules)
+    every candidate in flag.candidates {
+      reading = Reading { roles: candidate.roles, gender: candidate.gender }
+      open.has(reading) and reading.form(name, case, rules) == candidate.text
+    }
+      and every reading in open {
+        if reading.form(name, case, rules) is some(text) {
+          flag.candidates.has(Candidate { text, gender: reading.gender, roles: reading.roles })
+        }
+      }
+  }
+
+  claim if result is :flagged(flag) {
+    flag.reason == due_reason(open_readings(name, person, case, rules), name, case, rules)
+  }
+
+  // Nobody is asked about a gender or roles that they've stated, or offered a form under others.
+  claim if result is :flagged(flag) and person.gender is some(stated) {
+    flag.reason is not :conflicting_gender | :unknown_gender
+      and every candidate in flag.candidates { candidate.gender == stated }
+  }
+
+  claim if result is :flagged(flag) and person.roles is some(stated) {
+    flag.reason is not :unclear_roles
+      and every candidate in flag.candidates { candidate.roles == stated }
+  }
+
   orders = orders_of(name, person, case, rules)
   open = readings.possible(name, orders, person.gender, rules)
   if agreed_form(open, name, case, rules) is some(text) {
@@ -312,6 +341,8 @@ fn depends_on_gender(reading: Reading, name: Name, case: Case, rules: Rules) -> 
 
 // Says why the readings have no form in common.
 fn reason(open: [Reading], name: Name, case: Case, rules: Rules) -> Reason {
+  claim result == due_reason(open, name, case, rules)
+
   if open.is_empty() { return :no_order }
 
   undecided = open.filter(reading => {

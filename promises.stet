@@ -48,3 +48,39 @@ spec fn gender_matters(roles: List<Role>, name: Name, case: Case, rules: Rules) 
   Reading { roles, gender: :male }.form(name, case, rules)
     != Reading { roles, gender: :female }.form(name, case, rules)
 }
+
+// True if both genders are open under the reading's roles, and they give different forms.
+spec fn is_undecided(
+  reading: Reading,
+  open: [Reading],
+  name: Name,
+  case: Case,
+  rules: Rules,
+) -> Bool {
+  open.has(Reading { roles: reading.roles, gender: reading.gender.other() })
+    and gender_matters(reading.roles, name, case, rules)
+}
+
+spec fn words_disagree(roles: List<Role>, name: Name, rules: Rules) -> Bool {
+  evidence.suggests(name, roles, :male, rules) and evidence.suggests(name, roles, :female, rules)
+}
+
+// Where several reasons apply, the first of these is given.
+spec fn due_reason(open: [Reading], name: Name, case: Case, rules: Rules) -> Reason {
+  if open.size == 0 { return :no_order }
+  if any reading in open {
+    is_undecided(reading, open, name, case, rules) and words_disagree(reading.roles, name, rules)
+  } {
+    return :conflicting_gender
+  }
+
+  if any reading in open { is_undecided(reading, open, name, case, rules) } {
+    return :unknown_gender
+  }
+
+  if any reading in open { reading.form(name, case, rules) is not none } {
+    :unclear_roles
+  } else {
+    :no_rule
+  }
+}
