@@ -3,14 +3,14 @@
 
 pub module
 
-part promises
+part promises, caution
 
 import ./evidence
 import ./grammar
 import ./own_forms
 import ./parts { Name }
 import ./readings { Reading }
-import ./roles { is_best, open_orders }
+import ./roles { caution_only_adds_orders, is_best, open_orders }
 import ./rules as rulebook
 
 pub type Case = grammar.Case

@@ -62,6 +62,8 @@ pub fn open_orders(name: Name, stated: Gender?, case: Case, rules: Rules) -> Lis
   claim rules.is_cautious or every order in result { is_best(order, name, stated, rules) }
   claim result.is_empty() == every order in rules.orders { order.size != name.part_count }
   claim result.is_empty() or any order in rules.orders { is_best(order, name, stated, rules) }
+  claim every order in best_orders(name, stated, rules) { result.has(order) }
+  claim rules.is_cautious or result == best_orders(name, stated, rules)
 
   best = best_orders(name, stated, rules)
   if best.is_empty() or not rules.is_cautious { return best }
@@ -195,5 +197,20 @@ fn piece_fit(piece: Piece, role: Role, rules: Rules) -> Int {
     some(:sure) => 2
     some(:usual) => 1
     none => if rules.covers(piece.word, role) { 1 } else { 0 }
+  }
+}
+
+pub proof fn caution_only_adds_orders(
+  cautious: Rules,
+  plain: Rules,
+  name: Name,
+  stated: Gender?,
+  case: Case,
+) {
+  require cautious.is_cautious_version_of(plain)
+
+  claim if open_orders(name, stated, case, cautious) returns more
+      and open_orders(name, stated, case, plain) returns fewer {
+    every order in fewer { more.has(order) } and fewer.is_empty() == more.is_empty()
   }
 }

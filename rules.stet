@@ -100,3 +100,8 @@ fn Rules.patterns_of(self, word: Word, role: Role) -> List<Pattern> {
 
   patterns
 }
+
+// True if `plain` is these rules without the line `cautious`.
+internal spec fn Rules.is_cautious_version_of(self, plain: Rules) -> Bool {
+  @is_cautious and identical(plain, Rules { ..self, is_cautious: false })
+}
