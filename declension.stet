@@ -118,6 +118,13 @@ pub fn decline(rules: Rules, person: Person, case: Case) -> Answer fails Error |
     }
   }
 
+  // A name is never declined without a form that the person supplied for part of it.
+  claim if succeeds and result is :declined(declined) and not person.forms.has(case) {
+    every supplied in person.part_forms {
+      if supplied.case == case { declined.text.contains(supplied.form) }
+    }
+  }
+
   // A name in the nominative is never changed, except by the person.
   claim if succeeds
       and case is :nominative
@@ -173,6 +180,7 @@ fn read_name(person: Person, case: Case, rules: Rules) -> Name {
     )
   }
 
+  claim if succeeds { own_forms.uses_each(result, case, person.part_forms) }
   claim if person.part_forms.is_empty() and person.fixed_parts.is_empty() { succeeds }
   claim if succeeds and person.part_forms.is_empty() { result.as_supplied() == person.name.bytes }
 
@@ -242,6 +250,8 @@ fn infer(name: Name, person: Person, case: Case, rules: Rules) -> Answer {
       }
       and if declined.roles is some(roles) { orders == [roles] } else { orders.size > 1 }
   }
+
+  claim if result is :declined(declined) { name.has_own_forms_in(declined.text.bytes) }
 
   // A stated gender is the one that's named, and so are stated roles.
   claim if result is :declined(declined) {

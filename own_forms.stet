@@ -23,14 +23,14 @@ InvalidPart is Shown {
 spec fn word_count(part: Str) -> Int { words.split(part).words.size }
 
 // True if the name's words from this one on are the part's words.
-pub spec fn stands_at(part: Str, name: Name, from: Int) -> Bool {
+spec fn stands_at(part: Str, name: Name, from: Int) -> Bool {
   wanted = words.split(part).words
   wanted.size > 0
     and 0 <= from <= name.pieces.size - wanted.size
     and every at, word in wanted { name.pieces[from + at].word.key == word.key }
 }
 
-pub spec fn is_in(part: Str, name: Name) -> Bool {
+spec fn is_in(part: Str, name: Name) -> Bool {
   any from in 0..name.pieces.size { stands_at(part, name, from) }
 }
 
@@ -101,8 +101,20 @@ pub spec fn is_applied(
     }
 }
 
+pub spec fn uses_each(name: Name, case: Case, forms: [PartForm]) -> Bool {
+  every supplied in forms {
+    if supplied.case == case {
+      any piece in name.pieces { piece.own_form == supplied.form }
+    }
+  }
+}
+
 pub fn apply(edit name: Name, case: Case, forms: [PartForm], fixed: [Text]) fails InvalidPart {
   claim if succeeds { is_applied(name, old name, case, forms, fixed) }
+  claim if succeeds { uses_each(name, case, forms) } by {
+    found_forms_are_used(name, old name, case, forms)
+  }
+
   claim if forms.is_empty() and fixed.is_empty() { succeeds }
 
   // A part that isn't in the name is never ignored.
@@ -113,6 +125,7 @@ pub fn apply(edit name: Name, case: Case, forms: [PartForm], fixed: [Text]) fail
 
   for done, supplied in forms {
     invariant is_applied(name, old name, case, forms[..done], [])
+    invariant every earlier in forms[..done] { is_in(earlier.part, old name) }
 
     places = find(name, supplied.part)
     prove every (from, to) in places {
@@ -129,11 +142,13 @@ pub fn apply(edit name: Name, case: Case, forms: [PartForm], fixed: [Text]) fail
       }
     }
 
+    prove stands_at(supplied.part, old name, places[0].0)
     if supplied.case == case { replace_part(edit name, places, supplied) }
   }
 
   for done, part in fixed {
     invariant is_applied(name, old name, case, forms, fixed[..done])
+    invariant every earlier in fixed[..done] { is_in(earlier, old name) }
 
     places = find(name, part)
     prove every (from, to) in places {
@@ -144,6 +159,7 @@ pub fn apply(edit name: Name, case: Case, forms: [PartForm], fixed: [Text]) fail
       if places.any(place => place.0 <= at < place.1) { covers(part, old name, at) }
     }
 
+    prove stands_at(part, old name, places[0].0)
     fix_part(edit name, places, part)
   }
 }
@@ -239,4 +255,13 @@ fn spells(pieces: [Piece], wanted: [Word]) -> Bool {
   }
 
   true
+}
+
+proof fn found_forms_are_used(name: Name, original: Name, case: Case, forms: [PartForm]) {
+  require name.pieces.size == original.pieces.size
+  require every supplied in forms {
+    is_in(supplied.part, original) and (supplied.case != case or has_form(name, original, supplied))
+  }
+
+  claim uses_each(name, case, forms)
 }

@@ -113,6 +113,9 @@ pub fn Piece.known_form(self, case: Case) -> Text? {
 pub fn Name.known_form(self, case: Case) -> Text? {
   claim (result is not none) == @needs_no_rule(case)
   claim if result is some(text) { text.bytes == @as_supplied() }
+  claim if result is some(text) { @has_own_forms_in(text.bytes) } by {
+    keeps_own_forms(self, piece => piece.as_supplied())
+  }
 
   if @pieces.is_empty() { none } else { @write(piece => piece.known_form(case)) }
 }
@@ -133,4 +136,32 @@ pub fn Name.write(self, form_of: fn(Piece) -> Text?) -> Text? {
   }
 
   text + @after
+}
+
+pub spec fn Name.has_own_forms_in(self, text: [u8]) -> Bool {
+  every piece in @pieces {
+    if piece.own_form is some(form) { text.contains(form.bytes) }
+  }
+}
+
+// However the other words are written, each supplied form is somewhere in the whole.
+pub proof fn keeps_own_forms(name: Name, written: fn(Piece) -> [u8]) {
+  require every piece in name.pieces {
+    if piece.own_form is some(form) { written(piece) == piece.word.before.bytes + form.bytes }
+  }
+
+  claim name.has_own_forms_in(name.pieces.flat_map(written) + name.after.bytes)
+
+  text = name.pieces.flat_map(written) + name.after.bytes
+  prove every at, piece in name.pieces {
+    if piece.own_form is some(form) { text.contains(form.bytes) }
+  } by {
+    if piece.own_form is some(form) {
+      head = name.pieces[..at].flat_map(written) + piece.word.before.bytes
+      tail = name.pieces[at + 1..].flat_map(written) + name.after.bytes
+      prove name.pieces == name.pieces[..at] + [piece] + name.pieces[at + 1..]
+      prove text == head + form.bytes + tail
+      prove appears_at(text, form.bytes, head.size)
+    }
+  }
 }

@@ -78,6 +78,10 @@ pub fn Reading.form(self, name: Name, case: Case, rules: Rules) -> Text? {
     text.bytes == name.pieces.flat_map(piece => @written(piece, case, rules)) + name.after.bytes
   }
 
+  claim if result is some(text) { name.has_own_forms_in(text.bytes) } by {
+    parts.keeps_own_forms(name, piece => @written(piece, case, rules))
+  }
+
   name.write(piece => @piece_form(piece, case, rules))
 }
 
