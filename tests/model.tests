@@ -1,16 +1,13 @@
 // Compares the package with a plain model, on every short name that a few words can make. The model
 // has no patterns. It looks each word up in a table that was written by hand.
 
-import declension { Gender, Person, Role, Rules, decline }
+import declension {
+  Answer, Candidate, Declined, Flagged, Gender, PartForm, Person, Reason, Role, Rules, decline,
+}
 
 const rule_text = """
   cases dative
-  order given
-  order family
-  order given family
-  order family given
-  order given patronymic
-  order given patronymic family
+  particles фон
 
   [given family]
   if male        -(н|т|ч|в) : -у
@@ -46,7 +43,7 @@ fn weak(says: Gender?, his: Str, hers: Str) -> Facts {
 }
 
 const vocabulary: List<Text> = [
-  "Иван", "Анна", "Саша", "Шмидт", "Лиса", "Котов", "Котова", "Львович", "Бойко",
+  "Иван", "Анна", "Саша", "Шмидт", "Лиса", "Котов", "Котова", "Львович", "Бойко", "А.", "фон",
 ]
 
 fn facts(word: Str, role: Role) -> Facts {
@@ -69,63 +66,215 @@ fn facts(word: Str, role: Role) -> Facts {
     ("Львович", :patronymic) => sure(2, :male, "Львовичу", "")
     ("Львович", :family) => sure(2, none, "Львовичу", "Львович")
     ("Бойко", :family) => sure(2, none, "Бойко", "Бойко")
+    ("А.", :given | :patronymic) => weak(none, "А.", "А.")
+    ("А.", :family) => Facts { ..weak(none, "А.", "А."), fit: 0 }
+    ("фон", :given) => weak(:male, "фону", "фон")
+    ("фон", :family) => weak(none, "фону", "фон")
     else => Facts { fit: 0, says: none, is_sure: false, his: "", hers: "" }
   }
 }
 
-const orders: List<List<Role>> = [
-  [:given],
-  [:family],
-  [:given, :family],
-  [:family, :given],
-  [:given, :patronymic],
-  [:given, :patronymic, :family],
+const short_orders: List<List<Role>> = [[:given], [:family], [:given, :family], [:family, :given]]
+
+const russian_orders: List<List<Role>> =
+  short_orders + [[:given, :patronymic], [:given, :patronymic, :family]]
+
+const polish_orders: List<List<Role>> = short_orders + [
+  [:given, :given, :family],
+  [:family, :given, :given],
+  [:given, :family, :family],
+  [:family, :family, :given],
 ]
 
-// The facts of each word of each part.
-fn cast(name: Str, order: [Role]) -> List<List<Facts>> {
-  var parts = List<List<Facts>>()
-  for at, part in name.split_text(" ") {
-    parts.push(part.split_text("-").map(word => facts(word, order[at])))
+data Language { orders: List<List<Role>>, is_cautious: Bool }
+
+fn Language.rules(self) -> Rules {
+  lines = @orders.map(order => "order {order.map(role => role.name).join(" ")}\n")
+  Rules.parse(lines.join("") + (if @is_cautious { "cautious\n" } else { "" }) + rule_text)
+}
+
+// `part` is none for a particle, and `own` is what the person supplied.
+data Token { before: Text, word: Text, part: Int?, own: Text? }
+
+fn tokens_of(person: Person) -> List<Token> {
+  var tokens = List<Token>(), part = 0
+  chunks = person.name.split_text(" ")
+  for at, chunk in chunks {
+    words = chunk.split_text("-")
+    for place, word in words {
+      is_last = at == chunks.size - 1 and place == words.size - 1
+      supplied = person.part_forms.first_where(form => form.part == word)?.form
+      tokens.push(Token {
+        before: if place > 0 { "-" } else if at > 0 { " " } else { "" },
+        word,
+        part: if word == "фон" and not is_last { none } else { part },
+        own: if person.fixed_parts.has(word) { word } else { supplied },
+      })
+    }
+
+    if tokens.any(token => token.part == part) { part += 1 }
   }
 
-  parts
+  tokens
 }
 
-fn fit(parts: [List<Facts>]) -> Int { parts.sum(part => part.map(word => word.fit).max() else 0) }
-
-fn genders_said(parts: [List<Facts>], is_sure: Bool) -> List<Gender> {
-  Gender.all.filter(
-    gender => parts.any(part => part.any(word => word.says == gender and word.is_sure == is_sure))
-  )
+// The facts of each word, when the parts have these roles.
+fn cast(tokens: [Token], order: [Role]) -> List<Facts> {
+  tokens.map(token => {
+    part = token.part else return weak(none, token.own else token.word, token.own else token.word)
+    plain = facts(token.word, order[part])
+    own = token.own else return plain
+    Facts { ..plain, says: if plain.fit == 3 { plain.says } else { none }, his: own, hers: own }
+  })
 }
 
-fn genders_open(parts: [List<Facts>], stated: Gender?) -> List<Gender> {
+fn part_facts(tokens: [Token], part: Int, role: Role) -> List<Facts> {
+  tokens.filter(token => token.part == part).map(token => facts(token.word, role))
+}
+
+fn part_fit(tokens: [Token], part: Int, role: Role) -> Int {
+  part_facts(tokens, part, role).map(word => word.fit).max() else 0
+}
+
+fn fit(tokens: [Token], order: [Role]) -> Int {
+  var total = 0
+  for part, role in order { total += part_fit(tokens, part, role) }
+  total
+}
+
+fn genders_said(words: [Facts], is_sure: Bool) -> List<Gender> {
+  Gender.all.filter(gender => words.any(word => word.says == gender and word.is_sure == is_sure))
+}
+
+fn genders_shown(words: [Facts]) -> List<Gender> {
+  surely = genders_said(words, true)
+  if surely.is_empty() { genders_said(words, false) } else { surely }
+}
+
+fn genders_open(words: [Facts], stated: Gender?) -> List<Gender> {
   if stated is some(gender) { return [gender] }
-  for is_sure in [true, false] {
-    if not genders_said(parts, is_sure).is_empty() { return genders_said(parts, is_sure) }
+  if genders_shown(words).is_empty() { [:male, :female] } else { genders_shown(words) }
+}
+
+fn form(tokens: [Token], order: [Role], gender: Gender) -> Text? {
+  var text = ""
+  for at, word in cast(tokens, order) {
+    written = if gender == :male { word.his } else { word.hers }
+    if written == "" { return none }
+    text.add(tokens[at].before + written)
   }
 
-  [:male, :female]
+  text
 }
 
-fn form(parts: [List<Facts>], gender: Gender) -> Text? {
-  forms = parts.map(part => part.map(word => if gender == :male { word.his } else { word.hers }))
-  if forms.any(part => part.has("")) { none } else { forms.map(part => part.join("-")).join(" ") }
-}
+fn part_count(tokens: [Token]) -> Int { (tokens.filter_map(token => token.part).max() else -1) + 1 }
 
-// Returns none if the name should be flagged.
-fn model(name: Str, stated: Gender?) -> Text? {
-  casts = orders.filter(order => order.size == name.count(" ") + 1).map(order => cast(name, order))
-  best = casts.filter(parts => casts.all(other => fit(other) <= fit(parts)))
-  peaceful = best.filter(parts => {
-    Gender.all.count(gender => stated == gender or genders_said(parts, true).has(gender)) < 2
+fn best_orders(tokens: [Token], language: Language, stated: Gender?) -> List<List<Role>> {
+  sized = language.orders.filter(order => order.size == part_count(tokens))
+  best = sized.filter(order => sized.all(other => fit(tokens, other) <= fit(tokens, order)))
+  peaceful = best.filter(order => {
+    said = genders_said(cast(tokens, order), true)
+    Gender.all.count(gender => stated == gender or said.has(gender)) < 2
   })
 
-  kept = if peaceful.is_empty() { best } else { peaceful }
-  forms = kept.flat_map(parts => genders_open(parts, stated).map(gender => form(parts, gender)))
-  first = try forms.first()
-  if forms.all(other => other == first) { first } else { none }
+  if peaceful.is_empty() { best } else { peaceful }
+}
+
+fn lean(tokens: [Token], part: Int) -> Int {
+  part_fit(tokens, part, :given) - part_fit(tokens, part, :family)
+}
+
+fn looks_like(tokens: [Token], part: Int) -> Role {
+  if part_facts(tokens, part, :given).all(word => word.fit == 3) { return :given }
+  shows_gender = part_facts(tokens, part, :family).any(word => word.says is not none)
+  is_outdone =
+    tokens.any(token => token.part is some(other) and lean(tokens, other) > lean(tokens, part))
+  if shows_gender or lean(tokens, part) < 0 or is_outdone { :family } else { :given }
+}
+
+// The best orders, and then those that cautious rules add.
+fn with_rivals(tokens: [Token], best: List<List<Role>>, stated: Gender?) -> List<List<Role>> {
+  var orders = copy best
+  for part in 0..part_count(tokens) {
+    role = looks_like(tokens, part)
+    if best.any(order => [role, Role.patronymic].has(order[part])) { continue }
+
+    for order in best {
+      var rival = copy order
+      rival[part] = role
+      genders = genders_open(cast(tokens, order), stated)
+      changes_form =
+        genders.any(gender => form(tokens, rival, gender) != form(tokens, order, gender))
+      shows_another = genders_shown(cast(tokens, rival)).any(gender => not genders.has(gender))
+      if changes_form or (stated is none and role is :family and shows_another) {
+        orders.push_unique(rival)
+      }
+    }
+  }
+
+  orders
+}
+
+// One way to read the name.
+data Way {
+  order: List<Role>,
+  gender: Gender,
+  text: Text?,
+  words: List<Facts>,
+  gender_matters: Bool,
+}
+
+fn Way.is_guess(self) -> Bool {
+  is_beyond_doubt = genders_said(@words, true) == [@gender]
+    and @words.all(word => word.says is none or word.says == @gender)
+  @gender_matters and not is_beyond_doubt
+}
+
+fn model(language: Language, person: Person) -> Answer {
+  tokens = tokens_of(person)
+  if tokens.all(token => token.own is not none or token.part is none or token.word == "А.") {
+    text = tokens.map(token => token.before + (token.own else token.word)).join("")
+    return :declined(Declined { text, confidence: :certain, gender: person.gender, roles: none })
+  }
+
+  best = best_orders(tokens, language, person.gender)
+  orders = if language.is_cautious { with_rivals(tokens, best, person.gender) } else { best }
+  ways = orders.flat_map(
+    order => genders_open(cast(tokens, order), person.gender).map(gender => Way {
+      order,
+      gender,
+      text: form(tokens, order, gender),
+      words: cast(tokens, order),
+      gender_matters: form(tokens, order, :male) != form(tokens, order, :female),
+    })
+  )
+
+  if ways.first() is some(first)
+      and first.text is some(text)
+      and ways.all(way => way.text == text) {
+    return :declined(Declined {
+      text,
+      confidence: if person.gender is none and ways.any(way => way.is_guess()) {
+        :guessed
+      } else {
+        :likely
+      },
+      gender: if ways.all(way => way.gender == first.gender) { first.gender } else { none },
+      roles: if orders.size == 1 { first.order } else { none },
+    })
+  }
+
+  candidates =
+    ways.filter_map(way => Candidate { text: try way.text, gender: way.gender, roles: way.order })
+  :flagged(Flagged { text: person.name, reason: reason(ways, person.gender), candidates })
+}
+
+fn reason(ways: [Way], stated: Gender?) -> Reason {
+  doubtful = ways.filter(way => stated is none and way.gender_matters)
+  if ways.is_empty() { return :no_order }
+  if doubtful.any(way => genders_shown(way.words).size == 2) { return :conflicting_gender }
+  if doubtful.any(way => genders_shown(way.words).is_empty()) { return :unknown_gender }
+  if ways.all(way => way.text is none) { :no_rule } else { :unclear_roles }
 }
 
 fn with_another_word(names: [Text]) -> List<Text> {
@@ -134,19 +283,42 @@ fn with_another_word(names: [Text]) -> List<Text> {
   )
 }
 
-test "every short name is declined or flagged as the model says" {
-  rules = Rules.parse(rule_text)
-  gender: Gender? = each(none, some(Gender.male), some(Gender.female))
+fn short_names() -> List<Text> {
   pairs = with_another_word(vocabulary)
+  vocabulary + pairs + with_another_word(pairs)
+}
+
+fn compare(language: Language, people: [Person]) {
+  rules = language.rules()
   var flagged = 0
-  names = vocabulary + pairs + with_another_word(pairs)
-  for name in names {
-    answer = decline(rules, Person { name, gender }, :dative)
-    expected = model(name, gender)
-    expect (name, answer is :declined(_), answer.text())
-      == (name, expected is not none, expected else name)
-    if expected is none { flagged += 1 }
+  for person in people {
+    expected = model(language, person)
+    expect (person.name, decline(rules, person, :dative)) == (person.name, expected)
+    if expected is :flagged(_) { flagged += 1 }
   }
 
-  expect 100 < flagged < names.size - 100
+  expect 100 < flagged < people.size - 100
+}
+
+test "every short name is declined or flagged as the model says" {
+  language = Language {
+    orders: each(russian_orders, polish_orders),
+    is_cautious: each(false, true),
+  }
+
+  gender: Gender? = each(none, some(Gender.male), some(Gender.female))
+  compare(language, short_names().map(name => Person { name, gender }))
+}
+
+test "so is every short name with one word supplied or fixed" {
+  language = each(
+    Language { orders: russian_orders, is_cautious: false },
+    Language { orders: polish_orders, is_cautious: true },
+  )
+  part = each(vocabulary.filter(word => word != "А."))
+  names = short_names().filter(name => tokens_of(Person { name }).any(token => token.word == part))
+  compare(language, names.flat_map(name => [
+    Person { name, part_forms: [PartForm { part, case: :dative, form: "Своё" }] },
+    Person { name, fixed_parts: [part] },
+  ]))
 }
