@@ -101,3 +101,119 @@ test "any text is read or refused" (junk: Text) {
   _ = problem_in(junk)
   _ = problem_in("male -{junk} : -{junk}")
 }
+
+// With two letters and short patterns, generated rules often match the same word.
+type Letter = a | b
+type Letters = List<Letter> where it.size <= 3
+type Strength = sure | usually | no_evidence
+type Genders = male | female | either
+
+data Line {
+  strength: Strength,
+  genders: Genders,
+  role: Role,
+  is_whole: Bool,
+  kept: Letters,
+  replaced: Letters,
+  has_form: Bool,
+}
+
+type Lines = List<Line> where it.size <= 8
+
+fn spell(letters: [Letter]) -> Text { letters.map(letter => letter.name).join("") }
+
+// A whole name can't be empty.
+fn Line.key(self) -> Text {
+  (if @is_whole { "a" } else { "" }) + spell(@kept) + spell(@replaced)
+}
+
+fn Line.gives_form(self) -> Bool { @has_form or @strength is :no_evidence }
+fn Line.is_for(self, gender: Gender) -> Bool { @genders is :either or @genders.name == gender.name }
+
+// This differs between any two patterns, so a form shows which of them gave it.
+fn Line.mark(self) -> Text { "{@genders.name}{@key()}" }
+
+fn Line.text(self) -> Text {
+  start = match @strength {
+    :sure => ""
+    :usually => "usually "
+    :no_evidence => "if "
+  }
+
+  pattern = if @is_whole { @key() } else { "-({spell(@kept)}){spell(@replaced)}" }
+  form = if not @gives_form() { "" } else if @is_whole { " : {@mark()}" } else { " : -{@mark()}" }
+  "[{@role.name}]\n{start}{@genders.name} {pattern}{form}\n"
+}
+
+fn parse_lines(lines: [Line]) -> Rules? {
+  Rules.parse("cases dative\n" + lines.map(line => line.text()).join("")) catch _ { none }
+}
+
+fn Line.matches(self, word: Str, role: Role) -> Bool {
+  @role == role
+    and if @is_whole { word == @key() } else { word.ends_with(@key()) and word != @key() }
+}
+
+fn model_form(lines: [Line], word: Str, role: Role, gender: Gender) -> Text? {
+  fitting =
+    lines.filter(line => line.matches(word, role) and line.gives_form() and line.is_for(gender))
+  line = try fitting.max_by(found => found.key().size)
+  (if line.is_whole { "" } else { word[..word.size - line.replaced.size] }) + line.mark()
+}
+
+fn model_sign(lines: [Line], word: Str, role: Role) -> Sign? {
+  fitting = lines.filter(line => line.matches(word, role) and line.strength is not :no_evidence)
+  longest = try fitting.map(line => line.key().size).max()
+  closest = fitting.filter(line => line.key().size == longest)
+  genders = Gender.all.filter(gender => closest.any(line => line.is_for(gender)))
+  weight: Weight = if closest.all(line => line.strength is :usually) {
+    :usual
+  } else if closest[0].is_whole {
+    :listed
+  } else {
+    :sure
+  }
+
+  Sign { gender: if genders is [only] { only } else { none }, weight }
+}
+
+fn short_words() -> List<Text> {
+  var found: List<Text> = ["a", "b"]
+  for at in 0..30 { found.extend([found[at] + "a", found[at] + "b"]) }
+  found
+}
+
+test "a word takes its form and its sign from the most specific rule, in any order of rules" (
+  lines: Lines,
+) {
+  // A line is only left out if it contradicts an earlier one, and then it does in either order.
+  var kept = List<Line>()
+  for line in lines {
+    is_accepted = parse_lines(kept + [line]) is not none
+    expect is_accepted == (parse_lines([line] + kept) is not none)
+    expect is_accepted
+      or kept.any(earlier => earlier.key() == line.key() and earlier.role == line.role)
+    if is_accepted { kept.push(line) }
+  }
+
+  for ordered in [kept, kept.reversed()] {
+    parsed = parse_lines(ordered) else panic("these lines were accepted")
+    for spelled in short_words() {
+      word = words.split(spelled).words[0]
+      for role in Role.all {
+        expect (spelled, parsed.sign(word, role)) == (spelled, model_sign(kept, spelled, role))
+        expect parsed.covers(word, role) == kept.any(line => line.matches(spelled, role))
+        for gender in Gender.all {
+          expect (spelled, parsed.inflect(word, role, gender, :dative))
+            == (spelled, model_form(kept, spelled, role, gender))
+        }
+      }
+    }
+  }
+}
+
+test "an ending that's sure for one gender and usual for the other says nothing of gender" {
+  signs =
+    Rules.parse(each("[given]\nusually male -а\nfemale -а", "[given]\nmale -а\nusually female -а"))
+  expect signs.sign(words.split("Анна").words[0], :given) == Sign { gender: none, weight: :sure }
+}
