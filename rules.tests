@@ -62,6 +62,10 @@ test "a mistake in the heading is reported with its line" {
   expect problem("[given]\nmale -а : -ы") == "2: list the cases before giving forms"
 }
 
+test "a mistake is shown with its line" {
+  expect "{InvalidRules { line: 2, problem: "it's wrong" }}" == "line 2 of the rules: it's wrong"
+}
+
 fn problem_in(rule: Str) -> Text { problem("cases dative\n[given]\n{rule}") }
 
 test "a mistake in a rule is reported with its line" {
