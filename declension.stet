@@ -188,10 +188,6 @@ fn read_name(person: Person, case: Case, rules: Rules) -> Name {
   spec original = name
   own_forms.apply(edit name, case, person.part_forms, person.fixed_parts)
   prove if person.part_forms.is_empty() { name.as_supplied() == original.spelled() } by {
-    prove every at, piece in name.pieces {
-      piece.as_supplied() == original.pieces[at].word.spelled()
-    }
-
     flat_map_same(
       name.pieces,
       piece => piece.as_supplied(),

@@ -111,9 +111,7 @@ pub spec fn uses_each(name: Name, case: Case, forms: [PartForm]) -> Bool {
 
 pub fn apply(edit name: Name, case: Case, forms: [PartForm], fixed: [Text]) fails InvalidPart {
   claim if succeeds { is_applied(name, old name, case, forms, fixed) }
-  claim if succeeds { uses_each(name, case, forms) } by {
-    found_forms_are_used(name, old name, case, forms)
-  }
+  claim if succeeds { uses_each(name, case, forms) }
 
   claim if forms.is_empty() and fixed.is_empty() { succeeds }
 
@@ -136,19 +134,12 @@ pub fn apply(edit name: Name, case: Case, forms: [PartForm], fixed: [Text]) fail
       if places.any(place => place.0 < at < place.1) { continues(supplied.part, old name, at) }
     }
 
-    prove every at in 0..name.pieces.size {
-      if places.any(place => place.0 == at and at < place.1) {
-        stands_at(supplied.part, old name, at)
-      }
-    }
-
     prove stands_at(supplied.part, old name, places[0].0)
     if supplied.case == case { replace_part(edit name, places, supplied) }
   }
 
   for done, part in fixed {
     invariant is_applied(name, old name, case, forms, fixed[..done])
-    invariant every earlier in fixed[..done] { is_in(earlier, old name) }
 
     places = find(name, part)
     prove every (from, to) in places {
@@ -255,13 +246,4 @@ fn spells(pieces: [Piece], wanted: [Word]) -> Bool {
   }
 
   true
-}
-
-proof fn found_forms_are_used(name: Name, original: Name, case: Case, forms: [PartForm]) {
-  require name.pieces.size == original.pieces.size
-  require every supplied in forms {
-    is_in(supplied.part, original) and (supplied.case != case or has_form(name, original, supplied))
-  }
-
-  claim uses_each(name, case, forms)
 }

@@ -70,10 +70,6 @@ pub fn read(text: Str, rules: Rules) -> Name {
         and piece.kind == kind_of(piece.word, gap, spelling.after, rules)
     }
 
-    invariant every piece in pieces {
-      if piece.part is some(part) { 0 <= part < part_count } else { piece.kind is :particle }
-    }
-
     if not word.follows_hyphen() { is_in_part = false }
     kind = kind_of(word, spelling.words.get(at + 1)?.before, spelling.after, rules)
     if kind is not :particle and not is_in_part {
@@ -158,9 +154,6 @@ pub proof fn keeps_own_forms(name: Name, written: fn(Piece) -> [u8]) {
   } by {
     if piece.own_form is some(form) {
       head = name.pieces[..at].flat_map(written) + piece.word.before.bytes
-      tail = name.pieces[at + 1..].flat_map(written) + name.after.bytes
-      prove name.pieces == name.pieces[..at] + [piece] + name.pieces[at + 1..]
-      prove text == head + form.bytes + tail
       prove appears_at(text, form.bytes, head.size)
     }
   }

@@ -124,17 +124,13 @@ fn top_orders(name: Name, rules: Rules) -> List<List<Role>> {
 
   orders = rules.orders_of_size(name.part_count)
   fits = orders.map(order => fit(name, order, rules))
-  prove every at, order in orders { fits[at] == score(order, name, rules) }
   top = fits.max() else return []
-  prove every order in orders { score(order, name, rules) <= top }
-  prove any order in orders { score(order, name, rules) == top }
   prove every order in orders {
     has_top_score(order, name, rules) == (score(order, name, rules) == top)
   }
 
   var best = List<List<Role>>()
   for at, order in orders {
-    invariant every kept in best { has_top_score(kept, name, rules) }
     invariant every done in 0..at {
       if fits[done] == top { best.has(orders[done]) }
     }
