@@ -246,7 +246,9 @@ test "a supplied word doesn't settle the doubt about another" {
 }
 
 test "a supplied form that can't be used is refused, and never ignored" {
-  expect with_own("Иван Петров", [(each("Петр", "", "Петров."), "Петру")]) fails :not_in_name(_)
+  expect with_own("Иван Петров", [
+    (each("Петр", "", "Петров.", "-Петров"), "Петру"),
+  ]) fails :not_in_name(_)
   expect with_own("Иван Петров", [], ["Петров Иван"]) fails :not_in_name(_)
   expect with_own("Иван Петров", [("Иван", "Ване"), ("ИВАН", "Ивану")]) fails :overlapping(_)
   expect with_own("Иван Петров", [("Иван Петров", "Ване")], ["Петров"]) fails :overlapping(_)

@@ -33,6 +33,12 @@ test "a rule applies to its own gender and role alone" {
 
 test "an ending is never the whole word" { expect genitive("Га", :male) == "Гы" }
 
+test "an ending may be of any length, whichever rule comes last" {
+  ending = "и".repeat(each(1, 5, 40))
+  long = Rules.parse("cases dative\n[given]\nmale -{ending} : -у\nmale - : fixed")
+  expect long.inflect(words.split("Я{ending}").words[0], :given, :male, :dative) == "Яу"
+}
+
 test "a section can be for several roles" {
   shared_rules = Rules.parse("cases dative\n[given family]\neither -а : -е")
   forms =

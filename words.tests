@@ -23,7 +23,7 @@ test "a key keeps a letter's own accent, however it's encoded, and drops a stres
 }
 
 test "a hyphen joins two words, and a space or a comma doesn't" {
-  expect split(each("А-Б", "А‑Б", "А – Б", "А.-Б.")).words[1].follows_hyphen()
+  expect split(each("А-Б", "А‑Б", "А – Б", "А.-Б.", "А-\u{200b}Б")).words[1].follows_hyphen()
   expect not split(each("А Б", "А, Б", "А.Б.", "А, - Б")).words[1].follows_hyphen()
 }
 
@@ -32,6 +32,10 @@ test "a new ending leaves the stem as it was written" {
   expect word("Андреи\u{306}").with_ending(1, "ю") == "Андрею"
   expect word("McDonald").with_ending(0, "a") == "McDonalda"
   expect word("ИВАНОВА").with_ending(1, "ой") == "ИВАНОВОЙ"
+}
+
+test "a word with no capitals at all gets a lower-case ending" {
+  expect word("李").with_ending(0, "a") == "李a"
 }
 
 test "a replacement follows the word's capitals" {
