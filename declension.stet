@@ -99,14 +99,17 @@ pub fn Answer.text(self) -> Str {
 pub fn decline(rules: Rules, person: Person, case: Case) -> Answer fails Error | InvalidPart {
   // A person's own form of their name always wins.
   claim if person.forms.get(case) is some(own) {
-    succeeds and result is :declined(declined) and declined.text == own
+    succeeds
+      and result is :declined(declined)
+      and declined.text == own
+      and declined.confidence is :certain
   }
 
   // A flagged name comes back exactly as it was written.
   claim if succeeds and result is :flagged(_) { result.text() == person.name }
 
-  // Without one, an answer is certain exactly when no word needs a rule. It's then the name with
-  // the supplied forms in it, and nothing else changed.
+  // Without a form of the whole name, an answer is certain exactly when no word needs a rule. It's
+  // then the name with the supplied forms in it, and nothing else changed.
   claim if succeeds and not person.forms.has(case) {
     spec read = read_name(person, case, rules)
     if read.needs_no_rule(case) {
@@ -133,7 +136,7 @@ pub fn decline(rules: Rules, person: Person, case: Case) -> Answer fails Error |
     result.text() == person.name
   }
 
-  // Any other form keeps the rules about gender.
+  // A form that took rules keeps the rules about gender.
   claim if succeeds and result is :declined(declined) and declined.confidence is not :certain {
     respects_gender(declined.text, read_name(person, case, rules), person, case, rules)
   }
