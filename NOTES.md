@@ -26,12 +26,18 @@
   a conflict, however many are on each side.
 - A name with no evidence of gender is flagged if the forms would differ.
 - A supplied form of one word doesn't stop the name being flagged for doubt about another.
+- A supplied part is matched by its words alone, so "Волк Петров" matches Волк-Петров. Its form also
+  replaces the text between those words, so there rule 1 comes before rule 6.
 - A single letter is an initial. So is any word with a dot after it, except that at the end of the
   name it needs two letters or fewer, since that dot may be a full stop.
 - A particle only counts as one when another word follows it.
 - Any dash joins two words into one part, even with spaces around it. A comma says nothing about
   the order.
 - A digit counts as a letter, so a word that ends in one usually has no rule.
+- A few Indic letters, such as U+0D4E, form one character with whatever follows. Before a space, a
+  dash or a dot, such a letter counts as punctuation, and never changes.
+- An initial scores 1 as a given name or a patronymic, and 0 as a family name. A hyphenated part
+  scores as its best word does.
 - A stress mark is kept in the stem, and lost if its letter is replaced. A listed name with forms
   of its own is written as the rules spell it, in capitals or lower case if the original was.
 - е and ё are different letters, so rules list both spellings.
@@ -39,6 +45,9 @@
   Biała, Cicha, Czarna and Wesoła are listed, so a man who supplies one also has to state his gender.
 - Of the orders that fit equally well, those whose sure evidence conflicts, with itself or with the
   stated gender, are dropped if any other is left.
+- `cautious` doesn't try a part in another role if a best order already has it there, or has it as a
+  patronymic. With no gender stated, it also tries a likely surname that would show the other gender.
+- If a flag has several reasons, `conflicting_gender` comes first, and then `unknown_gender`.
 - With the Polish rules, an unlisted name in -cia, -sia or -zia beside a listed given name or an
   initial may be a surname such as Garcia, so Zosia Anna Kowalska is flagged where that matters.
 - A name with no words is flagged as `no_order`, in every case that the rules cover.

@@ -125,27 +125,64 @@ given name in it, as in Oliwia Nikola Marek, so list the given names that your d
 In a name of three parts, the best order can make a part a given name just because of where it
 stands, as with Wróbel in Wróbel Jan Izaak. Rules with the line `cautious`, as the Polish ones have,
 also try each part in the role that it looks like, and flag the name if that changes its form. A
-listed given name looks like one. Otherwise a part looks like a family name if it would show a gender
-as one, or scores more as one, or if another part leans further toward a given name.
+part looks like a given name if all of its words are listed as such. Otherwise it looks like a family
+name if it would show a gender as one, or scores more as one, or if another part leans further toward
+a given name.
 
 ## What's proved
-These hold for any rules and any name, in every call that returns:
-- A person's own form of their whole name is returned exactly.
+These hold for any rules and any name, in every call that returns.
+
+**Your own forms**
+- A person's own form of their whole name is returned exactly, as `certain`.
+- Without one, a form that's supplied for a part takes the place of that part's words wherever they
+  stand, and of no others. A fixed part stays as it is, and a part that isn't in the name is refused.
+  If the name is declined, it has each form that was supplied for that case.
+
+**The text**
+- Splitting a name loses, adds and moves no text. A declined name is each word's form with the text
+  between the words put back, except between the words of one supplied form.
+- An initial or a particle stays as it is, unless the person supplies a form for it.
+- A name in the nominative is unchanged, unless the person supplies forms.
 - A flagged name comes back exactly as it was given.
+
+**Gender**
 - A form that the rules give declines all of its words under one gender, which is the stated one if
   there is one.
-- With no gender stated, that form is also right for every gender that any word surely points to.
-  So a conflict of sure evidence that changes the form is never declined.
-- That form is each word's form with the text between the words put back. A word that's been matched
-  to a supplied form gets that form, and an initial or a particle stays as it is.
-- An answer is only `certain` if no word needed a rule.
-- Once a name gets as far as the rules, it's declined whenever the orders and genders that are left
-  open all give the same form.
+- With no gender stated, that form is right for each gender that the words point to, and for both if
+  they point to neither. A `usually` rule counts unless a sure one goes against it. So a conflict
+  that changes the form is never declined, as long as it's in one of the orders that are tried.
 
-The proofs take the words, the roles and each word's rule as they were found. These are only tested:
-reading rules, splitting a name, matching a word to a rule or to a supplied part, choosing the order,
-weighing `usually` rules, `likely` against `guessed`, a flag's reason and candidates, and the sample
-rules. The tests include a comparison with a plain model on every name of up to three words from a
-small vocabulary. That a Polish surname has one form before and after the given names, and that a
-conflict is flagged in either order, is only tested, in the same exhaustive way. NOTES.md has the
-known exceptions. Indexes are checked at run time.
+**Roles**
+- Stated roles are the only ones tried. Otherwise every listed order with the best score is tried,
+  except that one whose sure evidence conflicts gives way to an equal one whose evidence doesn't.
+  Only `cautious` rules try any others.
+- `cautious` only ever turns a form into a flag. If a name is declined with that line, it gets the
+  same text without it.
+
+**The answer**
+- Without a form of the whole name, an answer is `certain` exactly when the name has words and none
+  of them needs a rule. Its text is then the name with just the supplied forms put in.
+- Any other name is declined exactly when the orders and genders that are left open all give the same
+  form. The answer names a gender, or roles, exactly when no other was left open. It's `guessed`
+  exactly when the form depends on a gender that wasn't stated, and that no sure rule gave or some
+  word went against.
+- A flag's candidates are the forms of those orders and genders, all of them and no others, and its
+  reason is as described above. It never asks about a gender or roles that were stated.
+- Apart from a supplied part that can't be used, `decline` only fails for the wrong number of roles,
+  or for a case that the rules lack and a word needs.
+
+### Where the proofs stop
+They take as given where each word begins and ends, its letters without capitals and stress marks,
+which words make up one part, and what the rules say about each word. So these are only tested:
+
+| What | How |
+|-|-|
+| That a space, a dash or a dot is never inside a word, where an ending could replace it | Every Unicode character beside one, and generated names with the sample rules |
+| Ignoring capitals and stress marks, and keeping a word's stem and capitals | Examples |
+| Reading rules, and finding a word's most specific rule | Examples, and generated rules against a plain model |
+| Grouping words into parts, and which orders `cautious` adds | A plain model of the whole answer, on every name of up to three words from a small vocabulary, with initials, particles and supplied forms |
+| That a supplied part is only refused if it's missing, has punctuation around it or contradicts another | Examples, and a plain model on every pair of short parts |
+| The sample rules | Examples |
+| That a Polish surname has one form before and after the given names, and that a conflict is flagged in either order | Every name of up to three parts from a small vocabulary. NOTES.md has the known exceptions |
+
+That no call panics isn't proved. Indexes are checked at run time, and tests try generated names.
