@@ -194,3 +194,13 @@ test "an unlisted given name is no reason to doubt a name" {
   expect genitive(Person { name: "Oliwia Anna Nowak" })
     is :declined(Declined { text: "Oliwii Anny Nowak", roles: some([:given, :given, :family]), .. })
 }
+
+test "a conflict isn't explained away by taking a surname for the given name" {
+  name = each("Anna Kowalski Lech", "Kowalski Lech Anna", "Jan Anna Maria", "Anna Jan Marek")
+  expect form(name, :genitive) == "conflicting_gender"
+}
+
+test "the place of an initial doesn't decide between a man and a woman" {
+  name = each("A. Anna-Nowak Jan-Nowak", "Anna-Nowak Jan-Nowak A.")
+  expect form(name, :genitive) == "conflicting_gender"
+}
