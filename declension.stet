@@ -10,7 +10,7 @@ import ./grammar
 import ./own_forms
 import ./parts { Name }
 import ./readings { Reading }
-import ./roles { caution_only_adds_orders, is_best, open_orders }
+import ./roles { caution_only_adds_orders, is_best, is_disputed, open_orders }
 import ./rules as rulebook
 
 pub type Case = grammar.Case
@@ -139,6 +139,21 @@ pub fn decline(rules: Rules, person: Person, case: Case) -> Answer fails Error |
   // A form that took rules keeps the rules about gender.
   claim if succeeds and result is :declined(declined) and declined.confidence is not :certain {
     respects_gender(declined.text, read_name(person, case, rules), person, case, rules)
+  }
+
+  // Cautious rules never pick a gender for someone whose words disagree about it, whichever of the
+  // listed orders the name is in, and however badly that one fits.
+  claim if succeeds
+      and rules.is_cautious
+      and person.gender is none
+      and person.roles is none
+      and not person.forms.has(case) {
+    spec read = read_name(person, case, rules)
+    every order in rules.orders {
+      if not read.needs_no_rule(case) and is_disputed(order, read, case, rules) {
+        result is :flagged(_)
+      }
+    }
   }
 
   // An answer that isn't certain is the one that `infer` gave, so its claims hold here too.

@@ -3,7 +3,7 @@
 import ./evidence
 import ./grammar { Case, Gender, Role }
 import ./parts { Name, Piece }
-import ./readings
+import ./readings { Reading }
 import ./rules { Rules }
 import ./words { Word }
 
@@ -25,6 +25,15 @@ spec fn has_top_score(order: List<Role>, name: Name, rules: Rules) -> Bool {
 spec fn has_conflict(order: [Role], name: Name, stated: Gender?, rules: Rules) -> Bool {
   (stated == :male or evidence.surely_says(name, order, :male, rules))
     and (stated == :female or evidence.surely_says(name, order, :female, rules))
+}
+
+// True if the name could be in this order, and then surely has both genders, whose forms differ.
+pub spec fn is_disputed(order: List<Role>, name: Name, case: Case, rules: Rules) -> Bool {
+  order.size == name.part_count
+    and evidence.surely_says(name, order, :male, rules)
+    and evidence.surely_says(name, order, :female, rules)
+    and Reading { roles: order, gender: :male }.form(name, case, rules)
+      != Reading { roles: order, gender: :female }.form(name, case, rules)
 }
 
 spec fn score(order: [Role], name: Name, rules: Rules) -> Int {

@@ -15,7 +15,7 @@ const surnames: List<Text> = [
 
 // These fit the other role as well as their own, or better.
 const odd_given_names: List<Text> = ["Izaak", "Hugo", "Mariska", "Anna-Biała"]
-const odd_surnames: List<Text> = ["Garcia", "Kowalska-Lech", "Nowak-Aleksander"]
+const odd_surnames: List<Text> = ["Garcia", "Kowalska-Lech", "Nowak-Aleksander", "Anna-Nowak"]
 
 // The words that are sure evidence of a gender, in their own roles.
 const mens: List<Text> = ["Jan", "Paweł", "Kowalski"]
@@ -122,9 +122,9 @@ test "a name whose parts disagree about gender is flagged in either order, if it
   // The starter rules have no form for a man whose given name is Hugo.
   fuller = Rules.parse(samples.polish + "[given]\nif male Hugo : fixed")
 
-  // No surname here is a listed given name, since "Jan Anna Maria" can't be told from "Marek Anna
-  // Maria". NOTES.md has that as an open question.
-  for full in full_names(given_names + odd_given_names, surnames + odd_surnames) {
+  // These two are listed given names, which say nothing of gender as surnames.
+  family = surnames + odd_surnames + ["Marek", "Wanda"]
+  for full in full_names(given_names + odd_given_names, family) {
     parts = full.given + full.family
     if not (parts.any(part => mens.has(part)) and parts.any(part => womens.has(part))) { continue }
 
