@@ -1,21 +1,20 @@
 # Notes
 
 ## Open questions about the spec
-- **Should gender break a tie when a Polish surname is also a listed given name?** Today it does, so
-  Anna Maria Marek and Marek Anna Maria are declined as a woman's. But then a name whose parts do
-  disagree isn't flagged if an equally good reading has no conflict. Jan Anna Maria is read as Ms
-  Jan, and Anna Kowalski Lech as a man called Lech. That's an exception to rule 4, and closing it
-  would flag every Anna Maria Marek too.
-- **Does rule 7 have to cover two hyphenated parts that each join a given name to a surname?** With
-  no gender stated, A. Anna-Nowak Jan-Nowak is a woman and Anna-Nowak Jan-Nowak A. is a man. Such
-  names are the only exceptions that we know of.
+- **Is rule 4 worth flagging Anna Maria Marek and Anna Kowalska Lech?** With nothing stated they're
+  flagged, since the Polish rules can't tell them from names whose parts do disagree. The alternative
+  is to prefer the reading with no conflict, which takes Anna Kowalski Lech for a man.
+- **Should rule 4 cover every listed order in Russian too?** Without `cautious`, only the orders that
+  fit best count, and one with no conflict wins a tie. So Анна Иванович is a woman with that surname,
+  and not a mistyped patronymic. Flagging her would flag Светлана Алексиевич too.
 
 ## Rules that must always hold
 1. If I've said how my name is written in a case, it's written that way.
 2. If I've stated my gender, my name is never declined under the other one.
 3. My name is never declined partly as a man's and partly as a woman's.
 4. If the parts of my name disagree about my gender, and it makes a difference, nobody picks one
-   for me. The name is flagged, whichever of the listed orders it's in.
+   for me. The name is flagged. With `cautious` rules, such as the Polish ones, that holds whichever
+   of the listed orders it's in.
 5. A flagged name comes back exactly as I wrote it.
 6. Only the forms of words change. My spaces, hyphens and initials stay as they were.
 7. With the Polish starter rules, my surname gets the same form whether I write it before or after
@@ -44,7 +43,7 @@
 - A word whose form the person supplies says nothing about their gender, unless it's a listed name.
   Biała, Cicha, Czarna and Wesoła are listed, so a man who supplies one also has to state his gender.
 - Of the orders that fit equally well, those whose sure evidence conflicts, with itself or with the
-  stated gender, are dropped if any other is left.
+  stated gender, are dropped if any other is left. `cautious` brings them back where rule 4 needs it.
 - `cautious` doesn't try a part in another role if a best order already has it there, or has it as a
   patronymic. With no gender stated, it also tries a likely surname that would show the other gender.
 - If a flag has several reasons, `conflicting_gender` comes first, and then `unknown_gender`.

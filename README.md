@@ -129,6 +129,10 @@ part looks like a given name if all of its words are listed as such. Otherwise i
 name if it would show a gender as one, or scores more as one, or if another part leans further toward
 a given name.
 
+Unless the gender or the roles are stated, `cautious` rules also flag a name whose words surely
+disagree about gender in any of the listed orders, if that changes its form. So Anna Kowalski Lech
+isn't taken for a man called Lech, and Anna Maria Marek needs her gender stated.
+
 ## What's proved
 These hold for any rules and any name, in every call that returns.
 
@@ -151,6 +155,8 @@ These hold for any rules and any name, in every call that returns.
 - With no gender stated, that form is right for each gender that the words point to, and for both if
   they point to neither. A `usually` rule counts unless a sure one goes against it. So a conflict
   that changes the form is never declined, as long as it's in one of the orders that are tried.
+- With `cautious` rules, and no gender or roles stated, a conflict of sure rules that changes the
+  form is flagged in whichever of the listed orders it arises.
 
 **Roles**
 - Stated roles are the only ones tried. Otherwise every listed order with the best score is tried,

@@ -9,8 +9,8 @@ import ./evidence
 import ./grammar
 import ./own_forms
 import ./parts { Name }
-import ./readings { Reading }
-import ./roles { caution_only_adds_orders, is_best, is_disputed, open_orders }
+import ./readings { Reading, depends_on_gender, gender_matters }
+import ./roles { caution_only_adds_orders, has_dispute, is_best, open_orders }
 import ./rules as rulebook
 
 pub type Case = grammar.Case
@@ -143,16 +143,10 @@ pub fn decline(rules: Rules, person: Person, case: Case) -> Answer fails Error |
 
   // Cautious rules never pick a gender for someone whose words disagree about it, whichever of the
   // listed orders the name is in, and however badly that one fits.
-  claim if succeeds
-      and rules.is_cautious
-      and person.gender is none
-      and person.roles is none
-      and not person.forms.has(case) {
+  claim if succeeds and not person.forms.has(case) {
     spec read = read_name(person, case, rules)
-    every order in rules.orders {
-      if not read.needs_no_rule(case) and is_disputed(order, read, case, rules) {
-        result is :flagged(_)
-      }
+    if not read.needs_no_rule(case) and is_disputed(read, person, case, rules) {
+      result is :flagged(_)
     }
   }
 
@@ -228,6 +222,8 @@ fn orders_of(name: Name, person: Person, case: Case, rules: Rules) -> List<List<
         or every order in result { is_best(order, name, person.gender, rules) })
   }
 
+  claim if is_disputed(name, person, case, rules) { has_dispute(result, name, case, rules) }
+
   // There's no order just when the name has no words, or the rules list none of its size.
   claim result.is_empty()
     == (name.pieces.is_empty()
@@ -243,6 +239,8 @@ fn infer(name: Name, person: Person, case: Case, rules: Rules) -> Answer {
       and respects_gender(declined.text, name, person, case, rules)
     :flagged(flagged) => flagged.text == person.name
   }
+
+  claim if is_disputed(name, person, case, rules) { result is :flagged(_) }
 
   // A name is declined whenever all of its open readings give one form.
   claim every text: Text {
@@ -354,13 +352,7 @@ fn is_guessed(reading: Reading, name: Name, case: Case, rules: Rules) -> Bool {
   claim result == rests_on_guess(reading, name, case, rules)
 
   not evidence.weigh(name, reading.roles, rules).confirms(reading.gender)
-    and depends_on_gender(reading, name, case, rules)
-}
-
-fn depends_on_gender(reading: Reading, name: Name, case: Case, rules: Rules) -> Bool {
-  claim result == gender_matters(reading.roles, name, case, rules)
-
-  reading.with_other_gender().form(name, case, rules) != reading.form(name, case, rules)
+    and depends_on_gender(reading.roles, name, case, rules)
 }
 
 // Says why the readings have no form in common.
@@ -370,7 +362,7 @@ fn reason(open: [Reading], name: Name, case: Case, rules: Rules) -> Reason {
   if open.is_empty() { return :no_order }
 
   undecided = open.filter(reading => {
-    open.has(reading.with_other_gender()) and depends_on_gender(reading, name, case, rules)
+    open.has(reading.with_other_gender()) and depends_on_gender(reading.roles, name, case, rules)
   })
 
   if undecided.any(reading => evidence.weigh(name, reading.roles, rules).conflicts()) {

@@ -44,9 +44,12 @@ spec fn rests_on_guess(reading: Reading, name: Name, case: Case, rules: Rules) -
       or evidence.tends_to(name, reading.roles, reading.gender.other(), rules))
 }
 
-spec fn gender_matters(roles: List<Role>, name: Name, case: Case, rules: Rules) -> Bool {
-  Reading { roles, gender: :male }.form(name, case, rules)
-    != Reading { roles, gender: :female }.form(name, case, rules)
+// True if the rules are cautious, nothing is stated, and the words disagree in some listed order.
+spec fn is_disputed(name: Name, person: Person, case: Case, rules: Rules) -> Bool {
+  rules.is_cautious
+    and person.gender is none
+    and person.roles is none
+    and has_dispute(rules.orders, name, case, rules)
 }
 
 // True if both genders are open under the reading's roles, and they give different forms.

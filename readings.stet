@@ -70,6 +70,18 @@ pub fn Reading.with_other_gender(self) -> Reading {
   Reading { roles: @roles, gender: @gender.other() }
 }
 
+pub spec fn gender_matters(roles: List<Role>, name: Name, case: Case, rules: Rules) -> Bool {
+  Reading { roles, gender: :male }.form(name, case, rules)
+    != Reading { roles, gender: :female }.form(name, case, rules)
+}
+
+pub fn depends_on_gender(roles: List<Role>, name: Name, case: Case, rules: Rules) -> Bool {
+  claim result == gender_matters(roles, name, case, rules)
+
+  reading = Reading { roles, gender: :male }
+  reading.with_other_gender().form(name, case, rules) != reading.form(name, case, rules)
+}
+
 // Returns none if any word has no rule.
 pub fn Reading.form(self, name: Name, case: Case, rules: Rules) -> Text? {
   // The form is the name's own punctuation around each word's form, under this one gender.

@@ -3,7 +3,7 @@
 import ./evidence
 import ./grammar { Case, Gender, Role }
 import ./parts { Name, Piece }
-import ./readings { Reading }
+import ./readings
 import ./rules { Rules }
 import ./words { Word }
 
@@ -27,13 +27,14 @@ spec fn has_conflict(order: [Role], name: Name, stated: Gender?, rules: Rules) -
     and (stated == :female or evidence.surely_says(name, order, :female, rules))
 }
 
-// True if the name could be in this order, and then surely has both genders, whose forms differ.
-pub spec fn is_disputed(order: List<Role>, name: Name, case: Case, rules: Rules) -> Bool {
-  order.size == name.part_count
-    and evidence.surely_says(name, order, :male, rules)
-    and evidence.surely_says(name, order, :female, rules)
-    and Reading { roles: order, gender: :male }.form(name, case, rules)
-      != Reading { roles: order, gender: :female }.form(name, case, rules)
+// True if, in one of these orders, the name surely has both genders, and their forms differ.
+pub spec fn has_dispute(orders: [List<Role>], name: Name, case: Case, rules: Rules) -> Bool {
+  any order in orders {
+    order.size == name.part_count
+      and evidence.surely_says(name, order, :male, rules)
+      and evidence.surely_says(name, order, :female, rules)
+      and readings.gender_matters(order, name, case, rules)
+  }
 }
 
 spec fn score(order: [Role], name: Name, rules: Rules) -> Int {
@@ -60,8 +61,7 @@ spec fn scores(points: Int, piece: Piece, role: Role, rules: Rules) -> Bool {
     or (points == 1 and (weight == :usual or rules.covers(piece.word, role)))
 }
 
-// Lists the orders that fit best. Cautious rules add each of them again, with one part in its
-// natural role, wherever that matters. A part's place in the name then can't decide its form.
+// Lists the orders that fit best, and those that cautious rules add.
 pub fn open_orders(name: Name, stated: Gender?, case: Case, rules: Rules) -> List<List<Role>> {
   // Every order that fits best stays open, and only cautious rules add others.
   claim every order in rules.orders {
@@ -74,8 +74,43 @@ pub fn open_orders(name: Name, stated: Gender?, case: Case, rules: Rules) -> Lis
   claim every order in best_orders(name, stated, rules) { result.has(order) }
   claim rules.is_cautious or result == best_orders(name, stated, rules)
 
+  // Cautious rules never overlook a conflict in one of the listed orders.
+  claim if rules.is_cautious and stated is none and has_dispute(rules.orders, name, case, rules) {
+    has_dispute(result, name, case, rules)
+  }
+
   best = best_orders(name, stated, rules)
   if best.is_empty() or not rules.is_cautious { return best }
+
+  open = with_natural_roles(best, name, stated, case, rules)
+
+  // One conflict is enough for a flag, and more would only add unlikely candidates.
+  if stated is not none or open.any(order => shows_conflict(order, name, case, rules)) {
+    return open
+  }
+
+  listed = rules.orders_of_size(name.part_count)
+  open + listed.filter(order => shows_conflict(order, name, case, rules))
+}
+
+fn shows_conflict(order: List<Role>, name: Name, case: Case, rules: Rules) -> Bool {
+  not evidence.weigh(name, order, rules).is_consistent(none)
+    and readings.depends_on_gender(order, name, case, rules)
+}
+
+// Adds each of the best orders again, with one part in its natural role, wherever that matters. A
+// part's place in the name then can't decide its form.
+fn with_natural_roles(
+  best: List<List<Role>>,
+  name: Name,
+  stated: Gender?,
+  case: Case,
+  rules: Rules,
+) -> List<List<Role>> {
+  claim every order in best { result.has(order) }
+  claim if best.all(order => order.size == name.part_count) {
+    result.all(order => order.size == name.part_count)
+  }
 
   var open = copy best
   for part in 0..name.part_count {

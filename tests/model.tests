@@ -215,6 +215,18 @@ fn with_rivals(tokens: [Token], best: List<List<Role>>, stated: Gender?) -> List
   orders
 }
 
+fn cautious_orders(tokens: [Token], language: Language, stated: Gender?) -> List<List<Role>> {
+  orders = with_rivals(tokens, best_orders(tokens, language, stated), stated)
+  if stated is not none or orders.any(order => is_torn(tokens, order)) { return orders }
+  orders + language.orders.filter(order => is_torn(tokens, order))
+}
+
+fn is_torn(tokens: [Token], order: [Role]) -> Bool {
+  order.size == part_count(tokens)
+    and genders_said(cast(tokens, order), true).size == 2
+    and form(tokens, order, :male) != form(tokens, order, :female)
+}
+
 // One way to read the name.
 data Way {
   order: List<Role>,
@@ -238,7 +250,12 @@ fn model(language: Language, person: Person) -> Answer {
   }
 
   best = best_orders(tokens, language, person.gender)
-  orders = if language.is_cautious { with_rivals(tokens, best, person.gender) } else { best }
+  orders = if language.is_cautious {
+    cautious_orders(tokens, language, person.gender)
+  } else {
+    best
+  }
+
   ways = orders.flat_map(
     order => genders_open(cast(tokens, order), person.gender).map(gender => Way {
       order,

@@ -75,7 +75,12 @@ test "two surnames may come before or after a given name" {
 test "a surname may come after two given names, even if it's a given name too" {
   expect form("Anna Maria Kowalska", :genitive) == "Anny Marii Kowalskiej"
   expect form("Jan Piotr Nowak", :dative) == "Janowi Piotrowi Nowakowi"
-  expect form("Anna Maria Marek", :genitive) == "Anny Marii Marek"
+  expect form("Anna Maria Marek", :genitive, :female) == "Anny Marii Marek"
+  person = Person { name: "Anna Maria Marek", roles: [:given, :given, :family] }
+  expect genitive(person).text() == "Anny Marii Marek"
+
+  // With nothing stated, Anna could be the surname, and then the given names disagree.
+  expect form("Anna Maria Marek", :genitive) == "conflicting_gender"
 }
 
 test "a surname that conflicts with the two given names after it is flagged" {
