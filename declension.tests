@@ -301,3 +301,8 @@ test "an ending doesn't replace a space or a hyphen that's in its last letter's 
   name = each("Иван\u{d4e} ", "Иван\u{d4e}-")
   expect decline(rules, Person { name }, :dative).text() == name
 }
+
+test "a surname still shows its gender if the person supplies its regular form" {
+  expect with_own("Ингрид Петрова", [("Петрова", "Петровой")]).text() == "Ингрид Петровой"
+  expect reason_of(with_own("Иван Петрова", [("Петрова", "Петровой")])) == :conflicting_gender
+}
