@@ -40,8 +40,11 @@
 - A stress mark is kept in the stem, and lost if its letter is replaced. A listed name with forms
   of its own is written as the rules spell it, in capitals or lower case if the original was.
 - е and ё are different letters, so rules list both spellings.
-- A word whose form the person supplies says nothing about their gender, unless it's a listed name.
-  Biała, Cicha, Czarna and Wesoła are listed, so a man who supplies one also has to state his gender.
+- A fixed word, or one that's supplied in an irregular form, says nothing about gender, unless it's a
+  listed name. Biała, Cicha, Czarna and Wesoła are listed, so a man who supplies one also has to state
+  his gender.
+- A word that's supplied in the form that its gender's rule gives is evidence as usual. If the other
+  gender has that form too, as with Голову, it counts as a `usually` rule does.
 - Of the orders that fit equally well, those whose sure evidence conflicts, with itself or with the
   stated gender, are dropped if any other is left. `cautious` brings them back where rule 4 needs it.
 - `cautious` doesn't try a part in another role if a best order already has it there, or has it as a

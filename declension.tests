@@ -234,7 +234,7 @@ test "a name whose every word is supplied needs no inference" {
   expect answer == declined("Ване Петрова", :certain, none, none)
 }
 
-test "a supplied word's ending is no longer evidence, but a listed name still is" {
+test "a fixed word's ending is no longer evidence, but a listed name still is" {
   expect with_own("Эльвира-Анна Дарвин", [], ["Дарвин"]).text() == "Эльвире-Анне Дарвин"
   expect with_own("Ингрид-Анна Дарвин", [], ["Дарвин"]).text() == "Ингрид-Анне Дарвин"
   expect with_own("Иван Шмидт", [("Иван", "Ване")]).text() == "Ване Шмидту"

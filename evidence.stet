@@ -3,34 +3,66 @@
 import ./grammar { Gender, Role }
 import ./parts { Name, Piece }
 import ./rules { Rules, Sign, Weight }
+import ./words { Word }
 
 // The genders that the words point to, by sure rules and by rules marked `usually`.
 pub data Evidence { sure: Votes, usual: Votes }
 pub data Votes { male: Bool, female: Bool }
 
 // An initial or a particle says nothing.
-fn sign_of(piece: Piece, roles: [Role], rules: Rules) -> Sign? {
-  if piece.kind is not :name { return none }
-  sign = try rules.sign(piece.word, try piece.role(roles))
+fn sign_of(piece: Piece, name: Name, roles: [Role], rules: Rules) -> Sign? {
+  claim every gender: Gender {
+    weight_for(piece, name, roles, gender, rules)
+      == if result is some(found) and found.gender == gender { some(found.weight) } else { none }
+  }
 
-  // Someone who supplies a word's form is telling us not to go by its ending.
-  if piece.own_form is none or sign.weight is :listed { sign } else { none }
+  if piece.kind is not :name { return none }
+  role = try piece.role(roles)
+  sign = try rules.sign(piece.word, role)
+  if piece.own_form is none or sign.weight is :listed { return sign }
+
+  // Someone who fixes a word, or supplies an irregular form, is telling us not to go by its ending.
+  gender = try sign.gender
+  if not supplies_regular_form(name, piece.word, role, gender, rules) { return none }
+
+  // A man called Голова supplies Голову, just as a woman would, so that can't be sure evidence.
+  is_shared = supplies_regular_form(name, piece.word, role, gender.other(), rules)
+  if is_shared { Sign { gender, weight: :usual } } else { sign }
+}
+
+// True if the person has supplied the very form that the rules give this word under this gender.
+fn supplies_regular_form(name: Name, word: Word, role: Role, gender: Gender, rules: Rules) -> Bool {
+  name.own_words is some(own)
+    and rules.inflect(word, role, gender, own.case) is some(form)
+    and words.key_of_word(form) is some(key)
+    and own.keys.has(key)
 }
 
 // Says how strongly a word points to this gender, apart from the code that works it out.
-spec fn weight_for(piece: Piece, roles: [Role], gender: Gender, rules: Rules) -> Weight? {
+spec fn weight_for(
+  piece: Piece,
+  name: Name,
+  roles: [Role],
+  gender: Gender,
+  rules: Rules,
+) -> Weight? {
   if piece.kind is :initial | :particle { return none }
-  sign = try rules.sign(piece.word, try roles.get(try piece.part))
-  is_overruled = piece.own_form is not none and sign.weight is :usual | :sure
-  if sign.gender == gender and not is_overruled { sign.weight } else { none }
+  role = try roles.get(try piece.part)
+  sign = try rules.sign(piece.word, role)
+  if sign.gender != gender { return none }
+  if piece.own_form is none or sign.weight is :listed { return sign.weight }
+
+  fits_this = supplies_regular_form(name, piece.word, role, gender, rules)
+  fits_other = supplies_regular_form(name, piece.word, role, gender.other(), rules)
+  if not fits_this { none } else if fits_other { Weight.usual } else { sign.weight }
 }
 
 pub spec fn surely_says(name: Name, roles: [Role], gender: Gender, rules: Rules) -> Bool {
-  name.pieces.any(piece => weight_for(piece, roles, gender, rules) is some(:sure | :listed))
+  name.pieces.any(piece => weight_for(piece, name, roles, gender, rules) is some(:sure | :listed))
 }
 
 pub spec fn tends_to(name: Name, roles: [Role], gender: Gender, rules: Rules) -> Bool {
-  name.pieces.any(piece => weight_for(piece, roles, gender, rules) is some(:usual))
+  name.pieces.any(piece => weight_for(piece, name, roles, gender, rules) is some(:usual))
 }
 
 // A tendency only counts if no word is sure of the other gender.
@@ -52,7 +84,7 @@ pub fn weigh(name: Name, roles: [Role], rules: Rules) -> Evidence {
 
   var sure = Votes { male: false, female: false }, usual = Votes { male: false, female: false }
   for piece in name.pieces {
-    sign = sign_of(piece, roles, rules) else continue
+    sign = sign_of(piece, name, roles, rules) else continue
     gender = sign.gender else continue
     if sign.weight is :usual { usual.add(gender) } else { sure.add(gender) }
   }

@@ -1,7 +1,7 @@
 // Applies the forms that a person has supplied for parts of their name.
 
 import ./grammar { Case }
-import ./parts { Name, Piece }
+import ./parts { Name, OwnWords, Piece }
 import ./words { Word }
 
 // `part` is a word of the name in the nominative, or several in a row, such as "де Голль". It's
@@ -153,6 +153,19 @@ pub fn apply(edit name: Name, case: Case, forms: [PartForm], fixed: [Text]) fail
     prove stands_at(part, old name, places[0].0)
     fix_part(edit name, places, part)
   }
+
+  name.own_words = words_of(forms, case)
+}
+
+fn words_of(forms: [PartForm], case: Case) -> OwnWords {
+  var keys = Set<Text>()
+  for supplied in forms {
+    if supplied.case == case {
+      keys.extend(words.split(supplied.form).words.map(word => word.key))
+    }
+  }
+
+  OwnWords { case, keys }
 }
 
 // The form stands for all of the part's words, and for the spaces or hyphens between them.

@@ -16,7 +16,10 @@ pub data Piece {
   own_form: Text? = none,
 }
 
-pub data Name { pieces: List<Piece>, after: Text, part_count: Int }
+pub data Name { pieces: List<Piece>, after: Text, part_count: Int, own_words: OwnWords? = none }
+
+// The keys of the words in the forms that the person has supplied for this case.
+pub data OwnWords { case: Case, keys: Set<Text> }
 
 pub spec fn Name.spelled(self) -> [u8] {
   @pieces.flat_map(piece => piece.word.spelled()) + @after.bytes

@@ -69,3 +69,23 @@ test "supplying the form that a part would get anyway never changes another part
 
   expect compared > 300
 }
+
+test "a man whose surname looks like a woman's is declined as a man once he supplies its forms" {
+  forms = ["Головы", "Голове", "Голову", "Головой", "Голове"]
+  given = ["Ивана", "Ивану", "Ивана", "Иваном", "Иване"]
+  for at, case in russian().cases {
+    supplied = PartForm { part: "Голова", case, form: forms[at] }
+    person = Person { name: "Иван Голова", part_forms: [supplied] }
+    expect decline(russian().rules, person, case).text() == "{given[at]} {forms[at]}"
+  }
+}
+
+test "a regular form of another case is no evidence" {
+  part_forms: List<PartForm> = [
+    PartForm { part: "Голова", case: :dative, form: "Голове" },
+    PartForm { part: "Голова", case: :instrumental, form: "Головой" },
+  ]
+
+  person = Person { name: "Иван Голова", part_forms }
+  expect decline(russian().rules, person, :dative).text() == "Ивану Голове"
+}
