@@ -65,3 +65,9 @@ test "Russian names in doubt, and the same with a stated gender" {
   expect by("Женя Коваль", :male) == "Женей Ковалем"
   expect by("Анна Иванович Петрова", :female) == "Анной Иванович Петровой"
 }
+
+test "a grave stress mark doesn't hide a name's rule" {
+  expect by("Ле\u{300}в Толстой") == "Львом Толстым"
+  expect by("Анна Ильи\u{300}на-Шмидт") == "Анной Ильи\u{300}ной-Шмидт"
+  expect by("Иван Ильи\u{300}н") == "Иваном Ильи\u{300}ным"
+}
