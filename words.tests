@@ -83,3 +83,13 @@ test "no character takes the space, hyphen or dot beside it into a word" {
 
   expect greedy.map(c => Int(c).hex(4)) == []
 }
+
+test "no stress mark changes the key of a Cyrillic vowel, however it's encoded" {
+  mark = each("\u{301}", "\u{300}")
+  for vowel in "аеёиоуыэюяєіїъ".chars {
+    for written in ["{vowel}{mark}", unicode.upper("{vowel}{mark}")] {
+      expect keys(unicode.nfc(written)) == ["{vowel}"]
+      expect keys(unicode.nfd(written)) == ["{vowel}"]
+    }
+  }
+}
