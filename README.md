@@ -114,7 +114,8 @@ rule begins says what a match proves:
 A word takes its evidence, and separately its form, from the most specific rule that has one: a
 whole name, or else the longest ending that's shorter than the word. The order of the rules doesn't
 matter, and `Rules.parse` refuses two that contradict each other, giving the line. Matching ignores
-capitals and stress marks, and each half of a hyphenated name is matched by itself.
+capitals and stress marks, and each half of a hyphenated name is matched by itself. An accent that
+makes a Latin letter of its own, as in ó or á, isn't a stress mark.
 
 The roles come from the order that fits best. A part scores 3 as a sure whole name, 2 for a sure
 ending, and 1 for any other rule in that role. A name in an order that the rules don't list is read

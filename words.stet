@@ -63,7 +63,14 @@ fn letter_of(grapheme: Str) -> Char? {
 
   base = try unicode.nfc(grapheme).chars.first()
   if is_apostrophe(base) or not (unicode.is_letter(base) or base.is_digit()) { return none }
-  unicode.lower_char(base)
+  without_stress(unicode.lower_char(base))
+}
+
+// These are the only Cyrillic vowels that NFC joins with a stress mark.
+table without_stress(letter: Char) -> Char {
+  'ѐ'  => 'е'
+  'ѝ'  => 'и'
+  else => letter
 }
 
 fn is_separator(c: Char) -> Bool {
