@@ -227,3 +227,8 @@ test "an ending that's sure for one gender and usual for the other says nothing 
     Rules.parse(each("[given]\nusually male -а\nfemale -а", "[given]\nmale -а\nusually female -а"))
   expect signs.sign(words.split("Анна").words[0], :given) == Sign { gender: none, weight: :sure }
 }
+
+test "a rule that ends in a final sigma matches a name in capitals" {
+  greek = Rules.parse("cases genitive\n[given]\nmale -ος : -ου\nif either - : fixed")
+  expect greek.inflect(words.split("ΝΙΚΟΣ").words[0], :given, :male, :genitive) == "ΝΙΚΟΥ"
+}
