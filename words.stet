@@ -7,7 +7,7 @@ pub data Word {
   // The spaces and punctuation between the previous word and this one.
   before: Text,
   text: Text,
-  // What rules are matched against: one lower-case Char for each letter, without stress marks.
+  // What rules are matched against: one case-folded Char for each letter, without stress marks.
   key: Text,
   // Where each letter of the key starts in the text.
   starts: List<Int>,
@@ -63,7 +63,9 @@ fn letter_of(grapheme: Str) -> Char? {
 
   base = try unicode.nfc(grapheme).chars.first()
   if is_apostrophe(base) or not (unicode.is_letter(base) or base.is_digit()) { return none }
-  without_stress(unicode.lower_char(base))
+
+  // Lowering alone would keep σ apart from ς, and folding alone would keep İ apart from i.
+  without_stress(unicode.fold_char(unicode.lower_char(base)))
 }
 
 // These are the only Cyrillic vowels that NFC joins with a stress mark.
