@@ -71,3 +71,8 @@ test "a grave stress mark doesn't hide a name's rule" {
   expect by("Анна Ильи\u{300}на-Шмидт") == "Анной Ильи\u{300}ной-Шмидт"
   expect by("Иван Ильи\u{300}н") == "Иваном Ильи\u{300}ным"
 }
+
+test "a listed name is known when it's typed with е for ё" {
+  expect by("Сережа Шевчук") == "Сережей Шевчуком"
+  expect by("Алена Петров") == "conflicting_gender"
+}
