@@ -76,3 +76,21 @@ test "a listed name is known when it's typed with е for ё" {
   expect by("Сережа Шевчук") == "Сережей Шевчуком"
   expect by("Алена Петров") == "conflicting_gender"
 }
+
+test "every name and ending with ё in the rules has a rule with е too" {
+  var checked = 0
+  for line in samples.russian.lines() {
+    for spelled in line.cut(':').0.split_in(ascii_set(" -(|)")) {
+      if not spelled.contains("ё") { continue }
+
+      // An ending needs a stem, and Шмидт shows which gender was chosen.
+      for name in ["{spelled} Шмидт", "Саша Кот{spelled}", "Саша Кот{spelled}а"] {
+        expect forms(name.replace("ё", "е")) == forms(name).replace("ё", "е")
+      }
+
+      checked += 1
+    }
+  }
+
+  expect checked >= 10
+}
