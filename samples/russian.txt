@@ -37,14 +37,15 @@ male Василий Виктор Виталий Владимир Владисл�
 male Дмитрий Евгений Егор Иван Игорь Кирилл Константин Леонид Максим Матвей Михаил Николай Олег Роман
 male Руслан Семён Семен Сергей Станислав Степан Тимофей Тимур Фёдор Федор Эдуард Юрий Яков Ярослав
 male Вениамин Густав Мартин Данила Никита Савва Фома Лука Кузьма
-male Боря Ваня Вася Витя Вова Володя Гриша Дима Коля Костя Лёша Миша Паша Петя Серёжа Федя Юра
+male Боря Ваня Вася Витя Вова Володя Гриша Дима Коля Костя Лёша Леша Миша Паша Петя Серёжа Сережа
+male Федя Юра
 male Илья  : Ильи Илье Илью Ильёй Илье
 male Лев   : Льва Льву Льва Львом Льве
 male Павел : Павла Павлу Павла Павлом Павле
 male Пётр  : Петра Петру Петра Петром Петре
 male Петр  : Петра Петру Петра Петром Петре
 
-female Александра Алёна Алла Анастасия Анна Валерия Варвара Вера Вероника Виктория Дарья Евгения
+female Александра Алёна Алена Алла Анастасия Анна Валерия Варвара Вера Вероника Виктория Дарья Евгения
 female Екатерина Елена Елизавета Зоя Ксения Лариса Лидия Людмила Маргарита Мария Надежда Наталия
 female Наталья Оксана Ольга Светлана София Софья Тамара Татьяна Юлия Яна
 female Аня Даша Катя Лена Маша Настя Наташа Оля Света Таня Юля
