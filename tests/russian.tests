@@ -94,3 +94,8 @@ test "every name and ending with ё in the rules has a rule with е too" {
 
   expect checked >= 10
 }
+
+test "a surname in -ич isn't taken for a man's patronymic" {
+  expect by("А. Бабич") == "unknown_gender"
+  expect by("Анна Бабич") == "Анной Бабич"
+}
