@@ -99,3 +99,28 @@ test "a surname in -ич isn't taken for a man's patronymic" {
   expect by("А. Бабич") == "unknown_gender"
   expect by("Анна Бабич") == "Анной Бабич"
 }
+
+test "a surname in -ич says nothing of gender, whatever its stem and wherever it stands" {
+  stems = "бвгджзклмнпрстфхцчшщ".chars.map(letter => "Ра{letter}") + ["Ратков", "Радев"]
+  for surname in stems.map(stem => "{stem}ич") {
+    expect by("Анна {surname}") == "Анной {surname}"
+    expect by("{surname} Анна") == "{surname} Анной"
+    for name in [surname, "А. {surname}", "{surname} А.", "Саша {surname}"] {
+      expect by(name) == "unknown_gender"
+    }
+  }
+}
+
+test "the common patronymics in a bare -ич are still a man's" {
+  (patronymic, ending) = each(
+    ("Ильич", "ом"),
+    ("Кузьмич", "ом"),
+    ("Лукич", "ом"),
+    ("Фомич", "ом"),
+    ("Никитич", "ем"),
+    ("Саввич", "ем"),
+  )
+
+  expect by("Саша {patronymic}") == "Сашей {patronymic}{ending}"
+  expect by("А. {patronymic} Шмидт") == "А. {patronymic}{ending} Шмидтом"
+}
