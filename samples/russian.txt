@@ -61,6 +61,8 @@ either Валя Женя Саша Слава Шура Мишель
 [patronymic]
 male      -(ович|евич)          : -а -у -а -ем -е
 male      -(ич)                 : -а -у -а -ом -е
+# Any other word in -ич could as well be a family name, such as Бабич.
+male      Ильич Кузьмич Лукич Никитич Саввич Фомич
 if male   Никитич               : Никитича Никитичу Никитича Никитичем Никитиче
 if male   Саввич                : Саввича Саввичу Саввича Саввичем Саввиче
 female    -(овн|евн|ичн)а       : -ы -е -у -ой -е
@@ -87,7 +89,7 @@ either    -ых -(г|к|х|ж|ч|ш)их  : fixed
 either    -енко -дзе -швили     : fixed
 either    Дега Дюма Золя Ферма  : fixed
 
-either    -ович -евич -(ч|щ|н)ук -юк
+either    -ич -(ч|щ|н)ук -юк
 
 # Foreign names that only look Russian.
 either    Грин Дарвин Чаплин
