@@ -209,3 +209,7 @@ test "the place of an initial doesn't decide between a man and a woman" {
   name = each("A. Anna-Nowak Jan-Nowak", "Anna-Nowak Jan-Nowak A.")
   expect form(name, :genitive) == "conflicting_gender"
 }
+
+test "a particle stays as it is at the end of a name" {
+  expect form("Beethoven, Ludwig van", :genitive) == "Beethovena, Ludwiga van"
+}
