@@ -140,3 +140,12 @@ test "a name whose parts disagree about gender is flagged in either order, if it
 
   expect conflicts > 100
 }
+
+test "each listed particle has one form wherever it stands, alone or beside a surname" {
+  listed = samples.polish.lines().filter_map(line => line.strip_prefix("particles "))
+  particles: List<Text> = listed.join(" ").words().map(word => "{word}")
+  names = full_names(["Anna", "Jan", "A."], particles + ["Nowak", "Kowalska"])
+  gender: Gender? = each(none, some(Gender.male), some(Gender.female))
+  expect particles.size > 0
+  expect compare_orders(names, each(Case.all[1..]), gender) > names.size / 3
+}
