@@ -15,6 +15,9 @@ cautious
 particles da de der di du van vel von
 
 [given family]
+# A particle at the end, as in "Beethoven, Ludwig van", is read as a name, so it needs a rule too.
+if either da de der di du van vel von : fixed
+
 # Nouns that end in a consonant decline for men alone.
 if male   -(b|f|m|n|p|s|v|w|z)      : -a -owi -a -em -ie -ie
 if male   -(c|cz|dz|h|j|l|rz|sz|ż)  : -a -owi -a -em -u -u
