@@ -306,3 +306,9 @@ test "a surname still shows its gender if the person supplies its regular form" 
   expect with_own("Ингрид Петрова", [("Петрова", "Петровой")]).text() == "Ингрид Петровой"
   expect reason_of(with_own("Иван Петрова", [("Петрова", "Петровой")])) == :conflicting_gender
 }
+
+test "an order that's listed twice still settles the roles" {
+  twice = Rules.parse("order given family\n" + small_russian)
+  expect decline(twice, Person { name: "Анна Шмидт" }, :dative)
+    == declined("Анне Шмидт", :likely, :female)
+}

@@ -93,3 +93,9 @@ test "no stress mark changes the key of a Cyrillic vowel, however it's encoded" 
     }
   }
 }
+
+test "every capital in Unicode has the key of its small letter" {
+  for capital in all_chars().filter(c => unicode.lower_char(c) != c) {
+    expect (capital, keys("{capital}")) == (capital, keys("{unicode.lower_char(capital)}"))
+  }
+}

@@ -1,7 +1,7 @@
 // Supplies a part in the very form that the rules give it, as a caller does who has saved an
 // earlier answer. That mustn't turn the rest of the name to the other gender.
 
-import declension { Case, PartForm, Person, Role, Rules, decline }
+import declension { Case, Declined, PartForm, Person, Role, Rules, decline }
 import unicode
 
 import ../samples
@@ -87,5 +87,6 @@ test "a regular form of another case is no evidence" {
   ]
 
   person = Person { name: "Иван Голова", part_forms }
-  expect decline(russian().rules, person, :dative).text() == "Ивану Голове"
+  expect decline(russian().rules, person, :dative)
+    is :declined(Declined { text: "Ивану Голове", confidence: :likely, .. })
 }
