@@ -7,6 +7,15 @@
 - **Should rule 4 cover every listed order in Russian too?** Without `cautious`, only the orders that
   fit best count, and one with no conflict wins a tie. So Анна Иванович is a woman with that surname,
   and not a mistyped patronymic. Flagging her would flag Светлана Алексиевич too.
+- **Should a short word in capitals be left alone?** JK Kowalski becomes JKA Kowalskiego, АС Пушкин
+  becomes АСУ Пушкину, and Jan III Sobieski gets IIIEGO, all as `likely`. Leaving such words alone, or
+  flagging them, would also catch a surname in capitals, as in Jan KOT.
+- **Should an initial ever be read as the surname?** A. Marek is a man called Marek, as `likely`,
+  though it could be Ms Marek. The alternative is to flag it, and Marek A. with it.
+- **Should an empty supplied form be refused?** Today rule 1 applies, so a blank that comes from a
+  caller's database removes that part, or the whole name.
+- **Should the starter rules list more surnames?** Kania gets Kanii for Kani, Marzec gets Marzeca for
+  Marca, and Косой gets Косою for Косому, as `likely`. A user has to add a line for each.
 
 ## Rules that must always hold
 1. If I've said how my name is written in a case, it's written that way.
@@ -29,7 +38,8 @@
   replaces the text between those words, so there rule 1 comes before rule 6.
 - A single letter is an initial. So is any word with a dot after it, except that at the end of the
   name it needs two letters or fewer, since that dot may be a full stop.
-- A particle only counts as one when another word follows it.
+- A particle only counts as one when another word follows it. At the end of a name it's a part, which
+  the Russian rules decline (Иван Ван) and the Polish rules keep as it is (Beethoven, Ludwig van).
 - Any dash joins two words into one part, even with spaces around it. A comma says nothing about
   the order.
 - A digit counts as a letter, so a word that ends in one usually has no rule.
@@ -39,6 +49,10 @@
   scores as its best word does.
 - A stress mark is kept in the stem, and lost if its letter is replaced. A listed name with forms
   of its own is written as the rules spell it, in capitals or lower case if the original was.
+- A name that one rule lists as male and another as female counts as `either`, so an added line can't
+  take a gender away.
+- With the Russian rules, a word in -ич fits a surname as well as a patronymic, apart from six listed
+  patronymics such as Ильич.
 - е and ё are different letters, so rules list both spellings.
 - A fixed word, or one that's supplied in an irregular form, says nothing about gender, unless it's a
   listed name. Biała, Cicha, Czarna and Wesoła are listed, so a man who supplies one also has to state

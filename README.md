@@ -28,7 +28,8 @@ Please check Иван Петрова: conflicting_gender
 ```
 demo/main.stet is a longer example. `samples.russian` and `samples.polish` are rules to start from.
 They have the regular patterns and some common names, and don't know where a word is stressed, so
-add lines for the names in your own data.
+add lines for the names in your own data. Both end in their `[family]` section, so put the line
+`[given]` before any given names that you add.
 
 The Polish rules read names of up to three parts. Three parts are two given names and a surname, or
 a given name and two surnames, and either the given names or the surnames may come first.
@@ -54,6 +55,10 @@ inference.
 | `forms` | `Map.of_pairs([(:genitive, "Janka")])` | The person's own forms of the whole name. |
 | `part_forms` | `[PartForm { part: "Gołąb", case: :genitive, form: "Gołębia" }]` | Their own forms of a word, or of several in a row. The rules decline the rest. |
 | `fixed_parts` | `["Gołąb"]` | Words that they keep the same in every case. |
+
+An initial is a single letter, or a word with a dot after it, and a particle is a listed word that
+comes before another. Any other word is declined as a name, so put initials that are run together
+(JK) and numerals (III) in `fixed_parts`.
 
 `decline` fails only for a caller's mistake: a case that the rules lack, the wrong number of roles,
 or a part that isn't in the name or has two forms in one case.
@@ -156,8 +161,8 @@ These hold for any rules and any name, in every call that returns.
 - With no gender stated, that form is right for each gender that the words point to, and for both if
   they point to neither. A `usually` rule counts unless a sure one goes against it. So a conflict
   that changes the form is never declined, as long as it's in one of the orders that are tried.
-- With `cautious` rules, and no gender or roles stated, a conflict of sure rules that changes the
-  form is flagged in whichever of the listed orders it arises.
+- With `cautious` rules, a conflict of sure rules that changes the form is flagged in whichever of
+  the listed orders it arises, unless the person gives their gender, roles or whole form.
 
 **Roles**
 - Stated roles are the only ones tried. Otherwise every listed order with the best score is tried,
@@ -180,16 +185,18 @@ These hold for any rules and any name, in every call that returns.
 
 ### Where the proofs stop
 They take as given where each word begins and ends, its letters without capitals and stress marks,
-which words make up one part, and what the rules say about each word. So these are only tested:
+which words make up one part, what the rules say about each word, and whether a supplied form is the
+regular one. So these are only tested:
 
 | What | How |
 |-|-|
 | That a space, a dash or a dot is never inside a word, where an ending could replace it | Every Unicode character beside one, and generated names with the sample rules |
-| Ignoring capitals and stress marks, and keeping a word's stem and capitals | Examples |
-| Reading rules, and finding a word's most specific rule | Examples, and generated rules against a plain model |
+| Ignoring capitals and stress marks, and keeping a word's stem and capitals | Examples, every capital in Unicode, and both stress marks on the Cyrillic vowels |
+| Reading rules, counting a repeated order once, and finding a word's most specific rule | Examples, and generated rules against a plain model |
 | Grouping words into parts, and which orders `cautious` adds | A plain model of the whole answer, on every name of up to three words from a small vocabulary, with initials, particles and supplied forms |
 | That a supplied part is only refused if it's missing, has punctuation around it or contradicts another | Examples, and a plain model on every pair of short parts |
-| The sample rules | Examples |
-| That a Polish surname has one form before and after the given names, and that a conflict is flagged in either order | Every name of up to three parts from a small vocabulary. NOTES.md has the known exceptions |
+| That a word which is supplied in its regular form still shows its gender | Each part of names from a small vocabulary, in every case |
+| The sample rules | Examples, and both spellings of each Russian rule with ё |
+| That a Polish surname has one form before and after the given names | Every name of up to three parts from a small vocabulary, and with each particle |
 
 That no call panics isn't proved. Indexes are checked at run time, and tests try generated names.

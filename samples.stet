@@ -1,5 +1,6 @@
 // Rules to start from, as text for `Rules.parse`. They cover the regular patterns and some common
-// names. Add lines to the end for the names that your own data has.
+// names. Add lines to the end for the names that your own data has. Both end in their [family]
+// section, so put the line [given] before any given names.
 
 pub module
 
