@@ -1,17 +1,9 @@
 # Notes
 
 ## Open questions about the spec
-- **Is rule 4 worth flagging Anna Maria Marek and Anna Kowalska Lech?** With nothing stated they're
-  flagged, since the Polish rules can't tell them from names whose parts do disagree. The alternative
-  is to prefer the reading with no conflict, which takes Anna Kowalski Lech for a man.
-- **Should rule 4 cover every listed order in Russian too?** Without `cautious`, only the orders that
-  fit best count, and one with no conflict wins a tie. So Анна Иванович is a woman with that surname,
-  and not a mistyped patronymic. Flagging her would flag Светлана Алексиевич too.
 - **Should a short word in capitals be left alone?** JK Kowalski becomes JKA Kowalskiego, АС Пушкин
   becomes АСУ Пушкину, and Jan III Sobieski gets IIIEGO, all as `likely`. Leaving such words alone, or
   flagging them, would also catch a surname in capitals, as in Jan KOT.
-- **Should an initial ever be read as the surname?** A. Marek is a man called Marek, as `likely`,
-  though it could be Ms Marek. The alternative is to flag it, and Marek A. with it.
 - **Should an empty supplied form be refused?** Today rule 1 applies, so a blank that comes from a
   caller's database removes that part, or the whole name.
 - **Should the starter rules list more surnames?** Kania gets Kanii for Kani, Marzec gets Marzeca for
@@ -23,7 +15,8 @@
 3. My name is never declined partly as a man's and partly as a woman's.
 4. If the parts of my name disagree about my gender, and it makes a difference, nobody picks one
    for me. The name is flagged. With `cautious` rules, such as the Polish ones, that holds whichever
-   of the listed orders it's in.
+   of the listed orders it's in. Other rules, such as the Russian ones, only look in the orders that
+   fit best, so Анна Иванович is a woman with that surname.
 5. A flagged name comes back exactly as I wrote it.
 6. Only the forms of words change. My spaces, hyphens and initials stay as they were.
 7. With the Polish starter rules, my surname gets the same form whether I write it before or after
@@ -33,6 +26,8 @@
 - A `usually` rule gives way to a sure one, and the answer is `guessed`. Sure rules that disagree are
   a conflict, however many are on each side.
 - A name with no evidence of gender is flagged if the forms would differ.
+- Anna Maria Marek and Anna Kowalska Lech are flagged until a gender or roles are stated, since the
+  Polish rules can't tell them from names whose parts do disagree.
 - A supplied form of one word doesn't stop the name being flagged for doubt about another.
 - A supplied part is matched by its words alone, so "Волк Петров" matches Волк-Петров. Its form also
   replaces the text between those words, so there rule 1 comes before rule 6.

@@ -126,7 +126,8 @@ The roles come from the order that fits best. A part scores 3 as a sure whole na
 ending, and 1 for any other rule in that role. A name in an order that the rules don't list is read
 as the listed order that fits best, so its form can be wrong without a flag. List every order that
 your data has, or state the roles. A form can also be wrong if the family name is the only listed
-given name in it, as in Oliwia Nikola Marek, so list the given names that your data has.
+given name in it, as in Oliwia Nikola Marek, so list the given names that your data has. An initial
+may be read as the surname, so A. Marek is a man called Marek. For Ms Marek, state her gender.
 
 In a name of three parts, the best order can make a part a given name just because of where it
 stands, as with Wróbel in Wróbel Jan Izaak. Rules with the line `cautious`, as the Polish ones have,

@@ -213,3 +213,21 @@ test "the place of an initial doesn't decide between a man and a woman" {
 test "a particle stays as it is at the end of a name" {
   expect form("Beethoven, Ludwig van", :genitive) == "Beethovena, Ludwiga van"
 }
+
+test "a surname that's also a man's name gets a woman flagged until something is stated" {
+  name = "Anna Kowalska Lech"
+  expect form(name, :genitive) == "conflicting_gender"
+  expect genitive(Person { name, roles: [:given, :family, :family] }).text()
+    == "Anny Kowalskiej Lech"
+}
+
+test "an initial may be read as the surname" {
+  expect genitive(Person { name: "A. Marek" }) == :declined(Declined {
+    text: "A. Marka",
+    confidence: :likely,
+    gender: :male,
+    roles: [:family, :given],
+  })
+
+  expect form("A. Marek", :genitive, :female) == "A. Marek"
+}

@@ -124,3 +124,7 @@ test "the common patronymics in a bare -ич are still a man's" {
   expect by("Саша {patronymic}") == "Сашей {patronymic}{ending}"
   expect by("А. {patronymic} Шмидт") == "А. {patronymic}{ending} Шмидтом"
 }
+
+test "a conflict only counts in the orders that fit best" {
+  expect by("Анна Иванович") == "Анной Иванович"
+}
