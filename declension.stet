@@ -12,6 +12,7 @@ import ./parts { Name }
 import ./readings { Reading, depends_on_gender, gender_matters }
 import ./roles { caution_only_adds_orders, has_dispute, is_best, open_orders }
 import ./rules as rulebook
+import ./words
 
 pub type Case = grammar.Case
 pub type Gender = grammar.Gender
@@ -103,6 +104,17 @@ pub fn decline(rules: Rules, person: Person, case: Case) -> Answer fails Error |
       and result is :declined(declined)
       and declined.text == own
       and declined.confidence is :certain
+  }
+
+  // A blank form never takes the place of the name, or of a part of it.
+  claim if succeeds {
+    if person.forms.get(case) is some(own) {
+      words.has_word(own)
+    } else {
+      every supplied in person.part_forms {
+        if supplied.case == case { words.has_word(supplied.form) }
+      }
+    }
   }
 
   // A flagged name comes back exactly as it was written.

@@ -53,6 +53,11 @@ pub fn key_of_word(text: Str) -> Text? {
   if word.text == text { word.key } else { none }
 }
 
+// A few letters, such as the Hangul filler U+3164, show nothing, so they aren't enough for a word.
+pub fn has_word(text: Str) -> Bool {
+  split(text).words.any(word => not word.key.chars.all(is_invisible))
+}
+
 // A digit counts as a letter, so that "Ива0нов" isn't taken for two names.
 fn letter_of(grapheme: Str) -> Char? {
   // A few Indic letters take whatever follows them into their grapheme. If that were part of a

@@ -1,6 +1,7 @@
 // Supplies forms that have no word in them, as an empty database column does.
 
 import declension { Case, Declined, PartForm, Person, Rules, decline }
+import unicode
 
 import ../samples
 
@@ -38,4 +39,41 @@ test "a form of the whole name wins over a blank form of a part" {
   person = Person { ..with_part("Nowak", ""), forms: with_whole("Janka").forms }
   expect decline(polish, person, :genitive)
     is :declined(Declined { text: "Janka", confidence: :certain, .. })
+}
+
+// An apostrophe can be a letter to Unicode, but is never a word.
+fn is_readable(c: Char) -> Bool {
+  (unicode.is_letter(c) or c.is_digit()) and c != 'ʼ' and not unicode.is_default_ignorable(c)
+}
+
+test "a form of any one character is used if it can be read, and otherwise refused" {
+  for code in 0..=0x10ffff {
+    c = Char.of(u32(code)) else continue
+    if unicode.category(c) is :unassigned | :private_use { continue }
+
+    whole = outcome(with_whole("{c}"), :genitive)
+    part = outcome(with_part("Jan Nowak", "{c}"), :genitive)
+    if is_readable(c) {
+      expect (whole, part) == ("{c}", "{c}")
+    } else {
+      expect (code, whole.ends_with("is blank"), part.ends_with("is blank")) == (code, true, true)
+    }
+  }
+}
+
+const fillers: List<Text> = [" ", "\t", "\u{a0}", "-", ".", "’", "\u{200b}", "\u{301}", "\u{3164}"]
+
+test "no run of spaces and marks replaces any part, beside any other supplied form" (
+  picks: List<u8>,
+  others: List<Case>,
+) {
+  form = picks.map(pick => fillers[Int(pick) % fillers.size]).join("")
+  usable = others.map(case => PartForm { part: "Jan", case, form: "Janka" })
+  for part in ["van", "Nowak", "Nowak-Górski", "A"] {
+    blank: List<PartForm> = [PartForm { part, case: :genitive, form }]
+    for part_forms in [usable + blank, blank + usable] {
+      expect outcome(Person { name: "Jan A. van Nowak-Górski", part_forms }, :genitive)
+        == "refused: the form that was supplied for \"{part}\" in this case is blank"
+    }
+  }
 }
