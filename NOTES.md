@@ -4,13 +4,12 @@
 - **Should a short word in capitals be left alone?** JK Kowalski becomes JKA Kowalskiego, АС Пушкин
   becomes АСУ Пушкину, and Jan III Sobieski gets IIIEGO, all as `likely`. Leaving such words alone, or
   flagging them, would also catch a surname in capitals, as in Jan KOT.
-- **Should an empty supplied form be refused?** Today rule 1 applies, so a blank that comes from a
-  caller's database removes that part, or the whole name.
 - **Should the starter rules list more surnames?** Kania gets Kanii for Kani, Marzec gets Marzeca for
   Marca, and Косой gets Косою for Косому, as `likely`. A user has to add a line for each.
 
 ## Rules that must always hold
-1. If I've said how my name is written in a case, it's written that way.
+1. If I've said how my name is written in a case, it's written that way. A form with no word in it
+   doesn't say how.
 2. If I've stated my gender, my name is never declined under the other one.
 3. My name is never declined partly as a man's and partly as a woman's.
 4. If the parts of my name disagree about my gender, and it makes a difference, nobody picks one
@@ -21,6 +20,7 @@
 6. Only the forms of words change. My spaces, hyphens and initials stay as they were.
 7. With the Polish starter rules, my surname gets the same form whether I write it before or after
    my given names, in a name of up to three parts, unless the name is flagged.
+8. A blank form never makes my name, or a part of it, disappear.
 
 ## Other rules that a user would notice
 - A `usually` rule gives way to a sure one, and the answer is `guessed`. Sure rules that disagree are
@@ -29,6 +29,7 @@
 - Anna Maria Marek and Anna Kowalska Lech are flagged until a gender or roles are stated, since the
   Polish rules can't tell them from names whose parts do disagree.
 - A supplied form of one word doesn't stop the name being flagged for doubt about another.
+- A form is blank if it has no letter or digit that shows, so the Hangul filler U+3164 is blank.
 - A supplied part is matched by its words alone, so "Волк Петров" matches Волк-Петров. Its form also
   replaces the text between those words, so there rule 1 comes before rule 6.
 - A single letter is an initial. So is any word with a dot after it, except that at the end of the

@@ -61,7 +61,10 @@ comes before another. Any other word is declined as a name, so put initials that
 (JK) and numerals (III) in `fixed_parts`.
 
 `decline` fails only for a caller's mistake: a case that the rules lack, the wrong number of roles,
-or a part that isn't in the name or has two forms in one case.
+a part that isn't in the name or has two forms in one case, or a supplied form that has no word in
+it, such as "" or " - ". That last is `Error.blank_form` for the whole name, and
+`InvalidPart.blank_form` for a part. Only the forms for the wanted case have to have a word, and if
+there's a form of the whole name, those of its parts aren't looked at.
 
 ## What you get
 `:declined` has the `text`, the `gender` and `roles` if they were settled, and a `confidence`:
@@ -144,10 +147,11 @@ isn't taken for a man called Lech, and Anna Maria Marek needs her gender stated.
 These hold for any rules and any name, in every call that returns.
 
 **Your own forms**
-- A person's own form of their whole name is returned exactly, as `certain`.
+- A person's own form of their whole name is returned exactly, as `certain`, if it has a word.
 - Without one, a form that's supplied for a part takes the place of that part's words wherever they
   stand, and of no others. A fixed part stays as it is, and a part that isn't in the name is refused.
   If the name is declined, it has each form that was supplied for that case.
+- A form with no word in it never takes the place of the name or of a part. The call fails.
 
 **The text**
 - Splitting a name loses, adds and moves no text. A declined name is each word's form with the text
@@ -181,8 +185,8 @@ These hold for any rules and any name, in every call that returns.
   word went against.
 - A flag's candidates are the forms of those orders and genders, all of them and no others, and its
   reason is as described above. It never asks about a gender or roles that were stated.
-- Apart from a supplied part that can't be used, `decline` only fails for the wrong number of roles,
-  or for a case that the rules lack and a word needs.
+- Apart from a supplied form or part that can't be used, `decline` only fails for the wrong number of
+  roles, or for a case that the rules lack and a word needs.
 
 ### Where the proofs stop
 They take as given where each word begins and ends, its letters without capitals and stress marks,
@@ -195,7 +199,8 @@ regular one. So these are only tested:
 | Ignoring capitals and stress marks, and keeping a word's stem and capitals | Examples, every capital in Unicode, and both stress marks on the Cyrillic vowels |
 | Reading rules, counting a repeated order once, and finding a word's most specific rule | Examples, and generated rules against a plain model |
 | Grouping words into parts, and which orders `cautious` adds | A plain model of the whole answer, on every name of up to three words from a small vocabulary, with initials, particles and supplied forms |
-| That a supplied part is only refused if it's missing, has punctuation around it or contradicts another | Examples, and a plain model on every pair of short parts |
+| Which forms are blank | Every Unicode character, and generated runs of spaces and marks |
+| That a supplied part is only refused if it's missing, has punctuation around it, contradicts another or has a blank form | Examples, and a plain model on every pair of short parts |
 | That a word which is supplied in its regular form still shows its gender | Each part of names from a small vocabulary, in every case |
 | The sample rules | Examples, and both spellings of each Russian rule with ё |
 | That a Polish surname has one form before and after the given names | Every name of up to three parts from a small vocabulary, and with each particle |

@@ -78,13 +78,14 @@ pub type Reason =
   | no_rule
 
 // A mistake by the caller. A name that can't be declined is flagged, and isn't an error.
-pub type Error = unsupported_case(Case) | wrong_role_count(Int)
+pub type Error = unsupported_case(Case) | wrong_role_count(Int) | blank_form(Case)
 
 Error is Shown {
   fn text(self) -> Text {
     match self {
       :unsupported_case(case) => "the rules don't cover the {case.name}"
       :wrong_role_count(count) => "give one role for each part of the name, which has {count}"
+      :blank_form(case) => "the {case.name} that was supplied for the whole name is blank"
     }
   }
 }
@@ -98,8 +99,8 @@ pub fn Answer.text(self) -> Str {
 }
 
 pub fn decline(rules: Rules, person: Person, case: Case) -> Answer fails Error | InvalidPart {
-  // A person's own form of their name always wins.
-  claim if person.forms.get(case) is some(own) {
+  // A person's own form of their name always wins, if it has a word.
+  claim if person.forms.get(case) is some(own) and words.has_word(own) {
     succeeds
       and result is :declined(declined)
       and declined.text == own
@@ -111,9 +112,7 @@ pub fn decline(rules: Rules, person: Person, case: Case) -> Answer fails Error |
     if person.forms.get(case) is some(own) {
       words.has_word(own)
     } else {
-      every supplied in person.part_forms {
-        if supplied.case == case { words.has_word(supplied.form) }
-      }
+      own_forms.has_no_blank(case, person.part_forms)
     }
   }
 
@@ -173,14 +172,17 @@ pub fn decline(rules: Rules, person: Person, case: Case) -> Answer fails Error |
     declined.gender == person.gender and declined.roles == person.roles
   }
 
-  // Apart from a supplied part that can't be used, only these two mistakes are refused.
+  // Apart from a supplied form or part that can't be used, only these two mistakes are refused.
   claim if not person.forms.has(case) and read_name(person, case, rules) returns read {
     fails
       == ((person.roles is some(roles) and roles.size != read.part_count)
         or not (read.needs_no_rule(case) or rules.has_case(case)))
   }
 
-  if person.forms.get(case) is some(own) { return certain(own, person) }
+  if person.forms.get(case) is some(own) {
+    if not words.has_word(own) { fail Error.blank_form(case) }
+    return certain(own, person)
+  }
 
   name = read_name(person, case, rules)
   if person.roles is some(roles) and roles.size != name.part_count {
@@ -205,6 +207,7 @@ fn read_name(person: Person, case: Case, rules: Rules) -> Name {
   }
 
   claim if succeeds { own_forms.uses_each(result, case, person.part_forms) }
+  claim if succeeds { own_forms.has_no_blank(case, person.part_forms) }
   claim if person.part_forms.is_empty() and person.fixed_parts.is_empty() { succeeds }
   claim if succeeds and person.part_forms.is_empty() { result.as_supplied() == person.name.bytes }
 

@@ -8,14 +8,15 @@ import ./words { Word }
 // matched without regard to capitals or stress marks. `form` is used exactly as it's written.
 pub data PartForm { part: Text, case: Case, form: Text }
 
-// Ignoring either of these would silently discard what the person asked for.
-pub type InvalidPart = not_in_name(Text) | overlapping(Text)
+// Each holds the part. Carrying on would silently discard what the person asked for, or the part.
+pub type InvalidPart = not_in_name(Text) | overlapping(Text) | blank_form(Text)
 
 InvalidPart is Shown {
   fn text(self) -> Text {
     match self {
       :not_in_name(part) => "\"{part}\" isn't one or more whole words of the name"
       :overlapping(part) => "\"{part}\" has been given more than one form in this case"
+      :blank_form(part) => "the form that was supplied for \"{part}\" in this case is blank"
     }
   }
 }
@@ -109,9 +110,16 @@ pub spec fn uses_each(name: Name, case: Case, forms: [PartForm]) -> Bool {
   }
 }
 
+pub spec fn has_no_blank(case: Case, forms: [PartForm]) -> Bool {
+  every supplied in forms {
+    if supplied.case == case { words.has_word(supplied.form) }
+  }
+}
+
 pub fn apply(edit name: Name, case: Case, forms: [PartForm], fixed: [Text]) fails InvalidPart {
   claim if succeeds { is_applied(name, old name, case, forms, fixed) }
   claim if succeeds { uses_each(name, case, forms) }
+  claim if succeeds { has_no_blank(case, forms) }
 
   claim if forms.is_empty() and fixed.is_empty() { succeeds }
 
@@ -135,11 +143,15 @@ pub fn apply(edit name: Name, case: Case, forms: [PartForm], fixed: [Text]) fail
     }
 
     prove stands_at(supplied.part, old name, places[0].0)
-    if supplied.case == case { replace_part(edit name, places, supplied) }
+    if supplied.case == case {
+      if not words.has_word(supplied.form) { fail InvalidPart.blank_form(supplied.part) }
+      replace_part(edit name, places, supplied)
+    }
   }
 
   for done, part in fixed {
     invariant is_applied(name, old name, case, forms, fixed[..done])
+    invariant every earlier in fixed[..done] { is_in(earlier, old name) }
 
     places = find(name, part)
     prove every (from, to) in places {

@@ -55,7 +55,7 @@ pub fn key_of_word(text: Str) -> Text? {
 
 // A few letters, such as the Hangul filler U+3164, show nothing, so they aren't enough for a word.
 pub fn has_word(text: Str) -> Bool {
-  split(text).words.any(word => not word.key.chars.all(is_invisible))
+  split(text).words.any(word => word.key.chars.any(c => not (is_invisible(c) or is_apostrophe(c))))
 }
 
 // A digit counts as a letter, so that "Ива0нов" isn't taken for two names.

@@ -27,7 +27,7 @@ test "a blank form of the whole name is refused" {
 }
 
 test "a blank form of a part is refused" {
-  expect outcome(with_part("Nowak", each("", " - ")), :genitive)
+  expect outcome(with_part("Nowak", each("", " - ", "\u{3164}’\u{3164}")), :genitive)
     == "refused: the form that was supplied for \"Nowak\" in this case is blank"
 }
 
