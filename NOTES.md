@@ -1,9 +1,6 @@
 # Notes
 
 ## Open questions about the spec
-- **Should a short word in capitals be left alone?** JK Kowalski becomes JKA Kowalskiego, АС Пушкин
-  becomes АСУ Пушкину, and Jan III Sobieski gets IIIEGO, all as `likely`. Leaving such words alone, or
-  flagging them, would also catch a surname in capitals, as in Jan KOT.
 - **Should the starter rules list more surnames?** Kania gets Kanii for Kani, Marzec gets Marzeca for
   Marca, and Косой gets Косою for Косому, as `likely`. A user has to add a line for each.
 
@@ -21,6 +18,8 @@
 7. With the Polish starter rules, my surname gets the same form whether I write it before or after
    my given names, in a name of up to three parts, unless the name is flagged.
 8. A blank form never makes my name, or a part of it, disappear.
+9. My initials and my numeral, as README.md defines them, stay as I wrote them unless I supply a
+   form for them.
 
 ## Other rules that a user would notice
 - A `usually` rule gives way to a sure one, and the answer is `guessed`. Sure rules that disagree are
@@ -34,6 +33,8 @@
   replaces the text between those words, so there rule 1 comes before rule 6.
 - A single letter is an initial. So is any word with a dot after it, except that at the end of the
   name it needs two letters or fewer, since that dot may be a full stop.
+- Any rule for a whole name, even an `if` or `usually` one in another role, stops two capitals or a
+  numeral from being an initial. A single letter or a dotted word is one even if it's listed.
 - A particle only counts as one when another word follows it. At the end of a name it's a part, which
   the Russian rules decline (Иван Ван) and the Polish rules keep as it is (Beethoven, Ludwig van).
 - Any dash joins two words into one part, even with spaces around it. A comma says nothing about

@@ -56,9 +56,14 @@ inference.
 | `part_forms` | `[PartForm { part: "Gołąb", case: :genitive, form: "Gołębia" }]` | Their own forms of a word, or of several in a row. The rules decline the rest. |
 | `fixed_parts` | `["Gołąb"]` | Words that they keep the same in every case. |
 
-An initial is a single letter, or a word with a dot after it, and a particle is a listed word that
-comes before another. Any other word is declined as a name, so put initials that are run together
-(JK) and numerals (III) in `fixed_parts`.
+A particle is a listed word that comes before another. An initial is a single letter, or a word with
+a dot after it. Unless a rule lists it as a whole name, a word is also one initial if:
+- it's exactly two capitals, and the name has a lower-case letter somewhere, as in JK Kowalski; or
+- it's made only of the Latin capitals I, V and X, as in Jan III Sobieski.
+
+Any other word is declined as a name. Spelling can't always settle this, so JRR is declined, and so
+is АС in a name that's all capitals, unless you put them in `fixed_parts`. The surname in Виктор АН
+is taken for initials unless it's listed, as by the line `either Ан`.
 
 `decline` fails only for a caller's mistake: a case that the rules lack, the wrong number of roles,
 a part that isn't in the name or has two forms in one case, or a supplied form that has no word in
@@ -199,6 +204,7 @@ regular one. So these are only tested:
 | Ignoring capitals and stress marks, and keeping a word's stem and capitals | Examples, every capital in Unicode, and both stress marks on the Cyrillic vowels |
 | Reading rules, counting a repeated order once, and finding a word's most specific rule | Examples, and generated rules against a plain model |
 | Grouping words into parts, and which orders `cautious` adds | A plain model of the whole answer, on every name of up to three words from a small vocabulary, with initials, particles and supplied forms |
+| Which words are two capitals or a numeral, and whether a name has a lower-case letter | Every word of two or three letters from a small alphabet, in three encodings |
 | Which forms are blank | Every Unicode character, and generated runs of spaces and marks |
 | That a supplied part is only refused if it's missing, has punctuation around it, contradicts another or has a blank form | Examples, and a plain model on every pair of short parts |
 | That a word which is supplied in its regular form still shows its gender | Each part of names from a small vocabulary, in every case |

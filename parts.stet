@@ -34,13 +34,23 @@ pub spec fn Piece.as_supplied(self) -> [u8] {
   @word.before.bytes + (@own_form else @word.text).bytes
 }
 
-// One letter is an initial, and so is a word with a dot after it, unless that may be a full stop.
-spec fn Name.has_initial_at(self, at: Int) -> Bool {
-  letters = @pieces[at].word.starts.size
-  if at + 1 < @pieces.size {
-    letters == 1 or @pieces[at + 1].word.before.starts_with(".")
+// A listed word before another is a particle. Any other is a name, unless it's an initial. `gap`
+// comes before the next word, if there is one, and `after` ends the name.
+spec fn due_kind(word: Word, gap: Str?, after: Str, name: Str, rules: Rules) -> Kind {
+  if rules.is_particle(word) and gap is not none { return :particle }
+
+  // One letter is an initial, and so is a word with a dot after it, unless that may be a full stop.
+  if word.starts.size == 1 { return :initial }
+  if (gap else after).starts_with(".") and (gap is not none or word.starts.size <= 2) {
+    return :initial
+  }
+
+  // So is a numeral, or two capitals in a name that has a lower-case letter, unless it's listed.
+  if rules.lists(word) { return :name }
+  if word.is_numeral() or (word.is_two_capitals() and words.has_lower_case(name)) {
+    :initial
   } else {
-    letters == 1 or (letters <= 2 and @after.starts_with("."))
+    :name
   }
 }
 
@@ -49,13 +59,9 @@ pub fn read(text: Str, rules: Rules) -> Name {
   claim result.spelled() == text.bytes
   claim every piece in result.pieces { piece.own_form is none }
 
-  // A listed word before another is a particle. Any other is a name, unless it's an initial.
   claim every at, piece in result.pieces {
-    if rules.is_particle(piece.word) and at + 1 < result.pieces.size {
-      piece.kind is :particle
-    } else {
-      piece.kind == if result.has_initial_at(at) { Kind.initial } else { Kind.name }
-    }
+    gap = result.pieces.get(at + 1)?.word.before
+    piece.kind == due_kind(piece.word, gap, result.after, text, rules)
   }
 
   // Every word but a particle is in one of the parts.
@@ -64,17 +70,18 @@ pub fn read(text: Str, rules: Rules) -> Name {
   }
 
   spelling = words.split(text)
+  has_lower_case = words.has_lower_case(text)
   var pieces = List<Piece>(), part_count = 0, is_in_part = false
   for at, word in spelling.words {
     invariant pieces.size == at and part_count >= (if is_in_part { 1 } else { 0 })
     invariant every done, piece in pieces {
       gap = spelling.words.get(done + 1)?.before
       piece.word == spelling.words[done]
-        and piece.kind == kind_of(piece.word, gap, spelling.after, rules)
+        and piece.kind == due_kind(piece.word, gap, spelling.after, text, rules)
     }
 
     if not word.follows_hyphen() { is_in_part = false }
-    kind = kind_of(word, spelling.words.get(at + 1)?.before, spelling.after, rules)
+    kind = kind_of(word, spelling.words.get(at + 1)?.before, spelling.after, has_lower_case, rules)
     if kind is not :particle and not is_in_part {
       part_count += 1
       is_in_part = true
@@ -87,7 +94,8 @@ pub fn read(text: Str, rules: Rules) -> Name {
 }
 
 // `gap` comes before the next word, if there is one, and `after` ends the name.
-fn kind_of(word: Word, gap: Str?, after: Str, rules: Rules) -> Kind {
+// `has_lower_case` is about the whole name.
+fn kind_of(word: Word, gap: Str?, after: Str, has_lower_case: Bool, rules: Rules) -> Kind {
   if gap is not none and rules.is_particle(word) { return :particle }
 
   // A last dot may be a full stop, so it only marks a word as short as "Вл.".
@@ -96,7 +104,10 @@ fn kind_of(word: Word, gap: Str?, after: Str, rules: Rules) -> Kind {
     none => after.starts_with(".") and word.letter_count() <= 2
   }
 
-  if is_abbreviated or word.letter_count() == 1 { :initial } else { :name }
+  if is_abbreviated or word.letter_count() == 1 { return :initial }
+
+  looks_like_initials = word.is_numeral() or (has_lower_case and word.is_two_capitals())
+  if looks_like_initials and not rules.lists(word) { :initial } else { :name }
 }
 
 // `roles` has a role for each part.

@@ -49,6 +49,11 @@ internal fn Rules.orders_of_size(self, size: Int) -> List<List<Role>> {
 
 internal fn Rules.is_particle(self, word: Word) -> Bool { @particles.has(word.key) }
 
+// True if any rule, in any role, has the word as a whole name.
+internal fn Rules.lists(self, word: Word) -> Bool {
+  Role.all.any(role => @entries.has(Pattern { role, is_whole: true, key: word.key }))
+}
+
 // Returns none if no rule gives this form.
 internal fn Rules.inflect(self, word: Word, role: Role, gender: Gender, case: Case) -> Text? {
   for pattern in @patterns_of(word, role) {

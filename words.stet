@@ -58,6 +58,10 @@ pub fn has_word(text: Str) -> Bool {
   split(text).words.any(word => word.key.chars.any(c => not (is_invisible(c) or is_apostrophe(c))))
 }
 
+pub fn has_lower_case(text: Str) -> Bool {
+  text.chars.any(c => unicode.category(c) is :lowercase_letter)
+}
+
 // A digit counts as a letter, so that "Ива0нов" isn't taken for two names.
 fn letter_of(grapheme: Str) -> Char? {
   // A few Indic letters take whatever follows them into their grapheme. If that were part of a
@@ -96,6 +100,16 @@ fn Word.add(edit self, letter: Char, written: Str) {
 }
 
 pub fn Word.letter_count(self) -> Int { @starts.size }
+
+pub fn Word.is_two_capitals(self) -> Bool {
+  @letter_count() == 2
+    and @text.char_list().count(c => unicode.category(c) is :uppercase_letter) == 2
+}
+
+// NFC joins a letter to its accent, so that Í isn't counted as an I.
+pub fn Word.is_numeral(self) -> Bool {
+  unicode.nfc(@text).char_list().count(c => c is 'I' | 'V' | 'X') == @letter_count()
+}
 
 // Returns the end of the key.
 pub fn Word.last_letters(self, count: Int) -> Str {
