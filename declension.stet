@@ -147,6 +147,13 @@ pub fn decline(rules: Rules, person: Person, case: Case) -> Answer fails Error |
     result.text() == person.name
   }
 
+  // A name is flagged if it needs a form for a word that mixes alphabets, and no rule lists one.
+  claim if succeeds and not person.forms.has(case) {
+    if has_mixed_word(read_name(person, case, rules), case, rules) {
+      result is :flagged(flag) and flag.reason is :no_rule | :no_order
+    }
+  }
+
   // A form that took rules keeps the rules about gender.
   claim if succeeds and result is :declined(declined) and declined.confidence is not :certain {
     respects_gender(declined.text, read_name(person, case, rules), person, case, rules)

@@ -52,6 +52,13 @@ spec fn is_disputed(name: Name, person: Person, case: Case, rules: Rules) -> Boo
     and has_dispute(rules.orders, name, case, rules)
 }
 
+// True if a word that needs a rule mixes alphabets, and has no forms of its own in the rules.
+spec fn has_mixed_word(name: Name, case: Case, rules: Rules) -> Bool {
+  case is not :nominative and any piece in name.pieces {
+    piece.kind is :name and piece.own_form is none and rules.cannot_decline(piece.word)
+  }
+}
+
 // True if both genders are open under the reading's roles, and they give different forms.
 spec fn is_undecided(
   reading: Reading,

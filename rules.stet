@@ -54,8 +54,19 @@ internal fn Rules.lists(self, word: Word) -> Bool {
   Role.all.any(role => @entries.has(Pattern { role, is_whole: true, key: word.key }))
 }
 
+// True if the word has both Latin and Cyrillic letters, and no rule gives it forms of its own.
+internal spec fn Rules.cannot_decline(self, word: Word) -> Bool {
+  word.mixes_alphabets() and every role: Role {
+    if @entries.get(Pattern { role, is_whole: true, key: word.key }) is some(entry) {
+      entry.male.change is none and entry.female.change is none
+    }
+  }
+}
+
 // Returns none if no rule gives this form.
 internal fn Rules.inflect(self, word: Word, role: Role, gender: Gender, case: Case) -> Text? {
+  claim if @cannot_decline(word) { result is none }
+
   for pattern in @patterns_of(word, role) {
     entry = @entries.get(pattern) else continue
     change = entry.slot(gender).change else continue
@@ -98,6 +109,8 @@ fn Entry.sign(self) -> Sign? {
 
 // Lists what a word could match, most specific first. An ending is never the whole word.
 fn Rules.patterns_of(self, word: Word, role: Role) -> List<Pattern> {
+  claim if word.mixes_alphabets() { result == [Pattern { role, is_whole: true, key: word.key }] }
+
   var patterns: List<Pattern> = [Pattern { role, is_whole: true, key: word.key }]
   for size in reverse 0..=min(@longest_ending, word.letter_count() - 1) {
     patterns.push(Pattern { role, is_whole: false, key: word.last_letters(size) })

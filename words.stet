@@ -111,6 +111,12 @@ pub fn Word.is_numeral(self) -> Bool {
   unicode.nfc(@text).char_list().count(c => c is 'I' | 'V' | 'X') == @letter_count()
 }
 
+pub fn Word.mixes_alphabets(self) -> Bool { @has_letter_in(:latin) and @has_letter_in(:cyrillic) }
+
+fn Word.has_letter_in(self, script: unicode.Script) -> Bool {
+  @text.chars.any(c => unicode.script(c) == script and unicode.is_letter(c))
+}
+
 // Returns the end of the key.
 pub fn Word.last_letters(self, count: Int) -> Str {
   var stem = @key[..]

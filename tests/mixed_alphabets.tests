@@ -1,6 +1,7 @@
 // Words that have both Latin and Cyrillic letters. Each letter of the wrong alphabet is escaped.
 
 import declension { Case, PartForm, Person, Rules, decline }
+import unicode
 
 import ../samples
 
@@ -46,4 +47,48 @@ test "each half of a hyphenated name is judged by itself" {
   expect shown(Person { name: "Анна {petrova}-Котова", fixed_parts: [petrova] }, :dative)
     == "Анне {petrova}-Котовой (likely)"
   expect shown(Person { name: "Анна {petrova}-Котова" }, :dative) == "no_rule"
+}
+
+// These rules have an ending for every word.
+const greedy = Rules.parse("cases dative\norder family\n[family]\neither - -а -a : -u")
+
+fn has_no_rule(name: Str) -> Bool { shown(Person { name }, :dative, greedy) == "no_rule" }
+
+test "no ending matches a word with any Latin letter and any Cyrillic one, wherever they stand" {
+  var mixed = 0
+  for code in 0..=0x10ffff {
+    c = Char.of(u32(code)) else continue
+    is_latin = unicode.script(c) is :latin
+    if not (unicode.is_letter(c) and (is_latin or unicode.script(c) is :cyrillic)) { continue }
+
+    (own, other) = if is_latin { ("ka", "ка") } else { ("ка", "ka") }
+    for name in [
+      "{c}{other}",
+      "{other}{c}{other}",
+      "{other}{c}",
+      "{other}’{c}",
+      "{other}\u{ad}{c}",
+    ] {
+      expect (name, has_no_rule(name), has_no_rule(unicode.nfd(name))) == (name, true, true)
+    }
+
+    expect not has_no_rule("{own}{c}{own}") and not has_no_rule("{own}{c}-{other}")
+    mixed += 1
+  }
+
+  expect mixed > 1500
+}
+
+// U+0483 is a Cyrillic mark, and not a letter.
+test "a digit, a mark or a letter of a third alphabet doesn't mix a word" {
+  expect not has_no_rule("{each("ka", "ка")}{each("7", "\u{301}", "\u{483}", "’", "α", "李")}")
+}
+
+test "a mixed word's ending is no evidence of gender" {
+  name = "Саша П\u{65}тров-Шмидт"
+  expect shown(Person { name: "Саша Петров-Шмидт" }, :dative) == "Саше Петрову-Шмидту (likely)"
+  part_forms: List<PartForm> = [
+    PartForm { part: "П\u{65}тров", case: :dative, form: "П\u{65}трову" },
+  ]
+  expect shown(Person { name, part_forms }, :dative) == "unknown_gender"
 }
