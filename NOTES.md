@@ -20,6 +20,7 @@
 8. A blank form never makes my name, or a part of it, disappear.
 9. My initials and my numeral, as README.md defines them, stay as I wrote them unless I supply a
    form for them.
+10. A word of mine that mixes Latin and Cyrillic letters is never changed by a rule for endings.
 
 ## Other rules that a user would notice
 - A `usually` rule gives way to a sure one, and the answer is `guessed`. Sure rules that disagree are
@@ -50,6 +51,8 @@
   take a gender away.
 - With the Russian rules, a word in -ич fits a surname as well as a patronymic, apart from six listed
   patronymics such as Ильич.
+- The ending of a word that mixes Latin and Cyrillic letters says nothing about its gender or role,
+  even if its form is supplied. Listing it whole only gives it a form if that line has forms.
 - е and ё are different letters, so rules list both spellings.
 - A fixed word, or one that's supplied in an irregular form, says nothing about gender, unless it's a
   listed name. Biała, Cicha, Czarna and Wesoła are listed, so a man who supplies one also has to state

@@ -130,6 +130,10 @@ matter, and `Rules.parse` refuses two that contradict each other, giving the lin
 capitals and stress marks, and each half of a hyphenated name is matched by itself. An accent that
 makes a Latin letter of its own, as in ó or á, isn't a stress mark.
 
+No ending matches a word that has both Latin and Cyrillic letters, such as Петрóва with a Latin ó.
+Where it needs a rule, the name is flagged `no_rule`. You can still supply the word, fix it, or list
+it whole with its forms.
+
 The roles come from the order that fits best. A part scores 3 as a sure whole name, 2 for a sure
 ending, and 1 for any other rule in that role. A name in an order that the rules don't list is read
 as the listed order that fits best, so its form can be wrong without a flag. List every order that
@@ -162,6 +166,8 @@ These hold for any rules and any name, in every call that returns.
 - Splitting a name loses, adds and moves no text. A declined name is each word's form with the text
   between the words put back, except between the words of one supplied form.
 - An initial or a particle stays as it is, unless the person supplies a form for it.
+- No ending matches a word that mixes Latin and Cyrillic letters. If such a word needs a rule, and
+  none gives it forms as a whole name, the name is flagged `no_rule`, or `no_order` if that applies.
 - A name in the nominative is unchanged, unless the person supplies forms.
 - A flagged name comes back exactly as it was given.
 
@@ -205,6 +211,7 @@ regular one. So these are only tested:
 | Reading rules, counting a repeated order once, and finding a word's most specific rule | Examples, and generated rules against a plain model |
 | Grouping words into parts, and which orders `cautious` adds | A plain model of the whole answer, on every name of up to three words from a small vocabulary, with initials, particles and supplied forms |
 | Which words are two capitals or a numeral, and whether a name has a lower-case letter | Every word of two or three letters from a small alphabet, in three encodings |
+| Which words mix alphabets | Every Latin and Cyrillic letter in Unicode, in each place in a word |
 | Which forms are blank | Every Unicode character, and generated runs of spaces and marks |
 | That a supplied part is only refused if it's missing, has punctuation around it, contradicts another or has a blank form | Examples, and a plain model on every pair of short parts |
 | That a word which is supplied in its regular form still shows its gender | Each part of names from a small vocabulary, in every case |

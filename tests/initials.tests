@@ -52,7 +52,7 @@ test "a surname of two capitals is taken for initials, unless it's supplied or l
   expect shown(listing, Person { name }, :dative) == "Виктору АНУ (likely)"
 }
 
-// These rules give an ending to every word that isn't an initial or a particle.
+// These rules give an ending to every word that isn't an initial.
 const greedy_text = """
   cases dative
   order given family
@@ -65,8 +65,13 @@ const greedy = Rules.parse(greedy_text)
 
 fn is_kept(word: Str, surname: Str, rules: Rules = greedy) -> Bool {
   answer = decline(rules, Person { name: "{word} {surname}" }, :dative)
-  expect answer is :declined(_)
-  answer.text().starts_with("{word} ")
+  if answer is :declined(form) { return form.text.starts_with("{word} ") }
+
+  // A name that mixes alphabets has no ending to get.
+  scripts = word.chars.map(unicode.script)
+  expect scripts.has(:latin) and scripts.has(:cyrillic)
+  expect answer is :flagged(Flagged { reason: :no_rule, .. })
+  false
 }
 
 fn with_another(letters: [Text], runs: [List<Text>]) -> List<List<Text>> {
