@@ -1,6 +1,7 @@
 // Characters that are ignored inside a word, such as a soft hyphen or a zero-width space.
 
 import declension { Rules }
+import unicode
 
 import ../samples
 import ./paradigms { paradigm }
@@ -12,4 +13,43 @@ test "an invisible character doesn't hide an abbreviation's dot" {
   expect paradigm(russian, "Вл\u{200b}. Иванов", [:dative]) == "Вл\u{200b}. Иванову"
   expect paradigm(russian, "Иванов Вл\u{2060}.", [:dative]) == "Иванову Вл\u{2060}."
   expect paradigm(polish, "Wł\u{ad}. Kowalski", [:genitive]) == "Wł\u{ad}. Kowalskiego"
+}
+
+fn dative(name: Str) -> Text { paradigm(russian, name, [:dative]) }
+
+test "every character that's ignored inside a word is ignored before a dot, and stays there" {
+  var ignored = 0
+  for code in 0..=0x10ffff {
+    c = Char.of(u32(code)) else continue
+    if not unicode.is_default_ignorable(c) or unicode.is_letter(c) { continue }
+
+    expect dative("Пё{c}тр") == "Петру"
+    for run in ["{c}", "{c}\u{200b}{c}"] {
+      expect dative("Влад{run}. Иванов") == "Влад{run}. Иванову"
+      expect dative("Иванов Вл{run}.") == "Иванову Вл{run}."
+    }
+
+    ignored += 1
+  }
+
+  expect ignored > 4000
+}
+
+test "an invisible character changes no form or flag, wherever it is in a name" {
+  mark = each("\u{200b}", "\u{ad}", "\u{200d}", "\u{feff}\u{2060}")
+  name = each(
+    "Вл. Ив. Иванов",
+    "Иванова Ия.",
+    "Иванова Зоя.",
+    "Ан.-Ив.Шмидт",
+    "Вл . Иванов",
+    "Людвиг ван Бетховен",
+    "АС Римский - Корсаков",
+    "Николай XIV",
+  )
+
+  for (at, _) in unicode.char_indices(name + " ") {
+    marked = "{name[..at]}{mark}{name[at..]}"
+    expect (marked, dative(marked).replace(mark, "")) == (marked, dative(name))
+  }
 }
