@@ -33,7 +33,8 @@
 - A supplied part is matched by its words alone, so "Волк Петров" matches Волк-Петров. Its form also
   replaces the text between those words, so there rule 1 comes before rule 6.
 - A single letter is an initial. So is any word with a dot after it, except that at the end of the
-  name it needs two letters or fewer, since that dot may be a full stop.
+  name it needs two letters or fewer, since that dot may be a full stop. Invisible characters
+  before the dot are ignored, as they are inside a word, and stay in the text.
 - Any rule for a whole name, even an `if` or `usually` one in another role, stops two capitals or a
   numeral from being an initial. A single letter or a dotted word is one even if it's listed.
 - A particle only counts as one when another word follows it. At the end of a name it's a part, which

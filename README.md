@@ -212,6 +212,7 @@ regular one. So these are only tested:
 | Grouping words into parts, and which orders `cautious` adds | A plain model of the whole answer, on every name of up to three words from a small vocabulary, with initials, particles and supplied forms |
 | Which words are two capitals or a numeral, and whether a name has a lower-case letter | Every word of two or three letters from a small alphabet, in three encodings |
 | Which words mix alphabets | Every Latin and Cyrillic letter in Unicode, in each place in a word |
+| Whether a word has a dot after it | Every invisible character before one, and a few in every place in a name |
 | Which forms are blank | Every Unicode character, and generated runs of spaces and marks |
 | That a supplied part is only refused if it's missing, has punctuation around it, contradicts another or has a blank form | Examples, and a plain model on every pair of short parts |
 | That a word which is supplied in its regular form still shows its gender | Each part of names from a small vocabulary, in every case |

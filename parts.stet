@@ -41,7 +41,7 @@ spec fn due_kind(word: Word, gap: Str?, after: Str, name: Str, rules: Rules) -> 
 
   // One letter is an initial, and so is a word with a dot after it, unless that may be a full stop.
   if word.starts.size == 1 { return :initial }
-  if (gap else after).starts_with(".") and (gap is not none or word.starts.size <= 2) {
+  if words.starts_with_dot(gap else after) and (gap is not none or word.starts.size <= 2) {
     return :initial
   }
 
@@ -100,8 +100,8 @@ fn kind_of(word: Word, gap: Str?, after: Str, has_lower_case: Bool, rules: Rules
 
   // A last dot may be a full stop, so it only marks a word as short as "Вл.".
   is_abbreviated = match gap {
-    some(text) => text.starts_with(".")
-    none => after.starts_with(".") and word.letter_count() <= 2
+    some(text) => words.starts_with_dot(text)
+    none => words.starts_with_dot(after) and word.letter_count() <= 2
   }
 
   if is_abbreviated or word.letter_count() == 1 { return :initial }

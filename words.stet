@@ -62,6 +62,9 @@ pub fn has_lower_case(text: Str) -> Bool {
   text.chars.any(c => unicode.category(c) is :lowercase_letter)
 }
 
+// `gap` is the text after a word.
+pub fn starts_with_dot(gap: Str) -> Bool { gap.chars.first_where(c => not is_invisible(c)) == '.' }
+
 // A digit counts as a letter, so that "Ива0нов" isn't taken for two names.
 fn letter_of(grapheme: Str) -> Char? {
   // A few Indic letters take whatever follows them into their grapheme. If that were part of a
