@@ -1,6 +1,6 @@
 // The irregular surnames that the starter rules list.
 
-import declension { Case, Rules }
+import declension { Case, Declined, Gender, Person, Rules, decline }
 
 import ../samples
 import ./paradigms { paradigm }
@@ -49,4 +49,53 @@ test "irregular Russian surnames" {
 
   expect paradigm(russian, "Анна Кравец", [:dative]) == "Анне Кравец"
   expect paradigm(russian, "Соловей Валерий Дмитриевич", [:dative]) == "Соловью Валерию Дмитриевичу"
+}
+
+// In each of `names`, S stands for the surname. Some of the given names aren't listed, so the
+// surname may fit their role as well as they do, or better.
+data Language { rules: Rules, surnames: List<Surname>, names: List<Text> }
+
+fn languages() -> List<Language> {
+  [
+    Language {
+      rules: polish,
+      surnames: polish_surnames,
+      names: [
+        "S", "A. S", "Leon S", "S Leon", "S Izaak", "S Jan Piotr", "Jan S Nowak", "Jan Nowak-S",
+      ],
+    },
+    Language {
+      rules: russian,
+      surnames: russian_surnames,
+      names: ["S", "S А. С.", "Рустам S", "S Рустам", "S Эдвин", "Саша Ильич S", "Иван S-Шмидт"],
+    },
+  ]
+}
+
+test "each has its forms wherever it stands, and only Kania has them for a woman" {
+  language = each(languages())
+  gender = each(Gender.all)
+  for surname in language.surnames {
+    for at, his in surname.forms.split_text(", ") {
+      expected = if gender is :male or surname.word == "Kania" { his } else { surname.word[..] }
+      for name in language.names {
+        answer =
+          paradigm(language.rules, name.replace("S", surname.word), [Case.all[at + 1]], gender)
+        expect (answer, answer.split_in(ascii_set(" -")).has(expected)) == (answer, true)
+      }
+    }
+  }
+}
+
+test "none of them is evidence of gender" {
+  expect decline(polish, Person { name: "A. Kania" }, :genitive)
+    is :declined(Declined { text: "A. Kani", gender: none, .. })
+  expect paradigm(polish, "A. Kania-Nowak", [:genitive]) == "unknown_gender"
+
+  language = each(languages())
+  for surname in language.surnames.filter(surname => surname.word != "Kania") {
+    for name in [surname.word, "A. {surname.word}", "{surname.word} A."] {
+      expect paradigm(language.rules, name, [:genitive]) == "unknown_gender"
+    }
+  }
 }
