@@ -1,8 +1,7 @@
 # Notes
 
 ## Open questions about the spec
-- **Should the starter rules list more surnames?** Kania gets Kanii for Kani, Marzec gets Marzeca for
-  Marca, and Косой gets Косою for Косому, as `likely`. A user has to add a line for each.
+None.
 
 ## Rules that must always hold
 1. If I've said how my name is written in a case, it's written that way. A form with no word in it
@@ -54,6 +53,8 @@
   patronymics such as Ильич.
 - The ending of a word that mixes Latin and Cyrillic letters says nothing about its gender or role,
   even if its form is supplied. Listing it whole only gives it a form if that line has forms.
+- Kania, Kozioł, Kwiecień, Marzec, Косой, Кравец and Соловей have the same forms when they're read
+  as given names, so Leon Kozioł is declined though either word could be the surname.
 - е and ё are different letters, so rules list both spellings.
 - A fixed word, or one that's supplied in an irregular form, says nothing about gender, unless it's a
   listed name. Biała, Cicha, Czarna and Wesoła are listed, so a man who supplies one also has to state

@@ -31,6 +31,13 @@ They have the regular patterns and some common names, and don't know where a wor
 add lines for the names in your own data. Both end in their `[family]` section, so put the line
 `[given]` before any given names that you add.
 
+They list a few irregular surnames, such as Kania, Kozioł, Kwiecień, Marzec, Косой, Кравец and
+Соловей. Any other irregular surname needs a line of its own, or it gets the regular endings without
+a flag:
+```text
+if male Orzeł : Orła Orłowi Orła Orłem Orle Orle
+```
+
 The Polish rules read names of up to three parts. Three parts are two given names and a surname, or
 a given name and two surnames, and either the given names or the surnames may come first.
 

@@ -57,6 +57,12 @@ if either -cha                      : -chy -sze -chę -chą -sze -cho
 if either -(l|j|i)a                 : -i -i -ę -ą -i -o
 if either -(a|e|o|u)ja              : -i -i -ję -ją -i -jo
 
+# Irregular surnames. They're here so that Leon Kozioł has one form, whichever word is the surname.
+if either Kania                     : Kani Kani Kanię Kanią Kani Kanio
+if male   Kozioł                    : Kozła Kozłowi Kozła Kozłem Koźle Koźle
+if male   Kwiecień                  : Kwietnia Kwietniowi Kwietnia Kwietniem Kwietniu Kwietniu
+if male   Marzec                    : Marca Marcowi Marca Marcem Marcu Marcu
+
 [given]
 usually male   -(b|c|d|f|g|h|j|k|l|ł|m|n|p|r|s|ś|t|w|z|i|y)
 usually female -a

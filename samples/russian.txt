@@ -28,6 +28,11 @@ if either -я                               : -и -е -ю -ей -е
 if either -(и)я                            : -и -и -ю -ей -и
 if either -(е|ё|и|о|у|ы|э|ю) -(и|у)а       : fixed
 
+# Irregular surnames. They're here so that Рустам Кравец has one form, whichever word is the surname.
+if male   Косой                            : Косого Косому Косого Косым Косом
+if male   Кравец                           : Кравца Кравцу Кравца Кравцом Кравце
+if male   Соловей                          : Соловья Соловью Соловья Соловьём Соловье
+
 [given]
 usually male   -(б|в|г|д|ж|з|й|к|л|м|н|п|р|с|т|ф|х|ц|ч|ш|щ)
 usually female -а -я

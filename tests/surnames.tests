@@ -99,3 +99,9 @@ test "none of them is evidence of gender" {
     }
   }
 }
+
+test "a user adds another irregular surname with the line that README.md shows" {
+  rules = Rules.parse(samples.polish + "if male Orzeł : Orła Orłowi Orła Orłem Orle Orle")
+  expect forms_after("Jan", "Orzeł", rules, Case.all[1..])
+    == "Orła, Orłowi, Orła, Orłem, Orle, Orle"
+}
