@@ -72,6 +72,7 @@ spec fn has_same_words(name: Name, original: Name) -> Bool {
         and piece.word.text == was.word.text
         and piece.word.key == was.word.key
         and piece.word.starts == was.word.starts
+        and piece.word.mixes_alphabets() == was.word.mixes_alphabets()
     }
 }
 

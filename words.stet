@@ -11,6 +11,9 @@ pub data Word {
   key: Text,
   // Where each letter of the key starts in the text.
   starts: List<Int>,
+  // Whether any of its letters is in these alphabets.
+  has_latin: Bool = false,
+  has_cyrillic: Bool = false,
 }
 
 // `after` is whatever follows the last word.
@@ -100,6 +103,12 @@ fn Word.add(edit self, letter: Char, written: Str) {
   @starts.push(@text.size)
   @key.push_char(letter)
   @text.add(written)
+  @has_latin = @has_latin or has_letter_in(written, :latin)
+  @has_cyrillic = @has_cyrillic or has_letter_in(written, :cyrillic)
+}
+
+fn has_letter_in(text: Str, script: unicode.Script) -> Bool {
+  text.chars.any(c => unicode.script(c) == script and unicode.is_letter(c))
 }
 
 pub fn Word.letter_count(self) -> Int { @starts.size }
@@ -109,16 +118,13 @@ pub fn Word.is_two_capitals(self) -> Bool {
     and @text.char_list().count(c => unicode.category(c) is :uppercase_letter) == 2
 }
 
-// NFC joins a letter to its accent, so that Í isn't counted as an I.
+// The key rules out most words quickly. NFC joins a letter to its accent, so İ isn't counted as I.
 pub fn Word.is_numeral(self) -> Bool {
-  unicode.nfc(@text).char_list().count(c => c is 'I' | 'V' | 'X') == @letter_count()
+  @key.chars.all(c => c is 'i' | 'v' | 'x')
+    and unicode.nfc(@text).char_list().count(c => c is 'I' | 'V' | 'X') == @letter_count()
 }
 
-pub fn Word.mixes_alphabets(self) -> Bool { @has_letter_in(:latin) and @has_letter_in(:cyrillic) }
-
-fn Word.has_letter_in(self, script: unicode.Script) -> Bool {
-  @text.chars.any(c => unicode.script(c) == script and unicode.is_letter(c))
-}
+pub fn Word.mixes_alphabets(self) -> Bool { @has_latin and @has_cyrillic }
 
 // Returns the end of the key.
 pub fn Word.last_letters(self, count: Int) -> Str {
