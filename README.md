@@ -208,15 +208,16 @@ These hold for any rules and any name, in every call that returns.
 
 ### Where the proofs stop
 They take as given where each word begins and ends, its letters without capitals and stress marks,
-which words make up one part, what the rules say about each word, and whether a supplied form is the
-regular one. So these are only tested:
+which of them are capitals and in which alphabet, whether a dot follows it, which words make up one
+part, what the rules say about each word, and whether a supplied form is blank or is the regular
+one. So these are only tested:
 
 | What | How |
 |-|-|
 | That a space, a dash or a dot is never inside a word, where an ending could replace it | Every Unicode character beside one, and generated names with the sample rules |
 | Ignoring capitals and stress marks, and keeping a word's stem and capitals | Examples, every capital in Unicode, and both stress marks on the Cyrillic vowels |
 | Reading rules, counting a repeated order once, and finding a word's most specific rule | Examples, and generated rules against a plain model |
-| Grouping words into parts, and which orders `cautious` adds | A plain model of the whole answer, on every name of up to three words from a small vocabulary, with initials, particles and supplied forms |
+| Grouping words into parts, and which orders `cautious` adds | A plain model of the whole answer, on every name of up to three words from a small vocabulary, with initials, numerals, particles, mixed alphabets and supplied forms |
 | Which words are two capitals or a numeral, and whether a name has a lower-case letter | Every word of two or three letters from a small alphabet, in three encodings |
 | Which words mix alphabets | Every Latin and Cyrillic letter in Unicode, in each place in a word |
 | Whether a word has a dot after it | Every invisible character before one, and a few in every place in a name |

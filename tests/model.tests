@@ -42,8 +42,21 @@ fn weak(says: Gender?, his: Str, hers: Str) -> Facts {
   Facts { fit: 1, says, is_sure: false, his, hers }
 }
 
+// The last word has a Latin o, so no rule matches it.
 const vocabulary: List<Text> = [
-  "Иван", "Анна", "Саша", "Шмидт", "Лиса", "Котов", "Котова", "Львович", "Бойко", "А.", "фон",
+  "Иван",
+  "Анна",
+  "Саша",
+  "Шмидт",
+  "Лиса",
+  "Котов",
+  "Котова",
+  "Львович",
+  "Бойко",
+  "А.",
+  "фон",
+  "XV",
+  "К\u{6f}това",
 ]
 
 fn facts(word: Str, role: Role) -> Facts {
@@ -66,8 +79,8 @@ fn facts(word: Str, role: Role) -> Facts {
     ("Львович", :patronymic) => sure(2, :male, "Львовичу", "")
     ("Львович", :family) => sure(2, none, "Львовичу", "Львович")
     ("Бойко", :family) => sure(2, none, "Бойко", "Бойко")
-    ("А.", :given | :patronymic) => weak(none, "А.", "А.")
-    ("А.", :family) => Facts { ..weak(none, "А.", "А."), fit: 0 }
+    ("А." | "XV", :given | :patronymic) => weak(none, word, word)
+    ("А." | "XV", :family) => Facts { ..weak(none, word, word), fit: 0 }
     ("фон", :given) => weak(:male, "фону", "фон")
     ("фон", :family) => weak(none, "фону", "фон")
     else => Facts { fit: 0, says: none, is_sure: false, his: "", hers: "" }
@@ -244,7 +257,7 @@ fn Way.is_guess(self) -> Bool {
 
 fn model(language: Language, person: Person) -> Answer {
   tokens = tokens_of(person)
-  if tokens.all(token => token.own is not none or token.part is none or token.word == "А.") {
+  if tokens.all(token => token.own is not none or token.part is none or token.word is "А." | "XV") {
     text = tokens.map(token => token.before + (token.own else token.word)).join("")
     return :declined(Declined { text, confidence: :certain, gender: person.gender, roles: none })
   }

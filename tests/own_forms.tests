@@ -36,6 +36,7 @@ fn model(words: [Text], wishes: [Wish]) -> Text {
     }
 
     if not is_found { return "not in the name" }
+    if wish.form == "" { return "blank" }
     if asked.any(forms => forms.size > 1) { return "overlapping" }
   }
 
@@ -56,18 +57,22 @@ fn outcome(words: [Text], wishes: [Wish]) -> Text {
   }
 
   answer = decline(Rules.parse(""), person, :nominative) catch InvalidPart(mistake) {
-    return if mistake is :not_in_name(_) { "not in the name" } else { "overlapping" }
+    return match mistake {
+      :not_in_name(_) => "not in the name"
+      :overlapping(_) => "overlapping"
+      :blank_form(_) => "blank"
+    }
   }
 
   answer.text()
 }
 
-test "supplied parts replace just their own words, and are only refused if missing or at odds" {
+test "supplied parts replace just their own words, and are only refused if missing, blank or at odds" {
   singles = with_another_word([[]])
   pairs = with_another_word(singles)
   triples = with_another_word(pairs)
   first_form: Text? = each(some("X"), none)
-  second_form: Text? = each(some("X"), some("Y"), some("Ян"), none)
+  second_form: Text? = each(some("X"), some("Y"), some("Ян"), some(""), none)
 
   var accepted = 0
   for words in singles + pairs + triples + with_another_word(triples) {
@@ -80,12 +85,12 @@ test "supplied parts replace just their own words, and are only refused if missi
         ].sorted_by(wish => wish.form is none)
         expected = model(words, wishes)
         expect (words, wishes, outcome(words, wishes)) == (words, wishes, expected)
-        if expected is not "not in the name" | "overlapping" { accepted += 1 }
+        if expected is not "not in the name" | "overlapping" | "blank" { accepted += 1 }
       }
     }
   }
 
-  expect accepted > 500
+  expect if second_form == "" { accepted == 0 } else { accepted > 500 }
 }
 
 test "a part is matched whatever its capitals and stress marks, and its form is used as written" {
