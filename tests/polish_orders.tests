@@ -149,3 +149,13 @@ test "each listed particle has one form wherever it stands, alone or beside a su
   expect particles.size > 0
   expect compare_orders(names, each(Case.all[1..]), gender) > names.size / 3
 }
+
+test "so does a surname beside two capitals or a numeral, and so does an irregular one" {
+  names = full_names(
+    ["Anna", "Jan", "Oliwia", "Leon", "Izaak", "JK", "III"],
+    ["Nowak", "Kowalska", "Wróbel", "Marek", "Garcia", "Kania", "Kozioł", "LI", "Wróbel-LI", "II"],
+  )
+
+  gender: Gender? = each(none, some(Gender.male), some(Gender.female))
+  expect compare_orders(names, each(Case.genitive, Case.vocative), gender) > names.size / 4
+}
