@@ -1,7 +1,11 @@
 # Notes
 
 ## Open questions about the spec
-None.
+1. Which reason should a flag give when several apply to a name with a title? For now a conflict
+   with a leading title comes first (`conflicting_gender`), then a title later in the name
+   (`unclear_roles`), and then the others, `no_order` included.
+2. Should г-н be flagged later in a name, as in Иванов г-н? For now it isn't. Its two letters are
+   initials there, so they need no rule, and they stay as written.
 
 ## Rules that must always hold
 1. If I've said how my name is written in a case, it's written that way. A form with no word in it
@@ -11,7 +15,8 @@ None.
 4. If the parts of my name disagree about my gender, and it makes a difference, nobody picks one
    for me. The name is flagged. With `cautious` rules, such as the Polish ones, that holds whichever
    of the listed orders it's in. Other rules, such as the Russian ones, only look in the orders that
-   fit best, so Анна Иванович is a woman with that surname.
+   fit best, so Анна Иванович is a woman with that surname. If my title shows my gender, only the
+   orders that are tried for that gender count, so pani Anna Maria Marek is a woman.
 5. A flagged name comes back exactly as I wrote it.
 6. Only the forms of words change. My spaces, hyphens and initials stay as they were.
 7. With the Polish starter rules, my surname gets the same form whether I write it before or after
@@ -20,13 +25,16 @@ None.
 9. My initials and my numeral, as README.md defines them, stay as I wrote them unless I supply a
    form for them.
 10. A word of mine that mixes Latin and Cyrillic letters is never changed by a rule for endings.
+11. My title never changes how the rest of my name is declined, except by showing my gender.
+12. My title and my name are never declined under different genders.
+13. A title never overrides a gender that I've stated or a form that I've supplied.
 
 ## Other rules that a user would notice
 - A `usually` rule gives way to a sure one, and the answer is `guessed`. Sure rules that disagree are
   a conflict, however many are on each side.
 - A name with no evidence of gender is flagged if the forms would differ.
-- Anna Maria Marek and Anna Kowalska Lech are flagged until a gender or roles are stated, since the
-  Polish rules can't tell them from names whose parts do disagree.
+- Anna Maria Marek and Anna Kowalska Lech are flagged until a gender or roles are stated, or a title
+  shows the gender, since the Polish rules can't tell them from names whose parts do disagree.
 - A supplied form of one word doesn't stop the name being flagged for doubt about another.
 - A form is blank if it has no letter or digit that shows, so the Hangul filler U+3164 is blank.
 - A supplied part is matched by its words alone, so "Волк Петров" matches Волк-Петров. Its form also
@@ -35,7 +43,8 @@ None.
   name it needs two letters or fewer, since that dot may be a full stop. Invisible characters
   before the dot are ignored, as they are inside a word, and stay in the text.
 - Any rule for a whole name, even an `if` or `usually` one in another role, stops two capitals or a
-  numeral from being an initial. A single letter or a dotted word is one even if it's listed.
+  numeral from being an initial, though a title's line doesn't. A single letter or a dotted word is
+  one even if it's listed, unless it's in a hyphenated title at the start.
 - A particle only counts as one when another word follows it. At the end of a name it's a part, which
   the Russian rules decline (Иван Ван) and the Polish rules keep as it is (Beethoven, Ludwig van).
 - Any dash joins two words into one part, even with spaces around it. A comma says nothing about
@@ -47,8 +56,8 @@ None.
   scores as its best word does.
 - A stress mark is kept in the stem, and lost if its letter is replaced. A listed name with forms
   of its own is written as the rules spell it, in capitals or lower case if the original was.
-- A name that one rule lists as male and another as female counts as `either`, so an added line can't
-  take a gender away.
+- A name or a title that one rule lists as male and another as female counts as `either`, so an added
+  line can't take a gender away.
 - With the Russian rules, a word in -ич fits a surname as well as a patronymic, apart from six listed
   patronymics such as Ильич.
 - The ending of a word that mixes Latin and Cyrillic letters says nothing about its gender or role,
@@ -57,16 +66,27 @@ None.
   as given names, so Leon Kozioł is declined though either word could be the surname.
 - е and ё are different letters, so rules list both spellings.
 - A fixed word, or one that's supplied in an irregular form, says nothing about gender, unless it's a
-  listed name. Biała, Cicha, Czarna and Wesoła are listed, so a man who supplies one also has to state
-  his gender.
+  listed name or a title. Biała, Cicha, Czarna and Wesoła are listed, so a man who supplies one also
+  has to state his gender.
 - A word that's supplied in the form that its gender's rule gives is evidence as usual. If the other
   gender has that form too, as with Голову, it counts as a `usually` rule does.
 - Of the orders that fit equally well, those whose sure evidence conflicts, with itself or with the
   stated gender, are dropped if any other is left. `cautious` brings them back where rule 4 needs it.
 - `cautious` doesn't try a part in another role if a best order already has it there, or has it as a
   patronymic. With no gender stated, it also tries a likely surname that would show the other gender.
-- If a flag has several reasons, `conflicting_gender` comes first, and then `unknown_gender`.
+- If a flag has several reasons, `conflicting_gender` comes first, and then `unknown_gender`. But a
+  title later in the name comes before both, unless the conflict is with a title at the start.
 - With the Polish rules, an unlisted name in -cia, -sia or -zia beside a listed given name or an
   initial may be a surname such as Garcia, so Zosia Anna Kowalska is flagged where that matters.
 - A name with no words is flagged as `no_order`, in every case that the rules cover.
 - A case that the rules don't cover is no error if no word needs a rule.
+- A title is a whole part, so Pan-Nowak and Nowak-Ksiądz have none. A particle is no part, so it's
+  never a title, and a title after it isn't at the start.
+- A title keeps each capital in its place, so Г-Жа gives Г-Же. A word of it that's all capitals stays
+  so, and the capitals in the rules don't matter.
+- A title's dot at the very end may be a full stop, as any word's may, so "pan mgr." gives
+  "panu mgrowi.", and "Jan Nowak prof." is flagged.
+- If a title is in a conflict that doesn't change the form, the answer names no gender. Nor does a
+  `certain` answer name a title's gender.
+- `wrong_role_count` holds the nearest number of roles that would do. For "pan Jan Nowak", that's 2
+  if there were too few, and 3 if there were too many.
