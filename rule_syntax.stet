@@ -11,11 +11,16 @@ InvalidRules is Shown {
 
 type Mistake { problem: Text }
 
+type Section = titles | roles(List<Role>)
+
+// A rule's line, which is `[usually | if] GENDER PATTERN… [: FORM…]`.
+type Rule { weight: Weight?, genders: List<Gender>, patterns: List<Str>, forms: Str? }
+
 // A pattern as it's written, where `dropped` counts the letters that a form replaces.
 type Match { is_whole: Bool, key: Text, dropped: Int }
 
 pub fn Rules.parse(text: Str) -> Rules fails InvalidRules {
-  var rules = Rules {}, section = List<Role>()
+  var rules = Rules {}, section: Section? = none
   for index, line in text.lines() {
     rules.read_line(line.cut('#').0, edit section) catch mistake {
       fail InvalidRules { line: index + 1, problem: mistake.problem }
@@ -25,7 +30,7 @@ pub fn Rules.parse(text: Str) -> Rules fails InvalidRules {
   rules
 }
 
-fn Rules.read_line(edit self, line: Str, edit section: List<Role>) {
+fn Rules.read_line(edit self, line: Str, edit section: Section?) {
   fields = unicode.words(line)
   first = fields.first() else return
   if first == "cases" { return @read_cases(fields[1..]) }
@@ -42,19 +47,26 @@ fn Rules.read_line(edit self, line: Str, edit section: List<Role>) {
     return
   }
 
-  if section.is_empty() {
-    fail Mistake { problem: "a rule has to be in a section, such as [family]" }
+  current = section else fail Mistake { problem: "a rule has to be in a section, such as [family]" }
+  rule = read_rule(line)
+  match current {
+    :titles => @add_titles(rule)
+    :roles(roles) => for role in roles { @add_rule(rule, role) }
   }
-
-  for role in section { @read_rule(line, role) }
 }
 
-// Reads "[family]", or "[given family]" for rules that both roles share.
-fn read_section(line: Str) -> List<Role> {
+// Reads "[title]", "[family]", or "[given family]" for rules that both roles share.
+fn read_section(line: Str) -> Section {
   inside = line.strip_prefix("[")?.strip_suffix("]")
     else fail Mistake { problem: "a section's line has to end with its closing bracket" }
 
-  read_roles(unicode.words(inside))
+  names = unicode.words(inside)
+  if names == ["title"] { return :titles }
+  if names.has("title") {
+    fail Mistake { problem: "titles need a section of their own" }
+  }
+
+  :roles(read_roles(names))
 }
 
 fn read_roles(names: [Str]) -> List<Role> {
@@ -85,8 +97,7 @@ fn Rules.add_order(edit self, order: List<Role>) {
   if not @orders.has(order) { @orders.push(order) }
 }
 
-// Reads `[usually | if] GENDER PATTERN… [: FORM…]`.
-fn Rules.read_rule(edit self, line: Str, role: Role) {
+fn read_rule(line: Str) -> Rule {
   (head, forms) = line.cut(':')
   fields = unicode.words(head)
   (weight, rest) = read_weight(fields)
@@ -96,24 +107,47 @@ fn Rules.read_rule(edit self, line: Str, role: Role) {
 
   if weight is none and forms is none { fail Mistake { problem: "an \"if\" rule needs forms" } }
 
-  genders = read_genders(rest[0])
-  patterns = rest[1..]
-  for field in patterns {
+  Rule { weight, genders: read_genders(rest[0]), patterns: copy rest[1..], forms }
+}
+
+fn Rules.add_rule(edit self, rule: Rule, role: Role) {
+  for field in rule.patterns {
     for found in read_pattern(field) {
-      change: Change? = if forms is some(text) {
+      change: Change? = if rule.forms is some(text) {
         @read_change(unicode.words(text), found)
       } else {
         none
       }
 
-      if change is some(:whole(_)) and patterns.size > 1 {
+      if change is some(:whole(_)) and rule.patterns.size > 1 {
         fail Mistake { problem: "a name with forms of its own needs a line of its own" }
       }
 
-      is_listed = found.is_whole and weight == :sure
-      slot = Slot { change, weight: if is_listed { :listed } else { weight } }
-      @add(Pattern { role, is_whole: found.is_whole, key: found.key }, genders, slot)
+      is_listed = found.is_whole and rule.weight == :sure
+      slot = Slot { change, weight: if is_listed { :listed } else { rule.weight } }
+      @add(Pattern { role, is_whole: found.is_whole, key: found.key }, rule.genders, slot)
     }
+  }
+}
+
+fn Rules.add_titles(edit self, rule: Rule) {
+  if rule.weight == :usual {
+    fail Mistake { problem: "a title's rule can't say \"usually\"" }
+  }
+
+  forms = rule.forms else fail Mistake { problem: "a title needs forms, or \"fixed\"" }
+  for title in rule.patterns {
+    if title.starts_with("-") { fail Mistake { problem: "a title can't be an ending" } }
+
+    spelled = title_words(title)
+    change = @read_title_change(unicode.words(forms), spelled.size)
+    if change is :whole(_) and rule.patterns.size > 1 {
+      fail Mistake { problem: "a title with forms of its own needs a line of its own" }
+    }
+
+    key = spelled.map(word => word.key).join("-")
+    edit entry = @titles.get_or_insert(key, Entry {})
+    entry.add(key, rule.genders, Slot { change, weight: rule.weight })
   }
 }
 
@@ -123,10 +157,14 @@ fn Rules.add(edit self, pattern: Pattern, genders: [Gender], slot: Slot) {
   }
 
   edit entry = @entries.get_or_insert(pattern, Entry {})
+  entry.add(pattern.key, genders, slot)
+}
+
+fn Entry.add(edit self, key: Str, genders: [Gender], slot: Slot) {
   for gender in genders {
     // If one of them won, the order of the lines would silently decide someone's name.
-    if not entry.slot(gender).merge(slot) {
-      fail Mistake { problem: "an earlier rule says something else about \"{pattern.key}\"" }
+    if not @slot(gender).merge(slot) {
+      fail Mistake { problem: "an earlier rule says something else about \"{key}\"" }
     }
   }
 }
@@ -180,6 +218,20 @@ fn read_pattern(field: Str) -> List<Match> {
 
 fn Rules.read_change(self, fields: [Str], found: Match) -> Change {
   if fields == ["fixed"] { return :fixed }
+  if found.is_whole { return :whole(@read_forms(fields, read_name_form)) }
+  :ending(Ending { dropped: found.dropped, forms: @read_forms(fields, read_ending_form) })
+}
+
+fn Rules.read_title_change(self, fields: [Str], word_count: Int) -> Change {
+  if fields == ["fixed"] { return :fixed }
+  :whole(@read_forms(fields, field => read_title_form(field, word_count)))
+}
+
+fn Rules.read_forms(
+  self,
+  fields: [Str],
+  read_form: fn(Str) -> Text fails Mistake,
+) -> Map<Case, Text> {
   if @cases.is_empty() {
     fail Mistake { problem: "list the cases before giving forms" }
   }
@@ -189,11 +241,23 @@ fn Rules.read_change(self, fields: [Str], found: Match) -> Change {
   }
 
   var forms = Map<Case, Text>()
-  for at, field in fields {
-    forms[@cases[at]] = if found.is_whole { read_name_form(field) } else { read_ending_form(field) }
+  for at, field in fields { forms[@cases[at]] = read_form(field) }
+  forms
+}
+
+// Each word of a title is replaced by itself, so that the dashes stay as they were written.
+fn read_title_form(field: Str, word_count: Int) -> Text {
+  spelled = title_words(field)
+  if spelled.size != word_count {
+    fail Mistake { problem: "\"{field}\" doesn't have as many hyphens as its title" }
   }
 
-  if found.is_whole { :whole(forms) } else { :ending(Ending { dropped: found.dropped, forms }) }
+  spelled.map(word => unicode.lower(word.text)).join("-")
+}
+
+fn title_words(title: Str) -> List<Word> {
+  words.hyphenated_words(title)
+    else fail Mistake { problem: "\"{title}\" isn't a word, or words joined by hyphens" }
 }
 
 fn read_name_form(field: Str) -> Text {

@@ -14,6 +14,8 @@ pub type Rules {
   internal readonly is_cautious: Bool = false,
   particles: Set<Text> = Set(),
   entries: Map<Pattern, Entry> = Map(),
+  // By the keys of a title's words, joined by hyphens. Its forms are joined in the same way.
+  titles: Map<Text, Entry> = Map(),
   // In letters. No longer ending is looked up.
   longest_ending: Int = 0,
 }
@@ -21,7 +23,7 @@ pub type Rules {
 // A whole name, or an ending together with the letters that have to come before it.
 type Pattern { role: Role, is_whole: Bool, key: Text }
 
-// What the rules say about one pattern.
+// What the rules say about one pattern or title.
 type Entry { male: Slot = Slot {}, female: Slot = Slot {} }
 type Slot { change: Change? = none, weight: Weight? = none }
 
@@ -80,6 +82,11 @@ internal fn Rules.inflect(self, word: Word, role: Role, gender: Gender, case: Ca
 
   none
 }
+
+internal fn Rules.has_title(self, key: Str) -> Bool { @titles.has(key) }
+
+// Returns none if the title shows no gender.
+internal fn Rules.title_gender(self, key: Str) -> Gender? { @titles.get(key)?.sign()?.gender }
 
 // True if any rule for this role matches the word.
 internal fn Rules.covers(self, word: Word, role: Role) -> Bool {

@@ -232,3 +232,59 @@ test "a rule that ends in a final sigma matches a name in capitals" {
   greek = Rules.parse("cases genitive\n[given]\nmale -ος : -ου\nif either - : fixed")
   expect greek.inflect(words.split("ΝΙΚΟΣ").words[0], :given, :male, :genitive) == "ΝΙΚΟΥ"
 }
+
+fn title_problem(lines: Str) -> Text { problem("cases genitive\n[title]\n{lines}") }
+
+test "a mistake in a title's line is reported with its line" {
+  expect title_problem("male pan") == "3: a title needs forms, or \"fixed\""
+  expect title_problem("if male pan") == "3: an \"if\" rule needs forms"
+  expect title_problem(each("male -an : -a", "male - : fixed")) == "3: a title can't be an ending"
+  expect title_problem("usually male pan : pana") == "3: a title's rule can't say \"usually\""
+  expect title_problem("male pan : pana panu") == "3: expected 1 forms, and found 2"
+  expect title_problem("male pan dr : pana").starts_with("3: a title with forms of its own")
+}
+
+test "a title's form has as many hyphens as the title, and neither has other marks" {
+  expect title_problem("male г-н : господина")
+    == "3: \"господина\" doesn't have as many hyphens as its title"
+  expect title_problem("male господин : г-на")
+    == "3: \"г-на\" doesn't have as many hyphens as its title"
+
+  bad = each("dr.", "г--н", "г.-н", "г-", "(pan", "г/н", "…")
+  expect title_problem(each("male {bad} : fixed", "male pan : {bad}"))
+    == "3: \"{bad}\" isn't a word, or words joined by hyphens"
+}
+
+test "lines about one title combine unless they disagree" {
+  expect title_problem("male pan : pana\n" + each("male pan : panu", "if either PAN : fixed"))
+    == "4: an earlier rule says something else about \"pan\""
+  expect title_problem("male pan : pana\nif male Pan : Pana\nif female pan : fixed") == "accepted"
+  expect title_problem("male г-н : г-на\nmale г\u{2011}н : г\u{2011}на") == "accepted"
+  expect title_problem("male pan : pana\n[family]\nmale Pan : fixed") == "accepted"
+}
+
+test "a title isn't a role" {
+  expect title_problem(each("[title given]", "[family title]"))
+    == "3: titles need a section of their own"
+  expect problem("order title family") == "1: \"title\" isn't given, patronymic or family"
+}
+
+test "only a plain line for one gender makes a title show it" {
+  listed = Rules.parse("""
+    [title]
+    male      Pan Г-н sir : fixed
+    female    pani sir    : fixed
+    if female pan dr      : fixed
+    either    prof        : fixed
+    """)
+
+  keys = ["pan", "г-н", "pani", "sir", "dr", "prof"]
+  expect keys.all(key => listed.has_title(key)) and not listed.has_title("г")
+  expect keys.map(key => listed.title_gender(key)?.name else "-").join(" ")
+    == "male male female - - -"
+}
+
+test "any text is read or refused as a title's line" (junk: Text) {
+  _ = title_problem(junk)
+  _ = title_problem("male {junk} : {junk}")
+}

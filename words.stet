@@ -56,6 +56,14 @@ pub fn key_of_word(text: Str) -> Text? {
   if word.text == text { word.key } else { none }
 }
 
+// Returns none unless the text is words with one dash between each two, and nothing else.
+pub fn hyphenated_words(text: Str) -> List<Word>? {
+  Spelling { words, after } = split(text)
+  first = try words.first()
+  is_bare = first.before.is_empty() and after.is_empty()
+  if is_bare and words[1..].all(word => word.follows_bare_dash()) { words } else { none }
+}
+
 // A few letters, such as the Hangul filler U+3164, show nothing, so they aren't enough for a word.
 pub fn has_word(text: Str) -> Bool {
   split(text).words.any(word => word.key.chars.any(c => not (is_invisible(c) or is_apostrophe(c))))
@@ -137,6 +145,10 @@ pub fn Word.last_letters(self, count: Int) -> Str {
 pub fn Word.follows_hyphen(self) -> Bool {
   marks = @before.chars.filter(c => not (c.is_space() or c == '.' or is_invisible(c)))
   marks is [mark] and unicode.category(mark) is :dash_punctuation
+}
+
+pub fn Word.follows_bare_dash(self) -> Bool {
+  @before.char_list() is [mark] and unicode.category(mark) is :dash_punctuation
 }
 
 // Replaces the last `dropped` letters with a lower-case ending.
