@@ -12,6 +12,7 @@ import ./parts { Name }
 import ./readings { Reading, depends_on_gender, gender_matters }
 import ./roles { caution_only_adds_orders, has_dispute, is_best, open_orders }
 import ./rules as rulebook
+import ./titles
 import ./words
 
 pub type Case = grammar.Case
@@ -27,6 +28,7 @@ pub data Person {
   name: Text,
   gender: Gender? = none,
   // One for each part. A hyphenated name is one part, an initial is one, and a particle is none.
+  // They belong to the last parts, and any parts before those have to be titles.
   roles: List<Role>? = none,
   // The person's own forms of the whole name, which are returned exactly as they're written.
   forms: Map<Case, Text> = Map(),
@@ -206,7 +208,7 @@ fn read_name(person: Person, case: Case, rules: Rules) -> Name {
   claim if succeeds {
     own_forms.is_applied(
       result,
-      parts.read(person.name, rules),
+      titles.read(person.name, person.roles?.size, rules),
       case,
       person.part_forms,
       person.fixed_parts,
@@ -218,7 +220,7 @@ fn read_name(person: Person, case: Case, rules: Rules) -> Name {
   claim if person.part_forms.is_empty() and person.fixed_parts.is_empty() { succeeds }
   claim if succeeds and person.part_forms.is_empty() { result.as_supplied() == person.name.bytes }
 
-  var name = parts.read(person.name, rules)
+  var name = titles.read(person.name, person.roles?.size, rules)
   spec original = name
   own_forms.apply(edit name, case, person.part_forms, person.fixed_parts)
   prove if person.part_forms.is_empty() { name.as_supplied() == original.spelled() } by {
@@ -252,7 +254,10 @@ fn orders_of(name: Name, person: Person, case: Case, rules: Rules) -> List<List<
       or (person.roles is none and every order in rules.orders { order.size != name.part_count }))
 
   if name.pieces.is_empty() { return [] }
-  if person.roles is some(roles) { [roles] } else { open_orders(name, person.gender, case, rules) }
+  if person.roles is some(roles) { return [roles] }
+
+  // A name that's all titles has no roles to choose.
+  if name.part_count == 0 { [[]] } else { open_orders(name, person.gender, case, rules) }
 }
 
 fn infer(name: Name, person: Person, case: Case, rules: Rules) -> Answer {

@@ -1,16 +1,17 @@
 // Groups a name's words into parts, such as a given name or a hyphenated family name.
 
 import ./grammar { Case, Role }
-import ./rules { Rules }
+import ./rules { Rules, TitleWord }
 import ./words { Word }
 
-// An initial and a particle, such as "фон", never change.
-pub type Kind = name | initial | particle
+// An initial and a particle, such as "фон", never change. An abbreviated title, such as "dr.", is
+// an initial.
+pub type Kind = name | initial | particle | title(TitleWord)
 
 pub data Piece {
   word: Word,
   kind: Kind,
-  // This counts from 0. A particle isn't in any part.
+  // This counts from 0. A particle or a title isn't in any part.
   part: Int?,
   // What the person has supplied for the case that's wanted.
   own_form: Text? = none,
@@ -116,7 +117,7 @@ pub fn Piece.role(self, roles: [Role]) -> Role? { roles[try @part] }
 // Returns the word's form if it takes no rule to know it.
 pub fn Piece.known_form(self, case: Case) -> Text? {
   if @own_form is some(form) { return form }
-  if @kind is not :name or case is :nominative { @word.text } else { none }
+  if @kind is :initial | :particle or case is :nominative { @word.text } else { none }
 }
 
 // Returns the whole name's form if it takes no rule to know it.
@@ -132,7 +133,7 @@ pub fn Name.known_form(self, case: Case) -> Text? {
 
 pub spec fn Name.needs_no_rule(self, case: Case) -> Bool {
   @pieces.size > 0 and every piece in @pieces {
-    piece.own_form is not none or piece.kind is not :name or case is :nominative
+    piece.own_form is not none or piece.kind is :initial | :particle or case is :nominative
   }
 }
 

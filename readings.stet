@@ -98,13 +98,16 @@ pub fn Reading.form(self, name: Name, case: Case, rules: Rules) -> Text? {
 }
 
 fn Reading.piece_form(self, piece: Piece, case: Case, rules: Rules) -> Text? {
-  piece.known_form(case) else rules.inflect(piece.word, try piece.role(@roles), @gender, case)
+  if piece.known_form(case) is some(form) { return form }
+  if piece.kind is :title(place) { return rules.inflect_title(piece.word, place, @gender, case) }
+  rules.inflect(piece.word, try piece.role(@roles), @gender, case)
 }
 
 // Says what a word should become, apart from the code that works it out.
 spec fn Reading.word_form(self, piece: Piece, case: Case, rules: Rules) -> Text? {
   if piece.own_form is not none { return piece.own_form }
   if piece.kind is :initial | :particle or case is :nominative { return piece.word.text }
+  if piece.kind is :title(place) { return rules.inflect_title(piece.word, place, @gender, case) }
   rules.inflect(piece.word, try @roles.get(try piece.part), @gender, case)
 }
 

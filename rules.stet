@@ -33,6 +33,9 @@ pub type Weight = usual | sure | listed
 // What a word's spelling says in one role. `gender` is none if both men and women have such a name.
 pub data Sign { gender: Gender?, weight: Weight }
 
+// One word of a listed title. `at` counts from 0, so it's only more than that after a hyphen.
+pub data TitleWord { title: Text, at: Int }
+
 type Change = fixed | whole(Map<Case, Text>) | ending(Ending)
 type Ending { dropped: Int, forms: Map<Case, Text> }
 
@@ -87,6 +90,22 @@ internal fn Rules.has_title(self, key: Str) -> Bool { @titles.has(key) }
 
 // Returns none if the title shows no gender.
 internal fn Rules.title_gender(self, key: Str) -> Gender? { @titles.get(key)?.sign()?.gender }
+
+// Returns none if the title has no form for this gender.
+internal fn Rules.inflect_title(
+  self,
+  word: Word,
+  place: TitleWord,
+  gender: Gender,
+  case: Case,
+) -> Text? {
+  entry = try @titles.get(place.title)
+  match try entry.slot(gender).change {
+    :fixed => word.text
+    :whole(forms) => word.lend_capitals((try forms.get(case)).split_text("-")[place.at])
+    :ending(_) => panic("a title is never an ending")
+  }
+}
 
 // True if any rule for this role matches the word.
 internal fn Rules.covers(self, word: Word, role: Role) -> Bool {

@@ -165,6 +165,22 @@ pub fn Word.replaced_by(self, form: Str) -> Text {
   if @text.chars.any(unicode.is_upper) { form } else { unicode.lower(form) }
 }
 
+// Gives a lower-case form a capital wherever this word has one, or throughout if it's all capitals.
+pub fn Word.lend_capitals(self, form: Str) -> Text {
+  if @is_in_capitals() { return unicode.upper(form) }
+
+  var text = ""
+  for at, letter in unicode.graphemes(form).list() {
+    text.add(if @has_capital_at(at) { unicode.upper(letter) } else { letter })
+  }
+
+  text
+}
+
+fn Word.has_capital_at(self, at: Int) -> Bool {
+  @starts.get(at) is some(start) and @text[start..].chars.first() is some(c) and unicode.is_upper(c)
+}
+
 fn Word.is_in_capitals(self) -> Bool {
   @text.chars.any(unicode.is_upper) and not @text.chars.any(unicode.is_lower)
 }

@@ -14,6 +14,20 @@ cautious
 
 particles da de der di du van vel von
 
+[title]
+male      pan      : pana panu pana panem panu panie
+male      ksiądz   : księdza księdzu księdza księdzem księdzu księże
+male      szanowny : szanownego szanownemu szanownego szanownym szanownym szanowny
+female    pani     : pani pani panią panią pani pani
+female    szanowna : szanownej szanownej szanowną szanowną szanownej szanowna
+
+if male   profesor : profesora profesorowi profesora profesorem profesorze profesorze
+if male   doktor   : doktora doktorowi doktora doktorem doktorze doktorze
+if male   dr       : dra drowi dra drem drze drze
+if male   mgr      : mgra mgrowi mgra mgrem mgrze mgrze
+if female profesor doktor dr mgr : fixed
+if either prof hab inż ks        : fixed
+
 [given family]
 # A particle at the end, as in "Beethoven, Ludwig van", is read as a name, so it needs a rule too.
 if either da de der di du van vel von : fixed

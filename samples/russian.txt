@@ -13,6 +13,18 @@ order family given patronymic
 
 particles аль ван да де дель дер ди дю ибн ла ле фон эль Бонч
 
+[title]
+male      господин  : господина господину господина господином господине
+male      г-н       : г-на г-ну г-на г-ном г-не
+male      гражданин : гражданина гражданину гражданина гражданином гражданине
+female    госпожа   : госпожи госпоже госпожу госпожой госпоже
+female    г-жа      : г-жи г-же г-жу г-жой г-же
+female    гражданка : гражданки гражданке гражданку гражданкой гражданке
+
+if either доктор    : доктора доктору доктора доктором докторе
+if either профессор : профессора профессору профессора профессором профессоре
+if either гр тов проф : fixed
+
 # Names that decline as ordinary nouns do.
 [given family]
 if male   -(б|в|г|д|з|к|л|м|н|п|р|с|т|ф|х) : -а -у -а -ом -е
