@@ -68,7 +68,7 @@ pub data Flagged {
 pub data Candidate { text: Text, gender: Gender, roles: List<Role> }
 
 pub type Reason =
-  // The parts point to different genders.
+  // The parts or the titles point to different genders.
   | conflicting_gender
   // No part says which gender it is.
   | unknown_gender
@@ -235,6 +235,9 @@ fn read_name(person: Person, case: Case, rules: Rules) -> Name {
   name
 }
 
+// A title's gender counts as if it had been stated, unless one was.
+fn settled_gender(name: Name, person: Person) -> Gender? { person.gender else name.titles.gender() }
+
 fn orders_of(name: Name, person: Person, case: Case, rules: Rules) -> List<List<Role>> {
   // Stated roles are the only ones tried. Otherwise, every order that fits best is.
   claim if name.pieces.size > 0 and person.roles is some(stated) { result == [stated] }
@@ -257,7 +260,8 @@ fn orders_of(name: Name, person: Person, case: Case, rules: Rules) -> List<List<
   if person.roles is some(roles) { return [roles] }
 
   // A name that's all titles has no roles to choose.
-  if name.part_count == 0 { [[]] } else { open_orders(name, person.gender, case, rules) }
+  if name.part_count == 0 { return [[]] }
+  open_orders(name, settled_gender(name, person), case, rules)
 }
 
 fn infer(name: Name, person: Person, case: Case, rules: Rules) -> Answer {
@@ -338,7 +342,8 @@ fn infer(name: Name, person: Person, case: Case, rules: Rules) -> Answer {
   orders = orders_of(name, person, case, rules)
   open = readings.possible(name, orders, person.gender, rules)
   if agreed_form(open, name, case, rules) is some(text) {
-    is_guess = person.gender is none and open.any(reading => is_guessed(reading, name, case, rules))
+    is_guess = settled_gender(name, person) is none
+      and open.any(reading => is_guessed(reading, name, case, rules))
 
     return :declined(Declined {
       text,
@@ -354,7 +359,11 @@ fn infer(name: Name, person: Person, case: Case, rules: Rules) -> Answer {
     roles: reading.roles,
   })
 
-  :flagged(Flagged { text: person.name, reason: reason(open, name, case, rules), candidates })
+  :flagged(Flagged {
+    text: person.name,
+    reason: reason(open, name, person, case, rules),
+    candidates,
+  })
 }
 
 fn certain(text: Str, person: Person) -> Answer {
@@ -383,8 +392,12 @@ fn is_guessed(reading: Reading, name: Name, case: Case, rules: Rules) -> Bool {
 }
 
 // Says why the readings have no form in common.
-fn reason(open: [Reading], name: Name, case: Case, rules: Rules) -> Reason {
+fn reason(open: [Reading], name: Name, person: Person, case: Case, rules: Rules) -> Reason {
   claim result == due_reason(open, name, case, rules)
+
+  if person.gender is none and conflicts_with_title(open, name, case, rules) {
+    return :conflicting_gender
+  }
 
   if open.is_empty() { return :no_order }
 
@@ -402,4 +415,15 @@ fn reason(open: [Reading], name: Name, case: Case, rules: Rules) -> Reason {
   } else {
     :no_rule
   }
+}
+
+// A title often has no form for the other gender, so "pan pani Nowak" has none for either. That's
+// still a conflict, and not a missing rule.
+fn conflicts_with_title(open: [Reading], name: Name, case: Case, rules: Rules) -> Bool {
+  if open.is_empty() { return name.titles.disagree() }
+
+  name.titles.show_any() and open.any(reading => {
+    other = reading.with_other_gender()
+    open.has(other) and agreed_form([reading, other], name, case, rules) is none
+  })
 }

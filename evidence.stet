@@ -1,15 +1,16 @@
 // Combines what each word says about the person's gender.
 
 import ./grammar { Gender, Role }
-import ./parts { Name, Piece }
+import ./parts { Name, Piece, Titles }
 import ./rules { Rules, Sign, Weight }
 import ./words { Word }
 
-// The genders that the words point to, by sure rules and by rules marked `usually`.
-pub data Evidence { sure: Votes, usual: Votes }
+// The genders that the words point to, by sure rules and by rules marked `usually`. Titles are kept
+// apart, since they mustn't count against a stated gender when an order is chosen.
+pub data Evidence { sure: Votes, usual: Votes, titles: Titles }
 pub data Votes { male: Bool, female: Bool }
 
-// An initial or a particle says nothing.
+// An initial or a particle says nothing, and a title's gender is in `name.titles`.
 fn sign_of(piece: Piece, name: Name, roles: [Role], rules: Rules) -> Sign? {
   claim every gender: Gender {
     weight_for(piece, name, roles, gender, rules)
@@ -65,10 +66,12 @@ pub spec fn tends_to(name: Name, roles: [Role], gender: Gender, rules: Rules) ->
   name.pieces.any(piece => weight_for(piece, name, roles, gender, rules) is some(:usual))
 }
 
-// A tendency only counts if no word is sure of the other gender.
+// A tendency only counts if no title shows the other gender, and no word is sure of it.
 pub spec fn suggests(name: Name, roles: [Role], gender: Gender, rules: Rules) -> Bool {
-  surely_says(name, roles, gender, rules)
+  name.titles.show(gender)
+    or surely_says(name, roles, gender, rules)
     or (tends_to(name, roles, gender, rules)
+      and not name.titles.show(gender.other())
       and not surely_says(name, roles, gender.other(), rules))
 }
 
@@ -89,7 +92,7 @@ pub fn weigh(name: Name, roles: [Role], rules: Rules) -> Evidence {
     if sign.weight is :usual { usual.add(gender) } else { sure.add(gender) }
   }
 
-  Evidence { sure, usual }
+  Evidence { sure, usual, titles: name.titles }
 }
 
 fn Votes.add(edit self, gender: Gender) {
@@ -109,7 +112,12 @@ pub fn Votes.has(self, gender: Gender) -> Bool {
 // What's usual only counts when nothing is sure. Votes aren't counted, since one part that
 // disagrees with two others is still a reason to ask.
 fn Evidence.deciding(self) -> Votes {
-  if @sure.male or @sure.female { @sure } else { @usual }
+  firm = Votes {
+    male: @sure.male or @titles.show_male,
+    female: @sure.female or @titles.show_female,
+  }
+
+  if firm.male or firm.female { firm } else { @usual }
 }
 
 pub fn Evidence.points_to(self, gender: Gender) -> Bool { @deciding().has(gender) }

@@ -1,6 +1,6 @@
 // Groups a name's words into parts, such as a given name or a hyphenated family name.
 
-import ./grammar { Case, Role }
+import ./grammar { Case, Gender, Role }
 import ./rules { Rules, TitleWord }
 import ./words { Word }
 
@@ -17,7 +17,17 @@ pub data Piece {
   own_form: Text? = none,
 }
 
-pub data Name { pieces: List<Piece>, after: Text, part_count: Int, own_words: OwnWords? = none }
+pub data Name {
+  pieces: List<Piece>,
+  after: Text,
+  // Titles aren't counted.
+  part_count: Int,
+  own_words: OwnWords? = none,
+  titles: Titles = Titles {},
+}
+
+// Which genders the name's titles show.
+pub data Titles { show_male: Bool = false, show_female: Bool = false }
 
 // The keys of the words in the forms that the person has supplied for this case.
 pub data OwnWords { case: Case, keys: Set<Text> }
@@ -109,6 +119,21 @@ fn kind_of(word: Word, gap: Str?, after: Str, has_lower_case: Bool, rules: Rules
 
   looks_like_initials = word.is_numeral() or (has_lower_case and word.is_two_capitals())
   if looks_like_initials and not rules.lists(word) { :initial } else { :name }
+}
+
+pub fn Titles.show(self, gender: Gender) -> Bool {
+  match gender {
+    :male => @show_male
+    :female => @show_female
+  }
+}
+
+pub fn Titles.show_any(self) -> Bool { @show_male or @show_female }
+pub fn Titles.disagree(self) -> Bool { @show_male and @show_female }
+
+// Returns none if they show no gender, or disagree.
+pub fn Titles.gender(self) -> Gender? {
+  Gender.all.first_where(gender => @show(gender) and not @disagree())
 }
 
 // `roles` has a role for each part.

@@ -1,6 +1,6 @@
 // Finds the titles at the start of a name, such as "pani" or "г-н", and sets them apart from it.
 
-import ./parts { Name, Piece }
+import ./parts { Name, Piece, Titles }
 import ./rules { Rules, TitleWord }
 
 // A part that the rules list as a title, wherever it stands. Its pieces are `from..to`.
@@ -20,7 +20,12 @@ pub fn read(text: Str, role_count: Int?, rules: Rules) -> Name {
   pieces = leading.flat_map(title => title_pieces(title, whole))
   rest =
     parts.read(text[pieces.sum(piece => piece.word.before.size + piece.word.text.size)..], rules)
-  Name { ..rest, pieces: pieces + rest.pieces }
+  titles = Titles {
+    show_male: leading.any(title => rules.title_gender(title.key) == :male),
+    show_female: leading.any(title => rules.title_gender(title.key) == :female),
+  }
+
+  Name { ..rest, pieces: pieces + rest.pieces, titles }
 }
 
 fn listed_parts(name: Name, rules: Rules) -> List<Listed> {
