@@ -72,7 +72,7 @@ pub type Reason =
   | conflicting_gender
   // No part says which gender it is.
   | unknown_gender
-  // The name fits several orders equally well.
+  // The name fits several orders equally well, or has a title that isn't at its start.
   | unclear_roles
   // The rules have no order with this many parts.
   | no_order
@@ -341,7 +341,8 @@ fn infer(name: Name, person: Person, case: Case, rules: Rules) -> Answer {
 
   orders = orders_of(name, person, case, rules)
   open = readings.possible(name, orders, person.gender, rules)
-  if agreed_form(open, name, case, rules) is some(text) {
+  if not doubts_later_title(name, person, case)
+      and agreed_form(open, name, case, rules) is some(text) {
     is_guess = settled_gender(name, person) is none
       and open.any(reading => is_guessed(reading, name, case, rules))
 
@@ -364,6 +365,12 @@ fn infer(name: Name, person: Person, case: Case, rules: Rules) -> Answer {
     reason: reason(open, name, person, case, rules),
     candidates,
   })
+}
+
+// A title that isn't at the start may be a surname, as in "Jan Ksiądz", and their forms differ.
+fn doubts_later_title(name: Name, person: Person, case: Case) -> Bool {
+  person.roles is none
+    and name.pieces.any(piece => piece.is_later_title and piece.known_form(case) is none)
 }
 
 fn certain(text: Str, person: Person) -> Answer {
@@ -399,6 +406,7 @@ fn reason(open: [Reading], name: Name, person: Person, case: Case, rules: Rules)
     return :conflicting_gender
   }
 
+  if doubts_later_title(name, person, case) { return :unclear_roles }
   if open.is_empty() { return :no_order }
 
   undecided = open.filter(reading => {

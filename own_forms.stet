@@ -70,6 +70,7 @@ spec fn has_same_words(name: Name, original: Name) -> Bool {
       was = original.pieces[at]
       piece.kind == was.kind
         and piece.part == was.part
+        and piece.is_later_title == was.is_later_title
         and piece.word.text == was.word.text
         and piece.word.key == was.word.key
         and piece.word.starts == was.word.starts

@@ -13,6 +13,8 @@ pub data Piece {
   kind: Kind,
   // This counts from 0. A particle or a title isn't in any part.
   part: Int?,
+  // True if it's in a listed title that isn't at the start, and so is read as a part of the name.
+  is_later_title: Bool = false,
   // What the person has supplied for the case that's wanted.
   own_form: Text? = none,
 }

@@ -12,9 +12,16 @@ pub fn read(text: Str, role_count: Int?, rules: Rules) -> Name {
   listed = listed_parts(whole, rules)
 
   // Stated roles belong to the last parts, which are then never titles.
-  leading = listed[..leading_count(listed, whole.part_count - (role_count else 0))]
-  if leading.is_empty() { return whole }
+  count = leading_count(listed, whole.part_count - (role_count else 0))
+  var name = if count == 0 { whole } else { set_apart(listed[..count], whole, text, rules) }
+  for title in listed[count..] {
+    for edit piece in name.pieces[title.from..title.to] { piece.is_later_title = true }
+  }
 
+  name
+}
+
+fn set_apart(leading: [Listed], whole: Name, text: Str, rules: Rules) -> Name {
   // The rest is read again by itself, since a title's lower-case letters would otherwise turn a
   // name of two capitals into an initial.
   pieces = leading.flat_map(title => title_pieces(title, whole))
