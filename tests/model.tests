@@ -9,6 +9,12 @@ const rule_text = """
   cases dative
   particles фон
 
+  [title]
+  male           пан        : пану
+  female         пани       : fixed
+  if male        др         : дру
+  if female      др         : fixed
+
   [given family]
   if male        -(н|т|ч|в) : -у
   if female      -(н|т|ч|в) : fixed
@@ -83,7 +89,21 @@ fn facts(word: Str, role: Role) -> Facts {
     ("А." | "XV", :family) => Facts { ..weak(none, word, word), fit: 0 }
     ("фон", :given) => weak(:male, "фону", "фон")
     ("фон", :family) => weak(none, "фону", "фон")
+    ("пан", :given) => weak(:male, "пану", "пан")
+    ("пан", :family) => weak(none, "пану", "пан")
     else => Facts { fit: 0, says: none, is_sure: false, his: "", hers: "" }
+  }
+}
+
+// What a title shows, and its forms. Returns none for any other word.
+fn title_facts(word: Str) -> Facts? {
+  match word {
+    "пан" => sure(0, :male, "пану", "")
+    "пани" => sure(0, :female, "", "пани")
+    "др" => sure(0, none, "дру", "др")
+    "пан." => sure(0, :male, "пану.", "")
+    "пани." => sure(0, :female, "", "пани.")
+    else => none
   }
 }
 
@@ -106,22 +126,39 @@ fn Language.rules(self) -> Rules {
   Rules.parse(lines.join("") + (if @is_cautious { "cautious\n" } else { "" }) + rule_text)
 }
 
-// `part` is none for a particle, and `own` is what the person supplied.
-data Token { before: Text, word: Text, part: Int?, own: Text? }
+// `part` is none for a particle or a title, and `own` is what the person supplied.
+data Token {
+  before: Text,
+  word: Text,
+  part: Int?,
+  own: Text?,
+  is_initial: Bool,
+  title: Facts?,
+  is_later_title: Bool,
+}
+
+fn Token.needs_rule(self) -> Bool {
+  is_particle = @part is none and @title is none
+  @own is none and not is_particle and not @is_initial
+}
 
 fn tokens_of(person: Person) -> List<Token> {
   var tokens = List<Token>(), part = 0
   chunks = person.name.split_text(" ")
   for at, chunk in chunks {
     words = chunk.split_text("-")
+    is_title = chunks[..=at].all(earlier => title_facts(earlier) is not none)
     for place, word in words {
       is_last = at == chunks.size - 1 and place == words.size - 1
       supplied = person.part_forms.first_where(form => form.part == word)?.form
       tokens.push(Token {
         before: if place > 0 { "-" } else if at > 0 { " " } else { "" },
         word,
-        part: if word == "фон" and not is_last { none } else { part },
+        part: if is_title or (word == "фон" and not is_last) { none } else { part },
         own: if person.fixed_parts.has(word) { word } else { supplied },
+        is_initial: word is "А." | "XV" or (word.ends_with(".") and not is_last),
+        title: if is_title { title_facts(word) } else { none },
+        is_later_title: not is_title and title_facts(chunk) is not none,
       })
     }
 
@@ -134,6 +171,11 @@ fn tokens_of(person: Person) -> List<Token> {
 // The facts of each word, when the parts have these roles.
 fn cast(tokens: [Token], order: [Role]) -> List<Facts> {
   tokens.map(token => {
+    if token.title is some(title) {
+      kept = if token.is_initial { some(token.own else token.word) } else { token.own }
+      return weak(none, kept else title.his, kept else title.hers)
+    }
+
     part = token.part else return weak(none, token.own else token.word, token.own else token.word)
     plain = facts(token.word, order[part])
     own = token.own else return plain
@@ -164,8 +206,19 @@ fn genders_shown(words: [Facts]) -> List<Gender> {
   if surely.is_empty() { genders_said(words, false) } else { surely }
 }
 
-fn genders_open(words: [Facts], stated: Gender?) -> List<Gender> {
+fn title_genders(tokens: [Token]) -> List<Gender> {
+  genders_said(tokens.filter_map(token => token.title), true)
+}
+
+fn genders_open(tokens: [Token], order: [Role], stated: Gender?) -> List<Gender> {
   if stated is some(gender) { return [gender] }
+
+  words = cast(tokens, order)
+  titled = title_genders(tokens)
+  if titled.size > 0 {
+    return Gender.all.filter(gender => titled.has(gender) or genders_said(words, true).has(gender))
+  }
+
   if genders_shown(words).is_empty() { [:male, :female] } else { genders_shown(words) }
 }
 
@@ -215,7 +268,7 @@ fn with_rivals(tokens: [Token], best: List<List<Role>>, stated: Gender?) -> List
     for order in best {
       var rival = copy order
       rival[part] = role
-      genders = genders_open(cast(tokens, order), stated)
+      genders = genders_open(tokens, order, stated)
       changes_form =
         genders.any(gender => form(tokens, rival, gender) != form(tokens, order, gender))
       shows_another = genders_shown(cast(tokens, rival)).any(gender => not genders.has(gender))
@@ -257,34 +310,37 @@ fn Way.is_guess(self) -> Bool {
 
 fn model(language: Language, person: Person) -> Answer {
   tokens = tokens_of(person)
-  if tokens.all(token => token.own is not none or token.part is none or token.word is "А." | "XV") {
+  if not tokens.any(token => token.needs_rule()) {
     text = tokens.map(token => token.before + (token.own else token.word)).join("")
     return :declined(Declined { text, confidence: :certain, gender: person.gender, roles: none })
   }
 
-  best = best_orders(tokens, language, person.gender)
-  orders = if language.is_cautious {
-    cautious_orders(tokens, language, person.gender)
+  titled = title_genders(tokens)
+  as_if_stated = person.gender else if titled is [only] { some(only) } else { none }
+  orders: List<List<Role>> = if part_count(tokens) == 0 {
+    [[]]
+  } else if language.is_cautious {
+    cautious_orders(tokens, language, as_if_stated)
   } else {
-    best
+    best_orders(tokens, language, as_if_stated)
   }
 
-  ways = orders.flat_map(
-    order => genders_open(cast(tokens, order), person.gender).map(gender => Way {
-      order,
-      gender,
-      text: form(tokens, order, gender),
-      words: cast(tokens, order),
-      gender_matters: form(tokens, order, :male) != form(tokens, order, :female),
-    })
-  )
+  ways = orders.flat_map(order => genders_open(tokens, order, person.gender).map(gender => Way {
+    order,
+    gender,
+    text: form(tokens, order, gender),
+    words: cast(tokens, order),
+    gender_matters: form(tokens, order, :male) != form(tokens, order, :female),
+  }))
 
-  if ways.first() is some(first)
+  has_later_title = tokens.any(token => token.is_later_title and token.needs_rule())
+  if not has_later_title
+      and ways.first() is some(first)
       and first.text is some(text)
       and ways.all(way => way.text == text) {
     return :declined(Declined {
       text,
-      confidence: if person.gender is none and ways.any(way => way.is_guess()) {
+      confidence: if as_if_stated is none and ways.any(way => way.is_guess()) {
         :guessed
       } else {
         :likely
@@ -296,7 +352,30 @@ fn model(language: Language, person: Person) -> Answer {
 
   candidates =
     ways.filter_map(way => Candidate { text: try way.text, gender: way.gender, roles: way.order })
-  :flagged(Flagged { text: person.name, reason: reason(ways, person.gender), candidates })
+  why: Reason = if person.gender is none and goes_against_title(tokens, orders) {
+    :conflicting_gender
+  } else if has_later_title {
+    :unclear_roles
+  } else {
+    reason(ways, as_if_stated)
+  }
+
+  :flagged(Flagged { text: person.name, reason: why, candidates })
+}
+
+fn goes_against_title(tokens: [Token], orders: [List<Role>]) -> Bool {
+  titled = title_genders(tokens)
+  doubtful = orders.filter(order => {
+    his = form(tokens, order, :male)
+    his is none or his != form(tokens, order, :female)
+  })
+
+  match titled {
+    [] => false
+    [only] =>
+      doubtful.any(order => genders_said(cast(tokens, order), true).any(said => said != only))
+    else => orders.is_empty() or doubtful.size > 0
+  }
 }
 
 fn reason(ways: [Way], stated: Gender?) -> Reason {
@@ -347,6 +426,43 @@ test "so is every short name with one word supplied or fixed" {
   )
   part = each(vocabulary.filter(word => word != "А."))
   names = short_names().filter(name => tokens_of(Person { name }).any(token => token.word == part))
+  compare(language, names.flat_map(name => [
+    Person { name, part_forms: [PartForm { part, case: :dative, form: "Своё" }] },
+    Person { name, fixed_parts: [part] },
+  ]))
+}
+
+// Names of up to three words after these titles, some of which have another title later on.
+fn titled_names(titles: Str) -> List<Text> {
+  words = vocabulary + ["пан", "др"]
+  pairs = with_another_word(words) + words.flat_map(word => ["{word} пан", "{word}-пан"])
+  triples = pairs
+    .filter(pair => not pair.has('-'))
+    .flat_map(pair => vocabulary[..8].map(word => "{pair} {word}"))
+
+  [titles] + (words + pairs + triples).map(name => "{titles} {name}")
+}
+
+test "so is every short name with titles" {
+  language = Language {
+    orders: each(russian_orders, polish_orders),
+    is_cautious: each(false, true),
+  }
+
+  names = ["пан", "пани", "др", "пан.", "др пани", "пан пани", "пан. пани."].flat_map(titled_names)
+  gender: Gender? = each(none, some(Gender.male), some(Gender.female))
+  compare(language, names.map(name => Person { name, gender }))
+}
+
+test "so is every short name with a title or another word supplied or fixed" {
+  language = each(
+    Language { orders: russian_orders, is_cautious: false },
+    Language { orders: polish_orders, is_cautious: true },
+  )
+  part = each("пан", "др", "Анна", "Котова")
+  names = ["пан", "др"].flat_map(titled_names)
+    .filter(name => tokens_of(Person { name }).any(token => token.word == part))
+
   compare(language, names.flat_map(name => [
     Person { name, part_forms: [PartForm { part, case: :dative, form: "Своё" }] },
     Person { name, fixed_parts: [part] },
