@@ -1,7 +1,7 @@
 // Tries every Polish name of up to three parts that a few words can make, with the surnames after
 // the given names and before them.
 
-import declension { Answer, Case, Gender, Person, Role, Rules, decline }
+import declension { Answer, Case, Declined, Gender, Person, Role, Rules, decline }
 
 import ../samples
 
@@ -158,4 +158,30 @@ test "so does a surname beside two capitals or a numeral, and so does an irregul
 
   gender: Gender? = each(none, some(Gender.male), some(Gender.female))
   expect compare_orders(names, each(Case.genitive, Case.vocative), gender) > names.size / 4
+}
+
+test "so does a surname that's spelled like a title" {
+  names = full_names(["Anna", "Jan", "Leon", "A."], ["Nowak", "Wróbel", "Ksiądz", "Doktor", "DR"])
+  gender: Gender? = each(none, some(Gender.male), some(Gender.female))
+  expect compare_orders(names, each(Case.genitive, Case.vocative), gender) > names.size / 10
+}
+
+test "so does a surname after a title" {
+  rules = Rules.parse(samples.polish)
+  title = each("pan", "pani", "dr")
+  var compared = 0
+  for full in full_names(given_names + odd_given_names, surnames + odd_surnames + ["Marek"]) {
+    forms = Order.all.filter_map(order => {
+      :declined(titled) =
+        decline(rules, Person { name: "{title} {full.written(order)}" }, :genitive) else return none
+      full.surname_in(:declined(Declined { ..titled, text: try titled.text.cut(' ').1 }), order)
+    })
+
+    if forms is [last, first] {
+      expect (full, last) == (full, first)
+      compared += 1
+    }
+  }
+
+  expect compared > 500
 }
