@@ -1,10 +1,14 @@
 # Notes
 
 ## Open questions about the spec
-1. Which reason should a flag give when several apply to a name with a title? For now a conflict
+1. Is this exception to rule 7 meant? A surname that's spelled like a title is taken for one if it
+   comes first, and isn't flagged later on if it's supplied or fixed. So with Ksiądz fixed, the dative
+   of Oliwia Ksiądz Nowak has "Nowak", and that of Ksiądz Nowak Oliwia has "Nowakowi". For now it
+   stands, as that first limit was asked for, and the name looks just like "pan Nowak Oliwia".
+2. Which reason should a flag give when several apply to a name with a title? For now a conflict
    with a leading title comes first (`conflicting_gender`), then a title later in the name
    (`unclear_roles`), and then the others, `no_order` included.
-2. Should г-н be flagged later in a name, as in Иванов г-н? For now it isn't. Its two letters are
+3. Should г-н be flagged later in a name, as in Иванов г-н? For now it isn't. Its two letters are
    initials there, so they need no rule, and they stay as written.
 
 ## Rules that must always hold
@@ -20,7 +24,8 @@
 5. A flagged name comes back exactly as I wrote it.
 6. Only the forms of words change. My spaces, hyphens and initials stay as they were.
 7. With the Polish starter rules, my surname gets the same form whether I write it before or after
-   my given names, in a name of up to three parts, unless the name is flagged.
+   my given names, in a name of up to three parts, unless the name is flagged. A listed title at
+   the start counts as a title here, and not as my surname.
 8. A blank form never makes my name, or a part of it, disappear.
 9. My initials and my numeral, as README.md defines them, stay as I wrote them unless I supply a
    form for them.

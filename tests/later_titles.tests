@@ -58,3 +58,13 @@ test "only a conflict with a leading title is reported before it" {
   expect in_polish("Pan i Pani Anna Nowak") == "unclear_roles"
   expect in_russian(each("Саша Доктор", "Анна Господин", "Smith доктор")) == "unclear_roles"
 }
+
+// This is the limit that README.md gives, and the one exception to rule 7 in NOTES.md.
+test "a fixed surname that comes first is still taken for a title, until roles are stated" {
+  first = Person { name: "Ksiądz Nowak Oliwia", fixed_parts: ["Ksiądz"] }
+  expect decline(polish, first, :dative).text() == "Ksiądz Nowakowi Oliwii"
+  expect decline(polish, Person { ..first, roles: [:family, :family, :given] }, :dative).text()
+    == "Ksiądz Nowak Oliwii"
+  expect decline(polish, Person { ..first, name: "Oliwia Ksiądz Nowak" }, :dative).text()
+    == "Oliwii Ksiądz Nowak"
+}
