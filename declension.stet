@@ -3,7 +3,7 @@
 
 pub module
 
-part promises, caution
+part promises, caution, as_if_stated
 
 import ./evidence
 import ./grammar
@@ -152,7 +152,9 @@ pub fn decline(rules: Rules, person: Person, case: Case) -> Answer fails Error |
   // A name is flagged if it needs a form for a word that mixes alphabets, and no rule lists one.
   claim if succeeds and not person.forms.has(case) {
     if has_mixed_word(read_name(person, case, rules), case, rules) {
-      result is :flagged(flag) and flag.reason is :no_rule | :no_order
+      result is :flagged(flag)
+        and (flag.reason is :no_rule | :no_order
+          or title_reason(read_name(person, case, rules), person, case, rules) == flag.reason)
     }
   }
 
@@ -236,17 +238,24 @@ fn read_name(person: Person, case: Case, rules: Rules) -> Name {
 }
 
 // A title's gender counts as if it had been stated, unless one was.
-fn settled_gender(name: Name, person: Person) -> Gender? { person.gender else name.titles.gender() }
+fn settled_gender(name: Name, person: Person) -> Gender? {
+  claim result == counted_gender(name, person)
+
+  person.gender else name.titles.gender()
+}
 
 fn orders_of(name: Name, person: Person, case: Case, rules: Rules) -> List<List<Role>> {
   // Stated roles are the only ones tried. Otherwise, every order that fits best is.
   claim if name.pieces.size > 0 and person.roles is some(stated) { result == [stated] }
-  claim if name.pieces.size > 0 and person.roles is none {
+  claim if name.pieces.size > 0 and name.part_count != 0 and person.roles is none {
+    spec gender = counted_gender(name, person)
     every order in rules.orders {
-      if is_best(order, name, person.gender, rules) { result.has(order) }
-    }
-      and (rules.is_cautious
-        or every order in result { is_best(order, name, person.gender, rules) })
+      if is_best(order, name, gender, rules) { result.has(order) }
+    } and (rules.is_cautious or every order in result { is_best(order, name, gender, rules) })
+  }
+
+  claim if name.pieces.size > 0 and name.part_count == 0 and person.roles is none {
+    result is [only] and only.is_empty()
   }
 
   claim if is_disputed(name, person, case, rules) { has_dispute(result, name, case, rules) }
@@ -254,7 +263,9 @@ fn orders_of(name: Name, person: Person, case: Case, rules: Rules) -> List<List<
   // There's no order just when the name has no words, or the rules list none of its size.
   claim result.is_empty()
     == (name.pieces.is_empty()
-      or (person.roles is none and every order in rules.orders { order.size != name.part_count }))
+      or (person.roles is none
+        and name.part_count != 0
+        and every order in rules.orders { order.size != name.part_count }))
 
   if name.pieces.is_empty() { return [] }
   if person.roles is some(roles) { return [roles] }
@@ -273,11 +284,35 @@ fn infer(name: Name, person: Person, case: Case, rules: Rules) -> Answer {
 
   claim if is_disputed(name, person, case, rules) { result is :flagged(_) }
 
-  // A name is declined whenever all of its open readings give one form.
+  claim if has_later_title(name, person, case) { result is :flagged(_) }
+
+  // Unless a gender is stated, nobody is declined or described against one that their title shows.
+  claim if result is :declined(declined) and person.gender is none {
+    every gender: Gender {
+      if name.titles.show(gender) {
+        declined.confidence is :likely
+          and declined.gender != gender.other()
+          and every roles in orders_of(name, person, case, rules) {
+            Reading { roles, gender }.form(name, case, rules) == declined.text
+          }
+      }
+    }
+  }
+
+  // Nor does a title overrule another, or a word that's sure, where the form depends on it.
+  claim if person.gender is none and any roles in orders_of(name, person, case, rules) {
+    contradicts_title(roles, name, rules) and gender_matters(roles, name, case, rules)
+  } {
+    result is :flagged(flag) and flag.reason is :conflicting_gender
+  }
+
+  // Any other name is declined whenever all of its open readings give one form.
   claim every text: Text {
     spec possible =
       readings.possible(name, orders_of(name, person, case, rules), person.gender, rules)
-    if possible.size > 0 and possible.all(reading => reading.form(name, case, rules) == text) {
+    if not has_later_title(name, person, case)
+        and possible.size > 0
+        and possible.all(reading => reading.form(name, case, rules) == text) {
       result is :declined(declined) and declined.text == text
     }
   }
@@ -305,9 +340,10 @@ fn infer(name: Name, person: Person, case: Case, rules: Rules) -> Answer {
   // A form is a guess exactly when it depends on a gender that's neither stated nor beyond doubt.
   claim if result is :declined(declined) {
     (declined.confidence is :guessed)
-      == (person.gender is none and any reading in open_readings(name, person, case, rules) {
-        rests_on_guess(reading, name, case, rules)
-      })
+      == (counted_gender(name, person) is none
+        and any reading in open_readings(name, person, case, rules) {
+          rests_on_guess(reading, name, case, rules)
+        })
   }
 
   // A flag offers the form of each open reading that has one, and no others.
@@ -325,7 +361,7 @@ fn infer(name: Name, person: Person, case: Case, rules: Rules) -> Answer {
   }
 
   claim if result is :flagged(flag) {
-    flag.reason == due_reason(open_readings(name, person, case, rules), name, case, rules)
+    flag.reason == due_reason(open_readings(name, person, case, rules), name, person, case, rules)
   }
 
   // Nobody is asked about a gender or roles that they've stated, or offered a form under others.
@@ -369,6 +405,8 @@ fn infer(name: Name, person: Person, case: Case, rules: Rules) -> Answer {
 
 // A title that isn't at the start may be a surname, as in "Jan Ksiądz", and their forms differ.
 fn doubts_later_title(name: Name, person: Person, case: Case) -> Bool {
+  claim result == has_later_title(name, person, case)
+
   person.roles is none
     and name.pieces.any(piece => piece.is_later_title and piece.known_form(case) is none)
 }
@@ -400,7 +438,7 @@ fn is_guessed(reading: Reading, name: Name, case: Case, rules: Rules) -> Bool {
 
 // Says why the readings have no form in common.
 fn reason(open: [Reading], name: Name, person: Person, case: Case, rules: Rules) -> Reason {
-  claim result == due_reason(open, name, case, rules)
+  claim result == due_reason(open, name, person, case, rules)
 
   if person.gender is none and conflicts_with_title(open, name, case, rules) {
     return :conflicting_gender
@@ -428,6 +466,8 @@ fn reason(open: [Reading], name: Name, person: Person, case: Case, rules: Rules)
 // A title often has no form for the other gender, so "pan pani Nowak" has none for either. That's
 // still a conflict, and not a missing rule.
 fn conflicts_with_title(open: [Reading], name: Name, case: Case, rules: Rules) -> Bool {
+  claim result == goes_against_title(open, name, case, rules)
+
   if open.is_empty() { return name.titles.disagree() }
 
   name.titles.show_any() and open.any(reading => {

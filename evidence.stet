@@ -47,7 +47,7 @@ spec fn weight_for(
   gender: Gender,
   rules: Rules,
 ) -> Weight? {
-  if piece.kind is :initial | :particle { return none }
+  if piece.kind is :initial | :particle | :title(_) { return none }
   role = try roles.get(try piece.part)
   sign = try rules.sign(piece.word, role)
   if sign.gender != gender { return none }
@@ -84,6 +84,8 @@ pub fn weigh(name: Name, roles: [Role], rules: Rules) -> Evidence {
   claim every gender: Gender {
     result.usual.has(gender) == tends_to(name, roles, gender, rules)
   }
+
+  claim result.titles == name.titles
 
   var sure = Votes { male: false, female: false }, usual = Votes { male: false, female: false }
   for piece in name.pieces {

@@ -44,10 +44,18 @@ spec fn rests_on_guess(reading: Reading, name: Name, case: Case, rules: Rules) -
       or evidence.tends_to(name, reading.roles, reading.gender.other(), rules))
 }
 
-// True if the rules are cautious, nothing is stated, and the words disagree in some listed order.
+// The stated gender, or else the one that the titles agree on.
+spec fn counted_gender(name: Name, person: Person) -> Gender? {
+  if person.gender is not none { return person.gender }
+  if name.titles.show_male == name.titles.show_female { return none }
+  if name.titles.show_male { Gender.male } else { Gender.female }
+}
+
+// True if the rules are cautious, nothing is stated or shown by a title, and the words disagree in
+// some listed order.
 spec fn is_disputed(name: Name, person: Person, case: Case, rules: Rules) -> Bool {
   rules.is_cautious
-    and person.gender is none
+    and counted_gender(name, person) is none
     and person.roles is none
     and has_dispute(rules.orders, name, case, rules)
 }
@@ -75,8 +83,53 @@ spec fn words_disagree(roles: List<Role>, name: Name, rules: Rules) -> Bool {
   evidence.suggests(name, roles, :male, rules) and evidence.suggests(name, roles, :female, rules)
 }
 
+// True if no roles are stated, and a listed title that isn't at the start needs a rule.
+spec fn has_later_title(name: Name, person: Person, case: Case) -> Bool {
+  person.roles is none and case is not :nominative and any piece in name.pieces {
+    piece.is_later_title and piece.own_form is none and piece.kind is not :initial | :particle
+  }
+}
+
+// True if a title shows one gender, and another title or a sure word shows the other.
+spec fn contradicts_title(roles: List<Role>, name: Name, rules: Rules) -> Bool {
+  (name.titles.show_male and name.titles.show_female)
+    or (name.titles.show_male and evidence.surely_says(name, roles, :female, rules))
+    or (name.titles.show_female and evidence.surely_says(name, roles, :male, rules))
+}
+
+// True if both genders are open in spite of a title, and don't give the whole name one form.
+spec fn goes_against_title(open: [Reading], name: Name, case: Case, rules: Rules) -> Bool {
+  if open.size == 0 { return name.titles.show_male and name.titles.show_female }
+
+  (name.titles.show_male or name.titles.show_female) and any reading in open {
+    open.has(Reading { roles: reading.roles, gender: reading.gender.other() })
+      and (gender_matters(reading.roles, name, case, rules)
+        or reading.form(name, case, rules) is none)
+  }
+}
+
+spec fn title_reason(name: Name, person: Person, case: Case, rules: Rules) -> Reason? {
+  open = open_readings(name, person, case, rules)
+  if person.gender is none and goes_against_title(open, name, case, rules) {
+    return Reason.conflicting_gender
+  }
+
+  if has_later_title(name, person, case) { Reason.unclear_roles } else { none }
+}
+
 // Where several reasons apply, the first of these is given.
-spec fn due_reason(open: [Reading], name: Name, case: Case, rules: Rules) -> Reason {
+spec fn due_reason(
+  open: [Reading],
+  name: Name,
+  person: Person,
+  case: Case,
+  rules: Rules,
+) -> Reason {
+  if person.gender is none and goes_against_title(open, name, case, rules) {
+    return :conflicting_gender
+  }
+
+  if has_later_title(name, person, case) { return :unclear_roles }
   if open.size == 0 { return :no_order }
   if any reading in open {
     is_undecided(reading, open, name, case, rules) and words_disagree(reading.roles, name, rules)

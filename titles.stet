@@ -1,5 +1,6 @@
 // Finds the titles at the start of a name, such as "pani" or "г-н", and sets them apart from it.
 
+import ./grammar { Gender }
 import ./parts { Name, Piece, Titles }
 import ./rules { Rules, TitleWord }
 
@@ -8,31 +9,95 @@ data Listed { key: Text, from: Int, to: Int }
 
 // `role_count` is the number of roles that the person has stated, if any.
 pub fn read(text: Str, role_count: Int?, rules: Rules) -> Name {
+  // No text is lost, added or moved.
+  claim result.spelled() == text.bytes
+  claim every piece in result.pieces { piece.own_form is none }
+
+  // A name with no listed title in it is read as if the rules had no titles.
+  claim if listed_parts(parts.read(text, rules), rules).is_empty() {
+    result == parts.read(text, rules)
+  }
+
   whole = parts.read(text, rules)
   listed = listed_parts(whole, rules)
 
   // Stated roles belong to the last parts, which are then never titles.
   count = leading_count(listed, whole.part_count - (role_count else 0))
   var name = if count == 0 { whole } else { set_apart(listed[..count], whole, text, rules) }
-  for title in listed[count..] {
-    for edit piece in name.pieces[title.from..title.to] { piece.is_later_title = true }
-  }
-
+  mark_later(edit name, listed[count..])
   name
 }
 
 fn set_apart(leading: [Listed], whole: Name, text: Str, rules: Rules) -> Name {
+  proved require leading.size > 0 and whole.spelled() == text.bytes
+  proved require every piece in whole.pieces { piece.own_form is none }
+
+  claim result.spelled() == text.bytes
+  claim every piece in result.pieces { piece.own_form is none }
+
+  // The titles are in no part, and the rest is just what it would be without them.
+  spec end = leading[leading.size - 1].to
+  spec alone = parts.read(text[written_size(whole.pieces[..end])..], rules)
+  claim every piece in result.pieces[..end] { piece.part is none }
+  claim result.pieces[end..] == alone.pieces and result.part_count == alone.part_count
+
+  // Each gender that a title shows is kept, and none is made up.
+  claim every gender: Gender {
+    result.titles.show(gender) == any title in leading { rules.title_gender(title.key) == gender }
+  }
+
+  written = whole.pieces[..leading[leading.size - 1].to]
+  var pieces = written.map(piece => Piece { ..piece, part: none })
+  for title in leading {
+    // An abbreviation, such as "dr.", stays as it's written.
+    if written[title.from..title.to] is [only] and only.kind is :initial { continue }
+
+    for at in title.from..title.to {
+      pieces[at].kind = :title(TitleWord { title: title.key, at: at - title.from })
+    }
+  }
+
   // The rest is read again by itself, since a title's lower-case letters would otherwise turn a
   // name of two capitals into an initial.
-  pieces = leading.flat_map(title => title_pieces(title, whole))
-  rest =
-    parts.read(text[pieces.sum(piece => piece.word.before.size + piece.word.text.size)..], rules)
+  rest = parts.read(text[written_size(written)..], rules)
   titles = Titles {
     show_male: leading.any(title => rules.title_gender(title.key) == :male),
     show_female: leading.any(title => rules.title_gender(title.key) == :female),
   }
 
+  proof flat_map_same(pieces, piece => piece.word.spelled(), written, piece => piece.word.spelled())
+  proof flat_map_join(written, whole.pieces[written.size..], piece => piece.word.spelled())
   Name { ..rest, pieces: pieces + rest.pieces, titles }
+}
+
+fn written_size(pieces: [Piece]) -> Int {
+  claim result == pieces.flat_map(piece => piece.word.spelled()).size
+
+  var size = 0
+  for piece in pieces { size += piece.word.before.size + piece.word.text.size }
+  size
+}
+
+fn mark_later(edit name: Name, later: [Listed]) {
+  claim if later.is_empty() { name == old name }
+  claim name.spelled() == (old name).spelled()
+
+  // Nothing changes but the marks.
+  claim name == Name { ..old name, pieces: name.pieces }
+  claim name.pieces.size == (old name).pieces.size and every at, piece in name.pieces {
+    piece == Piece { ..(old name).pieces[at], is_later_title: piece.is_later_title }
+  }
+
+  for title in later {
+    for at in title.from..title.to { name.pieces[at].is_later_title = true }
+  }
+
+  proof flat_map_same(
+    name.pieces,
+    piece => piece.word.spelled(),
+    (old name).pieces,
+    piece => piece.word.spelled(),
+  )
 }
 
 fn listed_parts(name: Name, rules: Rules) -> List<Listed> {
@@ -59,6 +124,8 @@ fn key_of(pieces: [Piece]) -> Text? {
 
 // Counts the listed parts that have only others before them, up to `most`.
 fn leading_count(listed: [Listed], most: Int) -> Int {
+  claim 0 <= result <= listed.size and result <= max(most, 0)
+
   var end = 0
   for count, title in listed {
     if count >= most or title.from != end { return count }
@@ -66,17 +133,4 @@ fn leading_count(listed: [Listed], most: Int) -> Int {
   }
 
   listed.size
-}
-
-fn title_pieces(title: Listed, whole: Name) -> List<Piece> {
-  pieces = whole.pieces[title.from..title.to]
-
-  // An abbreviation, such as "dr.", stays as it's written.
-  if pieces is [only] and only.kind is :initial { return [Piece { ..only, part: none }] }
-
-  List.filled_by(pieces.size, at => Piece {
-    word: pieces[at].word,
-    kind: :title(TitleWord { title: title.key, at }),
-    part: none,
-  })
 }
