@@ -41,7 +41,6 @@ proof fn stating_keeps_inference(
     if orders_of(name, person, case, rules) returns orders
         and orders_of(name, stating, case, rules) returns same_orders {
       prove orders == same_orders
-      prove orders.size > 0
       if readings.possible(name, orders, person.gender, rules) returns wide
           and readings.possible(name, same_orders, stating.gender, rules) returns narrow {
         prove narrow.size > 0

@@ -66,7 +66,6 @@ fn set_apart(leading: [Listed], whole: Name, text: Str, rules: Rules) -> Name {
   }
 
   proof flat_map_same(pieces, piece => piece.word.spelled(), written, piece => piece.word.spelled())
-  proof flat_map_join(written, whole.pieces[written.size..], piece => piece.word.spelled())
   Name { ..rest, pieces: pieces + rest.pieces, titles }
 }
 
@@ -91,13 +90,6 @@ fn mark_later(edit name: Name, later: [Listed]) {
   for title in later {
     for at in title.from..title.to { name.pieces[at].is_later_title = true }
   }
-
-  proof flat_map_same(
-    name.pieces,
-    piece => piece.word.spelled(),
-    (old name).pieces,
-    piece => piece.word.spelled(),
-  )
 }
 
 fn listed_parts(name: Name, rules: Rules) -> List<Listed> {
