@@ -58,7 +58,7 @@ inference.
 |-|-|-|
 | `name` | `"Jan Gołąb"` | The name in the nominative. |
 | `gender` | `:male` | Every part is declined under it, whatever the endings suggest. |
-| `roles` | `[:given, :family]` | One for each part. A hyphenated name is one part, an initial is one, and a particle is none. |
+| `roles` | `[:given, :family]` | One for each part. A hyphenated name is one part, an initial is one, and a particle or a title is none. |
 | `forms` | `Map.of_pairs([(:genitive, "Janka")])` | The person's own forms of the whole name. |
 | `part_forms` | `[PartForm { part: "Gołąb", case: :genitive, form: "Gołębia" }]` | Their own forms of a word, or of several in a row. The rules decline the rest. |
 | `fixed_parts` | `["Gołąb"]` | Words that they keep the same in every case. |
@@ -68,7 +68,7 @@ a dot after it. Unless a rule lists it as a whole name, a word is also one initi
 - it's exactly two capitals, and the name has a lower-case letter somewhere, as in JK Kowalski; or
 - it's made only of the Latin capitals I, V and X, as in Jan III Sobieski.
 
-Any other word is declined as a name. Spelling can't always settle this, so JRR is declined, and so
+Any other word is declined as a name, unless it's a title. Spelling can't always settle this, so JRR is declined, and so
 is АС in a name that's all capitals, unless you put them in `fixed_parts`. The surname in Виктор АН
 is taken for initials unless it's listed, as by the line `either Ан`.
 
@@ -81,21 +81,66 @@ there's a form of the whole name, those of its parts aren't looked at.
 ## What you get
 `:declined` has the `text`, the `gender` and `roles` if they were settled, and a `confidence`:
 - `certain`: no rule was needed, as when the person supplied the form.
-- `likely`: the gender was stated, or made no difference, or a sure rule gave it and nothing
-  disagreed. The form is as good as the rules.
+- `likely`: the gender was stated or shown by a title, or made no difference, or a sure rule gave it
+  and nothing disagreed. The form is as good as the rules.
 - `guessed`: the form depends on a gender that came from a `usually` rule, or went against one.
 
 `:flagged` has the `text` as it was given, the `candidates` that a person could choose from, and a
 `reason`:
-- `conflicting_gender`: the parts disagree, as in Иван Петрова.
+- `conflicting_gender`: the parts or titles disagree, as in Иван Петрова or pani Kowalski.
 - `unknown_gender`: no part says, as in Саша Шмидт.
-- `unclear_roles`: several orders fit equally well, or `cautious` rules doubt the best one. State the
-  roles, list the given names, or list fewer orders.
+- `unclear_roles`: several orders fit equally well, `cautious` rules doubt the best one, or a title
+  comes later in the name. State the roles, list the given names, or list fewer orders.
 - `no_order`: no order has that many parts.
 - `no_rule`: a word has no rule. A name is never half declined.
 
 Doubt that doesn't change the form isn't flagged, so Саша Шевченко is declined. `answer.text()`
 gives the text of either kind of answer.
+
+## Titles
+A name's titles are the listed parts at its very start, however many, ignoring capitals. They have no
+role, and the rest of the name is read as if they weren't there. A name may be all titles. In the
+dative, Pan Nowak gives Panu Nowakowi, and Г-н Иванов gives Г-ну Иванову.
+
+The starter rules list these:
+
+| | Polish | Russian |
+|-|-|-|
+| A man's | pan, ksiądz, szanowny | господин, г-н, гражданин |
+| A woman's | pani, szanowna | госпожа, г-жа, гражданка |
+| Anyone's | profesor, doktor, dr, mgr, prof, hab, inż, ks | доктор, профессор, гр, тов, проф |
+
+To add others, put a `[title]` section after the rest of your rules:
+```text
+[title]
+male      kolega : kolegi koledze kolegę kolegą koledze kolego
+if male   prezes : prezesa prezesowi prezesa prezesem prezesie prezesie
+if female prezes : fixed
+```
+A plain `male` or `female` line shows that gender, and an `if` or `either` line shows none. A title
+needs forms or `fixed`, and can't be an ending, say `usually`, or share its heading with a role. It
+may have hyphens, and then each form has as many. A hyphen matches any one dash with nothing else
+around it, so the letters of г-н aren't initials at the start of a name, and those of Г.-Н. are.
+
+**Forms.** A title is declined under the same gender as the name, and keeps its capitals and its
+dash. A title of one word that would be an initial, as in dr. Jan Nowak or DR Kowalski, stays as
+written. You can supply or fix a title like any part. In all these cases it still shows its gender.
+
+**Gender.** If none is stated, a title's gender counts as if it had been, so pani Iga Świątek is
+declined though Iga Świątek is flagged. But if two titles disagree, or a word surely shows the other
+gender in an order that's still tried, the name is flagged `conflicting_gender`, unless both genders
+give the whole name the same form. A stated gender wins over a title's, and if the title has no form
+for it, the name is flagged `no_rule`. A title that shows no gender can still make it matter, so
+dr Sikora is flagged though Sikora isn't.
+
+**Roles.** Stated roles belong to the name's last parts, which are then never titles, and any parts
+before those have to be titles. A listed title later in the name may be a surname, as in Jan Ksiądz.
+If it needs a rule and no roles are stated, the name is flagged `unclear_roles`.
+
+**Limits.** Either of these can give a wrong form without a flag:
+- An unlisted title is read as a name, so list the titles that your data has.
+- A surname that's spelled like a title is taken for one if it comes first, even if it's supplied or
+  fixed. Ksiądz Jan gives Księdzu Janowi, unless you state the roles `family`, `given`.
 
 ## Writing rules
 ```text
@@ -155,9 +200,9 @@ part looks like a given name if all of its words are listed as such. Otherwise i
 name if it would show a gender as one, or scores more as one, or if another part leans further toward
 a given name.
 
-Unless the gender or the roles are stated, `cautious` rules also flag a name whose words surely
-disagree about gender in any of the listed orders, if that changes its form. So Anna Kowalski Lech
-isn't taken for a man called Lech, and Anna Maria Marek needs her gender stated.
+Unless the gender or the roles are stated, or a title shows the gender, `cautious` rules also flag a
+name whose words surely disagree about gender in any of the listed orders, if that changes its form.
+So Anna Kowalski Lech isn't taken for a man called Lech, and Anna Maria Marek needs her gender stated.
 
 ## What's proved
 These hold for any rules and any name, in every call that returns.
@@ -172,25 +217,40 @@ These hold for any rules and any name, in every call that returns.
 **The text**
 - Splitting a name loses, adds and moves no text. A declined name is each word's form with the text
   between the words put back, except between the words of one supplied form.
-- An initial or a particle stays as it is, unless the person supplies a form for it.
+- An initial or a particle that isn't in a title stays as it is, unless the person supplies a form
+  for it.
 - No ending matches a word that mixes Latin and Cyrillic letters. If such a word needs a rule, and
-  none gives it forms as a whole name, the name is flagged `no_rule`, or `no_order` if that applies.
+  none gives it forms as a whole name, the name is flagged `no_rule`, unless `no_order` or a title
+  gives another reason.
 - A name in the nominative is unchanged, unless the person supplies forms.
 - A flagged name comes back exactly as it was given.
 
 **Gender**
-- A form that the rules give declines all of its words under one gender, which is the stated one if
-  there is one.
-- With no gender stated, that form is right for each gender that the words point to, and for both if
-  they point to neither. A `usually` rule counts unless a sure one goes against it. So a conflict
-  that changes the form is never declined, as long as it's in one of the orders that are tried.
+- A form that the rules give declines all of its words, titles included, under one gender, which is
+  the stated one if there is one.
+- With no gender stated, that form is right for each gender that the words or titles point to, and
+  for both if they point to neither. A `usually` rule counts unless a sure one or a title goes against
+  it. So a conflict that changes the form is never declined, as long as it's in one of the orders that
+  are tried.
 - With `cautious` rules, a conflict of sure rules that changes the form is flagged in whichever of
-  the listed orders it arises, unless the person gives their gender, roles or whole form.
+  the listed orders it arises, unless the person gives their gender, roles or whole form, or their
+  titles show one gender.
+
+**Titles**
+- The words after the titles are split into the same parts, initials and particles as they would be
+  alone, and the titles take no role. That they then get the same forms is only tested.
+- If a name is declined under its title's gender, stating that gender gives the same text and
+  confidence.
+- With no gender stated, an answer never names a gender that goes against a title. If a title
+  disagrees with another, or with a sure word in an order that's tried, and that changes the form,
+  the name is flagged `conflicting_gender`.
+- A later title that needs a rule gets the name flagged, unless roles or a whole form are given.
+- A name with no listed title in it is read just as it would be if the rules had no titles.
 
 **Roles**
 - Stated roles are the only ones tried. Otherwise every listed order with the best score is tried,
   except that one whose sure evidence conflicts gives way to an equal one whose evidence doesn't.
-  Only `cautious` rules try any others.
+  Only `cautious` rules try any others. A name that's all titles has just the empty order.
 - `cautious` only ever turns a form into a flag. If a name is declined with that line, it gets the
   same text without it.
 
@@ -198,9 +258,9 @@ These hold for any rules and any name, in every call that returns.
 - Without a form of the whole name, an answer is `certain` exactly when the name has words and none
   of them needs a rule. Its text is then the name with just the supplied forms put in.
 - Any other name is declined exactly when the orders and genders that are left open all give the same
-  form. The answer names a gender, or roles, exactly when no other was left open. It's `guessed`
-  exactly when the form depends on a gender that wasn't stated, and that no sure rule gave or some
-  word went against.
+  form, and no later title gets it flagged. The answer names a gender, or roles, exactly when no other
+  was left open. It's `guessed` exactly when the form depends on a gender that wasn't stated or shown
+  by a title, and that no sure rule gave or some word went against.
 - A flag's candidates are the forms of those orders and genders, all of them and no others, and its
   reason is as described above. It never asks about a gender or roles that were stated.
 - Apart from a supplied form or part that can't be used, `decline` only fails for the wrong number of
@@ -209,8 +269,8 @@ These hold for any rules and any name, in every call that returns.
 ### Where the proofs stop
 They take as given where each word begins and ends, its letters without capitals and stress marks,
 which of them are capitals and in which alphabet, whether a dot follows it, which words make up one
-part, what the rules say about each word, and whether a supplied form is blank or is the regular
-one. So these are only tested:
+part, which parts are titles, what the rules say about each word or title, and whether a supplied
+form is blank or is the regular one. So these are only tested:
 
 | What | How |
 |-|-|
@@ -218,6 +278,8 @@ one. So these are only tested:
 | Ignoring capitals and stress marks, and keeping a word's stem and capitals | Examples, every capital in Unicode, and both stress marks on the Cyrillic vowels |
 | Reading rules, counting a repeated order once, and finding a word's most specific rule | Examples, and generated rules against a plain model |
 | Grouping words into parts, and which orders `cautious` adds | A plain model of the whole answer, on every name of up to three words from a small vocabulary, with initials, numerals, particles, mixed alphabets and supplied forms |
+| Finding titles, with and without stated roles, and keeping their capitals, dashes and abbreviations | Examples, every dash in Unicode, generated names, and the plain model on short names with titles |
+| That a title changes the rest of a name only by its gender | Every short name from a small vocabulary, with and without titles, in both languages |
 | Which words are two capitals or a numeral, and whether a name has a lower-case letter | Every word of two or three letters from a small alphabet, in three encodings |
 | Which words mix alphabets | Every Latin and Cyrillic letter in Unicode, in each place in a word |
 | Whether a word has a dot after it | Every invisible character before one, and a few in every place in a name |
@@ -225,6 +287,6 @@ one. So these are only tested:
 | That a supplied part is only refused if it's missing, has punctuation around it, contradicts another or has a blank form | Examples, and a plain model on every pair of short parts |
 | That a word which is supplied in its regular form still shows its gender | Each part of names from a small vocabulary, in every case |
 | The sample rules | Examples, and both spellings of each Russian rule with ё |
-| That a Polish surname has one form before and after the given names | Every name of up to three parts from a small vocabulary, and with each particle |
+| That a Polish surname has one form before and after the given names | Every name of up to three parts from a small vocabulary, and with each particle, and with titles |
 
 That no call panics isn't proved. Indexes are checked at run time, and tests try generated names.

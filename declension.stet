@@ -52,7 +52,8 @@ pub data Declined {
 pub type Confidence =
   // No rule was needed, as when the person supplied the form.
   | certain
-  // The gender was stated, or made no difference, or a sure rule gave it and nothing disagreed.
+  // The gender was stated or shown by a title, or made no difference, or a sure rule gave it and
+  // nothing disagreed.
   | likely
   // The form depends on a gender that came from a `usually` rule, or that went against one.
   | guessed

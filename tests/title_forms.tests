@@ -160,3 +160,21 @@ test "any parts before the stated roles have to be titles" {
 test "a title needs the rules to cover the case" {
   expect decline(russian, Person { name: "г-н А." }, :vocative) fails :unsupported_case(:vocative)
 }
+
+test "an unlisted title is read as a name, until it's added as README.md shows" {
+  expect dative(polish, "prezes Anna Nowak") == "prezes Annie Nowak"
+  expect dative(polish, "kolega Nowak") == "koledze Nowak"
+
+  added = Rules.parse(
+    samples.polish + """
+      [title]
+      male      kolega : kolegi koledze kolegę kolegą koledze kolego
+      if male   prezes : prezesa prezesowi prezesa prezesem prezesie prezesie
+      if female prezes : fixed
+      """
+  )
+
+  expect dative(added, "kolega Nowak") == "koledze Nowakowi"
+  expect dative(added, "pan prezes Jan Maria Nowak", :male)
+    == "panu prezesowi Janowi Marii Nowakowi"
+}
