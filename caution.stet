@@ -43,6 +43,13 @@ proof fn caution_keeps_inference(
           and readings.possible(name, fewer, person.gender, plain) returns narrow {
         prove narrow == readings.possible(name, fewer, person.gender, cautious)
         prove narrow.size > 0
+
+        // This step keeps the next one's search short.
+        prove every reading in narrow {
+          more.has(reading.roles)
+            and readings.leaves_open(name, reading.roles, reading.gender, person.gender, cautious)
+        }
+
         prove every reading in narrow { wide.has(reading) }
         prove every reading in narrow { reading.form(name, case, cautious) == form.text }
         prove every reading in narrow { reading.form(name, case, plain) == form.text }
