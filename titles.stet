@@ -110,6 +110,7 @@ fn listed_parts(name: Name, rules: Rules) -> List<Listed> {
 // Returns none if these hyphenated words couldn't be a title.
 fn key_of(pieces: [Piece]) -> Text? {
   if pieces.all(piece => piece.kind is :particle) { return none }
+  if pieces is [only] { return only.word.key }
   if not pieces[1..].all(piece => piece.word.follows_bare_dash()) { return none }
   pieces.map(piece => piece.word.key[..]).join("-")
 }
