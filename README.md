@@ -68,9 +68,10 @@ a dot after it. Unless a rule lists it as a whole name, a word is also one initi
 - it's exactly two capitals, and the name has a lower-case letter somewhere, as in JK Kowalski; or
 - it's made only of the Latin capitals I, V and X, as in Jan III Sobieski.
 
-Any other word is declined as a name, unless it's a title. Spelling can't always settle this, so JRR is declined, and so
+Any other word is declined as a name. Spelling can't always settle this, so JRR is declined, and so
 is АС in a name that's all capitals, unless you put them in `fixed_parts`. The surname in Виктор АН
-is taken for initials unless it's listed, as by the line `either Ан`.
+is taken for initials unless it's listed, as by the line `either Ан`. A title at the start, such as
+г-н, is neither a name nor initials. See Titles, below.
 
 `decline` fails only for a caller's mistake: a case that the rules lack, the wrong number of roles,
 a part that isn't in the name or has two forms in one case, or a supplied form that has no word in
