@@ -1,15 +1,9 @@
 # Notes
 
 ## Open questions about the spec
-1. Is this exception to rule 7 meant? A surname that's spelled like a title is taken for one if it
-   comes first, and isn't flagged later on if it's supplied or fixed. So with Ksiądz fixed, the dative
-   of Oliwia Ksiądz Nowak has "Nowak", and that of Ksiądz Nowak Oliwia has "Nowakowi". For now it
-   stands, as that first limit was asked for, and the name looks just like "pan Nowak Oliwia".
-2. Which reason should a flag give when several apply to a name with a title? For now a conflict
-   with a leading title comes first (`conflicting_gender`), then a title later in the name
-   (`unclear_roles`), and then the others, `no_order` included.
-3. Should г-н be flagged later in a name, as in Иванов г-н? For now it isn't. Its two letters are
-   initials there, so they need no rule, and they stay as written.
+1. Should the short form shorten what a person has supplied? The ticket shortens every given name and
+   patronymic, but rule 1 says that a supplied form is written as it was given. For now rule 1 wins:
+   a form of the whole name comes back whole, and a supplied or fixed word stays spelled out.
 
 ## Rules that must always hold
 1. If I've said how my name is written in a case, it's written that way. A form with no word in it
@@ -33,6 +27,8 @@
 11. My title never changes how the rest of my name is declined, except by showing my gender.
 12. My title and my name are never declined under different genders.
 13. A title never overrides a gender that I've stated or a form that I've supplied.
+14. My surname and my titles are written in the short form just as they are in the full one.
+15. A caller who doesn't ask for the short form gets the full one, just as if there were no other.
 
 ## Other rules that a user would notice
 - A `usually` rule gives way to a sure one, and the answer is `guessed`. Sure rules that disagree are
@@ -79,8 +75,8 @@
   stated gender, are dropped if any other is left. `cautious` brings them back where rule 4 needs it.
 - `cautious` doesn't try a part in another role if a best order already has it there, or has it as a
   patronymic. With no gender stated, it also tries a likely surname that would show the other gender.
-- If a flag has several reasons, `conflicting_gender` comes first, and then `unknown_gender`. But a
-  title later in the name comes before both, unless the conflict is with a title at the start.
+- If a flag has several reasons, a conflict with a title at the start comes first, and then a title
+  later in the name. Of the others, `conflicting_gender` comes first, and then `unknown_gender`.
 - With the Polish rules, an unlisted name in -cia, -sia or -zia beside a listed given name or an
   initial may be a surname such as Garcia, so Zosia Anna Kowalska is flagged where that matters.
 - A name with no words is flagged as `no_order`, in every case that the rules cover.
@@ -95,3 +91,15 @@
   `certain` answer name a title's gender.
 - `wrong_role_count` holds the nearest number of roles that would do. For "pan Jan Nowak", that's 2
   if there were too few, and 3 if there were too many.
+- A surname that's taken for a title can change the other surname's form. With Ksiądz fixed, the dative
+  of Oliwia Ksiądz Nowak has "Nowak", and that of Ksiądz Nowak Oliwia has "Nowakowi".
+- Иванов г-н isn't flagged. The two letters are initials there, so they stay as written.
+- A new initial keeps its letter's stress mark. A letter that shows nothing, such as U+3164, is passed
+  over, and Polish Cz or Sz counts as two letters, so Czesław gives "C.".
+- A surname is spelled out if any word of it isn't an initial in the name as it was given, whatever
+  form is supplied for it.
+- If no roles could shorten a word, as in J. R. R. Tolkien, the short form needs no order.
+- In the nominative, a later title gets a short form flagged as it would a full one in other cases,
+  unless no roles could shorten a word.
+- A short form in the nominative names the gender and roles that were inferred, if a word was
+  shortened. Otherwise it's the full form's answer.
