@@ -15,7 +15,7 @@ pub data Piece {
   part: Int?,
   // True if it's in a listed title that isn't at the start, and so is read as a part of the name.
   is_later_title: Bool = false,
-  // What the person has supplied for the case that's wanted.
+  // What the person has supplied for the case that's wanted, or its initial in a short form.
   own_form: Text? = none,
 }
 

@@ -121,6 +121,9 @@ fn has_letter_in(text: Str, script: unicode.Script) -> Bool {
 
 pub fn Word.letter_count(self) -> Int { @starts.size }
 
+// Returns the first letter that shows, with its marks. If none shows, the word is kept whole.
+pub fn Word.first_letter(self) -> Str { unicode.graphemes(@text).first_where(has_word) else @text }
+
 pub fn Word.is_two_capitals(self) -> Bool {
   @letter_count() == 2
     and @text.char_list().count(c => unicode.category(c) is :uppercase_letter) == 2

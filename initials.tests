@@ -1,0 +1,51 @@
+import ./own_forms
+import ./rules { Rules }
+import ./samples
+import ./titles
+
+const russian = Rules.parse(samples.russian)
+
+fn short(text: Str, roles: [Role], fixed: [Text] = []) -> Text? {
+  var name = titles.read(text, roles.size, russian)
+  own_forms.apply(edit name, :nominative, [], fixed)
+  shorten(name, roles).known_form(:nominative)
+}
+
+test "given names and patronymics become initials, and everything else stays" {
+  expect short("г-н фон Шмидт,  Отто Юльевич!", [:family, :given, :patronymic])
+    == "г-н фон Шмидт,  О. Ю.!"
+  expect short("Анна – Мария Шмидт-Петрова", [:given, :family]) == "А. – М. Шмидт-Петрова"
+}
+
+test "nothing is shortened unless a surname is spelled out" {
+  expect short("Анна Петровна", [:given, :patronymic]) == "Анна Петровна"
+  expect short("Иван П.", [:given, :family]) == "Иван П."
+  expect short("Иван фон П.", [:given, :family]) == "Иван фон П."
+  expect short("Иван П.-Водкин", [:given, :family]) == "И. П.-Водкин"
+}
+
+test "an initial, a numeral and a fixed word stay as they were written" {
+  word = each("А", "Вл.", "Серг.", "АС", "III")
+  expect short("Иван {word} Петров", [:given, :given, :family]) == "И. {word} Петров"
+  expect short("Иван Отто Петров", [:given, :given, :family], ["Отто"]) == "И. Отто Петров"
+}
+
+test "an initial is the first letter that shows, with its marks and nothing more" {
+  (word, letter) = each(
+    ("иван", "и"),
+    ("И\u{306}осеф", "И\u{306}"),
+    ("А\u{301}нна", "А\u{301}"),
+    ("И\u{ad}ван", "И"),
+    ("Д’Арси", "Д"),
+    ("\u{3164}Иван", "И"),
+    ("\u{10400}\u{10428}", "\u{10400}"),
+  )
+  expect short("{word} Шмидт", [:given, :family]) == "{letter}. Шмидт"
+}
+
+test "a dot that follows the word isn't doubled, even past an invisible character" {
+  expect short("Петров Иван.", [:family, :given]) == "Петров И."
+  expect short("Петров Иван\u{200b}.", [:family, :given]) == "Петров И\u{200b}."
+  expect short("Петрова Анна-Мария.", [:family, :given]) == "Петрова А.-М."
+  expect short("(Петров Иван).", [:family, :given]) == "(Петров И.)."
+}
