@@ -3,10 +3,11 @@
 
 pub module
 
-part promises, caution, as_if_stated
+part short_form, promises, caution, as_if_stated
 
 import ./evidence
 import ./grammar
+import ./initials
 import ./own_forms
 import ./parts { Name }
 import ./readings { Reading, depends_on_gender, gender_matters }
@@ -73,7 +74,8 @@ pub type Reason =
   | conflicting_gender
   // No part says which gender it is.
   | unknown_gender
-  // The name fits several orders equally well, or has a title that isn't at its start.
+  // The name fits several orders equally well, or has a title that isn't at its start. For a short
+  // form, it's also in doubt if its orders would shorten different words.
   | unclear_roles
   // The rules have no order with this many parts.
   | no_order
@@ -386,7 +388,7 @@ fn infer(name: Name, person: Person, case: Case, rules: Rules) -> Answer {
     return :declined(Declined {
       text,
       confidence: if is_guess { :guessed } else { :likely },
-      gender: Gender.all.first_where(gender => open.all(reading => reading.gender == gender)),
+      gender: agreed_gender(open),
       roles: if orders is [only] { only } else { none },
     })
   }
@@ -428,6 +430,10 @@ fn agreed_form(open: [Reading], name: Name, case: Case, rules: Rules) -> Text? {
 
   text = try (try open.first()).form(name, case, rules)
   if open[1..].all(reading => reading.form(name, case, rules) == text) { text } else { none }
+}
+
+fn agreed_gender(open: [Reading]) -> Gender? {
+  Gender.all.first_where(gender => open.all(reading => reading.gender == gender))
 }
 
 fn is_guessed(reading: Reading, name: Name, case: Case, rules: Rules) -> Bool {

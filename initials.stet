@@ -16,6 +16,13 @@ pub fn chosen(name: Name, roles: [Role]) -> List<Bool> {
   })
 }
 
+// False if no word would be chosen under any roles, as in "J. R. R. Tolkien". It takes one part to
+// shorten and another to be the surname.
+pub fn depend_on_roles(name: Name) -> Bool {
+  name.pieces.first_where(piece => piece.kind is :name and piece.own_form is none) is some(word)
+    and name.pieces.any(piece => piece.kind is :name and piece.part != word.part)
+}
+
 // Gives each chosen word its initial as its own form, so that no rule is applied to it.
 pub fn shorten(name: Name, roles: [Role]) -> Name {
   var short = copy name

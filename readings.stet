@@ -2,6 +2,7 @@
 
 import ./evidence
 import ./grammar { Case, Gender, Role }
+import ./initials
 import ./parts { Name, Piece }
 import ./rules { Rules }
 
@@ -95,6 +96,12 @@ pub fn Reading.form(self, name: Name, case: Case, rules: Rules) -> Text? {
   }
 
   name.write(piece => @piece_form(piece, case, rules))
+}
+
+// Returns none if there's no full form, even if the word that has no rule would be shortened.
+pub fn Reading.short_form(self, name: Name, case: Case, rules: Rules) -> Text? {
+  if @form(name, case, rules) is none { return none }
+  @form(initials.shorten(name, @roles), case, rules)
 }
 
 fn Reading.piece_form(self, piece: Piece, case: Case, rules: Rules) -> Text? {

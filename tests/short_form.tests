@@ -1,0 +1,169 @@
+// The short form, with the sample rules.
+
+import declension {
+  Answer, Candidate, Case, Declined, Error, Flagged, PartForm, Person, Rules, decline,
+  decline_short,
+}
+
+import ../samples
+
+const russian = Rules.parse(samples.russian)
+const polish = Rules.parse(samples.polish)
+
+// Gives the confidence too, unless it's `likely`.
+fn show(answer: Answer) -> Text {
+  match answer {
+    :declined(form) if form.confidence is :likely => form.text
+    :declined(form) => "{form.text} ({form.confidence})"
+    :flagged(flag) => flag.reason.name
+  }
+}
+
+fn in_russian(name: Str, case: Case = :dative) -> Text {
+  show(decline_short(russian, Person { name }, case))
+}
+
+fn in_polish(name: Str, case: Case = :dative) -> Text {
+  show(decline_short(polish, Person { name }, case))
+}
+
+test "the words that are shortened still show the gender and the roles" {
+  expect decline_short(russian, Person { name: "Шмидт Отто Юльевич" }, :dative)
+    == :declined(Declined {
+      text: "Шмидту О. Ю.",
+      confidence: :likely,
+      gender: :male,
+      roles: [:family, :given, :patronymic],
+    })
+
+  expect decline_short(russian, Person { name: "Шмидт Анна Петровна" }, :dative)
+    is :declined(Declined { text: "Шмидт А. П.", confidence: :likely, gender: some(:female), .. })
+  expect in_russian("Иван Иванович Петров", :instrumental) == "И. И. Петровым"
+}
+
+test "Polish names are shortened, with the full form's confidence" {
+  expect in_polish("Łukasz Nowak") == "Ł. Nowakowi"
+  expect in_polish("Kowalski Jan Piotr") == "Kowalskiemu J. P."
+  expect in_polish("Maria Skłodowska-Curie", :genitive) == "M. Skłodowskiej-Curie"
+  expect in_polish("Oliwia Nowak") == "O. Nowak (guessed)"
+}
+
+test "titles and particles are as in the full form" {
+  expect in_russian("г-н Иванов Иван Иванович") == "г-ну Иванову И. И."
+  expect in_russian("Иван фон Шмидт") == "И. фон Шмидту"
+  expect in_polish("pani dr Anna Kowalska", :accusative) == "panią dr A. Kowalską"
+}
+
+test "each word's initial is its first letter as it's written, with one dot" {
+  expect in_russian("Анна-Мария Петрова") == "А.-М. Петровой"
+  expect in_russian("ПЕТРОВ ИВАН") == "ПЕТРОВУ И."
+  expect in_russian("петров иван") == "петрову и."
+  expect in_russian("Петров, Иван.") == "Петрову, И."
+  expect in_russian("Ёлкин И\u{306}осеф Петрович") == "Ёлкину И\u{306}. П."
+}
+
+test "a name with no surname, or nothing else, isn't shortened" {
+  expect in_russian("Анна Петровна") == "Анне Петровне"
+  expect in_russian("Иван П.") == "Ивану П."
+  expect in_polish("Pan Jan") == "Panu Janowi"
+  expect in_polish("pan Wójcik") == "panu Wójcikowi"
+}
+
+test "the nominative is shortened too, so it needs the roles" {
+  expect in_russian("Иванов Иван Иванович", :nominative) == "Иванов И. И."
+  expect in_russian("Злата Мельник", :nominative) == "unclear_roles"
+  expect in_russian("Иванов Иван Иванович Младший", :nominative) == "no_order"
+  expect decline_short(russian, Person { name: "Саша Шмидт" }, :nominative) == :declined(Declined {
+    text: "С. Шмидт",
+    confidence: :likely,
+    gender: none,
+    roles: [:given, :family],
+  })
+}
+
+test "a certain answer stays as it is if no word is shortened" {
+  name = each("Анна Петровна", "Иванов И. И.", "Мельник", "Дж. Р. Р. Толкин", "г-н")
+  expect in_russian(name, :nominative) == "{name} (certain)"
+  expect decline_short(russian, Person { name }, :nominative)
+    == decline(russian, Person { name }, :nominative)
+}
+
+test "a name is flagged if it's in doubt which words to shorten, until its roles are stated" {
+  person = Person { name: "Leon Kozioł" }
+  expect decline(polish, person, :dative) is :declined(_)
+  expect decline_short(polish, person, :dative) == :flagged(Flagged {
+    text: "Leon Kozioł",
+    reason: :unclear_roles,
+    candidates: [
+      Candidate { text: "L. Kozłowi", gender: :male, roles: [:given, :family] },
+      Candidate { text: "Leonowi K.", gender: :male, roles: [:family, :given] },
+    ],
+  })
+
+  expect show(decline_short(polish, Person { ..person, roles: [:given, :family] }, :dative))
+    == "L. Kozłowi (guessed)"
+}
+
+test "doubt whether there's a surname is doubt too, but doubt about an initial isn't" {
+  expect in_russian("Иван Петрович") == "unclear_roles"
+  expect in_polish("Jan Kowalski A.") == "J. Kowalskiemu A."
+}
+
+test "a flag of the full form keeps its reason, and its candidates are short" {
+  expect decline_short(russian, Person { name: "Саша Шмидт" }, :dative) == :flagged(Flagged {
+    text: "Саша Шмидт",
+    reason: :unknown_gender,
+    candidates: [
+      Candidate { text: "С. Шмидту", gender: :male, roles: [:given, :family] },
+      Candidate { text: "С. Шмидт", gender: :female, roles: [:given, :family] },
+    ],
+  })
+
+  expect show(decline_short(russian, Person { name: "Саша Шмидт", gender: :male }, :dative))
+    == "С. Шмидту"
+  expect in_russian("Иван Петрова") == "conflicting_gender"
+  expect in_russian(each("", " - "), each(Case.dative, Case.nominative)) == "no_order"
+}
+
+test "a word with no rule gets a name flagged, though only its initial would be written" {
+  expect decline_short(russian, Person { name: "Петров John" }, :dative)
+    == :flagged(Flagged { text: "Петров John", reason: :no_rule, candidates: [] })
+}
+
+test "a person's own form of the whole name comes back whole" {
+  forms: Map<Case, Text> = Map.of_pairs([(:dative, "Jankowi Nowakowi")])
+  expect show(decline_short(polish, Person { name: "Jan Nowak", forms }, :dative))
+    == "Jankowi Nowakowi (certain)"
+  expect show(decline_short(polish, Person { name: "Jan Nowak", forms }, :genitive)) == "J. Nowaka"
+}
+
+fn with_own(name: Str, part: Str, form: Str, case: Case = :dative) -> Text {
+  part_forms: List<PartForm> = [PartForm { part, case: :dative, form }]
+  show(decline_short(polish, Person { name, part_forms }, case))
+}
+
+test "a supplied or fixed word is written as the person said, in any role" {
+  expect with_own("Jan Gołąb", "Gołąb", "Gołębiowi") == "J. Gołębiowi"
+  expect with_own("Jan van Gogh", "van Gogh", "van Goghowi") == "J. van Goghowi"
+  expect with_own("Jan Piotr Nowak", "Jan", "Jankowi") == "Jankowi P. Nowakowi"
+  expect with_own("Jan Piotr Nowak", "Jan", "Jankowi", :genitive) == "J. P. Nowaka"
+  expect show(decline_short(polish, Person { name: "JRR Kowalski", fixed_parts: ["JRR"] }, :dative))
+    == "JRR Kowalskiemu"
+  expect with_own("Jan Piotr Leon Nowak", "Jan Piotr Leon Nowak", "Jankowi") == "Jankowi (certain)"
+}
+
+test "initials and numerals stay as they were written" {
+  expect in_polish("Jan III Sobieski") == "J. III Sobieskiemu"
+  expect in_polish("JK Kowalski") == "JK Kowalskiemu"
+  expect in_russian("Иванов Вл. Петрович") == "Иванову Вл. П."
+}
+
+test "a caller's mistake fails as it does for the full form" {
+  person = Person { name: "Иван Петров" }
+  expect decline_short(russian, person, :vocative) fails Error.unsupported_case(:vocative)
+  expect decline_short(
+    russian,
+    Person { ..person, roles: [:given] },
+    :nominative,
+  ) fails Error.wrong_role_count(2)
+}
