@@ -9,17 +9,14 @@ import ./words
 pub fn chosen(name: Name, roles: [Role]) -> List<Bool> {
   has_surname = name.pieces.any(piece => piece.kind is :name and piece.role(roles) == :family)
   name.pieces.map(piece => {
-    has_surname
-      and piece.kind is :name
-      and piece.own_form is none
-      and piece.role(roles) is some(:given | :patronymic)
+    has_surname and piece.is_plain_name() and piece.role(roles) is some(:given | :patronymic)
   })
 }
 
 // False if no word would be chosen under any roles, as in "J. R. R. Tolkien". It takes one part to
 // shorten and another to be the surname.
 pub fn depend_on_roles(name: Name) -> Bool {
-  name.pieces.first_where(piece => piece.kind is :name and piece.own_form is none) is some(word)
+  name.pieces.first_where(piece => piece.is_plain_name()) is some(word)
     and name.pieces.any(piece => piece.kind is :name and piece.part != word.part)
 }
 

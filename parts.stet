@@ -141,6 +141,9 @@ pub fn Titles.gender(self) -> Gender? {
 // `roles` has a role for each part.
 pub fn Piece.role(self, roles: [Role]) -> Role? { roles[try @part] }
 
+// True if it's spelled out, and the person hasn't said how to write it.
+pub fn Piece.is_plain_name(self) -> Bool { @kind is :name and @own_form is none }
+
 // Returns the word's form if it takes no rule to know it.
 pub fn Piece.known_form(self, case: Case) -> Text? {
   if @own_form is some(form) { return form }

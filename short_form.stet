@@ -20,6 +20,14 @@ fn shorten(full: Declined, name: Name, person: Person, case: Case, rules: Rules)
   if not initials.depend_on_roles(name) { return :declined(full) }
 
   orders = orders_of(name, person, case, rules)
+
+  // The full nominative is the same whether or not a later title is a name, but the short one
+  // isn't.
+  if person.roles is none
+      and name.pieces.any(piece => piece.is_later_title and piece.is_plain_name()) {
+    return flag_short(:unclear_roles, orders, name, person, case, rules)
+  }
+
   if orders.is_empty() {
     return flag_short(:no_order, orders, name, person, case, rules)
   }

@@ -167,3 +167,21 @@ test "a caller's mistake fails as it does for the full form" {
     :nominative,
   ) fails Error.wrong_role_count(2)
 }
+
+test "a later title may not be a name at all, so it's in doubt even in the nominative" {
+  expect in_polish(each("Jan Ksiądz", "Kowalski pan"), each(Case.nominative, Case.dative))
+    == "unclear_roles"
+  expect in_russian(each("Иванова г-жа", "Иванов Иван Иванович доктор"), :nominative)
+    == "unclear_roles"
+}
+
+test "it isn't in doubt if it's abbreviated or fixed, has a role, or is the only word" {
+  expect in_polish("Jan dr. Nowak", :nominative) == "J. dr. Nowak"
+  expect in_polish("A. Ksiądz", :nominative) == "A. Ksiądz (certain)"
+
+  person = each(
+    Person { name: "Jan Ksiądz", roles: [:given, :family] },
+    Person { name: "Jan Ksiądz", fixed_parts: ["Ksiądz"] },
+  )
+  expect show(decline_short(polish, person, :nominative)) == "J. Ksiądz"
+}
