@@ -98,6 +98,9 @@
   over, and Polish Cz or Sz counts as two letters, so Czesław gives "C.".
 - A surname is spelled out if any word of it isn't an initial in the name as it was given, whatever
   form is supplied for it.
+- For a short form, `cautious` also flags a name if a part's likely role changes which words are
+  shortened, as rule 7 needs. So Oliwia Anna Nowak is flagged until Oliwia is listed, since it reads
+  just like Sowa Anna Nowak.
 - If no roles could shorten a word, as in J. R. R. Tolkien, the short form needs no order.
 - In the nominative, a later title gets a short form flagged as it would a full one in other cases,
   unless no roles could shorten a word.

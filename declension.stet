@@ -11,7 +11,9 @@ import ./initials
 import ./own_forms
 import ./parts { Name }
 import ./readings { Reading, depends_on_gender, gender_matters }
-import ./roles { caution_only_adds_orders, has_dispute, is_best, open_orders }
+import ./roles {
+  caution_only_adds_orders, has_dispute, is_best, open_orders, with_natural_initials,
+}
 import ./rules as rulebook
 import ./titles
 import ./words

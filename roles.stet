@@ -2,6 +2,7 @@
 
 import ./evidence
 import ./grammar { Case, Gender, Role }
+import ./initials
 import ./parts { Name, Piece }
 import ./readings
 import ./rules { Rules }
@@ -115,7 +116,7 @@ fn with_natural_roles(
   var open = copy best
   for part in 0..name.part_count {
     role = natural_role(name, part, rules)
-    if best.any(order => order[part] == role or order[part] is :patronymic) { continue }
+    if not needs_trying(role, part, best) { continue }
 
     possible = readings.possible(name, best, stated, rules)
     for reading in possible {
@@ -135,6 +136,32 @@ fn with_natural_roles(
   }
 
   open
+}
+
+// Does the same for the short form, wherever a part's natural role changes which words are
+// shortened. A part's place in the name then can't cut a surname to an initial.
+pub fn with_natural_initials(
+  orders: List<List<Role>>,
+  name: Name,
+  rules: Rules,
+) -> List<List<Role>> {
+  var open = copy orders
+  for part in 0..name.part_count {
+    role = natural_role(name, part, rules)
+    if not needs_trying(role, part, orders) { continue }
+
+    for order in orders {
+      var rival = copy order
+      rival[part] = role
+      if initials.chosen(name, rival) != initials.chosen(name, order) { open.push_unique(rival) }
+    }
+  }
+
+  open
+}
+
+fn needs_trying(role: Role, part: Int, orders: [List<Role>]) -> Bool {
+  not orders.any(order => order[part] == role or order[part] is :patronymic)
 }
 
 // Lists the orders that fit the name best, which is none if no order has that many parts.

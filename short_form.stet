@@ -19,7 +19,7 @@ pub fn decline_short(rules: Rules, person: Person, case: Case) -> Answer fails E
 fn shorten(full: Declined, name: Name, person: Person, case: Case, rules: Rules) -> Answer {
   if not initials.depend_on_roles(name) { return :declined(full) }
 
-  orders = orders_of(name, person, case, rules)
+  orders = short_orders(name, person, case, rules)
 
   // The full nominative is the same whether or not a later title is a name, but the short one
   // isn't.
@@ -46,6 +46,13 @@ fn shorten(full: Declined, name: Name, person: Person, case: Case, rules: Rules)
     gender: agreed_gender(open),
     roles: if orders is [only] { only } else { none },
   })
+}
+
+// The full form's orders, and any that cautious rules add because they'd shorten other words.
+fn short_orders(name: Name, person: Person, case: Case, rules: Rules) -> List<List<Role>> {
+  orders = orders_of(name, person, case, rules)
+  if orders.is_empty() or person.roles is not none or not rules.is_cautious { return orders }
+  with_natural_initials(orders, name, rules)
 }
 
 fn flag_short(

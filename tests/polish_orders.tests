@@ -1,7 +1,7 @@
 // Tries every Polish name of up to three parts that a few words can make, with the surnames after
 // the given names and before them.
 
-import declension { Answer, Case, Declined, Gender, Person, Role, Rules, decline }
+import declension { Answer, Case, Declined, Gender, Person, Role, Rules, decline, decline_short }
 
 import ../samples
 
@@ -184,4 +184,29 @@ test "so does a surname after a title" {
   }
 
   expect compared > 500
+}
+
+test "so does a surname in the short form, so its place never decides whether it's shortened" {
+  rules = Rules.parse(samples.polish)
+  case = each(Case.nominative, Case.genitive)
+  gender: Gender? = each(none, some(Gender.male), some(Gender.female))
+  names = full_names(
+    given_names + odd_given_names + ["III"],
+    surnames + odd_surnames + listed_names + ["Kozioł", "Ksiądz", "K."],
+  )
+
+  var compared = 0
+  for full in names {
+    forms = Order.all.filter_map(order => {
+      answer = decline_short(rules, Person { name: full.written(order), gender }, case)
+      full.surname_in(answer, order)
+    })
+
+    if forms is [last, first] {
+      expect (full, last) == (full, first)
+      compared += 1
+    }
+  }
+
+  expect compared > names.size / 10
 }

@@ -185,3 +185,15 @@ test "it isn't in doubt if it's abbreviated or fixed, has a role, or is the only
   )
   expect show(decline_short(polish, person, :nominative)) == "J. Ksiądz"
 }
+
+test "cautious rules don't shorten a part that's only a given name because of where it stands" {
+  person = Person { name: "Sowa Jan Izaak" }
+  expect decline(polish, person, :dative).text() == "Sowie Janowi Izaakowi"
+  :flagged(flag) = decline_short(polish, person, :dative) else panic("it was declined")
+  expect flag.reason is :unclear_roles
+  expect flag.candidates.map(candidate => candidate.text) == ["S. J. Izaakowi", "Sowie J. Izaakowi"]
+
+  expect in_polish("Oliwia Anna Nowak") == "unclear_roles"
+  fuller = Rules.parse(samples.polish + "[given]\nfemale Oliwia")
+  expect show(decline_short(fuller, Person { name: "Oliwia Anna Nowak" }, :dative)) == "O. A. Nowak"
+}
