@@ -1,8 +1,10 @@
 // Compares the package with a plain model, on every short name that a few words can make. The model
-// has no patterns. It looks each word up in a table that was written by hand.
+// has no patterns. It looks each word up in a table that was written by hand. Each name is
+// compared in its full form and in its short one.
 
 import declension {
   Answer, Candidate, Declined, Flagged, Gender, PartForm, Person, Reason, Role, Rules, decline,
+  decline_short,
 }
 
 const rule_text = """
@@ -308,6 +310,29 @@ fn Way.is_guess(self) -> Bool {
   @gender_matters and not is_beyond_doubt
 }
 
+fn counted_gender(tokens: [Token], person: Person) -> Gender? {
+  person.gender else if title_genders(tokens) is [only] { some(only) } else { none }
+}
+
+fn tried_orders(tokens: [Token], language: Language, stated: Gender?) -> List<List<Role>> {
+  if part_count(tokens) == 0 { return [[]] }
+  if language.is_cautious {
+    cautious_orders(tokens, language, stated)
+  } else {
+    best_orders(tokens, language, stated)
+  }
+}
+
+fn ways_of(tokens: [Token], orders: [List<Role>], stated: Gender?) -> List<Way> {
+  orders.flat_map(order => genders_open(tokens, order, stated).map(gender => Way {
+    order,
+    gender,
+    text: form(tokens, order, gender),
+    words: cast(tokens, order),
+    gender_matters: form(tokens, order, :male) != form(tokens, order, :female),
+  }))
+}
+
 fn model(language: Language, person: Person) -> Answer {
   tokens = tokens_of(person)
   if not tokens.any(token => token.needs_rule()) {
@@ -315,24 +340,9 @@ fn model(language: Language, person: Person) -> Answer {
     return :declined(Declined { text, confidence: :certain, gender: person.gender, roles: none })
   }
 
-  titled = title_genders(tokens)
-  as_if_stated = person.gender else if titled is [only] { some(only) } else { none }
-  orders: List<List<Role>> = if part_count(tokens) == 0 {
-    [[]]
-  } else if language.is_cautious {
-    cautious_orders(tokens, language, as_if_stated)
-  } else {
-    best_orders(tokens, language, as_if_stated)
-  }
-
-  ways = orders.flat_map(order => genders_open(tokens, order, person.gender).map(gender => Way {
-    order,
-    gender,
-    text: form(tokens, order, gender),
-    words: cast(tokens, order),
-    gender_matters: form(tokens, order, :male) != form(tokens, order, :female),
-  }))
-
+  as_if_stated = counted_gender(tokens, person)
+  orders = tried_orders(tokens, language, as_if_stated)
+  ways = ways_of(tokens, orders, person.gender)
   has_later_title = tokens.any(token => token.is_later_title and token.needs_rule())
   if not has_later_title
       and ways.first() is some(first)
@@ -386,6 +396,70 @@ fn reason(ways: [Way], stated: Gender?) -> Reason {
   if ways.all(way => way.text is none) { :no_rule } else { :unclear_roles }
 }
 
+// The tokens, with an initial in place of each word that's shortened under these roles.
+fn shortened(tokens: [Token], order: [Role]) -> List<Token> {
+  surnames = tokens.filter(token => token.part is some(part) and order[part] is :family)
+  if surnames.all(token => token.is_initial) { return copy tokens }
+
+  tokens.map(token => {
+    is_first_name = token.part is some(part) and order[part] is not :family
+    own = if is_first_name and token.needs_rule() {
+      some("{token.word.char_list()[0]}.")
+    } else {
+      token.own
+    }
+
+    Token { ..token, own }
+  })
+}
+
+fn short_candidate(tokens: [Token], order: List<Role>, gender: Gender) -> Candidate? {
+  _ = try form(tokens, order, gender)
+  Candidate { text: try form(shortened(tokens, order), order, gender), gender, roles: order }
+}
+
+fn with_short_rivals(tokens: [Token], tried: List<List<Role>>) -> List<List<Role>> {
+  var orders = copy tried
+  for part in 0..part_count(tokens) {
+    role = looks_like(tokens, part)
+    if tried.any(order => [role, Role.patronymic].has(order[part])) { continue }
+
+    for order in tried {
+      var rival = copy order
+      rival[part] = role
+      if shortened(tokens, rival) != shortened(tokens, order) { orders.push_unique(rival) }
+    }
+  }
+
+  orders
+}
+
+// The model only has the dative, where a certain answer has no word left to shorten.
+fn short_model(language: Language, person: Person, full: Answer) -> Answer {
+  tokens = tokens_of(person)
+  match full {
+    :flagged(flag) => :flagged(Flagged {
+      ..flag,
+      candidates: flag.candidates.filter_map(
+        long => short_candidate(tokens, long.roles, long.gender)
+      ),
+    })
+    :declined(long) if long.confidence is :certain => full
+    :declined(long) => {
+      tried = tried_orders(tokens, language, counted_gender(tokens, person))
+      orders = if language.is_cautious { with_short_rivals(tokens, tried) } else { tried }
+      candidates = ways_of(tokens, orders, person.gender)
+        .filter_map(way => short_candidate(tokens, way.order, way.gender))
+
+      if orders.all(order => shortened(tokens, order) == shortened(tokens, orders[0])) {
+        :declined(Declined { ..long, text: candidates[0].text })
+      } else {
+        :flagged(Flagged { text: person.name, reason: :unclear_roles, candidates })
+      }
+    }
+  }
+}
+
 fn with_another_word(names: [Text]) -> List<Text> {
   names.flat_map(
     name => vocabulary.map(word => "{name} {word}") + vocabulary.map(word => "{name}-{word}")
@@ -403,6 +477,8 @@ fn compare(language: Language, people: [Person]) {
   for person in people {
     expected = model(language, person)
     expect (person.name, decline(rules, person, :dative)) == (person.name, expected)
+    expect (person.name, decline_short(rules, person, :dative))
+      == (person.name, short_model(language, person, expected))
     if expected is :flagged(_) { flagged += 1 }
   }
 
