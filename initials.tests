@@ -5,8 +5,10 @@ import ./titles
 
 const russian = Rules.parse(samples.russian)
 
+// Returns none for the wrong number of roles, which `decline` refuses before anything is shortened.
 fn short(text: Str, roles: [Role], fixed: [Text] = []) -> Text? {
   var name = titles.read(text, roles.size, russian)
+  if name.part_count != roles.size { return none }
   own_forms.apply(edit name, :nominative, [], fixed)
   shorten(name, roles).known_form(:nominative)
 }

@@ -210,3 +210,30 @@ test "so does a surname in the short form, so its place never decides whether it
 
   expect compared > names.size / 10
 }
+
+test "so does a surname in a short form that has a title or a fixed word" {
+  rules = Rules.parse(samples.polish)
+  case = each(Case.nominative, Case.genitive)
+  title = each("dr", "pani")
+  names = full_names(
+    ["Anna", "Jan", "Oliwia", "Izaak", "A."],
+    ["Nowak", "Sowa", "Marek", "Kowalska", "K."],
+  )
+  var compared = 0
+  for full in names {
+    for fixed in [full.given[0], full.family[0]].filter(word => not word.has('.')) {
+      forms = Order.all.filter_map(order => {
+        person = Person { name: "{title} {full.written(order)}", fixed_parts: [fixed] }
+        :declined(titled) = decline_short(rules, person, case) else return none
+        full.surname_in(:declined(Declined { ..titled, text: try titled.text.cut(' ').1 }), order)
+      })
+
+      if forms is [last, first] {
+        expect (full, fixed, last) == (full, fixed, first)
+        compared += 1
+      }
+    }
+  }
+
+  expect compared > 100
+}
