@@ -147,3 +147,46 @@ spec fn due_reason(
     :no_rule
   }
 }
+
+spec fn shortens_any(name: Name, roles: [Role]) -> Bool {
+  any piece in name.pieces { initials.is_shortened(piece, name, roles) }
+}
+
+// Says why a short form is flagged though the full one isn't.
+spec fn short_reason(name: Name, person: Person, case: Case, rules: Rules) -> Reason? {
+  if not initials.depend_on_roles(name) { return none }
+  if person.roles is none and any piece in name.pieces {
+    piece.is_later_title and piece.kind is :name and piece.own_form is none
+  } {
+    return Reason.unclear_roles
+  }
+
+  orders = short_orders(orders_of(name, person, case, rules), name, person, rules)
+  if orders.size == 0 { return Reason.no_order }
+  is_agreed = every roles in orders {
+    every piece in name.pieces {
+      initials.is_shortened(piece, name, roles) == initials.is_shortened(piece, name, orders[0])
+    }
+  }
+
+  if is_agreed { none } else { Reason.unclear_roles }
+}
+
+// True if the candidates are the short form of each of these readings that has one, and no others.
+spec fn offers_short_forms(
+  flag: Flagged,
+  open: [Reading],
+  name: Name,
+  case: Case,
+  rules: Rules,
+) -> Bool {
+  every candidate in flag.candidates {
+    reading = Reading { roles: candidate.roles, gender: candidate.gender }
+    open.has(reading) and reading.short_form(name, case, rules) == candidate.text
+  }
+    and every reading in open {
+      if reading.short_form(name, case, rules) is some(text) {
+        flag.candidates.has(Candidate { text, gender: reading.gender, roles: reading.roles })
+      }
+    }
+}

@@ -100,6 +100,17 @@ pub fn Reading.form(self, name: Name, case: Case, rules: Rules) -> Text? {
 
 // Returns none if there's no full form, even if the word that has no rule would be shortened.
 pub fn Reading.short_form(self, name: Name, case: Case, rules: Rules) -> Text? {
+  claim (result is none) == (@form(name, case, rules) is none)
+
+  // It's the full form, word for word, but for the words that are shortened.
+  claim if result is some(text) {
+    text.bytes
+      == range_list(0, name.pieces.size).flat_map(at => @written_short(at, name, case, rules))
+        + name.after.bytes
+  }
+
+  claim if result is some(text) { name.has_own_forms_in(text.bytes) }
+
   if @form(name, case, rules) is none { return none }
   @form(initials.shorten(name, @roles), case, rules)
 }
@@ -120,4 +131,38 @@ spec fn Reading.word_form(self, piece: Piece, case: Case, rules: Rules) -> Text?
 
 spec fn Reading.written(self, piece: Piece, case: Case, rules: Rules) -> [u8] {
   piece.word.before.bytes + (@word_form(piece, case, rules) else "").bytes
+}
+
+spec fn Reading.written_short(self, at: Int, name: Name, case: Case, rules: Rules) -> [u8] {
+  // A surname, a title, a particle, an initial and a supplied word are as in the full form.
+  claim if name.pieces.get(at) is some(piece)
+      and (initials.has_role(piece, :family, @roles)
+        or piece.part is none
+        or piece.kind is :title(_) | :particle | :initial
+        or piece.own_form is not none) {
+    result == @written(piece, case, rules)
+  }
+
+  piece = name.pieces.get(at) else return []
+  if initials.is_shortened(piece, name, @roles) {
+    piece.word.before.bytes + initials.due_initial(name, at)
+  } else {
+    @written(piece, case, rules)
+  }
+}
+
+// If no word needs a rule, every reading gives the name with just its supplied forms put in.
+pub proof fn gives_known_form(reading: Reading, name: Name, case: Case, rules: Rules) {
+  require name.needs_no_rule(case)
+
+  claim if reading.form(name, case, rules) returns form {
+    form is some(text) and text.bytes == name.as_supplied()
+  }
+
+  flat_map_same(
+    name.pieces,
+    piece => reading.written(piece, case, rules),
+    name.pieces,
+    piece => piece.as_supplied(),
+  )
 }

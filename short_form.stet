@@ -5,6 +5,37 @@ part of declension
 
 // Declines a name as `decline` does, and turns its given names and patronymics into initials.
 pub fn decline_short(rules: Rules, person: Person, case: Case) -> Answer fails Error | InvalidPart {
+  claim fails == (decline(rules, person, case) fails)
+
+  // A person's own form of their name always wins.
+  claim if succeeds and person.forms.has(case) { result == decline(rules, person, case) }
+
+  // A flagged name comes back exactly as it was written.
+  claim if succeeds and result is :flagged(flag) { flag.text == person.name }
+
+  // A flag of the full form keeps its reason, and offers the short forms of the same readings.
+  claim if succeeds and decline(rules, person, case) returns :flagged(full) {
+    spec name = read_name(person, case, rules)
+    result is :flagged(flag)
+      and flag.reason == full.reason
+      and offers_short_forms(flag, open_readings(name, person, case, rules), name, case, rules)
+  }
+
+  // Any other answer is the one that `shorten` gave, so its claims hold here too.
+  claim if succeeds
+      and not person.forms.has(case)
+      and decline(rules, person, case) returns :declined(full) {
+    spec name = read_name(person, case, rules)
+    result == shorten(full, name, person, case, rules)
+  }
+
+  // A name is never declined without a form that the person supplied for part of it.
+  claim if succeeds and result is :declined(short) and not person.forms.has(case) {
+    every supplied in person.part_forms {
+      if supplied.case == case { short.text.contains(supplied.form) }
+    }
+  }
+
   full = decline(rules, person, case)
   if person.forms.has(case) { return full }
 
@@ -17,12 +48,53 @@ pub fn decline_short(rules: Rules, person: Person, case: Case) -> Answer fails E
 }
 
 fn shorten(full: Declined, name: Name, person: Person, case: Case, rules: Rules) -> Answer {
+  // It's flagged just when it's in doubt which words to shorten, or no order can say.
+  claim (if result is :flagged(flag) { some(flag.reason) } else { none })
+    == short_reason(name, person, case, rules)
+
+  claim if result is :flagged(flag) {
+    spec orders = short_orders(orders_of(name, person, case, rules), name, person, rules)
+    flag.text == person.name
+      and offers_short_forms(
+        flag,
+        readings.possible(name, orders, person.gender, rules),
+        name,
+        case,
+        rules,
+      )
+  }
+
+  // Nobody is asked about roles that they've stated.
+  claim if person.roles is not none { result is :declined(_) }
+
+  // With no word to shorten, it's the full form's answer. Otherwise it's the short form of a
+  // reading that the full form left open, and is as sure as that was, but never certain.
+  claim if result is :declined(short) {
+    if any roles in orders_of(name, person, case, rules) { shortens_any(name, roles) } {
+      short.confidence
+          == (if full.confidence is :guessed { Confidence.guessed } else { Confidence.likely })
+        and any reading in open_readings(name, person, case, rules) {
+          reading.short_form(name, case, rules) == short.text
+        }
+        and short.gender == agreed_gender(open_readings(name, person, case, rules))
+        and if short.roles is some(roles) {
+          orders_of(name, person, case, rules) == [roles]
+        } else {
+          orders_of(name, person, case, rules).size > 1
+        }
+    } else {
+      short == full
+    }
+  }
+
+  claim if result is :declined(short) { short == full or name.has_own_forms_in(short.text.bytes) }
+
   if not initials.depend_on_roles(name) { return :declined(full) }
 
-  orders = short_orders(name, person, case, rules)
+  tried = orders_of(name, person, case, rules)
+  orders = short_orders(tried, name, person, rules)
 
-  // The full nominative is the same whether or not a later title is a name, but the short one
-  // isn't.
+  // The full nominative doesn't depend on whether a later title is a name, but the short one does.
   if person.roles is none
       and name.pieces.any(piece => piece.is_later_title and piece.is_plain_name()) {
     return flag_short(:unclear_roles, orders, name, person, case, rules)
@@ -39,20 +111,27 @@ fn shorten(full: Declined, name: Name, person: Person, case: Case, rules: Rules)
 
   if not chosen.has(true) { return :declined(full) }
 
-  open = readings.possible(name, orders, person.gender, rules)
+  open = readings.possible(name, tried, person.gender, rules)
   :declined(Declined {
     text: open[0].short_form(name, case, rules) else panic("the full form was declined"),
     confidence: if full.confidence is :certain { :likely } else { full.confidence },
     gender: agreed_gender(open),
-    roles: if orders is [only] { only } else { none },
+    roles: if tried is [only] { only } else { none },
   })
 }
 
-// The full form's orders, and any that cautious rules add because they'd shorten other words.
-fn short_orders(name: Name, person: Person, case: Case, rules: Rules) -> List<List<Role>> {
-  orders = orders_of(name, person, case, rules)
-  if orders.is_empty() or person.roles is not none or not rules.is_cautious { return orders }
-  with_natural_initials(orders, name, rules)
+// Cautious rules add to the full form's orders any that they'd try, and that shorten other words.
+fn short_orders(
+  tried: List<List<Role>>,
+  name: Name,
+  person: Person,
+  rules: Rules,
+) -> List<List<Role>> {
+  claim every roles in tried { result.has(roles) }
+  claim if tried.is_empty() or person.roles is not none or not rules.is_cautious { result == tried }
+
+  if tried.is_empty() or person.roles is not none or not rules.is_cautious { return tried }
+  with_natural_initials(tried, name, rules)
 }
 
 fn flag_short(
@@ -63,6 +142,17 @@ fn flag_short(
   case: Case,
   rules: Rules,
 ) -> Answer {
+  claim result is :flagged(flag)
+    and flag.text == person.name
+    and flag.reason == why
+    and offers_short_forms(
+      flag,
+      readings.possible(name, orders, person.gender, rules),
+      name,
+      case,
+      rules,
+    )
+
   open = readings.possible(name, orders, person.gender, rules)
   candidates = open.filter_map(reading => Candidate {
     text: try reading.short_form(name, case, rules),
@@ -71,4 +161,28 @@ fn flag_short(
   })
 
   :flagged(Flagged { text: person.name, reason: why, candidates })
+}
+
+// Whichever open reading is shortened, its full form is the one that `decline` gives. That holds
+// even in the nominative, where `decline` looks at no readings.
+internal proof fn readings_give_full_form(
+  rules: Rules,
+  person: Person,
+  case: Case,
+  reading: Reading,
+) {
+  require not person.forms.has(case)
+
+  claim if decline(rules, person, case) returns :declined(full)
+      and read_name(person, case, rules) returns name
+      and orders_of(name, person, case, rules) returns orders
+      and readings.possible(name, orders, person.gender, rules) returns open
+      and open.has(reading)
+      and reading.form(name, case, rules) returns form {
+    form == full.text
+  }
+
+  if read_name(person, case, rules) returns name and name.needs_no_rule(case) {
+    readings.gives_known_form(reading, name, case, rules)
+  }
 }
