@@ -150,19 +150,3 @@ spec fn Reading.written_short(self, at: Int, name: Name, case: Case, rules: Rule
     @written(piece, case, rules)
   }
 }
-
-// If no word needs a rule, every reading gives the name with just its supplied forms put in.
-pub proof fn gives_known_form(reading: Reading, name: Name, case: Case, rules: Rules) {
-  require name.needs_no_rule(case)
-
-  claim if reading.form(name, case, rules) returns form {
-    form is some(text) and text.bytes == name.as_supplied()
-  }
-
-  flat_map_same(
-    name.pieces,
-    piece => reading.written(piece, case, rules),
-    name.pieces,
-    piece => piece.as_supplied(),
-  )
-}

@@ -181,8 +181,4 @@ internal proof fn readings_give_full_form(
       and reading.form(name, case, rules) returns form {
     form == full.text
   }
-
-  if read_name(person, case, rules) returns name and name.needs_no_rule(case) {
-    readings.gives_known_form(reading, name, case, rules)
-  }
 }
