@@ -98,6 +98,36 @@ there's a form of the whole name, those of its parts aren't looked at.
 Doubt that doesn't change the form isn't flagged, so Саша Шевченко is declined. `answer.text()`
 gives the text of either kind of answer.
 
+## The short form
+`decline_short` takes the same arguments as `decline`, and turns the given names and patronymics into
+initials. Pass it the whole name, since the words that it shortens still show the gender and roles.
+```stet
+decline_short(rules, Person { name: "Шмидт Отто Юльевич" }, :dative).text()  // Шмидту О. Ю.
+decline_short(rules, Person { name: "Шмидт Анна Петровна" }, :dative).text()  // Шмидт А. П.
+```
+A word's initial is its first letter, just as it's written, and a dot, unless one follows already.
+Each half of a hyphenated name gets its own, so Анна-Мария Петрова gives А.-М. Петровой. The parts
+stay in their order, and surnames, titles and particles are as in the full form. If no surname is
+spelled out, as in Анна Петровна or Иван П., nothing is shortened.
+
+An initial or a numeral stays as it was written, so Jan III Sobieski gives J. III Sobieskiemu. What
+a person supplies is never shortened: a form of their whole name comes back whole, and a supplied or
+fixed word is written as they said. So leave out the supplied forms of any words that you want as
+initials.
+
+**Flags.** A name that's flagged in the full form is flagged for the same reason. Any other is flagged
+`unclear_roles` if it's in doubt which words to shorten, as in Leon Kozioł, or in Иван Петрович,
+which may have no surname. Shortening needs the roles, so that can happen in the nominative too, and
+so can `no_order`. A flag's candidates are short forms, and its text is the name as it was given.
+
+**Confidence.** It's the full form's, except that `certain` becomes `likely` if a word was shortened.
+
+**Limits.**
+- A surname that's misread as a given name is shortened, without a flag. Oliwia Marek gives Oliwii M.
+  Listing Oliwia gets it flagged, and stating the roles gives O. Marek.
+- More names are flagged than in the full form, unless their given names are listed or their roles
+  are stated. Jan Leon Nowak is, since Leon could be a given name or a surname.
+
 ## Titles
 A name's titles are the listed parts at its very start, however many, ignoring capitals. They have no
 role, and the rest of the name is read as if they weren't there. A name may be all titles. In the
@@ -206,7 +236,8 @@ name whose words surely disagree about gender in any of the listed orders, if th
 So Anna Kowalski Lech isn't taken for a man called Lech, and Anna Maria Marek needs her gender stated.
 
 ## What's proved
-These hold for any rules and any name, in every call that returns.
+These hold for any rules and any name, in every call that returns. They're about `decline`, apart
+from those under "The short form".
 
 **Your own forms**
 - A person's own form of their whole name is returned exactly, as `certain`, if it has a word.
@@ -267,11 +298,25 @@ These hold for any rules and any name, in every call that returns.
 - Apart from a supplied form or part that can't be used, `decline` only fails for the wrong number of
   roles, or for a case that the rules lack and a word needs.
 
+**The short form**
+- `decline_short` fails just when `decline` does. A person's own form of their whole name gets the
+  same answer, and a declined name has each form that was supplied for a part.
+- A declined short form is the full form word for word, except that each given name and patronymic
+  is its first letter and a dot, if a surname is spelled out. A word that's read as a surname, a
+  title, a particle or an initial, or that was supplied or fixed, is just as in the full form.
+- If no word is shortened, it's the full form's answer. Otherwise it's `guessed` if that was, and
+  `likely` if not.
+- A name that's flagged in the full form is flagged for the same reason. Any other is flagged only if
+  its roles aren't stated, and its orders would shorten different words, or it has no order or a
+  later title. It's always flagged if its orders would shorten different words.
+- A flagged name comes back exactly as it was given. Its candidates are the short forms of the
+  orders and genders that were left open, all of them and no others.
+
 ### Where the proofs stop
 They take as given where each word begins and ends, its letters without capitals and stress marks,
 which of them are capitals and in which alphabet, whether a dot follows it, which words make up one
-part, which parts are titles, what the rules say about each word or title, and whether a supplied
-form is blank or is the regular one. So these are only tested:
+part, which parts are titles, what a word's first letter is, what the rules say about each word or
+title, and whether a supplied form is blank or is the regular one. So these are only tested:
 
 | What | How |
 |-|-|
@@ -287,7 +332,9 @@ form is blank or is the regular one. So these are only tested:
 | Which forms are blank | Every Unicode character, and generated runs of spaces and marks |
 | That a supplied part is only refused if it's missing, has punctuation around it, contradicts another or has a blank form | Examples, and a plain model on every pair of short parts |
 | That a word which is supplied in its regular form still shows its gender | Each part of names from a small vocabulary, in every case |
+| A word's first letter, and which orders `cautious` adds for a short form | Examples, generated names, and the plain model, in the dative |
+| That `cautious` only ever turns a short form into a flag | Every Polish name of up to three words from a small vocabulary |
 | The sample rules | Examples, and both spellings of each Russian rule with ё |
-| That a Polish surname has one form before and after the given names | Every name of up to three parts from a small vocabulary, and with each particle, and with titles |
+| That a Polish surname has one form before and after the given names | Every name of up to three parts from a small vocabulary, and with each particle, and with titles, and in the short form |
 
 That no call panics isn't proved. Indexes are checked at run time, and tests try generated names.

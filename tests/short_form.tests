@@ -197,3 +197,16 @@ test "cautious rules don't shorten a part that's only a given name because of wh
   fuller = Rules.parse(samples.polish + "[given]\nfemale Oliwia")
   expect show(decline_short(fuller, Person { name: "Oliwia Anna Nowak" }, :dative)) == "O. A. Nowak"
 }
+
+// These are the limits that README.md gives.
+test "a misread surname is shortened, and an unlisted given name is in doubt" {
+  expect in_polish("Oliwia Marek") == "Oliwii M."
+  expect in_polish("Jan Leon Nowak") == "unclear_roles"
+
+  fuller = Rules.parse(samples.polish + "[given]\nfemale Oliwia\nmale Leon")
+  expect show(decline_short(fuller, Person { name: "Jan Leon Nowak" }, :dative)) == "J. L. Nowakowi"
+  expect show(decline_short(fuller, Person { name: "Oliwia Marek" }, :dative)) == "unclear_roles"
+
+  person = Person { name: "Oliwia Marek", roles: [:given, :family] }
+  expect decline_short(polish, person, :dative).text() == "O. Marek"
+}
