@@ -44,8 +44,8 @@ came out right.
 
 All are `likely`, and U+00B4 and U+2018 do the same to Лук´ян Петрович and Лук‘янов. Each should get
 the right answer or a flag. Ukrainian names are often typed this way, Лук'янов comes out right with
-', ’ or ʼ, and no document says that only those count. With a spelled-out given name, the ones that I
-tried were flagged.
+', ’ or ʼ, and no document says that only those count. Beside a given name such as Иван, these surnames
+were flagged.
 
 ### Known gaps that could hurt, for the owner to decide
 README.md or NOTES.md allows each of these. They're `likely` unless marked.
