@@ -239,12 +239,21 @@ So Anna Kowalski Lech isn't taken for a man called Lech, and Anna Maria Marek ne
 These hold for any rules and any name, in every call that returns. They're about `decline`, apart
 from those under "The short form".
 
+They say that an answer follows your rules, and not that it's good Russian or Polish. Nor is it proved
+that the order which fits best has the true roles. Unless you state them, a given name can be declined
+as a surname, and a surname cut to an initial, as `likely` and without a flag. That can happen even
+if the given name is listed: Георгий Роман is read as a man whose surname is Георгий.
+
+Below, a *reading* is one of the orders that are tried, with a gender. That's the stated gender, or
+else any that the titles and words don't rule out in that order.
+
 **Your own forms**
 - A person's own form of their whole name is returned exactly, as `certain`, if it has a word.
 - Without one, a form that's supplied for a part takes the place of that part's words wherever they
   stand, and of no others. A fixed part stays as it is, and a part that isn't in the name is refused.
   If the name is declined, it has each form that was supplied for that case.
-- A form with no word in it never takes the place of the name or of a part. The call fails.
+- A form with no word in it never takes the place of the name or of a part. If it would, the call
+  fails.
 
 **The text**
 - Splitting a name loses, adds and moves no text. A declined name is each word's form with the text
@@ -260,10 +269,10 @@ from those under "The short form".
 **Gender**
 - A form that the rules give declines all of its words, titles included, under one gender, which is
   the stated one if there is one.
-- With no gender stated, that form is right for each gender that the words or titles point to, and
-  for both if they point to neither. A `usually` rule counts unless a sure one or a title goes against
-  it. So a conflict that changes the form is never declined, as long as it's in one of the orders that
-  are tried.
+- With no gender stated, the rules give that same form for each gender that the words or titles point
+  to, and for both if they point to neither. A `usually` rule counts unless a sure one or a title goes
+  against it. So a name that points to both genders, in an order that's tried, is flagged if their
+  forms differ.
 - With `cautious` rules, a conflict of sure rules that changes the form is flagged in whichever of
   the listed orders it arises, unless the person gives their gender, roles or whole form, or their
   titles show one gender.
@@ -273,50 +282,57 @@ from those under "The short form".
   alone, and the titles take no role. That they then get the same forms is only tested.
 - If a name is declined under its title's gender, stating that gender gives the same text and
   confidence.
-- With no gender stated, an answer never names a gender that goes against a title. If a title
+- With no gender stated, a declined answer never names a gender that goes against a title. If a title
   disagrees with another, or with a sure word in an order that's tried, and that changes the form,
   the name is flagged `conflicting_gender`.
 - A later title that needs a rule gets the name flagged, unless roles or a whole form are given.
 - A name with no listed title in it is read just as it would be if the rules had no titles.
 
 **Roles**
-- Stated roles are the only ones tried. Otherwise every listed order with the best score is tried,
-  except that one whose sure evidence conflicts gives way to an equal one whose evidence doesn't.
-  Only `cautious` rules try any others. A name that's all titles has just the empty order.
+- Stated roles are the only ones tried. Otherwise the listed orders with the best score are tried. In
+  a tie, an order is dropped if its sure words disagree, with each other or with a gender that's stated
+  or shown by a title, and another order's don't. Only `cautious` rules try any others. A name that's
+  all titles has just the empty order.
 - `cautious` only ever turns a form into a flag. If a name is declined with that line, it gets the
   same text without it.
 
 **The answer**
 - Without a form of the whole name, an answer is `certain` exactly when the name has words and none
   of them needs a rule. Its text is then the name with just the supplied forms put in.
-- Any other name is declined exactly when the orders and genders that are left open all give the same
-  form, and no later title gets it flagged. The answer names a gender, or roles, exactly when no other
-  was left open. It's `guessed` exactly when the form depends on a gender that wasn't stated or shown
-  by a title, and that no sure rule gave or some word went against.
-- A flag's candidates are the forms of those orders and genders, all of them and no others, and its
-  reason is as described above. It never asks about a gender or roles that were stated.
+- Any other name is declined exactly when it has readings, they all give the same form, and no later
+  title gets it flagged. The answer names a gender, or roles, exactly when the readings agree on that.
+- It's `guessed` exactly when the form depends on an unsure gender. A gender is sure if it's stated or
+  shown by a title, or if a sure rule gives it and no word goes against it.
+- A flag's candidates are the forms that its readings have, all of them and no others, so the right
+  form may not be among them. Its reason is as described above, and it never asks about a gender or
+  roles that were stated.
 - Apart from a supplied form or part that can't be used, `decline` only fails for the wrong number of
   roles, or for a case that the rules lack and a word needs.
 
 **The short form**
 - `decline_short` fails just when `decline` does. A person's own form of their whole name gets the
-  same answer, and a declined name has each form that was supplied for a part.
-- A declined short form is the full form word for word, except that each given name and patronymic
-  is its first letter and a dot, if a surname is spelled out. A word that's read as a surname, a
+  same answer. Without one, a declined name has each form that was supplied for a part in that case.
+- A declined short form is the full form word for word, except that a word that's read as a given name
+  or a patronymic becomes its initial, if a surname is spelled out. A word that's read as a surname, a
   title, a particle or an initial, or that was supplied or fixed, is just as in the full form.
-- If no word is shortened, it's the full form's answer. Otherwise it's `guessed` if that was, and
-  `likely` if not.
-- A name that's flagged in the full form is flagged for the same reason. Any other is flagged only if
-  its roles aren't stated, and its orders would shorten different words, or it has no order or a
-  later title. It's always flagged if its orders would shorten different words.
-- A flagged name comes back exactly as it was given. Its candidates are the short forms of the
-  orders and genders that were left open, all of them and no others.
+- If it's declined with no word shortened, it's the full form's answer. With a word shortened, it's
+  `guessed` if the full form was, and `likely` if not.
+- A name that's flagged in the full form is flagged for the same reason.
+- Any other is flagged if the orders that are tried would shorten different words. It may also be
+  flagged if it has no order, or a later title, but never if its roles are stated.
+- A flagged name comes back exactly as it was given. Its candidates are the short forms that its
+  readings have, all of them and no others.
 
 ### Where the proofs stop
-They take as given where each word begins and ends, its letters without capitals and stress marks,
-which of them are capitals and in which alphabet, whether a dot follows it, which words make up one
-part, which parts are titles, what a word's first letter is, what the rules say about each word or
-title, and whether a supplied form is blank or is the regular one. So these are only tested:
+They take these as given:
+- where each word begins and ends, and whether a dot follows it. A backtick that's typed for an
+  apostrophe splits a word in two, for example, and each half is then declined;
+- a word's letters, their capitals and alphabets, and which is its first;
+- which words make up one part, and which parts are titles;
+- what the rules say about each word or title, and how an ending is put on its stem;
+- whether a supplied form is blank, or is the regular one.
+
+So these are only tested:
 
 | What | How |
 |-|-|
