@@ -68,3 +68,68 @@ README.md or NOTES.md allows each of these. They're `likely` unless marked.
    - Иван Рябой gives "Рябою" for Рябому, Анна Сова gives "Совой" for Сове, and Владимир Кара-Мурза
      gives "Каре-Мурзе" for Кара-Мурзе.
    - Anna Kluska gives "Kluskiej" for Klusce, and Anna Sosna gives "Sosnie" for Sośnie.
+
+## 2027-01-09, at a07b735
+This looked where the review above didn't. No code has changed since, so its two bugs still stand. I
+called `decline` and `decline_short` from a throwaway program, and tried:
+- about 600 names by hand, with supplied forms, suffixes, abbreviations, stray dots and dashes, and
+  stated roles beside titles;
+- the listed given names with titles, patronymics, second given names and double surnames, against
+  the answer with stated roles (700,000 calls in each form). The only unflagged differences were the
+  surnames Ильич and Фомич, which are read as patronymics;
+- rule 7 of NOTES.md with hyphenated parts, initials, titles and a stated gender (1.6 million names).
+  It held in the full form. In the short form it only failed with the word Van (gap 8);
+- the Russian rules with CR LF, a byte order mark, tabs, decomposed letters, and their lines shuffled
+  or repeated. All gave the same answers. README.md's added lines work, and so does its first example
+  from another project;
+- 200,000 titles, hyphens or accents in a name, and 3,000 supplied parts. Each took under 1 s.
+
+Every answer below is in the dative, with the starter rules, nothing stated and no flag, unless it
+says otherwise.
+
+### Bugs
+**1. When one word is supplied in a man's form, the rest of the name can be declined as a woman's.**
+
+| Name | Supplied in `part_forms` | Right answer | `decline` gives |
+|-|-|-|-|
+| Шамиль Щербина | Шамилю for Шамиль | Шамилю Щербине | Шамилю Щербиной (`likely`) |
+| Тарас Щербина | Тарасу for Тарас | Тарасу Щербине | Тарасу Щербиной (`guessed`) |
+| Ilja Nowak-Lis | Nowakowi for Nowak | Ilji Nowakowi-Lisowi | Ilji Nowakowi-Lis (`guessed`) |
+| profesor Nikita Nowak | Nowakowi for Nowak | profesorowi Nikicie Nowakowi | profesor Nikicie Nowakowi (`guessed`) |
+| dr Nikita Nowak | drowi for dr | drowi Nikicie Nowakowi | drowi Nikicie Nowak (`guessed`) |
+
+Each answer says female, and `decline_short` mixes the genders in the same way. Each should get the
+right answer or a flag. The supplied form is the very one that the rules give a man, and for a woman
+they leave that word unchanged. So the result is right for nobody. SPEC.md says "All parts of a name
+are declined under the same gender", and rules 3 and 12 of NOTES.md make no exception for a supplied
+word. NOTES.md does say that such a word "is evidence as usual", but not that the genders may then mix.
+
+A user gets here by correcting a wrong answer. Тарас Щербина gives "Тарас Щербиной", and he supplies
+the form of the word that wasn't declined. Stating male gives the right answer.
+
+### Known gaps that could hurt, for the owner to decide
+README.md or NOTES.md allows each of these. They're `likely` unless marked.
+1. **A dot after a surname stops it being declined, and the answer can be `certain`.** "Иванов.И.И."
+   and "Kowalski. J." come back unchanged and `certain`. "Иванов. Иван Иванович" gives
+   "Иванов. Ивану Ивановичу", even with its gender and roles stated.
+2. **A suffix or a last particle can take the surname's role away, though the given name is listed.**
+   "Марина Иванова мл." gives "Мариной Иванове мл.", and "Георгий Петров мл." gives
+   "Георгому Петрову мл.". The short nominative of Константин Петров II is "Константин П. II", and
+   that of "Бисмарк О. фон" is "Б. О. фон".
+3. **Stating the same two roles for a whole list turns a listed title into a name.** With `given`,
+   `family`, Pani Nowak gives "Paniemu Nowakowi", as a man (`guessed`). With `family`, `given`,
+   госпожа Иванова gives "госпоже Иванове" and "госпоже И.". Both are right with no roles stated.
+4. **An unlisted Russian given name in -ь shows no gender, so a misleading surname decides it.**
+   Рахиль Левин gives "Рахилю Левину", as a man, and Шамиль Щербина gives "Шамиль Щербиной", as a woman.
+5. **A form that's supplied for one case is no warning in the others.** With README.md's genitive
+   Gołębia supplied, Jan Gołąb still gives "Janowi Gołąbowi", for Gołębiowi.
+6. **Abbreviations get endings.** "Иванов Ал-др Петрович" gives "Иванову Алу-дру Петровичу", and
+   "Иванов Алекс." gives "Иванову Алексу.". Jan Nowak MBA gives "Janowi Nowakowi MBIE".
+7. **A surname that's joined to a listed given name is declined as a given name.** "Иванова - Анна"
+   gives "Иванове - Анне". With female stated, Эльвира Иванова-Роман gives "Эльвире Иванове-Роман"
+   and "Эльвире И.-Р.".
+8. **A Polish short form can cut a surname that stands beside Hugo or a last particle.** With male
+   stated, Hugo Kołłątaj gives "Hugo K.", since Hugo is only listed as a surname. Van Marek gives
+   "Van Markowi", but Marek Van gives "M. Van", which goes against rule 7 if Van is the given name.
+9. **The Polish starter rules misspell some regular names.** The genitives of Szymon Hołownia and
+   Jan Żmija have "Hołownii" for Hołowni, and "Żmiji" for Żmii. Jan Bek gives "Janowi Bkowi".
