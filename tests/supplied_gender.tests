@@ -1,6 +1,6 @@
 // The gender that a person shows by the form that they supply for one word.
 
-import declension { Answer, PartForm, Person, Rules, decline, decline_short }
+import declension { Answer, Case, Gender, PartForm, Person, Role, Rules, decline, decline_short }
 
 import ../samples
 
@@ -52,4 +52,100 @@ test "an irregular, a shared or an unchanged form says nothing" {
     == "Любови Калине (likely, female)"
   expect dative(polish, supplying("pan Jan Nowak", "Nowak", "Nowak"))
     == "panu Janowi Nowak (likely, male)"
+}
+
+data Sample { text: Text, titles: List<Text>, given: List<Text>, family: List<Text> }
+
+const russian_sample = Sample {
+  text: samples.russian,
+  titles: ["", "доктор "],
+  given: ["Шамиль", "Тарас", "Кармен", "Мишель", "Мустафа", "Анна", "Эльвира-Эстер"],
+  family: ["Щербина", "Шмидт", "Петров", "Шмидт-Петрова", "Кара-Мельник"],
+}
+
+const polish_sample = Sample {
+  text: samples.polish,
+  titles: ["", "dr ", "Profesor Doktor "],
+  given: ["Ilja", "Leon", "Miriam", "Anna", "Oliwia-Nikol"],
+  family: ["Nowak", "Nowak-Lis", "Kowalska", "Kościuszko", "Lis-Górska"],
+}
+
+// The starter rules only ever leave a woman's word unchanged, so this makes ones that leave a
+// man's.
+fn with_genders_swapped(rules: Str) -> Rules {
+  Rules.parse(rules.replace("female", "@").replace("male", "female").replace("@", "male"))
+}
+
+fn words_of(name: Str) -> List<Text> { name.replace("-", " ").words().map(word => "{word}") }
+
+// Lists each word that's changed in `one` and not in `other`, alone and with the word after it.
+fn telling_forms(name: Str, one: Str, other: Str, case: Case) -> List<PartForm> {
+  (parts, forms) = (words_of(name), words_of(one))
+  var found = List<PartForm>()
+  for at, part in parts {
+    if forms[at] == part or words_of(other)[at] != part { continue }
+
+    for size in 1..=2 {
+      found.push(PartForm {
+        part: parts[at..].first_items(size).join(" "),
+        case,
+        form: forms[at..].first_items(size).join(" "),
+      })
+    }
+  }
+
+  found
+}
+
+test "whoever supplies a form that only one gender has is never declined under the other" {
+  Sample { text, titles, given, family } = each(russian_sample, polish_sample)
+  (rules, gender, other) = each(
+    (Rules.parse(text), Gender.male, Gender.female),
+    (with_genders_swapped(text), Gender.female, Gender.male),
+  )
+
+  start = each(titles)
+  roles: List<Role> = [:given, :family]
+  var declined = 0
+  for name in given.flat_map(first => family.map(last => "{start}{first} {last}")) {
+    for case in Case.all[1..6] {
+      right = decline(rules, Person { name, gender, roles }, case).text()
+      wrong = decline(rules, Person { name, gender: other, roles }, case).text()
+      for supplied in telling_forms(name, right, wrong, case) {
+        for person in [Person { name }, Person { name, roles }] {
+          helped = Person { ..person, part_forms: [supplied] }
+          for is_short in [false, true] {
+            :declined(form) = ask(rules, helped, case, is_short) else continue
+            if form.roles != roles { continue }
+
+            stated = ask(rules, Person { ..helped, gender, roles }, case, is_short)
+            expect (supplied, form.text[..]) == (supplied, stated.text())
+            declined += 1
+          }
+        }
+      }
+    }
+  }
+
+  expect declined > 200
+}
+
+fn ask(rules: Rules, person: Person, case: Case, is_short: Bool) -> Answer {
+  if is_short { decline_short(rules, person, case) } else { decline(rules, person, case) }
+}
+
+test "whatever is supplied for a patronymic, the rest of the name is declined as it was without it" {
+  (part, gender) =
+    each(("Иванович", Gender.male), ("Ильич", Gender.male), ("Ивановна", Gender.female))
+  case = each(Case.all[1..6])
+  for given in ["Мустафа", "Эстер", "Саша", "Шамиль"] {
+    for family in ["Шмидт", "Кара-Мельник"] {
+      person = Person { name: "{given} {part} {family}", roles: copy Role.all }
+      unaided = words_of(decline(russian, Person { ..person, gender }, case).text())
+      for form in [part, unaided[1], "Своё"] {
+        helped = Person { ..person, part_forms: [PartForm { part, case, form }] }
+        expect words_of(decline(russian, helped, case).text()) == [unaided[0], form] + unaided[2..]
+      }
+    }
+  }
 }
