@@ -1,13 +1,11 @@
 # Notes
 
 ## Open questions about the spec
-1. Should the short form shorten what a person has supplied? The ticket shortens every given name and
-   patronymic, but rule 1 says that a supplied form is written as it was given. For now rule 1 wins:
-   a form of the whole name comes back whole, and a supplied or fixed word stays spelled out.
+None.
 
 ## Rules that must always hold
 1. If I've said how my name is written in a case, it's written that way. A form with no word in it
-   doesn't say how.
+   doesn't say how. What I supply is never shortened.
 2. If I've stated my gender, my name is never declined under the other one.
 3. My name is never declined partly as a man's and partly as a woman's.
 4. If the parts of my name disagree about my gender, and it makes a difference, nobody picks one
@@ -29,6 +27,9 @@
 13. A title never overrides a gender that I've stated or a form that I've supplied.
 14. My surname and my titles are written in the short form just as they are in the full one.
 15. A caller who doesn't ask for the short form gets the full one, just as if there were no other.
+16. If I supply a word in the form that the rules for its role give a man, where they leave a woman's
+    unchanged, the rest of my name is never declined as a woman's, unless I've stated that gender.
+    The reverse holds too.
 
 ## Other rules that a user would notice
 - A `usually` rule gives way to a sure one, and the answer is `guessed`. Sure rules that disagree are
@@ -67,10 +68,14 @@
   as given names, so Leon Kozioł is declined though either word could be the surname.
 - е and ё are different letters, so rules list both spellings.
 - A fixed word, or one that's supplied in an irregular form, says nothing about gender, unless it's a
-  listed name or a title. Biała, Cicha, Czarna and Wesoła are listed, so a man who supplies one also
-  has to state his gender.
-- A word that's supplied in the form that its gender's rule gives is evidence as usual. If the other
-  gender has that form too, as with Голову, it counts as a `usually` rule does.
+  listed name, a title or a supplied patronymic. Biała, Cicha, Czarna and Wesoła are listed, so a man
+  who supplies one also has to state his gender. A word that's both fixed and supplied is supplied.
+- Outside rule 16, a word that's supplied in the form that its gender's rule gives is evidence as
+  usual. If the other gender has that form too, as with Голову, it counts as a `usually` rule does,
+  unless it's a listed name or a patronymic.
+- For rule 16, the form may be any word of what's supplied for that word's part, in any capitals. It
+  counts for a word that would stay as an initial too, as with DROWI for DR. A listed name still shows
+  its own gender as well, so Кармену for Кармен is a conflict.
 - Of the orders that fit equally well, those whose sure evidence conflicts, with itself or with the
   stated gender, are dropped if any other is left. `cautious` brings them back where rule 4 needs it.
 - `cautious` doesn't try a part in another role if a best order already has it there, or has it as a

@@ -63,6 +63,12 @@ inference.
 | `part_forms` | `[PartForm { part: "Gołąb", case: :genitive, form: "Gołębia" }]` | Their own forms of a word, or of several in a row. The rules decline the rest. |
 | `fixed_parts` | `["Gołąb"]` | Words that they keep the same in every case. |
 
+A supplied form can show the gender. If the rules for a word's role change it for one gender and leave
+it unchanged for the other, supplying that very changed form is sure evidence of the first, as with
+Nowakowi for Nowak. A title that's supplied that way, as with drowi for dr, shows that gender. A word
+that's read as a patronymic keeps its evidence, whatever form is supplied for it. A stated gender
+still wins.
+
 A particle is a listed word that comes before another. An initial is a single letter, or a word with
 a dot after it. Unless a rule lists it as a whole name, a word is also one initial if:
 - it's exactly two capitals, and the name has a lower-case letter somewhere, as in JK Kowalski; or
@@ -273,6 +279,9 @@ else any that the titles and words don't rule out in that order.
   to, and for both if they point to neither. A `usually` rule counts unless a sure one or a title goes
   against it. So a name that points to both genders, in an order that's tried, is flagged if their
   forms differ.
+- If a word or a title is supplied in the form that the rules give one gender, where they leave it
+  unchanged for the other, the rest is declined under the first or flagged, unless a gender is stated.
+  For the later words of a longer part, and for an abbreviated title, that's only tested.
 - With `cautious` rules, a conflict of sure rules that changes the form is flagged in whichever of
   the listed orders it arises, unless the person gives their gender, roles or whole form, or their
   titles show one gender.
@@ -348,6 +357,7 @@ So these are only tested:
 | Which forms are blank | Every Unicode character, and generated runs of spaces and marks |
 | That a supplied part is only refused if it's missing, has punctuation around it, contradicts another or has a blank form | Examples, and a plain model on every pair of short parts |
 | That a word which is supplied in its regular form still shows its gender | Each part of names from a small vocabulary, in every case |
+| That a form which only one gender has shows that gender in a longer part too, and that a supplied patronymic keeps its evidence | Each word of names from a small vocabulary, in five cases, and the plain model |
 | A word's first letter, and which orders `cautious` adds for a short form | Examples, generated names, and the plain model, in the dative |
 | That `cautious` only ever turns a short form into a flag | Every Polish name of up to three words from a small vocabulary |
 | The sample rules | Examples, and both spellings of each Russian rule with ё |

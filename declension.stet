@@ -3,7 +3,7 @@
 
 pub module
 
-part short_form, promises, caution, as_if_stated
+part short_form, promises, caution, as_if_stated, one_gender
 
 import ./evidence
 import ./grammar
@@ -213,15 +213,27 @@ pub fn decline(rules: Rules, person: Person, case: Case) -> Answer fails Error |
 fn read_name(person: Person, case: Case, rules: Rules) -> Name {
   // It's the name as it was written, with each form that the person supplied and no others.
   claim if succeeds {
+    spec written = titles.read(person.name, person.roles?.size, rules)
     own_forms.is_applied(
-      result,
-      titles.read(person.name, person.roles?.size, rules),
+      Name { ..result, titles: written.titles },
+      written,
       case,
       person.part_forms,
       person.fixed_parts,
     )
   }
 
+  // The titles show the genders that they're listed with or supplied in, and no others.
+  claim if succeeds {
+    spec written = titles.read(person.name, person.roles?.size, rules)
+    every gender: Gender {
+      result.titles.show(gender)
+        == (written.titles.show(gender)
+          or result.pieces.any(piece => titles.form_shows(piece, gender, case, rules)))
+    }
+  }
+
+  claim if succeeds { own_forms.keeps_keys(result, case, person.part_forms) }
   claim if succeeds { own_forms.uses_each(result, case, person.part_forms) }
   claim if succeeds { own_forms.has_no_blank(case, person.part_forms) }
   claim if person.part_forms.is_empty() and person.fixed_parts.is_empty() { succeeds }
@@ -239,6 +251,7 @@ fn read_name(person: Person, case: Case, rules: Rules) -> Name {
     )
   }
 
+  name.titles = titles.with_supplied(name, case, rules)
   name
 }
 

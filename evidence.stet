@@ -21,6 +21,7 @@ fn sign_of(piece: Piece, name: Name, roles: [Role], rules: Rules) -> Sign? {
   role = try piece.role(roles)
   sign = try rules.sign(piece.word, role)
   if piece.own_form is none or sign.weight is :listed { return sign }
+  if role is :patronymic and piece.supplied_keys is not none { return sign }
 
   // Someone who fixes a word, or supplies an irregular form, is telling us not to go by its ending.
   gender = try sign.gender
@@ -39,6 +40,18 @@ fn supplies_regular_form(name: Name, word: Word, role: Role, gender: Gender, rul
     and own.keys.has(key)
 }
 
+// True if the word is supplied in a form that its role only has under this gender, as Шамилю is.
+// That's sure evidence, beside any that its spelling gives.
+pub fn form_shows(piece: Piece, name: Name, roles: [Role], gender: Gender, rules: Rules) -> Bool {
+  piece.supplied_keys is not none
+    and name.own_words is some(own)
+    and piece.role(roles) is some(role)
+    and piece.has_telling_form(
+      rules.inflect(piece.word, role, gender, own.case),
+      rules.inflect(piece.word, role, gender.other(), own.case),
+    )
+}
+
 // Says how strongly a word points to this gender, apart from the code that works it out.
 spec fn weight_for(
   piece: Piece,
@@ -52,6 +65,7 @@ spec fn weight_for(
   sign = try rules.sign(piece.word, role)
   if sign.gender != gender { return none }
   if piece.own_form is none or sign.weight is :listed { return sign.weight }
+  if role is :patronymic and piece.supplied_keys is not none { return sign.weight }
 
   fits_this = supplies_regular_form(name, piece.word, role, gender, rules)
   fits_other = supplies_regular_form(name, piece.word, role, gender.other(), rules)
@@ -59,7 +73,10 @@ spec fn weight_for(
 }
 
 pub spec fn surely_says(name: Name, roles: [Role], gender: Gender, rules: Rules) -> Bool {
-  name.pieces.any(piece => weight_for(piece, name, roles, gender, rules) is some(:sure | :listed))
+  name.pieces.any(piece => {
+    weight_for(piece, name, roles, gender, rules) is some(:sure | :listed)
+      or form_shows(piece, name, roles, gender, rules)
+  })
 }
 
 pub spec fn tends_to(name: Name, roles: [Role], gender: Gender, rules: Rules) -> Bool {
@@ -89,6 +106,9 @@ pub fn weigh(name: Name, roles: [Role], rules: Rules) -> Evidence {
 
   var sure = Votes { male: false, female: false }, usual = Votes { male: false, female: false }
   for piece in name.pieces {
+    if form_shows(piece, name, roles, :male, rules) { sure.add(:male) }
+    if form_shows(piece, name, roles, :female, rules) { sure.add(:female) }
+
     sign = sign_of(piece, name, roles, rules) else continue
     gender = sign.gender else continue
     if sign.weight is :usual { usual.add(gender) } else { sure.add(gender) }

@@ -24,7 +24,7 @@ InvalidPart is Shown {
 spec fn word_count(part: Str) -> Int { words.split(part).words.size }
 
 // True if the name's words from this one on are the part's words.
-spec fn stands_at(part: Str, name: Name, from: Int) -> Bool {
+pub spec fn stands_at(part: Str, name: Name, from: Int) -> Bool {
   wanted = words.split(part).words
   wanted.size > 0
     and 0 <= from <= name.pieces.size - wanted.size
@@ -47,11 +47,17 @@ spec fn continues(part: Str, name: Name, at: Int) -> Bool {
 // True if the form takes the place of the part, wherever that stands in the original name.
 spec fn has_form(name: Name, original: Name, supplied: PartForm) -> Bool {
   every at, piece in name.pieces {
-    (if stands_at(supplied.part, original, at) { piece.own_form == supplied.form })
+    (if stands_at(supplied.part, original, at) {
+      piece.own_form == supplied.form and (supplied.form == "" or has_keys(piece, supplied.form))
+    })
       and (if continues(supplied.part, original, at) {
         piece.own_form == "" and piece.word.before == ""
       })
   }
+}
+
+spec fn has_keys(piece: Piece, form: Str) -> Bool {
+  piece.supplied_keys is some(keys) and every word in words.split(form).words { keys.has(word.key) }
 }
 
 spec fn has_fixed(name: Name, original: Name, part: Str) -> Bool {
@@ -105,6 +111,17 @@ pub spec fn is_applied(
     }
 }
 
+// True if the name knows the words of each form that was supplied for it in this case.
+pub spec fn keeps_keys(name: Name, case: Case, forms: [PartForm]) -> Bool {
+  name.own_words?.case == case and every supplied in forms {
+    every at, piece in name.pieces {
+      if supplied.case == case and supplied.form != "" and stands_at(supplied.part, name, at) {
+        has_keys(piece, supplied.form)
+      }
+    }
+  }
+}
+
 pub spec fn uses_each(name: Name, case: Case, forms: [PartForm]) -> Bool {
   every supplied in forms {
     if supplied.case == case {
@@ -122,6 +139,7 @@ pub spec fn has_no_blank(case: Case, forms: [PartForm]) -> Bool {
 pub fn apply(edit name: Name, case: Case, forms: [PartForm], fixed: [Text]) fails InvalidPart {
   claim if succeeds { is_applied(name, old name, case, forms, fixed) }
   claim if succeeds { uses_each(name, case, forms) }
+  claim if succeeds { keeps_keys(name, case, forms) }
   claim if succeeds { has_no_blank(case, forms) }
 
   claim if forms.is_empty() and fixed.is_empty() { succeeds }
@@ -175,13 +193,13 @@ pub fn apply(edit name: Name, case: Case, forms: [PartForm], fixed: [Text]) fail
 fn words_of(forms: [PartForm], case: Case) -> OwnWords {
   var keys = Set<Text>()
   for supplied in forms {
-    if supplied.case == case {
-      keys.extend(words.split(supplied.form).words.map(word => word.key))
-    }
+    if supplied.case == case { keys.add_all(keys_of(supplied.form)) }
   }
 
   OwnWords { case, keys }
 }
+
+fn keys_of(form: Str) -> Set<Text> { Set.of(words.split(form).words.map(word => word.key)) }
 
 // The form stands for all of the part's words, and for the spaces or hyphens between them.
 fn replace_part(edit name: Name, places: [(Int, Int)], supplied: PartForm) {
@@ -191,7 +209,10 @@ fn replace_part(edit name: Name, places: [(Int, Int)], supplied: PartForm) {
       was = (old name).pieces[at]
       is_first = places.any(place => place.0 == at and at < place.1)
       is_later = places.any(place => place.0 < at < place.1)
-      (if is_first { piece.own_form == supplied.form })
+      (if is_first {
+        piece.own_form == supplied.form and has_keys(piece, supplied.form)
+      })
+        and (if not (is_first or is_later) { identical(piece.supplied_keys, was.supplied_keys) })
         and (if is_later {
           piece.own_form == "" and piece.word.before == ""
         } else {
@@ -203,9 +224,11 @@ fn replace_part(edit name: Name, places: [(Int, Int)], supplied: PartForm) {
     }
   }
 
+  keys = Frozen.of(keys_of(supplied.form))
   for (from, to) in places {
     for at in from..to {
       supply(edit name.pieces[at], if at == from { supplied.form[..] } else { "" }, supplied.part)
+      name.pieces[at].supplied_keys = keys
       if at > from { name.pieces[at].word.before = "" }
     }
   }
@@ -218,6 +241,7 @@ fn fix_part(edit name: Name, places: [(Int, Int)], part: Str) {
       was = (old name).pieces[at]
       is_fixed = places.any(place => place.0 <= at < place.1)
       piece.word.before == was.word.before
+        and identical(piece.supplied_keys, was.supplied_keys)
         and (if is_fixed { piece.own_form == piece.word.text })
         and (if was.own_form is not none or not is_fixed { piece.own_form == was.own_form })
     }

@@ -17,6 +17,9 @@ pub data Piece {
   is_later_title: Bool = false,
   // What the person has supplied for the case that's wanted, or its initial in a short form.
   own_form: Text? = none,
+  // The keys of the words in the form that was supplied for it, which all the words of a supplied
+  // part share. A word that's only fixed has none.
+  supplied_keys: Frozen<Set<Text>>? = none,
 }
 
 pub data Name {
@@ -143,6 +146,18 @@ pub fn Piece.role(self, roles: [Role]) -> Role? { roles[try @part] }
 
 // True if it's spelled out, and the person hasn't said how to write it.
 pub fn Piece.is_plain_name(self) -> Bool { @kind is :name and @own_form is none }
+
+// Says whether the person has shown a gender by supplying this word. `form` is what the rules give
+// it under that gender, and `other_form` under the other.
+pub fn Piece.has_telling_form(self, form: Str?, other_form: Str?) -> Bool {
+  @supplied_keys is some(supplied)
+    and form is some(changed)
+    and words.key_of_word(changed) is some(key)
+    and key != @word.key
+    and supplied.has(key)
+    and other_form is some(unchanged)
+    and words.key_of_word(unchanged) == @word.key
+}
 
 // Returns the word's form if it takes no rule to know it.
 pub fn Piece.known_form(self, case: Case) -> Text? {

@@ -1,6 +1,6 @@
 // Finds the titles at the start of a name, such as "pani" or "г-н", and sets them apart from it.
 
-import ./grammar { Gender }
+import ./grammar { Case, Gender }
 import ./parts { Name, Piece, Titles }
 import ./rules { Rules, TitleWord }
 
@@ -26,6 +26,35 @@ pub fn read(text: Str, role_count: Int?, rules: Rules) -> Name {
   var name = if count == 0 { whole } else { set_apart(listed[..count], whole, text, rules) }
   mark_later(edit name, listed[count..])
   name
+}
+
+// Adds the genders that titles show by their supplied forms, as dr does when it's supplied as
+// drowi.
+pub fn with_supplied(name: Name, case: Case, rules: Rules) -> Titles {
+  Titles {
+    show_male: name.titles.show_male
+      or name.pieces.any(piece => form_shows(piece, :male, case, rules)),
+    show_female: name.titles.show_female
+      or name.pieces.any(piece => form_shows(piece, :female, case, rules)),
+  }
+}
+
+pub fn form_shows(piece: Piece, gender: Gender, case: Case, rules: Rules) -> Bool {
+  piece.supplied_keys is not none
+    and title_word(piece) is some(place)
+    and piece.has_telling_form(
+      rules.inflect_title(piece.word, place, gender, case),
+      rules.inflect_title(piece.word, place, gender.other(), case),
+    )
+}
+
+// An initial that's in no part is an abbreviated title.
+fn title_word(piece: Piece) -> TitleWord? {
+  match piece.kind {
+    :title(place) => place
+    :initial if piece.part is none => TitleWord { title: piece.word.key, at: 0 }
+    else => none
+  }
 }
 
 fn set_apart(leading: [Listed], whole: Name, text: Str, rules: Rules) -> Name {

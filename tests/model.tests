@@ -128,12 +128,13 @@ fn Language.rules(self) -> Rules {
   Rules.parse(lines.join("") + (if @is_cautious { "cautious\n" } else { "" }) + rule_text)
 }
 
-// `part` is none for a particle or a title, and `own` is what the person supplied.
+// `part` is none for a particle or a title, and `own` is what the person supplied or fixed.
 data Token {
   before: Text,
   word: Text,
   part: Int?,
   own: Text?,
+  is_supplied: Bool,
   is_initial: Bool,
   title: Facts?,
   is_later_title: Bool,
@@ -142,6 +143,15 @@ data Token {
 fn Token.needs_rule(self) -> Bool {
   is_particle = @part is none and @title is none
   @own is none and not is_particle and not @is_initial
+}
+
+// In this vocabulary, it's only ever a woman's word that stays unchanged.
+fn is_his_alone(plain: Facts, word: Str, supplied: Text?) -> Bool {
+  supplied == plain.his and plain.his != word and plain.hers == word
+}
+
+fn as_supplied(title: Facts, word: Str, supplied: Text?) -> Facts {
+  if is_his_alone(title, word, supplied) { Facts { ..title, says: :male } } else { title }
 }
 
 fn tokens_of(person: Person) -> List<Token> {
@@ -158,8 +168,13 @@ fn tokens_of(person: Person) -> List<Token> {
         word,
         part: if is_title or (word == "фон" and not is_last) { none } else { part },
         own: if person.fixed_parts.has(word) { word } else { supplied },
+        is_supplied: supplied is not none,
         is_initial: word is "А." | "XV" or (word.ends_with(".") and not is_last),
-        title: if is_title { title_facts(word) } else { none },
+        title: if is_title {
+          title_facts(word).map(title => as_supplied(title, word, supplied))
+        } else {
+          none
+        },
         is_later_title: not is_title and title_facts(chunk) is not none,
       })
     }
@@ -181,7 +196,10 @@ fn cast(tokens: [Token], order: [Role]) -> List<Facts> {
     part = token.part else return weak(none, token.own else token.word, token.own else token.word)
     plain = facts(token.word, order[part])
     own = token.own else return plain
-    Facts { ..plain, says: if plain.fit == 3 { plain.says } else { none }, his: own, hers: own }
+    if is_his_alone(plain, token.word, own) { return sure(plain.fit, :male, own, own) }
+
+    still_says = plain.fit == 3 or (token.is_supplied and order[part] is :patronymic)
+    Facts { ..plain, says: if still_says { plain.says } else { none }, his: own, hers: own }
   })
 }
 
@@ -543,4 +561,19 @@ test "so is every short name with a title or another word supplied or fixed" {
     Person { name, part_forms: [PartForm { part, case: :dative, form: "Своё" }] },
     Person { name, fixed_parts: [part] },
   ]))
+}
+
+test "so is every short name with a word or a title supplied in a form that only a man has" {
+  language = each(
+    Language { orders: russian_orders, is_cautious: false },
+    Language { orders: polish_orders, is_cautious: true },
+  )
+  part = each("Иван", "Шмидт", "Львович", "др")
+  names = (short_names() + ["др", "др пани"].flat_map(titled_names)).filter(
+    name => tokens_of(Person { name }).any(token => token.word == part)
+  )
+
+  part_forms: List<PartForm> = [PartForm { part, case: :dative, form: "{part}у" }]
+  gender: Gender? = each(none, some(Gender.female))
+  compare(language, names.map(name => Person { name, gender, part_forms }))
 }

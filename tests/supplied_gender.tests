@@ -54,6 +54,42 @@ test "an irregular, a shared or an unchanged form says nothing" {
     == "panu Janowi Nowak (likely, male)"
 }
 
+test "a title or a name that would stay as an initial shows it too" {
+  expect dative(polish, supplying("DR Nikita Nowak", "DR", "DROWI"))
+    == "DROWI Nikicie Nowakowi (likely, male)"
+
+  person = Person { ..supplying("Мустафа АН-Шмидт", "АН", "АНУ"), roles: [:given, :family] }
+  expect dative(russian, person) == "Мустафе АНУ-Шмидту (guessed, male)"
+}
+
+test "a stated gender wins over a supplied title's, and another title conflicts with it" {
+  expect dative(polish, Person { ..supplying("dr Nikita Nowak", "dr", "drowi"), gender: :female })
+    == "drowi Nikicie Nowak (likely, female)"
+  expect dative(polish, supplying("pani dr Nowak", "dr", "drowi")) == "conflicting_gender"
+}
+
+test "a listed name still shows its own gender, so the other's form is a conflict" {
+  expect dative(russian, supplying("Кармен Шмидт", "Кармен", "Кармену")) == "conflicting_gender"
+}
+
+test "a fixed patronymic says nothing" {
+  expect dative(russian, Person { name: "Саша Иванович Шмидт", fixed_parts: ["Иванович"] })
+    == "unknown_gender"
+}
+
+test "a form that's supplied for another word says nothing, though it's this one's for a man" {
+  person = Person {
+    name: "Stanisława Stanisław-Nowak",
+    part_forms: [
+      PartForm { part: "Stanisława", case: :genitive, form: "Stanisława" },
+      PartForm { part: "Stanisław", case: :genitive, form: "Stanisław" },
+    ],
+    roles: [:given, :family],
+  }
+
+  expect shown(decline(polish, person, :genitive)) == "unknown_gender"
+}
+
 data Sample { text: Text, titles: List<Text>, given: List<Text>, family: List<Text> }
 
 const russian_sample = Sample {
