@@ -1,6 +1,6 @@
 // A listed given name that fits best as the surname.
 
-import declension { Answer, Case, Person, Rules, decline, decline_short }
+import declension { Answer, Case, Gender, Person, Role, Rules, decline, decline_short }
 
 import ../samples
 
@@ -51,4 +51,44 @@ test "stated roles or a spelled-out patronymic rule it out" {
 test "a listed name that's read as the given name is in no doubt, and a conflict stays one" {
   expect full("Марина Иванова") == "Марине Ивановой"
   expect full("Анна Мартин") == "conflicting_gender"
+}
+
+// The names that the starter rules list in their [given] section, with the gender of each.
+fn listed_names() -> List<(Text, Gender)> {
+  after = samples.russian.cut_text("\n[given]\n").1 else panic("the section is there")
+  after.cut_text("\n[").0.lines().flat_map(line => {
+    fields = line.cut(':').0.words().list()
+    gender = Gender.from_name(fields.first() else "") else return List<(Text, Gender)>()
+    fields[1..].map(name => ("{name}", gender))
+  })
+}
+
+test "a person with a listed given name is flagged, or gets the form that their true roles give" {
+  surname = each("Роман", "Борис", "Лука", "Мишель", "Марина", "Шмидт", "Петров", "Петрова")
+  case = each(Case.nominative, Case.dative, Case.instrumental)
+  var declined = 0
+  for (given, gender) in listed_names() {
+    ways: List<(Text, List<Role>)> = [
+      ("{given} {surname}", [:given, :family]),
+      ("{surname} {given}", [:family, :given]),
+      ("{given} А. {surname}", [:given, :patronymic, :family]),
+      ("{surname} {given} А.", [:family, :given, :patronymic]),
+    ]
+
+    for (name, roles) in ways {
+      (person, stating) = (Person { name, gender }, Person { name, gender, roles })
+      if decline_short(russian, person, case) is :declined(form) {
+        expect form.text == decline_short(russian, stating, case).text()
+      }
+
+      // The surname's own form is left out, since it may have been read as the given name.
+      if decline(russian, person, case) is :declined(form) {
+        at = roles.find(:given) else panic("each way has one")
+        expect form.text.words().get(at) == decline(russian, stating, case).text().words().get(at)
+        declined += 1
+      }
+    }
+  }
+
+  expect declined > 300
 }
