@@ -80,6 +80,9 @@ None.
   stated gender, are dropped if any other is left. `cautious` brings them back where rule 4 needs it.
 - `cautious` doesn't try a part in another role if a best order already has it there, or has it as a
   patronymic. With no gender stated, it also tries a likely surname that would show the other gender.
+- A surname that's tried as a listed given name is compared under the gender that the best order
+  gives, so Анна А. Роман is declined as a woman's name. Any word that's read as a patronymic and isn't
+  an initial counts as a spelled-out one. If best orders tie, it only rules out the try in its own.
 - If a flag has several reasons, a conflict with a title at the start comes first, and then a title
   later in the name. Of the others, `conflicting_gender` comes first, and then `unknown_gender`.
 - With the Polish rules, an unlisted name in -cia, -sia or -zia beside a listed given name or an

@@ -96,8 +96,9 @@ there's a form of the whole name, those of its parts aren't looked at.
 `reason`:
 - `conflicting_gender`: the parts or titles disagree, as in Иван Петрова or pani Kowalski.
 - `unknown_gender`: no part says, as in Саша Шмидт.
-- `unclear_roles`: several orders fit equally well, `cautious` rules doubt the best one, or a title
-  comes later in the name. State the roles, list the given names, or list fewer orders.
+- `unclear_roles`: several orders fit equally well, the surname is a listed given name, `cautious`
+  rules doubt the best order, or a title comes later in the name. State the roles, list the given
+  names, or list fewer orders.
 - `no_order`: no order has that many parts.
 - `no_rule`: a word has no rule. A name is never half declined.
 
@@ -131,6 +132,7 @@ so can `no_order`. A flag's candidates are short forms, and its text is the name
 **Limits.**
 - A surname that's misread as a given name is shortened, without a flag. Oliwia Marek gives Oliwii M.
   Listing Oliwia gets it flagged, and stating the roles gives O. Marek.
+- A given name that's misread as a surname stays spelled out, as Izaak does in Jan Izaak Nowak.
 - More names are flagged than in the full form, unless their given names are listed or their roles
   are stated. Jan Leon Nowak is, since Leon could be a given name or a surname.
 
@@ -227,8 +229,14 @@ The roles come from the order that fits best. A part scores 3 as a sure whole na
 ending, and 1 for any other rule in that role. A name in an order that the rules don't list is read
 as the listed order that fits best, so its form can be wrong without a flag. List every order that
 your data has, or state the roles. A form can also be wrong if the family name is the only listed
-given name in it, as in Oliwia Nikola Marek, so list the given names that your data has. An initial
-may be read as the surname, so A. Marek is a man called Marek. For Ms Marek, state her gender.
+given name in it, as in Oliwia Nikola Marek. And an unlisted given name that ends like a surname can
+be taken for one, as in Василина Коваль. So list the given names that your data has. An initial may be
+read as the surname, so A. Marek is a man called Marek. For Ms Marek, state her gender.
+
+A part that every best order reads as the surname is also tried as a given name, if all its words are
+listed as such. The name is flagged if that changes the form that was asked for, full or short, as it
+does for Георгий Роман. Stated roles rule this out. So does a spelled-out patronymic, as in Роман Иван
+Петрович, unless the rules are `cautious`.
 
 In a name of three parts, the best order can make a part a given name just because of where it
 stands, as with Wróbel in Wróbel Jan Izaak. Rules with the line `cautious`, as the Polish ones have,
@@ -248,7 +256,7 @@ from those under "The short form".
 They say that an answer follows your rules, and not that it's good Russian or Polish. Nor is it proved
 that the order which fits best has the true roles. Unless you state them, a given name can be declined
 as a surname, and a surname cut to an initial, as `likely` and without a flag. That can happen even
-if the given name is listed: Георгий Роман is read as a man whose surname is Георгий.
+if the given name is listed: Марина Анна Петровна is read as a woman whose surname is Марина.
 
 Below, a *reading* is one of the orders that are tried, with a gender. That's the stated gender, or
 else any that the titles and words don't rule out in that order.
@@ -300,8 +308,10 @@ else any that the titles and words don't rule out in that order.
 **Roles**
 - Stated roles are the only ones tried. Otherwise the listed orders with the best score are tried. In
   a tie, an order is dropped if its sure words disagree, with each other or with a gender that's stated
-  or shown by a title, and another order's don't. Only `cautious` rules try any others. A name that's
-  all titles has just the empty order.
+  or shown by a title, and another order's don't. A name that's all titles has just the empty order.
+- If they all have a listed given name as the surname, each that has no spelled-out patronymic is also
+  tried with that part as a given name, where that changes its form. Only `cautious` rules try any
+  others.
 - `cautious` only ever turns a form into a flag. If a name is declined with that line, it gets the
   same text without it.
 
@@ -327,8 +337,9 @@ else any that the titles and words don't rule out in that order.
 - If it's declined with no word shortened, it's the full form's answer. With a word shortened, it's
   `guessed` if the full form was, and `likely` if not.
 - A name that's flagged in the full form is flagged for the same reason.
-- Any other is flagged if the orders that are tried would shorten different words. It may also be
-  flagged if it has no order, or a later title, but never if its roles are stated.
+- Any other is flagged if the orders that are tried would shorten different words, or would if a
+  surname were tried as a listed given name, as above. It may also be flagged if it has no order, or a
+  later title, but never if its roles are stated.
 - A flagged name comes back exactly as it was given. Its candidates are the short forms that its
   readings have, all of them and no others.
 
@@ -358,8 +369,9 @@ So these are only tested:
 | That a supplied part is only refused if it's missing, has punctuation around it, contradicts another or has a blank form | Examples, and a plain model on every pair of short parts |
 | That a word which is supplied in its regular form still shows its gender | Each part of names from a small vocabulary, in every case |
 | That a form which only one gender has shows that gender in a longer part too, and that a supplied patronymic keeps its evidence | Each word of names from a small vocabulary, in five cases, and the plain model |
-| A word's first letter, and which orders `cautious` adds for a short form | Examples, generated names, and the plain model, in the dative |
+| A word's first letter, and which other orders are added for a short form | Examples, generated names, and the plain model, in the dative |
 | That `cautious` only ever turns a short form into a flag | Every Polish name of up to three words from a small vocabulary |
+| That a listed Russian given name gets the form of its true role, or a flag | Every listed man's and woman's name, before and after eight surnames, with its gender stated |
 | The sample rules | Examples, and both spellings of each Russian rule with ё |
 | That a Polish surname has one form before and after the given names | Every name of up to three parts from a small vocabulary, and with each particle, and with titles, and in the short form |
 

@@ -12,7 +12,8 @@ import ./own_forms
 import ./parts { Name }
 import ./readings { Reading, depends_on_gender, gender_matters }
 import ./roles {
-  caution_only_adds_orders, has_dispute, is_best, open_orders, with_natural_initials,
+  best_orders, caution_only_adds_orders, doubts_initials, has_dispute, is_best, is_listed_rival,
+  open_orders, with_natural_initials, with_role,
 }
 import ./rules as rulebook
 import ./titles
@@ -76,8 +77,9 @@ pub type Reason =
   | conflicting_gender
   // No part says which gender it is.
   | unknown_gender
-  // The name fits several orders equally well, or has a title that isn't at its start. For a short
-  // form, it's also in doubt if its orders would shorten different words.
+  // The name fits several orders equally well, has a listed given name as its surname, or has a
+  // title that isn't at its start. For a short form, it's also in doubt if its orders would shorten
+  // different words.
   | unclear_roles
   // The rules have no order with this many parts.
   | no_order
@@ -263,13 +265,22 @@ fn settled_gender(name: Name, person: Person) -> Gender? {
 }
 
 fn orders_of(name: Name, person: Person, case: Case, rules: Rules) -> List<List<Role>> {
-  // Stated roles are the only ones tried. Otherwise, every order that fits best is.
+  // Stated roles are the only ones tried. Otherwise, every order that fits best is, and so is a
+  // surname that's a listed given name.
   claim if name.pieces.size > 0 and person.roles is some(stated) { result == [stated] }
   claim if name.pieces.size > 0 and name.part_count != 0 and person.roles is none {
     spec gender = counted_gender(name, person)
+    spec best = best_orders(name, gender, rules)
     every order in rules.orders {
       if is_best(order, name, gender, rules) { result.has(order) }
-    } and (rules.is_cautious or every order in result { is_best(order, name, gender, rules) })
+    }
+      and every order: List<Role> {
+        if is_listed_rival(order, best, name, gender, case, rules) { result.has(order) }
+      }
+      and (rules.is_cautious or every order in result {
+        is_best(order, name, gender, rules)
+          or is_listed_rival(order, best, name, gender, case, rules)
+      })
   }
 
   claim if name.pieces.size > 0 and name.part_count == 0 and person.roles is none {

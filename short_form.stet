@@ -120,7 +120,7 @@ fn shorten(full: Declined, name: Name, person: Person, case: Case, rules: Rules)
   })
 }
 
-// Cautious rules add to the full form's orders any that they'd try, and that shorten other words.
+// Adds to the full form's orders any that the rules would try, and that shorten other words.
 fn short_orders(
   tried: List<List<Role>>,
   name: Name,
@@ -128,9 +128,9 @@ fn short_orders(
   rules: Rules,
 ) -> List<List<Role>> {
   claim every roles in tried { result.has(roles) }
-  claim if tried.is_empty() or person.roles is not none or not rules.is_cautious { result == tried }
+  claim if tried.is_empty() or person.roles is not none { result == tried }
 
-  if tried.is_empty() or person.roles is not none or not rules.is_cautious { return tried }
+  if tried.is_empty() or person.roles is not none { return tried }
   with_natural_initials(tried, name, rules)
 }
 
@@ -180,5 +180,30 @@ internal proof fn readings_give_full_form(
       and open.has(reading)
       and reading.form(name, case, rules) returns form {
     form == full.text
+  }
+}
+
+// A listed given name isn't taken for the surname if that decides which words are shortened.
+internal proof fn listed_surname_flags_short(
+  rules: Rules,
+  person: Person,
+  case: Case,
+  name: Name,
+  roles: List<Role>,
+  part: Int,
+) {
+  require person.roles is none and 0 <= part < name.part_count
+
+  claim if orders_of(name, person, case, rules) returns tried
+      and tried.has(roles)
+      and doubts_initials(part, roles, tried, name, rules) {
+    short_reason(name, person, case, rules) is not none
+  }
+
+  if orders_of(name, person, case, rules) returns tried
+      and tried.has(roles)
+      and doubts_initials(part, roles, tried, name, rules)
+      and short_orders(tried, name, person, rules) returns orders {
+    prove orders.has(roles) and orders.has(with_role(roles, part, :given))
   }
 }

@@ -53,6 +53,23 @@ test "a listed name that's read as the given name is in no doubt, and a conflict
   expect full("Анна Мартин") == "conflicting_gender"
 }
 
+test "the form as a given name is a candidate" {
+  expect decline(russian, Person { name: "Георгий Роман" }, :dative) is :flagged(flag)
+    and flag.candidates.map(candidate => candidate.text) == ["Георгому Роману", "Георгию Роману"]
+}
+
+test "the gender that it would show as a given name isn't held against it" {
+  expect full("Анна А. Роман") == "Анне А. Роман"
+}
+
+// This is the limit that README.md gives.
+test "an unlisted given name can still be taken for a surname" {
+  expect full("Василина Коваль") == "Василиной Коваль"
+  expect decline_short(Rules.parse(samples.polish), Person { name: "Jan Izaak Nowak" }, :dative)
+      .text()
+    == "J. Izaakowi Nowakowi"
+}
+
 // The names that the starter rules list in their [given] section, with the gender of each.
 fn listed_names() -> List<(Text, Gender)> {
   after = samples.russian.cut_text("\n[given]\n").1 else panic("the section is there")

@@ -24,7 +24,7 @@ const rule_text = """
 
   [given]
   male           Иван
-  female         Анна
+  female         Анна Нова
   either         Саша
   usually male   -(н|т|ч|в)
   usually female -а
@@ -73,6 +73,8 @@ fn facts(word: Str, role: Role) -> Facts {
     ("Иван", :family) => weak(none, "Ивану", "Иван")
     ("Анна", :given) => sure(3, :female, "Анне", "Анне")
     ("Анна", :family) => weak(none, "Анне", "Анне")
+    ("Нова", :given) => sure(3, :female, "Нове", "Нове")
+    ("Нова", :family) => sure(2, :female, "Нове", "Новой")
     ("Саша", :given) => sure(3, none, "Саше", "Саше")
     ("Саша", :family) => weak(none, "Саше", "Саше")
     ("Шмидт", :given) => weak(:male, "Шмидту", "Шмидт")
@@ -301,6 +303,33 @@ fn with_rivals(tokens: [Token], best: List<List<Role>>, stated: Gender?) -> List
   orders
 }
 
+// Without `cautious`, these are the orders that are tried if they change the form.
+fn listed_rivals(tokens: [Token], best: [List<Role>]) -> List<(List<Role>, List<Role>)> {
+  var pairs = List<(List<Role>, List<Role>)>()
+  for part in 0..part_count(tokens) {
+    if best.any(order => order[part] != :family) { continue }
+    if part_facts(tokens, part, :given).any(word => word.fit != 3) { continue }
+
+    for order in best {
+      patronymics = tokens.filter(token => token.part is some(at) and order[at] is :patronymic)
+      var rival = copy order
+      rival[part] = :given
+      if patronymics.all(token => token.is_initial) { pairs.push((order, rival)) }
+    }
+  }
+
+  pairs
+}
+
+fn plain_orders(tokens: [Token], language: Language, stated: Gender?) -> List<List<Role>> {
+  best = best_orders(tokens, language, stated)
+  best + listed_rivals(tokens, best).filter_map(((order, rival)) => {
+    genders = genders_open(tokens, order, stated)
+    is_same = genders.all(gender => form(tokens, rival, gender) == form(tokens, order, gender))
+    if is_same { none } else { some(rival) }
+  })
+}
+
 fn cautious_orders(tokens: [Token], language: Language, stated: Gender?) -> List<List<Role>> {
   orders = with_rivals(tokens, best_orders(tokens, language, stated), stated)
   if stated is not none or orders.any(order => is_torn(tokens, order)) { return orders }
@@ -337,7 +366,7 @@ fn tried_orders(tokens: [Token], language: Language, stated: Gender?) -> List<Li
   if language.is_cautious {
     cautious_orders(tokens, language, stated)
   } else {
-    best_orders(tokens, language, stated)
+    plain_orders(tokens, language, stated)
   }
 }
 
@@ -465,7 +494,15 @@ fn short_model(language: Language, person: Person, full: Answer) -> Answer {
     :declined(long) if long.confidence is :certain => full
     :declined(long) => {
       tried = tried_orders(tokens, language, counted_gender(tokens, person))
-      orders = if language.is_cautious { with_short_rivals(tokens, tried) } else { tried }
+      orders = if language.is_cautious {
+        with_short_rivals(tokens, tried)
+      } else {
+        tried
+          + listed_rivals(tokens, tried)
+            .filter(((order, rival)) => shortened(tokens, rival) != shortened(tokens, order))
+            .map(pair => pair.1)
+      }
+
       candidates = ways_of(tokens, orders, person.gender)
         .filter_map(way => short_candidate(tokens, way.order, way.gender))
 
@@ -511,6 +548,18 @@ test "every short name is declined or flagged as the model says" {
 
   gender: Gender? = each(none, some(Gender.male), some(Gender.female))
   compare(language, short_names().map(name => Person { name, gender }))
+}
+
+test "so is every short name with a listed given name that ends like a surname" {
+  language = Language {
+    orders: each(russian_orders, polish_orders),
+    is_cautious: each(false, true),
+  }
+
+  names =
+    short_names().filter(name => name.contains("Лиса")).map(name => name.replace("Лиса", "Нова"))
+  gender: Gender? = each(none, some(Gender.male), some(Gender.female))
+  compare(language, names.map(name => Person { name, gender }))
 }
 
 test "so is every short name with one word supplied or fixed" {
