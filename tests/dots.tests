@@ -1,6 +1,6 @@
 // A dot after a word, which may mark an abbreviation or be a stray one.
 
-import declension { Declined, Person, Rules, decline, decline_short }
+import declension { Answer, Case, Declined, Person, Rules, decline, decline_short }
 
 import ../samples
 import ./paradigms { paradigm }
@@ -26,4 +26,49 @@ test "any other word before a dot is still an initial" {
   expect dative(polish, "Jak. Kowalski") == "Jak. Kowalskiemu"
   expect decline(russian, Person { name: "Шмидт.О.Ю." }, :dative)
     is :declined(Declined { text: "Шмидт.О.Ю.", confidence: :certain, .. })
+}
+
+// Gives the whole answer, apart from its dots, commas and candidates.
+fn without_dots(answer: Answer) -> Text {
+  match answer {
+    :declined(form) => "{form.text.replace(".", "").replace(",", "")} {form.confidence} {form.gender?.name else "either"}"
+    :flagged(flag) => flag.reason.name
+  }
+}
+
+const russian_surnames: List<Text> = [
+  "Ежов",
+  "ПЕТРОВА",
+  "Толстая",
+  "Бойченко",
+  "Бабич",
+  "Грин",
+  "Шмидт-Петров",
+  "Ивано\u{301}в",
+]
+
+const polish_surnames: List<Text> = ["Kowalski", "Górska", "Żbak", "Biała", "Curie", "Lis-Nowak"]
+
+test "a dot after a sure surname means no more than a comma, wherever the surname stands" {
+  (rules, surnames, others) = each(
+    (russian, russian_surnames, ["Иван", "Анна", "Саша", "Петрович", "И", "г-н"]),
+    (polish, polish_surnames, ["Jan", "Anna", "Oliwia", "Nowak", "J", "pani"]),
+  )
+
+  dot = each(". ", ".", "\u{200b}. ")
+  case = each(Case.nominative, Case.dative, Case.instrumental)
+  for surname in surnames {
+    for a in others {
+      for b in others {
+        for name in ["{surname}*{a}", "{surname}*{a} {b}", "{a} {surname}*{b}"] {
+          dotted = Person { name: name.replace("*", dot) }
+          plain = Person { name: name.replace("*", dot.replace(".", ",")) }
+          expect without_dots(decline(rules, dotted, case))
+            == without_dots(decline(rules, plain, case))
+          expect without_dots(decline_short(rules, dotted, case))
+            == without_dots(decline_short(rules, plain, case))
+        }
+      }
+    }
+  }
 }
