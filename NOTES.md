@@ -41,12 +41,13 @@ None.
 - A form is blank if it has no letter or digit that shows, so the Hangul filler U+3164 is blank.
 - A supplied part is matched by its words alone, so "Волк Петров" matches Волк-Петров. Its form also
   replaces the text between those words, so there rule 1 comes before rule 6.
-- A single letter is an initial. So is any word with a dot after it, except that at the end of the
-  name it needs two letters or fewer, since that dot may be a full stop. Invisible characters
-  before the dot are ignored, as they are inside a word, and stay in the text.
+- A dot at the end of the name may be a full stop, so it only makes an initial of two letters or fewer.
+  Invisible characters before any dot are ignored, as they are inside a word, and stay in the text.
+- An apostrophe isn't one of the four letters that a surname needs before a dot. Any word that scores
+  as such a surname is spared, whatever its role, so "господин. Иванов" gives "господину. Иванову".
 - Any rule for a whole name, even an `if` or `usually` one in another role, stops two capitals or a
   numeral from being an initial, though a title's line doesn't. A single letter or a dotted word is
-  one even if it's listed, unless it's in a hyphenated title at the start.
+  one even if it's listed, unless it's such a surname, or is in a hyphenated title at the start.
 - A particle only counts as one when another word follows it. At the end of a name it's a part, which
   the Russian rules decline (Иван Ван) and the Polish rules keep as it is (Beethoven, Ludwig van).
 - Any dash joins two words into one part, even with spaces around it. A comma says nothing about

@@ -70,7 +70,11 @@ that's read as a patronymic keeps its evidence, whatever form is supplied for it
 still wins.
 
 A particle is a listed word that comes before another. An initial is a single letter, or a word with
-a dot after it. Unless a rule lists it as a whole name, a word is also one initial if:
+a dot after it. But a dot doesn't make an initial of a word that has four letters or more and scores
+2 or 3 as a family name (see Writing rules), so Иванов.И.И. gives Иванову.И.И. Any other surname before
+a dot is still an initial, as in Шмидт.О.Ю.
+
+Unless a rule lists it as a whole name, a word is also one initial if:
 - it's exactly two capitals, and the name has a lower-case letter somewhere, as in JK Kowalski; or
 - it's made only of the Latin capitals I, V and X, as in Jan III Sobieski.
 
@@ -364,7 +368,7 @@ So these are only tested:
 | That a title changes the rest of a name only by its gender | Every short name from a small vocabulary, with and without titles, in both languages |
 | Which words are two capitals or a numeral, and whether a name has a lower-case letter | Every word of two or three letters from a small alphabet, in three encodings |
 | Which words mix alphabets | Every Latin and Cyrillic letter in Unicode, in each place in a word |
-| Whether a word has a dot after it | Every invisible character before one, and a few in every place in a name |
+| Whether a word has a dot after it, and has the four letters that a surname then needs | Every invisible character before one, a few in every place in a name, and surnames in every place |
 | Which forms are blank | Every Unicode character, and generated runs of spaces and marks |
 | That a supplied part is only refused if it's missing, has punctuation around it, contradicts another or has a blank form | Examples, and a plain model on every pair of short parts |
 | That a word which is supplied in its regular form still shows its gender | Each part of names from a small vocabulary, in every case |

@@ -55,9 +55,14 @@ pub spec fn Piece.as_supplied(self) -> [u8] {
 spec fn due_kind(word: Word, gap: Str?, after: Str, name: Str, rules: Rules) -> Kind {
   if rules.is_particle(word) and gap is not none { return :particle }
 
-  // One letter is an initial, and so is a word with a dot after it, unless that may be a full stop.
+  // One letter is an initial, and so is a word with a dot after it, unless that may be a full stop,
+  // or the word has four letters or more and scores 2 or 3 as a family name.
   if word.starts.size == 1 { return :initial }
-  if words.starts_with_dot(gap else after) and (gap is not none or word.starts.size <= 2) {
+  if words.starts_with_dot(gap else after)
+      and (gap is not none or word.starts.size <= 2)
+      and (gap is none
+        or word.count_without_apostrophes() < 4
+        or rules.sign(word, :family)?.weight is none | some(:usual)) {
     return :initial
   }
 
@@ -116,7 +121,7 @@ fn kind_of(word: Word, gap: Str?, after: Str, has_lower_case: Bool, rules: Rules
 
   // A last dot may be a full stop, so it only marks a word as short as "Вл.".
   is_abbreviated = match gap {
-    some(text) => words.starts_with_dot(text)
+    some(text) => words.starts_with_dot(text) and not is_whole_surname(word, rules)
     none => words.starts_with_dot(after) and word.letter_count() <= 2
   }
 
@@ -124,6 +129,12 @@ fn kind_of(word: Word, gap: Str?, after: Str, has_lower_case: Bool, rules: Rules
 
   looks_like_initials = word.is_numeral() or (has_lower_case and word.is_two_capitals())
   if looks_like_initials and not rules.lists(word) { :initial } else { :name }
+}
+
+// A dot after such a word is a stray one. A shorter word may match by chance, as "Jak." does.
+fn is_whole_surname(word: Word, rules: Rules) -> Bool {
+  word.count_without_apostrophes() >= 4
+    and rules.sign(word, :family)?.weight is some(:sure | :listed)
 }
 
 pub fn Titles.show(self, gender: Gender) -> Bool {

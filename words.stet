@@ -119,7 +119,10 @@ fn has_letter_in(text: Str, script: unicode.Script) -> Bool {
   text.chars.any(c => unicode.script(c) == script and unicode.is_letter(c))
 }
 
+// An apostrophe is counted too, since an ending can match or replace it.
 pub fn Word.letter_count(self) -> Int { @starts.size }
+
+pub fn Word.count_without_apostrophes(self) -> Int { @letter_count() - @key.count("'") }
 
 // Returns the first letter that shows, with its marks. If none shows, the word is kept whole.
 pub fn Word.first_letter(self) -> Str { unicode.graphemes(@text).first_where(has_word) else @text }

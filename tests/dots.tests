@@ -28,6 +28,17 @@ test "any other word before a dot is still an initial" {
     is :declined(Declined { text: "Шмидт.О.Ю.", confidence: :certain, .. })
 }
 
+test "it takes four letters, and a stress mark or an apostrophe isn't one" {
+  word = each("Нов", "Но\u{301}в", "Д’юк")
+  expect dative(russian, "{word}. Иванов") == "{word}. Иванову"
+}
+
+test "a title that ends like a surname is no abbreviation either, but a numeral stays one" {
+  expect dative(russian, "господин. Иванов") == "господину. Иванову"
+  expect dative(Rules.parse(samples.polish + "either -iii"), "Jan VIII. Nowak")
+    == "Janowi VIII. Nowakowi"
+}
+
 // Gives the whole answer, apart from its dots, commas and candidates.
 fn without_dots(answer: Answer) -> Text {
   match answer {
