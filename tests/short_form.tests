@@ -81,6 +81,19 @@ test "the nominative is shortened too, so it needs the roles" {
   })
 }
 
+test "a word that no patronymic rule matches isn't shortened as one, until the roles are stated" {
+  name =
+    each("Анна Иванова (Петрова)", "Иван Петров младший", "Шмидт Иван фон", "Иоганн Себастьян Бах")
+
+  expect in_russian(name, :nominative) == "unclear_roles"
+  expect in_russian(name, :dative) == "no_rule"
+  expect show(decline(russian, Person { name }, :nominative)) == "{name} (certain)"
+
+  bach = Person { name: "Иоганн Себастьян Бах", roles: [:given, :given, :family] }
+  expect show(decline_short(russian, bach, :nominative)) == "И. С. Бах"
+  expect in_russian("Иван Петрович Сидоров", :nominative) == "И. П. Сидоров"
+}
+
 test "a certain answer stays as it is if no word is shortened" {
   name = each("Анна Петровна", "Иванов И. И.", "Мельник", "Дж. Р. Р. Толкин", "г-н")
   expect in_russian(name, :nominative) == "{name} (certain)"
