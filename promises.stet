@@ -152,6 +152,14 @@ spec fn shortens_any(name: Name, roles: [Role]) -> Bool {
   any piece in name.pieces { initials.is_shortened(piece, name, roles) }
 }
 
+spec fn shortens_false_patronymic(name: Name, roles: [Role], rules: Rules) -> Bool {
+  any piece in name.pieces {
+    initials.is_shortened(piece, name, roles)
+      and initials.has_role(piece, :patronymic, roles)
+      and not rules.covers(piece.word, :patronymic)
+  }
+}
+
 // Says why a short form is flagged though the full one isn't.
 spec fn short_reason(name: Name, person: Person, case: Case, rules: Rules) -> Reason? {
   if not initials.depend_on_roles(name) { return none }

@@ -64,6 +64,13 @@ fn shorten(full: Declined, name: Name, person: Person, case: Case, rules: Rules)
       )
   }
 
+  // Unless the roles are stated, only a word that a patronymic rule matches is shortened as one.
+  claim if result is :declined(_) and person.roles is none {
+    every roles in orders_of(name, person, case, rules) {
+      not shortens_false_patronymic(name, roles, rules)
+    }
+  }
+
   // Nobody is asked about roles that they've stated.
   claim if person.roles is not none { result is :declined(_) }
 
