@@ -30,6 +30,8 @@ None.
 16. If I supply a word in the form that the rules for its role give a man, where they leave a woman's
     unchanged, the rest of my name is never declined as a woman's, unless I've stated that gender.
     The reverse holds too.
+17. Unless I state my roles, no word of mine is shortened as a patronymic if no patronymic rule
+    matches it.
 
 ## Other rules that a user would notice
 - A `usually` rule gives way to a sure one, and the answer is `guessed`. Sure rules that disagree are
@@ -110,6 +112,8 @@ None.
 - For a short form, `cautious` also flags a name if a part's likely role changes which words are
   shortened, as rule 7 needs. So Oliwia Anna Nowak is flagged until Oliwia is listed, since it reads
   just like Sowa Anna Nowak.
+- Rule 17 goes by each half of a hyphenated word, and by every order that's tried. It's about the
+  answer's text, so a flag still offers such a short form as a candidate.
 - If no roles could shorten a word, as in J. R. R. Tolkien, the short form needs no order.
 - In the nominative, a later title gets a short form flagged as it would a full one in other cases,
   unless no roles could shorten a word.

@@ -128,8 +128,10 @@ initials.
 
 **Flags.** A name that's flagged in the full form is flagged for the same reason. Any other is flagged
 `unclear_roles` if it's in doubt which words to shorten, as in Leon Kozioł, or in Иван Петрович,
-which may have no surname. Shortening needs the roles, so that can happen in the nominative too, and
-so can `no_order`. A flag's candidates are short forms, and its text is the name as it was given.
+which may have no surname. Unless its roles are stated, so is a name that would have a word shortened
+as a patronymic, though no patronymic rule matches it, as in Анна Иванова (Петрова). Shortening needs
+the roles, so these can happen in the nominative too, and so can `no_order`. A flag's candidates are
+short forms, and its text is the name as it was given.
 
 **Confidence.** It's the full form's, except that `certain` becomes `likely` if a word was shortened.
 
@@ -139,6 +141,8 @@ so can `no_order`. A flag's candidates are short forms, and its text is the name
 - A given name that's misread as a surname stays spelled out, as Izaak does in Jan Izaak Nowak.
 - More names are flagged than in the full form, unless their given names are listed or their roles
   are stated. Jan Leon Nowak is, since Leon could be a given name or a surname.
+- The short nominative of Иоганн Себастьян Бах needs its roles stated, since the Russian rules have no
+  order with two given names.
 
 ## Titles
 A name's titles are the listed parts at its very start, however many, ignoring capitals. They have no
@@ -342,8 +346,10 @@ else any that the titles and words don't rule out in that order.
   `guessed` if the full form was, and `likely` if not.
 - A name that's flagged in the full form is flagged for the same reason.
 - Any other is flagged if the orders that are tried would shorten different words, or would if a
-  surname were tried as a listed given name, as above. It may also be flagged if it has no order, or a
-  later title, but never if its roles are stated.
+  surname were tried as a listed given name, as above. It may also be flagged if it has no order, a
+  later title or a patronymic that no rule matches, but never if its roles are stated.
+- Unless roles are stated, a declined short form has no word shortened as a patronymic that no
+  patronymic rule matches.
 - A flagged name comes back exactly as it was given. Its candidates are the short forms that its
   readings have, all of them and no others.
 

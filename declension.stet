@@ -79,7 +79,7 @@ pub type Reason =
   | unknown_gender
   // The name fits several orders equally well, has a listed given name as its surname, or has a
   // title that isn't at its start. For a short form, it's also in doubt if its orders would shorten
-  // different words.
+  // different words, or would shorten a word as a patronymic that no patronymic rule matches.
   | unclear_roles
   // The rules have no order with this many parts.
   | no_order

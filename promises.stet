@@ -177,7 +177,14 @@ spec fn short_reason(name: Name, person: Person, case: Case, rules: Rules) -> Re
     }
   }
 
-  if is_agreed { none } else { Reason.unclear_roles }
+  if not is_agreed { return Reason.unclear_roles }
+  if person.roles is none and any roles in orders_of(name, person, case, rules) {
+    shortens_false_patronymic(name, roles, rules)
+  } {
+    Reason.unclear_roles
+  } else {
+    none
+  }
 }
 
 // True if the candidates are the short form of each of these readings that has one, and no others.

@@ -118,12 +118,25 @@ fn shorten(full: Declined, name: Name, person: Person, case: Case, rules: Rules)
 
   if not chosen.has(true) { return :declined(full) }
 
+  // The nominative needs no rules, so even a surname can end up in the patronymic's place.
+  if person.roles is none and tried.any(roles => has_unmatched_patronymic(name, roles, rules)) {
+    return flag_short(:unclear_roles, orders, name, person, case, rules)
+  }
+
   open = readings.possible(name, tried, person.gender, rules)
   :declined(Declined {
     text: open[0].short_form(name, case, rules) else panic("the full form was declined"),
     confidence: if full.confidence is :certain { :likely } else { full.confidence },
     gender: agreed_gender(open),
     roles: if tried is [only] { only } else { none },
+  })
+}
+
+fn has_unmatched_patronymic(name: Name, roles: [Role], rules: Rules) -> Bool {
+  name.pieces.any(piece => {
+    piece.is_plain_name()
+      and piece.role(roles) == :patronymic
+      and not rules.covers(piece.word, :patronymic)
   })
 }
 

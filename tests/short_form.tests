@@ -94,6 +94,13 @@ test "a word that no patronymic rule matches isn't shortened as one, until the r
   expect in_russian("Иван Петрович Сидоров", :nominative) == "И. П. Сидоров"
 }
 
+test "each half of a patronymic needs a rule, unless it isn't shortened" {
+  name = "Иван Петрович-Оглы Сидоров"
+  expect in_russian(name, :nominative) == "unclear_roles"
+  expect show(decline_short(russian, Person { name, fixed_parts: ["Оглы"] }, :nominative))
+    == "И. П.-Оглы Сидоров"
+}
+
 test "a certain answer stays as it is if no word is shortened" {
   name = each("Анна Петровна", "Иванов И. И.", "Мельник", "Дж. Р. Р. Толкин", "г-н")
   expect in_russian(name, :nominative) == "{name} (certain)"
