@@ -99,3 +99,12 @@ test "every capital in Unicode has the key of its small letter" {
     expect (capital, keys("{capital}")) == (capital, keys("{unicode.lower_char(capital)}"))
   }
 }
+
+test "a mark that's typed for an apostrophe joins any two letters in Unicode, and isn't in the key" {
+  mark = each("\u{60}", "\u{b4}", "\u{2018}", "\u{2032}")
+  for letter in all_chars().filter(c => keys("{c}").size == 1) {
+    text = "{letter}{mark}{letter}"
+    key = keys("{letter}")[0]
+    expect split(text).words.map(found => (found.text, found.key)) == [(text, key + key)]
+  }
+}

@@ -1,6 +1,7 @@
 // The marks that people type for an apostrophe or a stress mark, such as a backtick.
 
-import declension { Person, Rules, decline, decline_short }
+import declension { Answer, Case, Person, Rules, decline, decline_short }
+import unicode
 
 import ../samples
 
@@ -32,4 +33,37 @@ test "anywhere else it's punctuation" {
 
   mark = each(marks)
   expect full("{mark}Иван{mark} {mark}Петров{mark}") == "{mark}Ивану{mark} {mark}Петрову{mark}"
+}
+
+// Gives the text without the mark, or else the flag's reason.
+fn without(mark: Str, answer: Answer) -> Text {
+  match answer {
+    :declined(form) => "{form.text.replace(mark, "")} ({form.confidence})"
+    :flagged(flag) => flag.reason.name
+  }
+}
+
+test "a mark between any two letters of a name changes no form or flag" {
+  mark = each(marks + ["\u{60}\u{b4}", "\u{ad}\u{2032}"])
+  (rules, name) = each(
+    (russian, "Пётр Ильич Толстой"),
+    (russian, "госпожа Римская-Корсакова Любовь"),
+    (russian, "Людвиг ван Бетховен"),
+    (russian, "Иванов.Вл.Ив."),
+    (russian, "АС Шмидт"),
+    (Rules.parse(samples.polish), "pan Paweł III Kowalski"),
+  )
+
+  case = each(Case.nominative, Case.dative)
+  for (at, next) in unicode.char_indices(name) {
+    if not (unicode.is_letter(next)
+        and name[..at].char_list().last().map(unicode.is_letter) == true) {
+      continue
+    }
+
+    (marked, plain) = (Person { name: "{name[..at]}{mark}{name[at..]}" }, Person { name })
+    expect without(mark, decline(rules, marked, case)) == without(mark, decline(rules, plain, case))
+    expect without(mark, decline_short(rules, marked, case))
+      == without(mark, decline_short(rules, plain, case))
+  }
 }
