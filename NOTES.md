@@ -32,6 +32,7 @@ None.
     The reverse holds too.
 17. Unless I state my roles, no word of mine is shortened as a patronymic if no patronymic rule
     matches it.
+18. A mark that I type for an apostrophe, as README.md lists them, never splits my word.
 
 ## Other rules that a user would notice
 - A `usually` rule gives way to a sure one, and the answer is `guessed`. Sure rules that disagree are
@@ -56,11 +57,13 @@ None.
   the order.
 - A digit counts as a letter, so a word that ends in one usually has no rule.
 - A few Indic letters, such as U+0D4E, form one character with whatever follows. Before a space, a
-  dash or a dot, such a letter counts as punctuation, and never changes.
+  dash or a dot, such a letter counts as punctuation, and never changes. One of rule 18's marks after
+  it is part of the letter.
 - An initial scores 1 as a given name or a patronymic, and 0 as a family name. A hyphenated part
   scores as its best word does.
-- A stress mark is kept in the stem, and lost if its letter is replaced. A listed name with forms
-  of its own is written as the rules spell it, in capitals or lower case if the original was.
+- A stress mark is kept in the stem, and lost if its letter is replaced. The same goes for one of rule
+  18's marks, so Толсто´й gives Толстому. A listed name with forms of its own is written as the rules
+  spell it, in capitals or lower case if the original was.
 - A name or a title that one rule lists as male and another as female counts as `either`, so an added
   line can't take a gender away.
 - With the Russian rules, a word in -ич fits a surname as well as a patronymic, apart from six listed

@@ -229,6 +229,11 @@ matter, and `Rules.parse` refuses two that contradict each other, giving the lin
 capitals and stress marks, and each half of a hyphenated name is matched by itself. An accent that
 makes a Latin letter of its own, as in ó or á, isn't a stress mark.
 
+People type U+0060 (a backtick), U+00B4, U+2018 and U+2032 for an apostrophe or a stress mark. Between
+two letters, these never split a word. They stay in the text, and matching ignores them, as it does a
+soft hyphen. Elsewhere they're punctuation. The apostrophes ', ’ and ʼ don't split a word either, but
+any other mark between letters does, and each half is then declined.
+
 No ending matches a word that has both Latin and Cyrillic letters, such as Петрóва with a Latin ó.
 Where it needs a rule, the name is flagged `no_rule`. You can still supply the word, fix it, or list
 it whole with its forms.
@@ -355,8 +360,7 @@ else any that the titles and words don't rule out in that order.
 
 ### Where the proofs stop
 They take these as given:
-- where each word begins and ends, and whether a dot follows it. A backtick that's typed for an
-  apostrophe splits a word in two, for example, and each half is then declined;
+- where each word begins and ends, and whether a dot follows it;
 - a word's letters, their capitals and alphabets, and which is its first;
 - which words make up one part, and which parts are titles;
 - what the rules say about each word or title, and how an ending is put on its stem;
@@ -367,6 +371,7 @@ So these are only tested:
 | What | How |
 |-|-|
 | That a space, a dash or a dot is never inside a word, where an ending could replace it | Every Unicode character beside one, and generated names with the sample rules |
+| That a mark which is typed for an apostrophe never splits a word | Each of the four beside every letter in Unicode, and between any two letters of a few names |
 | Ignoring capitals and stress marks, and keeping a word's stem and capitals | Examples, every capital in Unicode, and both stress marks on the Cyrillic vowels |
 | Reading rules, counting a repeated order once, and finding a word's most specific rule | Examples, and generated rules against a plain model |
 | Grouping words into parts, and which orders `cautious` adds | A plain model of the whole answer, on every name of up to three words from a small vocabulary, with initials, numerals, particles, mixed alphabets and supplied forms |

@@ -35,7 +35,7 @@ pub fn split(name: Str) -> Spelling {
       continue
     }
 
-    if words.is_empty() or not gap.chars.all(c => is_apostrophe(c) or is_invisible(c)) {
+    if words.is_empty() or not gap.chars.all(joins_letters) {
       words.push(Word { before: gap, text: "", key: "", starts: [] })
       gap = ""
     }
@@ -84,7 +84,8 @@ fn letter_of(grapheme: Str) -> Char? {
   _ = joined.next_char()
   if joined.chars.any(is_separator) { return none }
 
-  base = try unicode.nfc(grapheme).chars.first()
+  // A few letters, such as the Thai U+0E33, are in the grapheme of the mark before them.
+  base = try unicode.nfc(grapheme).chars.first_where(c => not is_typed_mark(c))
   if is_apostrophe(base) or not (unicode.is_letter(base) or base.is_digit()) { return none }
 
   // Lowering alone would keep σ apart from ς, and folding alone would keep İ apart from i.
@@ -99,10 +100,16 @@ table without_stress(letter: Char) -> Char {
 }
 
 fn is_separator(c: Char) -> Bool {
+  if is_typed_mark(c) { return false }
   c.is_space() or unicode.category(c) is :dash_punctuation | :other_punctuation
 }
 
+fn joins_letters(c: Char) -> Bool { is_apostrophe(c) or is_typed_mark(c) or is_invisible(c) }
+
 fn is_apostrophe(c: Char) -> Bool { c is '\'' | '’' | 'ʼ' }
+
+// People type these for an apostrophe or a stress mark. Nobody can tell which, so keys omit them.
+fn is_typed_mark(c: Char) -> Bool { c is '\u{60}' | '\u{b4}' | '\u{2018}' | '\u{2032}' }
 
 // A soft hyphen or a zero-width space doesn't end a word.
 fn is_invisible(c: Char) -> Bool { unicode.is_default_ignorable(c) }

@@ -35,6 +35,15 @@ test "anywhere else it's punctuation" {
   expect full("{mark}Иван{mark} {mark}Петров{mark}") == "{mark}Ивану{mark} {mark}Петрову{mark}"
 }
 
+test "it's lost with the letters that an ending replaces, as a soft hyphen is" {
+  expect full("Лев Толсто{each(marks + ["\u{ad}"])}й") == "Льву Толстому"
+}
+
+// This is the limit that README.md gives.
+test "any other mark between letters still splits a word" {
+  expect full("Лук\"янов") == "Луку\"янову"
+}
+
 // Gives the text without the mark, or else the flag's reason.
 fn without(mark: Str, answer: Answer) -> Text {
   match answer {
