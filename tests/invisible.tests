@@ -1,6 +1,6 @@
 // Characters that are ignored inside a word, such as a soft hyphen or a zero-width space.
 
-import declension { Rules }
+import declension { Person, Rules, decline }
 import unicode
 
 import ../samples
@@ -52,4 +52,9 @@ test "an invisible character changes no form or flag, wherever it is in a name" 
     marked = "{name[..at]}{mark}{name[at..]}"
     expect (marked, dative(marked).replace(mark, "")) == (marked, dative(name))
   }
+}
+
+test "a word can be fixed just as the name has it, with a direction mark after it" {
+  person = Person { name: "Иван Петров\u{200e}", fixed_parts: ["Петров\u{200e}"] }
+  expect decline(russian, person, :dative).text() == "Ивану Петров\u{200e}"
 }
