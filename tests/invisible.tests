@@ -1,6 +1,6 @@
 // Characters that are ignored inside a word, such as a soft hyphen or a zero-width space.
 
-import declension { Person, Rules, decline }
+import declension { PartForm, Person, Rules, decline }
 import unicode
 
 import ../samples
@@ -57,4 +57,23 @@ test "an invisible character changes no form or flag, wherever it is in a name" 
 test "a word can be fixed just as the name has it, with a direction mark after it" {
   person = Person { name: "Иван Петров\u{200e}", fixed_parts: ["Петров\u{200e}"] }
   expect decline(russian, person, :dative).text() == "Ивану Петров\u{200e}"
+}
+
+test "every invisible character may stand around a supplied or fixed part, but hides no punctuation" {
+  for code in 0..=0x10ffff {
+    c = Char.of(u32(code)) else continue
+    if not unicode.is_default_ignorable(c) or unicode.is_letter(c) { continue }
+
+    for part in ["{c}Петров", "Петров{c}", "{c} {c}Петров{c} {c}"] {
+      fixing = Person { name: "Иван {part}", fixed_parts: [part] }
+      expect decline(russian, fixing, :dative).text() == "Ивану {part}"
+
+      part_forms: List<PartForm> = [PartForm { part, case: :dative, form: "Своё" }]
+      expect decline(russian, Person { name: "Иван Петров", part_forms }, :dative).text()
+        == "Ивану Своё"
+    }
+
+    dotted = Person { name: "Иван Петров{c}.", fixed_parts: ["Петров{c}."] }
+    expect decline(russian, dotted, :dative) fails :not_in_name(_)
+  }
 }
