@@ -41,7 +41,8 @@ None.
 - Anna Maria Marek and Anna Kowalska Lech are flagged until a gender or roles are stated, or a title
   shows the gender, since the Polish rules can't tell them from names whose parts do disagree.
 - A supplied form of one word doesn't stop the name being flagged for doubt about another.
-- A form is blank if it has no letter or digit that shows, so the Hangul filler U+3164 is blank.
+- A form is blank if it has no letter or digit that shows, so the Hangul filler U+3164 is blank. In a
+  supplied or fixed part, that filler is a letter, so the name has to have it too.
 - A supplied part is matched by its words alone, so "Волк Петров" matches Волк-Петров. Its form also
   replaces the text between those words, so there rule 1 comes before rule 6.
 - A dot at the end of the name may be a full stop, so it only makes an initial of two letters or fewer.

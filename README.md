@@ -63,6 +63,8 @@ inference.
 | `part_forms` | `[PartForm { part: "Gołąb", case: :genitive, form: "Gołębia" }]` | Their own forms of a word, or of several in a row. The rules decline the rest. |
 | `fixed_parts` | `["Gołąb"]` | Words that they keep the same in every case. |
 
+A supplied or fixed part may have spaces or invisible characters around it, but no punctuation.
+
 A supplied form can show the gender. If the rules for a word's role change it for one gender and leave
 it unchanged for the other, supplying that very changed form is sure evidence of the first, as with
 Nowakowi for Nowak. A title that's supplied that way, as with drowi for dr, shows that gender. A word
@@ -381,7 +383,7 @@ So these are only tested:
 | Which words mix alphabets | Every Latin and Cyrillic letter in Unicode, in each place in a word |
 | Whether a word has a dot after it, and has the four letters that a surname then needs | Every invisible character before one, a few in every place in a name, and surnames in every place |
 | Which forms are blank | Every Unicode character, and generated runs of spaces and marks |
-| That a supplied part is only refused if it's missing, has punctuation around it, contradicts another or has a blank form | Examples, and a plain model on every pair of short parts |
+| That a supplied part is only refused if it's missing, has punctuation around it, contradicts another or has a blank form | Examples, every invisible character around a part, and a plain model on every pair of short parts |
 | That a word which is supplied in its regular form still shows its gender | Each part of names from a small vocabulary, in every case |
 | That a form which only one gender has shows that gender in a longer part too, and that a supplied patronymic keeps its evidence | Each word of names from a small vocabulary, in five cases, and the plain model |
 | A word's first letter, and which other orders are added for a short form | Examples, generated names, and the plain model, in the dative |

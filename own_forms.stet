@@ -279,7 +279,9 @@ fn find(name: Name, part: Str) -> List<(Int, Int)> {
   var ranges = List<(Int, Int)>()
 
   // Punctuation around the part would end up in the name twice.
-  if size > 0 and wanted.words[0].before.is_blank() and wanted.after.is_blank() {
+  if size > 0
+      and words.shows_nothing(wanted.words[0].before)
+      and words.shows_nothing(wanted.after) {
     for from in 0..=name.pieces.size - size {
       if spells(name.pieces[from..from + size], wanted.words) { ranges.push((from, from + size)) }
     }

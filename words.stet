@@ -69,6 +69,8 @@ pub fn has_word(text: Str) -> Bool {
   split(text).words.any(word => word.key.chars.any(c => not (is_invisible(c) or is_apostrophe(c))))
 }
 
+pub fn shows_nothing(gap: Str) -> Bool { gap.chars.all(c => c.is_space() or is_invisible(c)) }
+
 pub fn has_lower_case(text: Str) -> Bool {
   text.chars.any(c => unicode.category(c) is :lowercase_letter)
 }

@@ -108,3 +108,7 @@ test "a mark that's typed for an apostrophe joins any two letters in Unicode, an
     expect split(text).words.map(found => (found.text, found.key)) == [(text, key + key)]
   }
 }
+
+test "whatever is blank shows nothing" {
+  expect all_chars().filter(c => "{c}".is_blank() and not shows_nothing("{c}")).is_empty()
+}
