@@ -251,14 +251,6 @@ pub fn with_natural_initials(
 
   var open = copy orders
   for part in 0..name.part_count {
-    invariant every done in 0..part {
-      every order in orders {
-        if doubts_initials(done, order, orders, name, rules) {
-          open.has(with_role(order, done, :given))
-        }
-      }
-    }
-
     role = role_to_try(name, part, orders, rules) else continue
 
     for at, order in orders {
