@@ -102,9 +102,9 @@ there's a form of the whole name, those of its parts aren't looked at.
 `reason`:
 - `conflicting_gender`: the parts or titles disagree, as in Иван Петрова or pani Kowalski.
 - `unknown_gender`: no part says, as in Саша Шмидт.
-- `unclear_roles`: several orders fit equally well, the surname is a listed given name, `cautious`
-  rules doubt the best order, or a title comes later in the name. State the roles, list the given
-  names, or list fewer orders.
+- `unclear_roles`: several orders fit equally well, the surname may be a listed given name,
+  `cautious` rules doubt the best order, or a title comes later in the name. State the roles, list the
+  given names, or list fewer orders.
 - `no_order`: no order has that many parts.
 - `no_rule`: a word has no rule. A name is never half declined.
 

@@ -173,8 +173,8 @@ fn shows_conflict(order: List<Role>, name: Name, case: Case, rules: Rules) -> Bo
     and readings.depends_on_gender(order, name, case, rules)
 }
 
-// Adds each of the best orders again, with one part in its natural role, wherever that matters. A
-// part's place in the name then can't decide its form.
+// Adds each of the best orders again, with one part in its natural role, wherever that matters.
+// With cautious rules, a part's place in the name then can't decide its form.
 fn with_natural_roles(
   best: List<List<Role>>,
   name: Name,
@@ -234,7 +234,7 @@ fn with_natural_roles(
 }
 
 // Does the same for the short form, wherever a part's natural role changes which words are
-// shortened. A part's place in the name then can't cut a surname to an initial.
+// shortened. With cautious rules, a part's place then can't cut a surname to an initial.
 pub fn with_natural_initials(
   orders: List<List<Role>>,
   name: Name,
@@ -278,14 +278,12 @@ fn role_to_try(name: Name, part: Int, orders: [List<Role>], rules: Rules) -> Rol
     or result is none
     or (result == :given and may_be_given(part, orders, name, rules))
 
-  if not (rules.is_cautious or is_listed_given(name, part, rules)) { return none }
-
-  role = natural_role(name, part, rules)
-  if orders.any(order => order[part] == role or order[part] is :patronymic) { none } else { role }
+  role: Role = if rules.is_cautious { natural_role(name, part, rules) } else { :given }
+  if orders.any(order => order[part] == role or order[part] is :patronymic) { return none }
+  if rules.is_cautious or is_listed_given(name, part, rules) { role } else { none }
 }
 
-// A spelled-out patronymic shows which part is the given name, though cautious rules still doubt
-// it.
+// A spelled-out patronymic shows which part is the given name. Only cautious rules still doubt it.
 fn is_trusted(order: [Role], name: Name, rules: Rules) -> Bool {
   claim result == (not rules.is_cautious and spells_patronymic(order, name))
 

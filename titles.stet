@@ -28,8 +28,7 @@ pub fn read(text: Str, role_count: Int?, rules: Rules) -> Name {
   name
 }
 
-// Adds the genders that titles show by their supplied forms, as dr does when it's supplied as
-// drowi.
+// Adds the genders that titles show by their supplied forms, as dr does if it's supplied as drowi.
 pub fn with_supplied(name: Name, case: Case, rules: Rules) -> Titles {
   Titles {
     show_male: name.titles.show_male
