@@ -3,6 +3,7 @@
 import declension { Answer, Case, Gender, Person, Role, Rules, decline, decline_short }
 
 import ../samples
+import ./paradigms { offer }
 
 const russian = Rules.parse(samples.russian)
 
@@ -56,6 +57,29 @@ test "a listed name that's read as the given name is in no doubt, and a conflict
 test "the form as a given name is a candidate" {
   expect decline(russian, Person { name: "Георгий Роман" }, :dative) is :flagged(flag)
     and flag.candidates.map(candidate => candidate.text) == ["Георгому Роману", "Георгию Роману"]
+}
+
+test "a listed surname with the same form as a given name only puts the short form in doubt" {
+  expect full("Иван Яков") == "Ивану Якову"
+  expect offer(decline_short(russian, Person { name: "Иван Яков" }, :dative))
+    == "unclear_roles: И. Якову | Ивану Якову"
+}
+
+test "a surname is only tried as a given name if all of its words are listed" {
+  expect offer(decline(russian, Person { name: "Анна Марина-Ирина" }, :dative))
+    == "unclear_roles: Анне Мариной-Ириной | Анне Марине-Ирине"
+  expect full("Анна Марина-Петрова") == "Анне Мариной-Петровой"
+  expect short("Анна Марина-Петрова") == "А. Мариной-Петровой"
+}
+
+test "with cautious rules, a spelled-out patronymic doesn't settle the surname" {
+  cautious = Rules.parse(samples.russian + "cautious")
+  expect offer(decline(cautious, Person { name: "Марина Анна Петровна" }, :dative))
+    == "unclear_roles: Мариной Анне Петровне | Марине Анне Петровне"
+
+  person = Person { name: "Роман Иван Петрович" }
+  expect shown(decline(cautious, person, :dative)) == "Роману Ивану Петровичу"
+  expect shown(decline_short(cautious, person, :dative)) == "unclear_roles"
 }
 
 test "the gender that it would show as a given name isn't held against it" {

@@ -11,3 +11,9 @@ fn show(answer: Answer) -> Text {
     :flagged(flagged) => flagged.reason.name
   }
 }
+
+// Gives a flag's reason and its candidates, in order.
+pub fn offer(answer: Answer) -> Text {
+  :flagged(flag) = answer else return "not flagged: {answer.text()}"
+  "{flag.reason}: {flag.candidates.map(candidate => candidate.text).join(" | ")}"
+}

@@ -6,6 +6,7 @@ import declension {
 }
 
 import ../samples
+import ./paradigms { offer }
 
 const russian = Rules.parse(samples.russian)
 const polish = Rules.parse(samples.polish)
@@ -60,6 +61,7 @@ test "each word's initial is its first letter as it's written, with one dot" {
   expect in_russian("петров иван") == "петрову и."
   expect in_russian("Петров, Иван.") == "Петрову, И."
   expect in_russian("Ёлкин И\u{306}осеф Петрович") == "Ёлкину И\u{306}. П."
+  expect in_polish("Czesław Miłosz") == "C. Miłoszowi"
 }
 
 test "a name with no surname, or nothing else, isn't shortened" {
@@ -195,7 +197,14 @@ test "a later title may not be a name at all, so it's in doubt even in the nomin
     == "unclear_roles"
 }
 
-test "it isn't in doubt if it's abbreviated or fixed, has a role, or is the only word" {
+test "a flag for a later title or an unmatched patronymic still offers the short form" {
+  expect offer(decline_short(polish, Person { name: "Jan Ksiądz" }, :nominative))
+    == "unclear_roles: J. Ksiądz"
+  expect offer(decline_short(russian, Person { name: "Анна Иванова (Петрова)" }, :nominative))
+    == "unclear_roles: А. И. (Петрова)"
+}
+
+test "a later title isn't in doubt if it's abbreviated or fixed, has a role, or is the only word" {
   expect in_polish("Jan dr. Nowak", :nominative) == "J. dr. Nowak"
   expect in_polish("A. Ksiądz", :nominative) == "A. Ksiądz (certain)"
 

@@ -32,6 +32,19 @@ test "so does a form that only a man's title takes" {
     == "drowi Nikicie Nowakowi (likely, male)"
 }
 
+test "a supplied title shows it with a dot after it, and in the short form" {
+  expect dative(polish, supplying("dr. Nikita Nowak", "dr", "drowi"))
+    == "drowi. Nikicie Nowakowi (likely, male)"
+  expect shown(decline_short(polish, supplying("dr Nikita Nowak", "dr", "drowi"), :dative))
+    == "drowi N. Nowakowi (likely, male)"
+}
+
+test "a title's form for another case says nothing" {
+  part_forms: List<PartForm> = [PartForm { part: "dr", case: :genitive, form: "dra" }]
+  expect dative(polish, Person { name: "dr Nikita Nowak", part_forms })
+    == "dr Nikicie Nowak (guessed, female)"
+}
+
 test "a patronymic keeps its evidence in an irregular form" {
   expect dative(russian, supplying("Мустафа Иванович Шмидт", "Иванович", "Иванычу"))
     == "Мустафе Иванычу Шмидту (guessed, male)"
@@ -75,6 +88,25 @@ test "a listed name still shows its own gender, so the other's form is a conflic
 test "a fixed patronymic says nothing" {
   expect dative(russian, Person { name: "Саша Иванович Шмидт", fixed_parts: ["Иванович"] })
     == "unknown_gender"
+}
+
+test "a word that's both fixed and supplied counts as supplied" {
+  person = supplying("Саша Иванович Шмидт", "Иванович", "Иванович")
+  expect dative(russian, Person { ..person, fixed_parts: ["Иванович"] })
+    == "Саше Иванович Шмидту (likely, male)"
+}
+
+test "a word's regular form counts wherever it's supplied" {
+  person = Person {
+    name: "Эстер Петрова-Котова",
+    part_forms: [
+      PartForm { part: "Петрова", case: :dative, form: "Котовой" },
+      PartForm { part: "Котова", case: :dative, form: "Петровой" },
+    ],
+    roles: [:given, :family],
+  }
+
+  expect dative(russian, person) == "Эстер Котовой-Петровой (guessed, female)"
 }
 
 test "a form that's supplied for another word says nothing, though it's this one's for a man" {
