@@ -5,16 +5,16 @@ pub module
 
 part short_form, promises, caution, as_if_stated, one_gender
 
+import ./cautious_rivals { has_dispute }
 import ./evidence
 import ./grammar
 import ./initials
+import ./listed_rivals { doubts_initials, is_listed_rival }
 import ./own_forms
 import ./parts { Name }
 import ./readings { Reading, depends_on_gender, gender_matters }
-import ./roles {
-  best_orders, caution_only_adds_orders, doubts_initials, has_dispute, is_best, is_listed_rival,
-  open_orders, with_natural_initials, with_role,
-}
+import ./rivals { caution_only_adds_orders, open_orders, with_role, with_short_rivals }
+import ./roles { best_orders, is_best }
 import ./rules as rulebook
 import ./titles
 import ./words

@@ -10,7 +10,7 @@ import ./words { Word }
 pub type Rules {
   cases: List<Case> = [],
   internal readonly orders: List<List<Role>> = [],
-  // True if orders other than the best can get a name flagged. `roles.open_orders` says which.
+  // True if they have the line `cautious`, which doubts the best order more. See rivals.stet.
   internal readonly is_cautious: Bool = false,
   particles: Set<Text> = Set(),
   entries: Map<Pattern, Entry> = Map(),

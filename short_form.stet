@@ -151,7 +151,7 @@ fn short_orders(
   claim if tried.is_empty() or person.roles is not none { result == tried }
 
   if tried.is_empty() or person.roles is not none { return tried }
-  with_natural_initials(tried, name, rules)
+  with_short_rivals(tried, name, rules)
 }
 
 fn flag_short(

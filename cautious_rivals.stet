@@ -1,0 +1,103 @@
+// What `cautious` rules doubt: any part that looks as if it had another role, so that its place in
+// the name can't decide its form, and any listed order in which the words disagree about gender.
+
+import ./evidence
+import ./grammar { Case, Gender, Role }
+import ./listed_rivals { is_listed_given, is_listed_rival }
+import ./parts { Name }
+import ./readings { Reading }
+import ./rivals { Trial, with_rivals }
+import ./roles { part_fit }
+import ./rules { Rules }
+
+// True if, in one of these orders, the name surely has both genders, and their forms differ.
+pub spec fn has_dispute(orders: [List<Role>], name: Name, case: Case, rules: Rules) -> Bool {
+  any order in orders {
+    order.size == name.part_count
+      and evidence.surely_says(name, order, :male, rules)
+      and evidence.surely_says(name, order, :female, rules)
+      and readings.gender_matters(order, name, case, rules)
+  }
+}
+
+// Lists the best orders, and then those that put them in doubt.
+pub fn open_orders(
+  best: List<List<Role>>,
+  name: Name,
+  stated: Gender?,
+  case: Case,
+  rules: Rules,
+) -> List<List<Role>> {
+  claim every order in best { result.has(order) }
+  claim if best.all(order => order.size == name.part_count) {
+    result.all(order => order.size == name.part_count)
+  }
+
+  claim every order: List<Role> {
+    if is_listed_rival(order, best, name, stated, case, rules) { result.has(order) }
+  }
+
+  open = with_rivals(best, trials(best, name, rules), trial => {
+    possible = readings.possible(name, [trial.order], stated, rules)
+    trial.changes_form(possible, name, case, rules)
+      or (stated is none and changes_gender(trial, possible, name, rules))
+  })
+
+  // One conflict is enough for a flag, and more would only add unlikely candidates.
+  if stated is not none or open.any(order => shows_conflict(order, name, case, rules)) {
+    return open
+  }
+
+  listed = rules.orders_of_size(name.part_count)
+  open + listed.filter(order => shows_conflict(order, name, case, rules))
+}
+
+// Tries each part in its likely role, unless one of these orders has it there or as a patronymic.
+pub fn trials(orders: [List<Role>], name: Name, rules: Rules) -> List<Trial> {
+  var found = List<Trial>()
+  for part in 0..name.part_count {
+    role = likely_role(name, part, rules)
+    if orders.any(order => order[part] == role or order[part] is :patronymic) { continue }
+
+    for order in orders { found.push(Trial { order, part, role }) }
+  }
+
+  found
+}
+
+// Says whether a part looks like a given name or a family name, wherever it stands.
+fn likely_role(name: Name, part: Int, rules: Rules) -> Role {
+  if is_listed_given(name, part, rules) { return :given }
+  if shows_gender_as_family(name, part, rules) { return :family }
+
+  lead = lead_as_given(name, part, rules)
+  if lead < 0 { return :family }
+  for other in 0..name.part_count {
+    if lead_as_given(name, other, rules) > lead { return :family }
+  }
+
+  :given
+}
+
+fn shows_gender_as_family(name: Name, part: Int, rules: Rules) -> Bool {
+  name.pieces.any(
+    piece => piece.part == part and rules.sign(piece.word, :family)?.gender is not none
+  )
+}
+
+fn lead_as_given(name: Name, part: Int, rules: Rules) -> Int {
+  part_fit(name, part, :given, rules) - part_fit(name, part, :family, rules)
+}
+
+// True if the trial's order has one gender, and its rival points to the other. This leaves out a
+// surname that's tried as a given name, or Anna Maria Marek would conflict.
+fn changes_gender(trial: Trial, open: [Reading], name: Name, rules: Rules) -> Bool {
+  trial.role is :family
+    and open is [only]
+    and evidence.weigh(name, trial.rival(), rules).points_to(only.gender.other())
+}
+
+fn shows_conflict(order: List<Role>, name: Name, case: Case, rules: Rules) -> Bool {
+  not evidence.weigh(name, order, rules).is_consistent(none)
+    and readings.depends_on_gender(order, name, case, rules)
+}

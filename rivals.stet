@@ -1,0 +1,133 @@
+// Puts the orders that fit best in doubt, by trying a part in another role. If that makes a
+// difference to the form that was asked for, the rival order stays open beside them.
+//
+// Two policies say what to try. `cautious` rules follow cautious_rivals.stet, and all others follow
+// listed_rivals.stet. The first tries everything that the second does.
+
+import ./cautious_rivals { has_dispute }
+import ./grammar { Case, Gender, Role }
+import ./initials
+import ./listed_rivals { doubts_initials, is_listed_rival }
+import ./parts { Name }
+import ./readings { Reading }
+import ./roles { best_orders, is_best }
+import ./rules { Rules }
+
+// One part of an order, to be tried in another role.
+pub data Trial { order: List<Role>, part: Int, role: Role }
+
+pub fn Trial.rival(self) -> List<Role> { with_role(@order, @part, @role) }
+
+pub fn with_role(order: [Role], part: Int, role: Role) -> List<Role> {
+  var changed = copy order
+  changed[part] = role
+  changed
+}
+
+// `open` has the readings of the trial's own order, so the rival is compared under their genders.
+pub fn Trial.changes_form(self, open: [Reading], name: Name, case: Case, rules: Rules) -> Bool {
+  open.any(reading => {
+    rival = Reading { roles: @rival(), gender: reading.gender }
+    rival.form(name, case, rules) != reading.form(name, case, rules)
+  })
+}
+
+fn Trial.changes_initials(self, name: Name) -> Bool {
+  initials.chosen(name, @rival()) != initials.chosen(name, @order)
+}
+
+pub fn with_rivals(
+  orders: List<List<Role>>,
+  trials: [Trial],
+  matters: fn(Trial) -> Bool,
+) -> List<List<Role>> {
+  var open = copy orders
+  for trial in trials {
+    if matters(trial) { open.push_unique(trial.rival()) }
+  }
+
+  open
+}
+
+// Lists the orders that fit best, and those that put them in doubt.
+pub fn open_orders(name: Name, stated: Gender?, case: Case, rules: Rules) -> List<List<Role>> {
+  // Every order that fits best stays open, and so does each that tries a listed given name as one.
+  // Only cautious rules add others.
+  claim every order in rules.orders {
+    if is_best(order, name, stated, rules) { result.has(order) }
+  }
+
+  claim every order: List<Role> {
+    if is_listed_rival(order, best_orders(name, stated, rules), name, stated, case, rules) {
+      result.has(order)
+    }
+  }
+
+  claim rules.is_cautious or every order in result {
+    best_orders(name, stated, rules).has(order)
+      or is_listed_rival(order, best_orders(name, stated, rules), name, stated, case, rules)
+  }
+
+  claim result.is_empty() == every order in rules.orders { order.size != name.part_count }
+  claim result.is_empty() or any order in rules.orders { is_best(order, name, stated, rules) }
+  claim every order in best_orders(name, stated, rules) { result.has(order) }
+
+  // Cautious rules never overlook a conflict in one of the listed orders.
+  claim if rules.is_cautious and stated is none and has_dispute(rules.orders, name, case, rules) {
+    has_dispute(result, name, case, rules)
+  }
+
+  best = best_orders(name, stated, rules)
+  if best.is_empty() { return best }
+
+  if rules.is_cautious {
+    cautious_rivals.open_orders(best, name, stated, case, rules)
+  } else {
+    listed_rivals.open_orders(best, name, stated, case, rules)
+  }
+}
+
+// Adds to the full form's orders each rival that would shorten other words.
+pub fn with_short_rivals(orders: List<List<Role>>, name: Name, rules: Rules) -> List<List<Role>> {
+  claim every order in orders { result.has(order) }
+  claim every part in 0..name.part_count {
+    every order in orders {
+      if doubts_initials(part, order, orders, name, rules) {
+        result.has(with_role(order, part, :given))
+      }
+    }
+  }
+
+  trials = if rules.is_cautious {
+    cautious_rivals.trials(orders, name, rules)
+  } else {
+    listed_rivals.trials(orders, name, rules)
+  }
+
+  with_rivals(orders, trials, trial => trial.changes_initials(name))
+}
+
+pub proof fn caution_only_adds_orders(
+  cautious: Rules,
+  plain: Rules,
+  name: Name,
+  stated: Gender?,
+  case: Case,
+) {
+  require cautious.is_cautious_version_of(plain)
+
+  claim if open_orders(name, stated, case, cautious) returns more
+      and open_orders(name, stated, case, plain) returns fewer {
+    every order in fewer { more.has(order) } and fewer.is_empty() == more.is_empty()
+  }
+
+  if best_orders(name, stated, cautious) returns best
+      and best_orders(name, stated, plain) returns same {
+    prove best == same
+    prove every order: List<Role> {
+      if is_listed_rival(order, best, name, stated, case, plain) {
+        is_listed_rival(order, best, name, stated, case, cautious)
+      }
+    }
+  }
+}
