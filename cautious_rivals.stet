@@ -3,10 +3,10 @@
 
 import ./evidence
 import ./grammar { Case, Gender, Role }
-import ./listed_rivals { is_listed_given, is_listed_rival }
+import ./listed_rivals { doubts_surname, is_listed_given, is_listed_rival, may_be_given }
 import ./parts { Name }
 import ./readings { Reading }
-import ./rivals { Trial, with_rivals }
+import ./rivals { Trial, with_rivals, with_role }
 import ./roles { part_fit }
 import ./rules { Rules }
 
@@ -28,20 +28,20 @@ pub fn open_orders(
   case: Case,
   rules: Rules,
 ) -> List<List<Role>> {
+  proved require every order in best { order.size == name.part_count }
+
   claim every order in best { result.has(order) }
-  claim if best.all(order => order.size == name.part_count) {
-    result.all(order => order.size == name.part_count)
-  }
+  claim every order in result { order.size == name.part_count }
 
   claim every order: List<Role> {
     if is_listed_rival(order, best, name, stated, case, rules) { result.has(order) }
   }
 
-  open = with_rivals(best, trials(best, name, rules), trial => {
-    possible = readings.possible(name, [trial.order], stated, rules)
-    trial.changes_form(possible, name, case, rules)
-      or (stated is none and changes_gender(trial, possible, name, rules))
-  })
+  claim if stated is none and has_dispute(rules.orders, name, case, rules) {
+    has_dispute(result, name, case, rules)
+  }
+
+  open = with_likely_roles(best, name, stated, case, rules)
 
   // One conflict is enough for a flag, and more would only add unlikely candidates.
   if stated is not none or open.any(order => shows_conflict(order, name, case, rules)) {
@@ -52,8 +52,60 @@ pub fn open_orders(
   open + listed.filter(order => shows_conflict(order, name, case, rules))
 }
 
+fn with_likely_roles(
+  best: List<List<Role>>,
+  name: Name,
+  stated: Gender?,
+  case: Case,
+  rules: Rules,
+) -> List<List<Role>> {
+  proved require every order in best { order.size == name.part_count }
+
+  claim every order in best { result.has(order) }
+  claim every order in result { order.size == name.part_count }
+  claim every order: List<Role> {
+    if is_listed_rival(order, best, name, stated, case, rules) { result.has(order) }
+  }
+
+  all = trials(best, name, rules)
+  if all.is_empty() { return best }
+
+  possible = readings.possible(name, best, stated, rules)
+  doubtful = all.filter(trial => {
+    trial.changes_form(possible, name, case, rules)
+      or (stated is none and changes_gender(trial, possible, name, rules))
+  })
+
+  prove every part in 0..name.part_count {
+    every reading in possible {
+      if doubts_surname(part, reading, best, name, case, rules) {
+        all.has(Trial { order: reading.roles, part, role: :given })
+      }
+    }
+  }
+
+  prove every part in 0..name.part_count {
+    every reading in possible {
+      if doubts_surname(part, reading, best, name, case, rules) {
+        doubtful.has(Trial { order: reading.roles, part, role: :given })
+      }
+    }
+  }
+
+  with_rivals(best, doubtful)
+}
+
 // Tries each part in its likely role, unless one of these orders has it there or as a patronymic.
 pub fn trials(orders: [List<Role>], name: Name, rules: Rules) -> List<Trial> {
+  // A listed given name is tried as one, even beside a spelled-out patronymic.
+  claim every part in 0..name.part_count {
+    every order in orders {
+      if may_be_given(part, orders, name, rules) { result.has(Trial { order, part, role: :given }) }
+    }
+  }
+
+  claim every trial in result { orders.has(trial.order) }
+
   var found = List<Trial>()
   for part in 0..name.part_count {
     role = likely_role(name, part, rules)
@@ -89,12 +141,14 @@ fn lead_as_given(name: Name, part: Int, rules: Rules) -> Int {
   part_fit(name, part, :given, rules) - part_fit(name, part, :family, rules)
 }
 
-// True if the trial's order has one gender, and its rival points to the other. This leaves out a
+// True if the rival points to a gender that the trial's own order rules out. This leaves out a
 // surname that's tried as a given name, or Anna Maria Marek would conflict.
-fn changes_gender(trial: Trial, open: [Reading], name: Name, rules: Rules) -> Bool {
-  trial.role is :family
-    and open is [only]
-    and evidence.weigh(name, trial.rival(), rules).points_to(only.gender.other())
+fn changes_gender(trial: Trial, possible: [Reading], name: Name, rules: Rules) -> Bool {
+  trial.role is :family and possible.any(reading => {
+    reading.roles == trial.order
+      and not possible.has(reading.with_other_gender())
+      and evidence.weigh(name, trial.rival(), rules).points_to(reading.gender.other())
+  })
 }
 
 fn shows_conflict(order: List<Role>, name: Name, case: Case, rules: Rules) -> Bool {

@@ -9,7 +9,7 @@ import ./cautious_rivals { has_dispute }
 import ./evidence
 import ./grammar
 import ./initials
-import ./listed_rivals { doubts_initials, is_listed_rival }
+import ./listed_rivals { doubts_initials, is_listed_rival, is_short_rival }
 import ./own_forms
 import ./parts { Name }
 import ./readings { Reading, depends_on_gender, gender_matters }

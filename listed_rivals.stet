@@ -15,18 +15,65 @@ pub fn open_orders(
   case: Case,
   rules: Rules,
 ) -> List<List<Role>> {
+  proved require every order in best { order.size == name.part_count }
+
+  claim every order in best { result.has(order) }
   claim every order: List<Role> {
-    result.has(order)
-      == (best.has(order) or is_listed_rival(order, best, name, stated, case, rules))
+    if is_listed_rival(order, best, name, stated, case, rules) { result.has(order) }
   }
 
-  with_rivals(best, trials(best, name, rules), trial => {
-    trial.changes_form(readings.possible(name, [trial.order], stated, rules), name, case, rules)
-  })
+  claim every order in result {
+    best.has(order) or is_listed_rival(order, best, name, stated, case, rules)
+  }
+
+  all = trials(best, name, rules)
+  if all.is_empty() { return best }
+
+  possible = readings.possible(name, best, stated, rules)
+  doubtful = all.filter(trial => trial.changes_form(possible, name, case, rules))
+  prove every part in 0..name.part_count {
+    every reading in possible {
+      if doubts_surname(part, reading, best, name, case, rules) {
+        all.has(Trial { order: reading.roles, part, role: :given })
+      }
+    }
+  }
+
+  prove every part in 0..name.part_count {
+    every reading in possible {
+      if doubts_surname(part, reading, best, name, case, rules) {
+        doubtful.has(Trial { order: reading.roles, part, role: :given })
+      }
+    }
+  }
+
+  prove every trial in doubtful {
+    any reading in possible {
+      reading.roles == trial.order and doubts_surname(trial.part, reading, best, name, case, rules)
+    }
+  }
+
+  with_rivals(best, doubtful)
 }
 
 // Tries a listed given name in that role, if all of these orders have it as the surname.
 pub fn trials(orders: [List<Role>], name: Name, rules: Rules) -> List<Trial> {
+  claim every part in 0..name.part_count {
+    every order in orders {
+      if may_be_given(part, orders, name, rules) and not spells_patronymic(order, name) {
+        result.has(Trial { order, part, role: :given })
+      }
+    }
+  }
+
+  claim every trial in result {
+    orders.has(trial.order)
+      and 0 <= trial.part < name.part_count
+      and trial.role is :given
+      and may_be_given(trial.part, orders, name, rules)
+      and not spells_patronymic(trial.order, name)
+  }
+
   var found = List<Trial>()
   for part in 0..name.part_count {
     if orders.any(order => order[part] is not :family) { continue }
@@ -67,7 +114,7 @@ spec fn spells_patronymic(order: [Role], name: Name) -> Bool {
 
 // True if a reading of the best orders has no patronymic to vouch for its surname, and reading that
 // as a listed given name changes its form.
-spec fn doubts_surname(
+pub spec fn doubts_surname(
   part: Int,
   reading: Reading,
   best: [List<Role>],
@@ -112,4 +159,19 @@ pub spec fn doubts_initials(
       initials.is_shortened(piece, name, with_role(order, part, :given))
         != initials.is_shortened(piece, name, order)
     }
+}
+
+// True if the order is one of these, with such a surname as a given name.
+pub spec fn is_short_rival(
+  order: List<Role>,
+  orders: [List<Role>],
+  name: Name,
+  rules: Rules,
+) -> Bool {
+  any part in 0..name.part_count {
+    any doubted in orders {
+      doubts_initials(part, doubted, orders, name, rules)
+        and order == with_role(doubted, part, :given)
+    }
+  }
 }

@@ -7,7 +7,7 @@
 import ./cautious_rivals { has_dispute }
 import ./grammar { Case, Gender, Role }
 import ./initials
-import ./listed_rivals { doubts_initials, is_listed_rival }
+import ./listed_rivals { doubts_initials, is_listed_rival, is_short_rival }
 import ./parts { Name }
 import ./readings { Reading }
 import ./roles { best_orders, is_best }
@@ -24,28 +24,32 @@ pub fn with_role(order: [Role], part: Int, role: Role) -> List<Role> {
   changed
 }
 
-// `open` has the readings of the trial's own order, so the rival is compared under their genders.
-pub fn Trial.changes_form(self, open: [Reading], name: Name, case: Case, rules: Rules) -> Bool {
-  open.any(reading => {
-    rival = Reading { roles: @rival(), gender: reading.gender }
-    rival.form(name, case, rules) != reading.form(name, case, rules)
+// The rival is compared under each gender that's possible in the trial's own order.
+pub fn Trial.changes_form(self, possible: [Reading], name: Name, case: Case, rules: Rules) -> Bool {
+  possible.any(reading => {
+    reading.roles == @order
+      and Reading { ..reading, roles: @rival() }.form(name, case, rules)
+        != reading.form(name, case, rules)
   })
 }
 
 fn Trial.changes_initials(self, name: Name) -> Bool {
+  claim result == any piece in name.pieces {
+    initials.is_shortened(piece, name, @rival()) != initials.is_shortened(piece, name, @order)
+  }
+
   initials.chosen(name, @rival()) != initials.chosen(name, @order)
 }
 
-pub fn with_rivals(
-  orders: List<List<Role>>,
-  trials: [Trial],
-  matters: fn(Trial) -> Bool,
-) -> List<List<Role>> {
-  var open = copy orders
-  for trial in trials {
-    if matters(trial) { open.push_unique(trial.rival()) }
+pub fn with_rivals(orders: List<List<Role>>, trials: [Trial]) -> List<List<Role>> {
+  claim every order in orders { result.has(order) }
+  claim every trial in trials { result.has(trial.rival()) }
+  claim every order in result {
+    orders.has(order) or any trial in trials { order == trial.rival() }
   }
 
+  var open = copy orders
+  for trial in trials { open.push_unique(trial.rival()) }
   open
 }
 
@@ -98,13 +102,34 @@ pub fn with_short_rivals(orders: List<List<Role>>, name: Name, rules: Rules) -> 
     }
   }
 
+  claim rules.is_cautious or every order in result {
+    orders.has(order) or is_short_rival(order, orders, name, rules)
+  }
+
   trials = if rules.is_cautious {
     cautious_rivals.trials(orders, name, rules)
   } else {
     listed_rivals.trials(orders, name, rules)
   }
 
-  with_rivals(orders, trials, trial => trial.changes_initials(name))
+  doubtful = trials.filter(trial => trial.changes_initials(name))
+  prove every part in 0..name.part_count {
+    every order in orders {
+      if doubts_initials(part, order, orders, name, rules) {
+        trials.has(Trial { order, part, role: :given })
+      }
+    }
+  }
+
+  prove every part in 0..name.part_count {
+    every order in orders {
+      if doubts_initials(part, order, orders, name, rules) {
+        doubtful.has(Trial { order, part, role: :given })
+      }
+    }
+  }
+
+  with_rivals(orders, doubtful)
 }
 
 pub proof fn caution_only_adds_orders(

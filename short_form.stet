@@ -150,6 +150,11 @@ fn short_orders(
   claim every roles in tried { result.has(roles) }
   claim if tried.is_empty() or person.roles is not none { result == tried }
 
+  // Rules without `cautious` add no order but those that try a surname as a listed given name.
+  claim rules.is_cautious or every roles in result {
+    tried.has(roles) or is_short_rival(roles, tried, name, rules)
+  }
+
   if tried.is_empty() or person.roles is not none { return tried }
   with_short_rivals(tried, name, rules)
 }
