@@ -46,28 +46,7 @@ pub fn depend_on_roles(name: Name) -> Bool {
     and name.pieces.any(piece => piece.kind is :name and piece.part != word.part)
 }
 
-// Gives each chosen word its initial as its own form, so that no rule is applied to it.
-pub fn shorten(name: Name, roles: [Role]) -> Name {
-  claim result.after == name.after and result.pieces.size == name.pieces.size
-  claim every at, piece in name.pieces {
-    if is_shortened(piece, name, roles) {
-      result.pieces[at].word == piece.word
-        and result.pieces[at].own_form is some(form)
-        and form.bytes == due_initial(name, at)
-    } else {
-      result.pieces[at] == piece
-    }
-  }
-
-  var short = copy name
-  for at, is_chosen in chosen(name, roles) {
-    if is_chosen { short.pieces[at].own_form = initial(name, at) }
-  }
-
-  short
-}
-
-fn initial(name: Name, at: Int) -> Text {
+pub fn initial(name: Name, at: Int) -> Text {
   claim result.bytes == due_initial(name, at)
 
   letter = name.pieces[at].word.first_letter()

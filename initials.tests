@@ -1,4 +1,5 @@
 import ./own_forms
+import ./readings { Reading }
 import ./rules { Rules }
 import ./samples
 import ./titles
@@ -10,7 +11,7 @@ fn short(text: Str, roles: [Role], fixed: [Text] = []) -> Text? {
   var name = titles.read(text, roles.size, russian)
   if name.part_count != roles.size { return none }
   own_forms.apply(edit name, :nominative, [], fixed)
-  shorten(name, roles).known_form(:nominative)
+  Reading { roles: copy roles, gender: :male }.short_form(name, :nominative, russian)
 }
 
 test "given names and patronymics become initials, and everything else stays" {

@@ -15,7 +15,7 @@ pub data Piece {
   part: Int?,
   // True if it's in a listed title that isn't at the start, and so is read as a part of the name.
   is_later_title: Bool = false,
-  // What the person has supplied for the case that's wanted, or its initial in a short form.
+  // What the person has supplied for the case that's wanted.
   own_form: Text? = none,
   // The keys of the words in the form that was supplied for it, which all the words of a supplied
   // part share. A word that's only fixed has none.
@@ -184,7 +184,7 @@ pub fn Name.known_form(self, case: Case) -> Text? {
     keeps_own_forms(self, piece => piece.as_supplied())
   }
 
-  if @pieces.is_empty() { none } else { @write(piece => piece.known_form(case)) }
+  if @pieces.is_empty() { none } else { @write((_, piece) => piece.known_form(case)) }
 }
 
 pub spec fn Name.needs_no_rule(self, case: Case) -> Bool {
@@ -193,13 +193,23 @@ pub spec fn Name.needs_no_rule(self, case: Case) -> Bool {
   }
 }
 
-// Puts the name back together. Returns none if any word has no form, since half a declension is
-// wrong in every sentence.
-pub fn Name.write(self, form_of: fn(Piece) -> Text?) -> Text? {
+// Puts the name back together, from a form for each position and piece. Returns none if any word
+// has no form, since half a declension is wrong in every sentence.
+pub fn Name.write(self, form_of: fn(Int, Piece) -> Text?) -> Text? {
+  claim if result is some(text) {
+    every at, piece in @pieces {
+      if form_of(at, piece) is some(form) { text.bytes.contains(form.bytes) }
+    }
+  }
+
   var text = ""
-  for piece in @pieces {
+  for at, piece in @pieces {
+    invariant every done, earlier in @pieces[..at] {
+      if form_of(done, earlier) is some(form) { text.bytes.contains(form.bytes) }
+    }
+
     text.add(piece.word.before)
-    text.add(try form_of(piece))
+    text.add(try form_of(at, piece))
   }
 
   text + @after

@@ -95,7 +95,7 @@ pub fn Reading.form(self, name: Name, case: Case, rules: Rules) -> Text? {
     parts.keeps_own_forms(name, piece => @written(piece, case, rules))
   }
 
-  name.write(piece => @piece_form(piece, case, rules))
+  name.write((_, piece) => @piece_form(piece, case, rules))
 }
 
 // Returns none if there's no full form, even if the word that has no rule would be shortened.
@@ -112,7 +112,13 @@ pub fn Reading.short_form(self, name: Name, case: Case, rules: Rules) -> Text? {
   claim if result is some(text) { name.has_own_forms_in(text.bytes) }
 
   if @form(name, case, rules) is none { return none }
-  @form(initials.shorten(name, @roles), case, rules)
+
+  chosen = initials.chosen(name, @roles)
+  name.write((at, piece) => if chosen[at] {
+    initials.initial(name, at)
+  } else {
+    @piece_form(piece, case, rules)
+  })
 }
 
 fn Reading.piece_form(self, piece: Piece, case: Case, rules: Rules) -> Text? {
