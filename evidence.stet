@@ -20,8 +20,8 @@ fn sign_of(piece: Piece, name: Name, roles: [Role], rules: Rules) -> Sign? {
   if piece.kind is not :name { return none }
   role = try piece.role(roles)
   sign = try rules.sign(piece.word, role)
-  if piece.own_form is none or sign.weight is :listed { return sign }
-  if role is :patronymic and piece.supplied_keys is not none { return sign }
+  if piece.own is none or sign.weight is :listed { return sign }
+  if role is :patronymic and piece.supplied() is not none { return sign }
 
   // Someone who fixes a word, or supplies an irregular form, is telling us not to go by its ending.
   gender = try sign.gender
@@ -43,7 +43,7 @@ fn supplies_regular_form(name: Name, word: Word, role: Role, gender: Gender, rul
 // True if the word is supplied in a form that its role only has under this gender, as Шамилю is.
 // That's sure evidence, beside any that its spelling gives.
 pub fn form_shows(piece: Piece, name: Name, roles: [Role], gender: Gender, rules: Rules) -> Bool {
-  piece.supplied_keys is not none
+  piece.supplied() is not none
     and name.own_words is some(own)
     and piece.role(roles) is some(role)
     and piece.has_telling_form(
@@ -64,8 +64,8 @@ spec fn weight_for(
   role = try roles.get(try piece.part)
   sign = try rules.sign(piece.word, role)
   if sign.gender != gender { return none }
-  if piece.own_form is none or sign.weight is :listed { return sign.weight }
-  if role is :patronymic and piece.supplied_keys is not none { return sign.weight }
+  if piece.own is none or sign.weight is :listed { return sign.weight }
+  if role is :patronymic and piece.supplied() is not none { return sign.weight }
 
   fits_this = supplies_regular_form(name, piece.word, role, gender, rules)
   fits_other = supplies_regular_form(name, piece.word, role, gender.other(), rules)

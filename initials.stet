@@ -8,7 +8,7 @@ import ./words
 pub spec fn is_shortened(piece: Piece, name: Name, roles: [Role]) -> Bool {
   (has_role(piece, :given, roles) or has_role(piece, :patronymic, roles))
     and piece.kind is :name
-    and piece.own_form is none
+    and piece.own is none
     and any other in name.pieces { has_role(other, :family, roles) and other.kind is :name }
 }
 

@@ -1,7 +1,7 @@
 // Applies the forms that a person has supplied for parts of their name.
 
 import ./grammar { Case }
-import ./parts { Name, OwnWords, Piece }
+import ./parts { Name, Own, OwnWords, Piece, Supplied }
 import ./words { Word }
 
 // `part` is a word of the name in the nominative, or several in a row, such as "де Голль". It's
@@ -48,21 +48,22 @@ spec fn continues(part: Str, name: Name, at: Int) -> Bool {
 spec fn has_form(name: Name, original: Name, supplied: PartForm) -> Bool {
   every at, piece in name.pieces {
     (if stands_at(supplied.part, original, at) {
-      piece.own_form == supplied.form and (supplied.form == "" or has_keys(piece, supplied.form))
+      piece.own_form() == supplied.form and (supplied.form == "" or has_keys(piece, supplied.form))
     })
       and (if continues(supplied.part, original, at) {
-        piece.own_form == "" and piece.word.before == ""
+        piece.own_form() == "" and piece.word.before == ""
       })
   }
 }
 
 spec fn has_keys(piece: Piece, form: Str) -> Bool {
-  piece.supplied_keys is some(keys) and every word in words.split(form).words { keys.has(word.key) }
+  piece.supplied() is some(supplied)
+    and every word in words.split(form).words { supplied.keys.has(word.key) }
 }
 
 spec fn has_fixed(name: Name, original: Name, part: Str) -> Bool {
   every at, piece in name.pieces {
-    if covers(part, original, at) { piece.own_form == piece.word.text }
+    if covers(part, original, at) { piece.own_form() == piece.word.text }
   }
 }
 
@@ -98,7 +99,7 @@ pub spec fn is_applied(
     }
     and every part in fixed { has_fixed(name, original, part) }
     and every at, piece in name.pieces {
-      piece.own_form == original.pieces[at].own_form
+      piece.own_form() == original.pieces[at].own_form()
         or any supplied in forms {
           supplied.case == case and covers(supplied.part, original, at)
         }
@@ -125,7 +126,7 @@ pub spec fn keeps_keys(name: Name, case: Case, forms: [PartForm]) -> Bool {
 pub spec fn uses_each(name: Name, case: Case, forms: [PartForm]) -> Bool {
   every supplied in forms {
     if supplied.case == case {
-      any piece in name.pieces { piece.own_form == supplied.form }
+      any piece in name.pieces { piece.own_form() == supplied.form }
     }
   }
 }
@@ -210,25 +211,26 @@ fn replace_part(edit name: Name, places: [(Int, Int)], supplied: PartForm) {
       is_first = places.any(place => place.0 == at and at < place.1)
       is_later = places.any(place => place.0 < at < place.1)
       (if is_first {
-        piece.own_form == supplied.form and has_keys(piece, supplied.form)
+        piece.own_form() == supplied.form and has_keys(piece, supplied.form)
       })
-        and (if not (is_first or is_later) { identical(piece.supplied_keys, was.supplied_keys) })
+        and (if not (is_first or is_later) { identical(piece.own, was.own) })
         and (if is_later {
-          piece.own_form == "" and piece.word.before == ""
+          piece.own_form() == "" and piece.word.before == ""
         } else {
           piece.word.before == was.word.before
         })
-        and (if was.own_form is not none or not (is_first or is_later) {
-          piece.own_form == was.own_form
+        and (if was.own is not none or not (is_first or is_later) {
+          piece.own_form() == was.own_form()
         })
     }
   }
 
-  keys = Frozen.of(keys_of(supplied.form))
+  form = Frozen.of(Supplied { text: supplied.form, keys: keys_of(supplied.form) })
   for (from, to) in places {
     for at in from..to {
-      supply(edit name.pieces[at], if at == from { supplied.form[..] } else { "" }, supplied.part)
-      name.pieces[at].supplied_keys = keys
+      own: Own = if at == from { :supplied(form) } else { :continued(form) }
+      check_agrees(name.pieces[at], own, supplied.part)
+      name.pieces[at].own = own
       if at > from { name.pieces[at].word.before = "" }
     }
   }
@@ -241,20 +243,25 @@ fn fix_part(edit name: Name, places: [(Int, Int)], part: Str) {
       was = (old name).pieces[at]
       is_fixed = places.any(place => place.0 <= at < place.1)
       piece.word.before == was.word.before
-        and identical(piece.supplied_keys, was.supplied_keys)
-        and (if is_fixed { piece.own_form == piece.word.text })
-        and (if was.own_form is not none or not is_fixed { piece.own_form == was.own_form })
+        and (if is_fixed { piece.own_form() == piece.word.text })
+        and (if was.own is not none or not is_fixed { identical(piece.own, was.own) })
     }
   }
 
   for (from, to) in places {
-    for edit piece in name.pieces[from..to] { supply(edit piece, piece.word.text, part) }
+    for edit piece in name.pieces[from..to] {
+      check_agrees(piece, :fixed, part)
+
+      // A word that's supplied too stays supplied.
+      if piece.own is none { piece.own = :fixed }
+    }
   }
 }
 
-fn supply(edit piece: Piece, form: Str, part: Str) {
-  if piece.own_form is some(earlier) and earlier != form { fail InvalidPart.overlapping(part) }
-  piece.own_form = form
+fn check_agrees(piece: Piece, own: Own, part: Str) {
+  if piece.own_form() is some(earlier) and earlier != own.form_of(piece.word) {
+    fail InvalidPart.overlapping(part)
+  }
 }
 
 // Lists each range of pieces that spells the part.

@@ -15,12 +15,19 @@ pub data Piece {
   part: Int?,
   // True if it's in a listed title that isn't at the start, and so is read as a part of the name.
   is_later_title: Bool = false,
-  // What the person has supplied for the case that's wanted.
-  own_form: Text? = none,
-  // The keys of the words in the form that was supplied for it, which all the words of a supplied
-  // part share. A word that's only fixed has none.
-  supplied_keys: Frozen<Set<Text>>? = none,
+  own: Own? = none,
 }
+
+// How the person has said to write a word, in the case that's wanted.
+pub type Own =
+  | fixed
+  // It's the first word of a supplied part, and the whole form takes its place.
+  | supplied(Frozen<Supplied>)
+  // It's a later word of that part, so nothing more is written for it.
+  | continued(Frozen<Supplied>)
+
+// The form that was supplied for a part, and the keys of that form's words.
+pub data Supplied { text: Text, keys: Set<Text> }
 
 pub data Name {
   pieces: List<Piece>,
@@ -47,7 +54,7 @@ pub spec fn Name.as_supplied(self) -> [u8] {
 }
 
 pub spec fn Piece.as_supplied(self) -> [u8] {
-  @word.before.bytes + (@own_form else @word.text).bytes
+  @word.before.bytes + (@own_form() else @word.text).bytes
 }
 
 // A listed word before another is a particle. Any other is a name, unless it's an initial. `gap`
@@ -78,7 +85,7 @@ spec fn due_kind(word: Word, gap: Str?, after: Str, name: Str, rules: Rules) -> 
 pub fn read(text: Str, rules: Rules) -> Name {
   // No text is lost, added or moved.
   claim result.spelled() == text.bytes
-  claim every piece in result.pieces { piece.own_form is none }
+  claim every piece in result.pieces { piece.own is none }
 
   claim every at, piece in result.pieces {
     gap = result.pieces.get(at + 1)?.word.before
@@ -155,24 +162,45 @@ pub fn Titles.gender(self) -> Gender? {
 // `roles` has a role for each part.
 pub fn Piece.role(self, roles: [Role]) -> Role? { roles[try @part] }
 
+pub fn Own.form_of(self, word: Word) -> Str {
+  match self {
+    :fixed => word.text
+    :supplied(form) => form.text
+    :continued(_) => ""
+  }
+}
+
+// Returns none unless the person has supplied or fixed the word.
+pub fn Piece.own_form(self) -> Str? {
+  if @own is some(own) { own.form_of(@word) } else { none }
+}
+
+// Returns the form that was supplied for the word's part. A word that's only fixed has none.
+pub fn Piece.supplied(self) -> read Supplied? {
+  match @own {
+    some(:supplied(form) | :continued(form)) => form
+    else => none
+  }
+}
+
 // True if it's spelled out, and the person hasn't said how to write it.
-pub fn Piece.is_plain_name(self) -> Bool { @kind is :name and @own_form is none }
+pub fn Piece.is_plain_name(self) -> Bool { @kind is :name and @own is none }
 
 // Says whether the person has shown a gender by supplying this word. `form` is what the rules give
 // it under that gender, and `other_form` under the other.
 pub fn Piece.has_telling_form(self, form: Str?, other_form: Str?) -> Bool {
-  @supplied_keys is some(supplied)
+  @supplied() is some(supplied)
     and form is some(changed)
     and words.key_of_word(changed) is some(key)
     and key != @word.key
-    and supplied.has(key)
+    and supplied.keys.has(key)
     and other_form is some(unchanged)
     and words.key_of_word(unchanged) == @word.key
 }
 
 // Returns the word's form if it takes no rule to know it.
 pub fn Piece.known_form(self, case: Case) -> Text? {
-  if @own_form is some(form) { return form }
+  if @own_form() is some(form) { return form }
   if @kind is :initial | :particle or case is :nominative { @word.text } else { none }
 }
 
@@ -189,7 +217,7 @@ pub fn Name.known_form(self, case: Case) -> Text? {
 
 pub spec fn Name.needs_no_rule(self, case: Case) -> Bool {
   @pieces.size > 0 and every piece in @pieces {
-    piece.own_form is not none or piece.kind is :initial | :particle or case is :nominative
+    piece.own is not none or piece.kind is :initial | :particle or case is :nominative
   }
 }
 
@@ -217,23 +245,23 @@ pub fn Name.write(self, form_of: fn(Int, Piece) -> Text?) -> Text? {
 
 pub spec fn Name.has_own_forms_in(self, text: [u8]) -> Bool {
   every piece in @pieces {
-    if piece.own_form is some(form) { text.contains(form.bytes) }
+    if piece.own_form() is some(form) { text.contains(form.bytes) }
   }
 }
 
 // However the other words are written, each supplied form is somewhere in the whole.
 pub proof fn keeps_own_forms(name: Name, written: fn(Piece) -> [u8]) {
   require every piece in name.pieces {
-    if piece.own_form is some(form) { written(piece) == piece.word.before.bytes + form.bytes }
+    if piece.own_form() is some(form) { written(piece) == piece.word.before.bytes + form.bytes }
   }
 
   claim name.has_own_forms_in(name.pieces.flat_map(written) + name.after.bytes)
 
   text = name.pieces.flat_map(written) + name.after.bytes
   prove every at, piece in name.pieces {
-    if piece.own_form is some(form) { text.contains(form.bytes) }
+    if piece.own_form() is some(form) { text.contains(form.bytes) }
   } by {
-    if piece.own_form is some(form) {
+    if piece.own_form() is some(form) {
       head = name.pieces[..at].flat_map(written) + piece.word.before.bytes
       prove appears_at(text, form.bytes, head.size)
     }

@@ -63,7 +63,7 @@ spec fn is_disputed(name: Name, person: Person, case: Case, rules: Rules) -> Boo
 // True if a word that needs a rule mixes alphabets, and has no forms of its own in the rules.
 spec fn has_mixed_word(name: Name, case: Case, rules: Rules) -> Bool {
   case is not :nominative and any piece in name.pieces {
-    piece.kind is :name and piece.own_form is none and rules.cannot_decline(piece.word)
+    piece.kind is :name and piece.own is none and rules.cannot_decline(piece.word)
   }
 }
 
@@ -86,7 +86,7 @@ spec fn words_disagree(roles: List<Role>, name: Name, rules: Rules) -> Bool {
 // True if no roles are stated, and a listed title that isn't at the start needs a rule.
 spec fn has_later_title(name: Name, person: Person, case: Case) -> Bool {
   person.roles is none and case is not :nominative and any piece in name.pieces {
-    piece.is_later_title and piece.own_form is none and piece.kind is not :initial | :particle
+    piece.is_later_title and piece.own is none and piece.kind is not :initial | :particle
   }
 }
 
@@ -164,7 +164,7 @@ spec fn shortens_false_patronymic(name: Name, roles: [Role], rules: Rules) -> Bo
 spec fn short_reason(name: Name, person: Person, case: Case, rules: Rules) -> Reason? {
   if not initials.depend_on_roles(name) { return none }
   if person.roles is none and any piece in name.pieces {
-    piece.is_later_title and piece.kind is :name and piece.own_form is none
+    piece.is_later_title and piece.kind is :name and piece.own is none
   } {
     return Reason.unclear_roles
   }

@@ -129,7 +129,7 @@ fn Reading.piece_form(self, piece: Piece, case: Case, rules: Rules) -> Text? {
 
 // Says what a word should become, apart from the code that works it out.
 spec fn Reading.word_form(self, piece: Piece, case: Case, rules: Rules) -> Text? {
-  if piece.own_form is not none { return piece.own_form }
+  if piece.own is not none { return piece.own_form() }
   if piece.kind is :initial | :particle or case is :nominative { return piece.word.text }
   if piece.kind is :title(place) { return rules.inflect_title(piece.word, place, @gender, case) }
   rules.inflect(piece.word, try @roles.get(try piece.part), @gender, case)
@@ -145,7 +145,7 @@ spec fn Reading.written_short(self, at: Int, name: Name, case: Case, rules: Rule
       and (initials.has_role(piece, :family, @roles)
         or piece.part is none
         or piece.kind is :title(_) | :particle | :initial
-        or piece.own_form is not none) {
+        or piece.own is not none) {
     result == @written(piece, case, rules)
   }
 

@@ -11,7 +11,7 @@ data Listed { key: Text, from: Int, to: Int }
 pub fn read(text: Str, role_count: Int?, rules: Rules) -> Name {
   // No text is lost, added or moved.
   claim result.spelled() == text.bytes
-  claim every piece in result.pieces { piece.own_form is none }
+  claim every piece in result.pieces { piece.own is none }
 
   // A name with no listed title in it is read as if the rules had no titles.
   claim if listed_parts(parts.read(text, rules), rules).is_empty() {
@@ -39,7 +39,7 @@ pub fn with_supplied(name: Name, case: Case, rules: Rules) -> Titles {
 }
 
 pub fn form_shows(piece: Piece, gender: Gender, case: Case, rules: Rules) -> Bool {
-  piece.supplied_keys is not none
+  piece.supplied() is not none
     and title_word(piece) is some(place)
     and piece.has_telling_form(
       rules.inflect_title(piece.word, place, gender, case),
@@ -58,10 +58,10 @@ fn title_word(piece: Piece) -> TitleWord? {
 
 fn set_apart(leading: [Listed], whole: Name, text: Str, rules: Rules) -> Name {
   proved require leading.size > 0 and whole.spelled() == text.bytes
-  proved require every piece in whole.pieces { piece.own_form is none }
+  proved require every piece in whole.pieces { piece.own is none }
 
   claim result.spelled() == text.bytes
-  claim every piece in result.pieces { piece.own_form is none }
+  claim every piece in result.pieces { piece.own is none }
 
   // The titles are in no part, and the rest is just what it would be without them.
   spec end = leading[leading.size - 1].to
