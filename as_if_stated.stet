@@ -41,8 +41,8 @@ proof fn stating_keeps_inference(
     if orders_of(name, person, case, rules) returns orders
         and orders_of(name, stating, case, rules) returns same_orders {
       prove orders == same_orders
-      if readings.possible(name, orders, person.gender, rules) returns wide
-          and readings.possible(name, same_orders, stating.gender, rules) returns narrow {
+      if readings.possible(name, orders, person.gender, case, rules) returns wide
+          and readings.possible(name, same_orders, stating.gender, case, rules) returns narrow {
         prove narrow.size > 0
         prove every reading in narrow { wide.has(reading) }
         prove every reading in narrow { reading.form(name, case, rules) == form.text }

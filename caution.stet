@@ -39,15 +39,17 @@ proof fn caution_keeps_inference(
         and orders_of(name, person, case, plain) returns fewer {
       prove every order in fewer { more.has(order) }
       prove fewer.size > 0
-      if readings.possible(name, more, person.gender, cautious) returns wide
-          and readings.possible(name, fewer, person.gender, plain) returns narrow {
-        prove narrow == readings.possible(name, fewer, person.gender, cautious)
+      if readings.possible(name, more, person.gender, case, cautious) returns wide
+          and readings.possible(name, fewer, person.gender, case, plain) returns narrow {
+        prove narrow == readings.possible(name, fewer, person.gender, case, cautious)
         prove narrow.size > 0
 
         // This step keeps the next one's search short.
         prove every reading in narrow {
           more.has(reading.roles)
-            and readings.leaves_open(name, reading.roles, reading.gender, person.gender, cautious)
+            and readings.leaves_open(
+              name, reading.roles, reading.gender, person.gender, case, cautious,
+            )
         }
 
         prove every reading in narrow { wide.has(reading) }

@@ -14,8 +14,8 @@ import ./rules { Rules }
 pub spec fn has_dispute(orders: [List<Role>], name: Name, case: Case, rules: Rules) -> Bool {
   any order in orders {
     order.size == name.part_count
-      and evidence.surely_says(name, order, :male, rules)
-      and evidence.surely_says(name, order, :female, rules)
+      and evidence.surely_says(name, order, :male, case, rules)
+      and evidence.surely_says(name, order, :female, case, rules)
       and readings.gender_matters(order, name, case, rules)
   }
 }
@@ -70,10 +70,10 @@ fn with_likely_roles(
   all = trials(best, name, rules)
   if all.is_empty() { return best }
 
-  possible = readings.possible(name, best, stated, rules)
+  possible = readings.possible(name, best, stated, case, rules)
   doubtful = all.filter(trial => {
     trial.changes_form(possible, name, case, rules)
-      or (stated is none and changes_gender(trial, possible, name, rules))
+      or (stated is none and changes_gender(trial, possible, name, case, rules))
   })
 
   prove every part in 0..name.part_count {
@@ -143,15 +143,15 @@ fn lead_as_given(name: Name, part: Int, rules: Rules) -> Int {
 
 // True if the rival points to a gender that the trial's own order rules out. This leaves out a
 // surname that's tried as a given name, or Anna Maria Marek would conflict.
-fn changes_gender(trial: Trial, possible: [Reading], name: Name, rules: Rules) -> Bool {
+fn changes_gender(trial: Trial, possible: [Reading], name: Name, case: Case, rules: Rules) -> Bool {
   trial.role is :family and possible.any(reading => {
     reading.roles == trial.order
       and not possible.has(reading.with_other_gender())
-      and evidence.weigh(name, trial.rival(), rules).points_to(reading.gender.other())
+      and evidence.weigh(name, trial.rival(), case, rules).points_to(reading.gender.other())
   })
 }
 
 fn shows_conflict(order: List<Role>, name: Name, case: Case, rules: Rules) -> Bool {
-  not evidence.weigh(name, order, rules).is_consistent(none)
+  not evidence.weigh(name, order, case, rules).is_consistent(none)
     and readings.depends_on_gender(order, name, case, rules)
 }

@@ -270,15 +270,15 @@ fn orders_of(name: Name, person: Person, case: Case, rules: Rules) -> List<List<
   claim if name.pieces.size > 0 and person.roles is some(stated) { result == [stated] }
   claim if name.pieces.size > 0 and name.part_count != 0 and person.roles is none {
     spec gender = counted_gender(name, person)
-    spec best = best_orders(name, gender, rules)
+    spec best = best_orders(name, gender, case, rules)
     every order in rules.orders {
-      if is_best(order, name, gender, rules) { result.has(order) }
+      if is_best(order, name, gender, case, rules) { result.has(order) }
     }
       and every order: List<Role> {
         if is_listed_rival(order, best, name, gender, case, rules) { result.has(order) }
       }
       and (rules.is_cautious or every order in result {
-        is_best(order, name, gender, rules)
+        is_best(order, name, gender, case, rules)
           or is_listed_rival(order, best, name, gender, case, rules)
       })
   }
@@ -330,7 +330,7 @@ fn infer(name: Name, person: Person, case: Case, rules: Rules) -> Answer {
 
   // Nor does a title overrule another, or a word that's sure, where the form depends on it.
   claim if person.gender is none and any roles in orders_of(name, person, case, rules) {
-    contradicts_title(roles, name, rules) and gender_matters(roles, name, case, rules)
+    contradicts_title(roles, name, case, rules) and gender_matters(roles, name, case, rules)
   } {
     result is :flagged(flag) and flag.reason is :conflicting_gender
   }
@@ -338,7 +338,7 @@ fn infer(name: Name, person: Person, case: Case, rules: Rules) -> Answer {
   // Any other name is declined whenever all of its open readings give one form.
   claim every text: Text {
     spec possible =
-      readings.possible(name, orders_of(name, person, case, rules), person.gender, rules)
+      readings.possible(name, orders_of(name, person, case, rules), person.gender, case, rules)
     if not has_later_title(name, person, case)
         and possible.size > 0
         and possible.all(reading => reading.form(name, case, rules) == text) {
@@ -405,7 +405,7 @@ fn infer(name: Name, person: Person, case: Case, rules: Rules) -> Answer {
   }
 
   orders = orders_of(name, person, case, rules)
-  open = readings.possible(name, orders, person.gender, rules)
+  open = readings.possible(name, orders, person.gender, case, rules)
   if not doubts_later_title(name, person, case)
       and agreed_form(open, name, case, rules) is some(text) {
     is_guess = settled_gender(name, person) is none
@@ -465,7 +465,7 @@ fn agreed_gender(open: [Reading]) -> Gender? {
 fn is_guessed(reading: Reading, name: Name, case: Case, rules: Rules) -> Bool {
   claim result == rests_on_guess(reading, name, case, rules)
 
-  not evidence.weigh(name, reading.roles, rules).confirms(reading.gender)
+  not evidence.weigh(name, reading.roles, case, rules).confirms(reading.gender)
     and depends_on_gender(reading.roles, name, case, rules)
 }
 
@@ -484,7 +484,7 @@ fn reason(open: [Reading], name: Name, person: Person, case: Case, rules: Rules)
     open.has(reading.with_other_gender()) and depends_on_gender(reading.roles, name, case, rules)
   })
 
-  if undecided.any(reading => evidence.weigh(name, reading.roles, rules).conflicts()) {
+  if undecided.any(reading => evidence.weigh(name, reading.roles, case, rules).conflicts()) {
     return :conflicting_gender
   }
 

@@ -1,6 +1,6 @@
 // Combines what each word says about the person's gender.
 
-import ./grammar { Gender, Role }
+import ./grammar { Case, Gender, Role }
 import ./parts { Name, Piece, Titles }
 import ./rules { Rules, Sign, Weight }
 import ./words { Word }
@@ -11,9 +11,9 @@ pub data Evidence { sure: Votes, usual: Votes, titles: Titles }
 pub data Votes { male: Bool, female: Bool }
 
 // An initial or a particle says nothing, and a title's gender is in `name.titles`.
-fn sign_of(piece: Piece, name: Name, roles: [Role], rules: Rules) -> Sign? {
+fn sign_of(piece: Piece, name: Name, roles: [Role], case: Case, rules: Rules) -> Sign? {
   claim every gender: Gender {
-    weight_for(piece, name, roles, gender, rules)
+    weight_for(piece, name, roles, gender, case, rules)
       == if result is some(found) and found.gender == gender { some(found.weight) } else { none }
   }
 
@@ -25,30 +25,41 @@ fn sign_of(piece: Piece, name: Name, roles: [Role], rules: Rules) -> Sign? {
 
   // Someone who fixes a word, or supplies an irregular form, is telling us not to go by its ending.
   gender = try sign.gender
-  if not supplies_regular_form(name, piece.word, role, gender, rules) { return none }
+  if not supplies_regular_form(name, piece.word, role, gender, case, rules) { return none }
 
   // A man called Голова supplies Голову, just as a woman would, so that can't be sure evidence.
-  is_shared = supplies_regular_form(name, piece.word, role, gender.other(), rules)
+  is_shared = supplies_regular_form(name, piece.word, role, gender.other(), case, rules)
   if is_shared { Sign { gender, weight: :usual } } else { sign }
 }
 
 // True if the person has supplied the very form that the rules give this word under this gender.
-fn supplies_regular_form(name: Name, word: Word, role: Role, gender: Gender, rules: Rules) -> Bool {
-  name.own_words is some(own)
-    and rules.inflect(word, role, gender, own.case) is some(form)
+//
+// It may have been supplied for any part of the name, as when the forms of Петрова and Котова are
+// swapped. That's safe here, since it only lets the word keep what its own spelling says.
+fn supplies_regular_form(
+  name: Name,
+  word: Word,
+  role: Role,
+  gender: Gender,
+  case: Case,
+  rules: Rules,
+) -> Bool {
+  rules.inflect(word, role, gender, case) is some(form)
     and words.key_of_word(form) is some(key)
-    and own.keys.has(key)
+    and name.supplied_keys.has(key)
 }
 
 // True if the word is supplied in a form that its role only has under this gender, as Шамилю is.
 // That's sure evidence, beside any that its spelling gives.
-pub fn form_shows(piece: Piece, name: Name, roles: [Role], gender: Gender, rules: Rules) -> Bool {
+//
+// As this makes new evidence, only the form of the word's own part counts. Another part's may match
+// by chance, as a woman's Stanisława does the genitive of Stanisław.
+pub fn form_shows(piece: Piece, roles: [Role], gender: Gender, case: Case, rules: Rules) -> Bool {
   piece.supplied() is not none
-    and name.own_words is some(own)
     and piece.role(roles) is some(role)
     and piece.has_telling_form(
-      rules.inflect(piece.word, role, gender, own.case),
-      rules.inflect(piece.word, role, gender.other(), own.case),
+      rules.inflect(piece.word, role, gender, case),
+      rules.inflect(piece.word, role, gender.other(), case),
     )
 }
 
@@ -58,6 +69,7 @@ spec fn weight_for(
   name: Name,
   roles: [Role],
   gender: Gender,
+  case: Case,
   rules: Rules,
 ) -> Weight? {
   if piece.kind is :initial | :particle | :title(_) { return none }
@@ -67,49 +79,55 @@ spec fn weight_for(
   if piece.own is none or sign.weight is :listed { return sign.weight }
   if role is :patronymic and piece.supplied() is not none { return sign.weight }
 
-  fits_this = supplies_regular_form(name, piece.word, role, gender, rules)
-  fits_other = supplies_regular_form(name, piece.word, role, gender.other(), rules)
+  fits_this = supplies_regular_form(name, piece.word, role, gender, case, rules)
+  fits_other = supplies_regular_form(name, piece.word, role, gender.other(), case, rules)
   if not fits_this { none } else if fits_other { Weight.usual } else { sign.weight }
 }
 
-pub spec fn surely_says(name: Name, roles: [Role], gender: Gender, rules: Rules) -> Bool {
+pub spec fn surely_says(
+  name: Name,
+  roles: [Role],
+  gender: Gender,
+  case: Case,
+  rules: Rules,
+) -> Bool {
   name.pieces.any(piece => {
-    weight_for(piece, name, roles, gender, rules) is some(:sure | :listed)
-      or form_shows(piece, name, roles, gender, rules)
+    weight_for(piece, name, roles, gender, case, rules) is some(:sure | :listed)
+      or form_shows(piece, roles, gender, case, rules)
   })
 }
 
-pub spec fn tends_to(name: Name, roles: [Role], gender: Gender, rules: Rules) -> Bool {
-  name.pieces.any(piece => weight_for(piece, name, roles, gender, rules) is some(:usual))
+pub spec fn tends_to(name: Name, roles: [Role], gender: Gender, case: Case, rules: Rules) -> Bool {
+  name.pieces.any(piece => weight_for(piece, name, roles, gender, case, rules) is some(:usual))
 }
 
 // A tendency only counts if no title shows the other gender, and no word is sure of it.
-pub spec fn suggests(name: Name, roles: [Role], gender: Gender, rules: Rules) -> Bool {
+pub spec fn suggests(name: Name, roles: [Role], gender: Gender, case: Case, rules: Rules) -> Bool {
   name.titles.show(gender)
-    or surely_says(name, roles, gender, rules)
-    or (tends_to(name, roles, gender, rules)
+    or surely_says(name, roles, gender, case, rules)
+    or (tends_to(name, roles, gender, case, rules)
       and not name.titles.show(gender.other())
-      and not surely_says(name, roles, gender.other(), rules))
+      and not surely_says(name, roles, gender.other(), case, rules))
 }
 
-pub fn weigh(name: Name, roles: [Role], rules: Rules) -> Evidence {
+pub fn weigh(name: Name, roles: [Role], case: Case, rules: Rules) -> Evidence {
   // No word's evidence is lost, and none is made up.
   claim every gender: Gender {
-    result.sure.has(gender) == surely_says(name, roles, gender, rules)
+    result.sure.has(gender) == surely_says(name, roles, gender, case, rules)
   }
 
   claim every gender: Gender {
-    result.usual.has(gender) == tends_to(name, roles, gender, rules)
+    result.usual.has(gender) == tends_to(name, roles, gender, case, rules)
   }
 
   claim result.titles == name.titles
 
   var sure = Votes { male: false, female: false }, usual = Votes { male: false, female: false }
   for piece in name.pieces {
-    if form_shows(piece, name, roles, :male, rules) { sure.add(:male) }
-    if form_shows(piece, name, roles, :female, rules) { sure.add(:female) }
+    if form_shows(piece, roles, :male, case, rules) { sure.add(:male) }
+    if form_shows(piece, roles, :female, case, rules) { sure.add(:female) }
 
-    sign = sign_of(piece, name, roles, rules) else continue
+    sign = sign_of(piece, name, roles, case, rules) else continue
     gender = sign.gender else continue
     if sign.weight is :usual { usual.add(gender) } else { sure.add(gender) }
   }

@@ -29,7 +29,7 @@ pub fn open_orders(
   all = trials(best, name, rules)
   if all.is_empty() { return best }
 
-  possible = readings.possible(name, best, stated, rules)
+  possible = readings.possible(name, best, stated, case, rules)
   doubtful = all.filter(trial => trial.changes_form(possible, name, case, rules))
   prove every part in 0..name.part_count {
     every reading in possible {
@@ -138,7 +138,7 @@ pub spec fn is_listed_rival(
   rules: Rules,
 ) -> Bool {
   any part in 0..name.part_count {
-    any reading in readings.possible(name, best, stated, rules) {
+    any reading in readings.possible(name, best, stated, case, rules) {
       doubts_surname(part, reading, best, name, case, rules)
         and order == with_role(reading.roles, part, :given)
     }

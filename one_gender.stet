@@ -24,7 +24,7 @@ pub proof fn supplied_form_keeps_gender(
   if read_name(person, case, rules) returns name
       and supplies_form_of(gender, roles, name, person, case, rules) {
     supplied_form_counts(gender, roles, name, person, case, rules)
-    prove name.titles.show(gender) or evidence.surely_says(name, roles, gender, rules)
+    prove name.titles.show(gender) or evidence.surely_says(name, roles, gender, case, rules)
   }
 }
 
@@ -76,6 +76,6 @@ proof fn supplied_form_counts(
 
   claim any piece in name.pieces {
     titles.form_shows(piece, gender, case, rules)
-      or evidence.form_shows(piece, name, roles, gender, rules)
+      or evidence.form_shows(piece, roles, gender, case, rules)
   }
 }

@@ -1,7 +1,7 @@
 // Applies the forms that a person has supplied for parts of their name.
 
 import ./grammar { Case }
-import ./parts { Name, Own, OwnWords, Piece, Supplied }
+import ./parts { Name, Own, Piece, Supplied }
 import ./words { Word }
 
 // `part` is a word of the name in the nominative, or several in a row, such as "де Голль". It's
@@ -114,7 +114,7 @@ pub spec fn is_applied(
 
 // True if the name knows the words of each form that was supplied for it in this case.
 pub spec fn keeps_keys(name: Name, case: Case, forms: [PartForm]) -> Bool {
-  name.own_words?.case == case and every supplied in forms {
+  every supplied in forms {
     every at, piece in name.pieces {
       if supplied.case == case and supplied.form != "" and stands_at(supplied.part, name, at) {
         has_keys(piece, supplied.form)
@@ -188,16 +188,16 @@ pub fn apply(edit name: Name, case: Case, forms: [PartForm], fixed: [Text]) fail
     fix_part(edit name, places, part)
   }
 
-  name.own_words = words_of(forms, case)
+  name.supplied_keys = all_keys(forms, case)
 }
 
-fn words_of(forms: [PartForm], case: Case) -> OwnWords {
+fn all_keys(forms: [PartForm], case: Case) -> Set<Text> {
   var keys = Set<Text>()
   for supplied in forms {
     if supplied.case == case { keys.add_all(keys_of(supplied.form)) }
   }
 
-  OwnWords { case, keys }
+  keys
 }
 
 fn keys_of(form: Str) -> Set<Text> { Set.of(words.split(form).words.map(word => word.key)) }

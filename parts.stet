@@ -34,15 +34,13 @@ pub data Name {
   after: Text,
   // Titles aren't counted.
   part_count: Int,
-  own_words: OwnWords? = none,
+  // The keys of every piece's supplied form together, so that a long name isn't searched for each.
+  supplied_keys: Set<Text> = Set(),
   titles: Titles = Titles {},
 }
 
 // Which genders the name's titles show.
 pub data Titles { show_male: Bool = false, show_female: Bool = false }
-
-// The keys of the words in the forms that the person has supplied for this case.
-pub data OwnWords { case: Case, keys: Set<Text> }
 
 pub spec fn Name.spelled(self) -> [u8] {
   @pieces.flat_map(piece => piece.word.spelled()) + @after.bytes

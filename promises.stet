@@ -18,8 +18,8 @@ spec fn fits_order(
 ) -> Bool {
   is_his = Reading { roles, gender: :male }.form(name, case, rules) == text
   is_hers = Reading { roles, gender: :female }.form(name, case, rules) == text
-  is_mans = evidence.suggests(name, roles, :male, rules)
-  is_womans = evidence.suggests(name, roles, :female, rules)
+  is_mans = evidence.suggests(name, roles, :male, case, rules)
+  is_womans = evidence.suggests(name, roles, :female, case, rules)
 
   match stated {
     some(:male) => is_his
@@ -32,16 +32,16 @@ spec fn fits_order(
 
 // The readings that are left open. The claims on `orders_of` and `possible` say which those are.
 spec fn open_readings(name: Name, person: Person, case: Case, rules: Rules) -> List<Reading> {
-  readings.possible(name, orders_of(name, person, case, rules), person.gender, rules)
+  readings.possible(name, orders_of(name, person, case, rules), person.gender, case, rules)
 }
 
 // True if the other gender would give another form, and the reading's own gender isn't sure, or
 // goes against a tendency.
 spec fn rests_on_guess(reading: Reading, name: Name, case: Case, rules: Rules) -> Bool {
   gender_matters(reading.roles, name, case, rules)
-    and (not evidence.surely_says(name, reading.roles, reading.gender, rules)
-      or evidence.surely_says(name, reading.roles, reading.gender.other(), rules)
-      or evidence.tends_to(name, reading.roles, reading.gender.other(), rules))
+    and (not evidence.surely_says(name, reading.roles, reading.gender, case, rules)
+      or evidence.surely_says(name, reading.roles, reading.gender.other(), case, rules)
+      or evidence.tends_to(name, reading.roles, reading.gender.other(), case, rules))
 }
 
 // The stated gender, or else the one that the titles agree on.
@@ -79,8 +79,9 @@ spec fn is_undecided(
     and gender_matters(reading.roles, name, case, rules)
 }
 
-spec fn words_disagree(roles: List<Role>, name: Name, rules: Rules) -> Bool {
-  evidence.suggests(name, roles, :male, rules) and evidence.suggests(name, roles, :female, rules)
+spec fn words_disagree(roles: List<Role>, name: Name, case: Case, rules: Rules) -> Bool {
+  evidence.suggests(name, roles, :male, case, rules)
+    and evidence.suggests(name, roles, :female, case, rules)
 }
 
 // True if no roles are stated, and a listed title that isn't at the start needs a rule.
@@ -91,10 +92,10 @@ spec fn has_later_title(name: Name, person: Person, case: Case) -> Bool {
 }
 
 // True if a title shows one gender, and another title or a sure word shows the other.
-spec fn contradicts_title(roles: List<Role>, name: Name, rules: Rules) -> Bool {
+spec fn contradicts_title(roles: List<Role>, name: Name, case: Case, rules: Rules) -> Bool {
   (name.titles.show_male and name.titles.show_female)
-    or (name.titles.show_male and evidence.surely_says(name, roles, :female, rules))
-    or (name.titles.show_female and evidence.surely_says(name, roles, :male, rules))
+    or (name.titles.show_male and evidence.surely_says(name, roles, :female, case, rules))
+    or (name.titles.show_female and evidence.surely_says(name, roles, :male, case, rules))
 }
 
 // True if both genders are open in spite of a title, and don't give the whole name one form.
@@ -132,7 +133,8 @@ spec fn due_reason(
   if has_later_title(name, person, case) { return :unclear_roles }
   if open.size == 0 { return :no_order }
   if any reading in open {
-    is_undecided(reading, open, name, case, rules) and words_disagree(reading.roles, name, rules)
+    is_undecided(reading, open, name, case, rules)
+      and words_disagree(reading.roles, name, case, rules)
   } {
     return :conflicting_gender
   }

@@ -15,31 +15,41 @@ pub spec fn leaves_open(
   roles: [Role],
   gender: Gender,
   stated: Gender?,
+  case: Case,
   rules: Rules,
 ) -> Bool {
   if stated is not none { return stated == gender }
-  evidence.suggests(name, roles, gender, rules)
-    or not evidence.suggests(name, roles, gender.other(), rules)
+  evidence.suggests(name, roles, gender, case, rules)
+    or not evidence.suggests(name, roles, gender.other(), case, rules)
 }
 
 // Lists the readings that the stated gender, or else the evidence, leaves open.
-pub fn possible(name: Name, orders: [List<Role>], stated: Gender?, rules: Rules) -> List<Reading> {
+pub fn possible(
+  name: Name,
+  orders: [List<Role>],
+  stated: Gender?,
+  case: Case,
+  rules: Rules,
+) -> List<Reading> {
   claim every roles in orders {
     every gender: Gender {
-      if leaves_open(name, roles, gender, stated, rules) { result.has(Reading { roles, gender }) }
+      if leaves_open(name, roles, gender, stated, case, rules) {
+        result.has(Reading { roles, gender })
+      }
     }
   }
 
   claim every reading in result {
-    orders.has(reading.roles) and leaves_open(name, reading.roles, reading.gender, stated, rules)
+    orders.has(reading.roles)
+      and leaves_open(name, reading.roles, reading.gender, stated, case, rules)
   }
 
   // Every order is open under some gender, and under each that's stated or surely pointed to.
   claim every roles in orders {
     spec is_his = result.has(Reading { roles, gender: :male })
     spec is_hers = result.has(Reading { roles, gender: :female })
-    spec says_male = evidence.surely_says(name, roles, :male, rules)
-    spec says_female = evidence.surely_says(name, roles, :female, rules)
+    spec says_male = evidence.surely_says(name, roles, :male, case, rules)
+    spec says_female = evidence.surely_says(name, roles, :female, case, rules)
     match stated {
       some(:male) => is_his
       some(:female) => is_hers
@@ -50,20 +60,27 @@ pub fn possible(name: Name, orders: [List<Role>], stated: Gender?, rules: Rules)
   var open = List<Reading>()
   for roles in orders {
     for gender in Gender.all {
-      if is_open(name, roles, gender, stated, rules) { open.push(Reading { roles, gender }) }
+      if is_open(name, roles, gender, stated, case, rules) { open.push(Reading { roles, gender }) }
     }
   }
 
   open
 }
 
-fn is_open(name: Name, roles: [Role], gender: Gender, stated: Gender?, rules: Rules) -> Bool {
-  claim result == leaves_open(name, roles, gender, stated, rules)
+fn is_open(
+  name: Name,
+  roles: [Role],
+  gender: Gender,
+  stated: Gender?,
+  case: Case,
+  rules: Rules,
+) -> Bool {
+  claim result == leaves_open(name, roles, gender, stated, case, rules)
 
   if stated is some(only) {
     gender == only
   } else {
-    evidence.weigh(name, roles, rules).allows(gender)
+    evidence.weigh(name, roles, case, rules).allows(gender)
   }
 }
 

@@ -58,30 +58,30 @@ pub fn open_orders(name: Name, stated: Gender?, case: Case, rules: Rules) -> Lis
   // Every order that fits best stays open, and so does each that tries a listed given name as one.
   // Only cautious rules add others.
   claim every order in rules.orders {
-    if is_best(order, name, stated, rules) { result.has(order) }
+    if is_best(order, name, stated, case, rules) { result.has(order) }
   }
 
   claim every order: List<Role> {
-    if is_listed_rival(order, best_orders(name, stated, rules), name, stated, case, rules) {
+    if is_listed_rival(order, best_orders(name, stated, case, rules), name, stated, case, rules) {
       result.has(order)
     }
   }
 
   claim rules.is_cautious or every order in result {
-    best_orders(name, stated, rules).has(order)
-      or is_listed_rival(order, best_orders(name, stated, rules), name, stated, case, rules)
+    best_orders(name, stated, case, rules).has(order)
+      or is_listed_rival(order, best_orders(name, stated, case, rules), name, stated, case, rules)
   }
 
   claim result.is_empty() == every order in rules.orders { order.size != name.part_count }
-  claim result.is_empty() or any order in rules.orders { is_best(order, name, stated, rules) }
-  claim every order in best_orders(name, stated, rules) { result.has(order) }
+  claim result.is_empty() or any order in rules.orders { is_best(order, name, stated, case, rules) }
+  claim every order in best_orders(name, stated, case, rules) { result.has(order) }
 
   // Cautious rules never overlook a conflict in one of the listed orders.
   claim if rules.is_cautious and stated is none and has_dispute(rules.orders, name, case, rules) {
     has_dispute(result, name, case, rules)
   }
 
-  best = best_orders(name, stated, rules)
+  best = best_orders(name, stated, case, rules)
   if best.is_empty() { return best }
 
   if rules.is_cautious {
@@ -146,8 +146,8 @@ pub proof fn caution_only_adds_orders(
     every order in fewer { more.has(order) } and fewer.is_empty() == more.is_empty()
   }
 
-  if best_orders(name, stated, cautious) returns best
-      and best_orders(name, stated, plain) returns same {
+  if best_orders(name, stated, case, cautious) returns best
+      and best_orders(name, stated, case, plain) returns same {
     prove best == same
     prove every order: List<Role> {
       if is_listed_rival(order, best, name, stated, case, plain) {

@@ -2,16 +2,22 @@
 // the family name.
 
 import ./evidence
-import ./grammar { Gender, Role }
+import ./grammar { Case, Gender, Role }
 import ./parts { Name, Piece }
 import ./rules { Rules }
 
 // True if the rules list this order, and none fits the name better. Of those that tie, one whose
 // sure evidence conflicts only counts if they all do.
-pub spec fn is_best(order: List<Role>, name: Name, stated: Gender?, rules: Rules) -> Bool {
+pub spec fn is_best(
+  order: List<Role>,
+  name: Name,
+  stated: Gender?,
+  case: Case,
+  rules: Rules,
+) -> Bool {
   has_top_score(order, name, rules)
-    and (not has_conflict(order, name, stated, rules) or every other in rules.orders {
-      if has_top_score(other, name, rules) { has_conflict(other, name, stated, rules) }
+    and (not has_conflict(order, name, stated, case, rules) or every other in rules.orders {
+      if has_top_score(other, name, rules) { has_conflict(other, name, stated, case, rules) }
     })
 }
 
@@ -21,9 +27,9 @@ spec fn has_top_score(order: List<Role>, name: Name, rules: Rules) -> Bool {
   }
 }
 
-spec fn has_conflict(order: [Role], name: Name, stated: Gender?, rules: Rules) -> Bool {
-  (stated == :male or evidence.surely_says(name, order, :male, rules))
-    and (stated == :female or evidence.surely_says(name, order, :female, rules))
+spec fn has_conflict(order: [Role], name: Name, stated: Gender?, case: Case, rules: Rules) -> Bool {
+  (stated == :male or evidence.surely_says(name, order, :male, case, rules))
+    and (stated == :female or evidence.surely_says(name, order, :female, case, rules))
 }
 
 spec fn score(order: [Role], name: Name, rules: Rules) -> Int {
@@ -54,18 +60,18 @@ spec fn scores(points: Int, piece: Piece, role: Role, rules: Rules) -> Bool {
 //
 // Gender only breaks ties. If it counted for more, "Иван Петрова" would be read as a woman called
 // Петрова, and its conflict would go unnoticed.
-pub fn best_orders(name: Name, stated: Gender?, rules: Rules) -> List<List<Role>> {
+pub fn best_orders(name: Name, stated: Gender?, case: Case, rules: Rules) -> List<List<Role>> {
   claim every order in rules.orders {
-    if is_best(order, name, stated, rules) { result.has(order) }
+    if is_best(order, name, stated, case, rules) { result.has(order) }
   }
 
-  claim every order in result { is_best(order, name, stated, rules) }
+  claim every order in result { is_best(order, name, stated, case, rules) }
   claim result.is_empty() == every order in rules.orders { order.size != name.part_count }
 
   best = top_orders(name, rules)
-  consistent = best.filter(order => evidence.weigh(name, order, rules).is_consistent(stated))
+  consistent = best.filter(order => evidence.weigh(name, order, case, rules).is_consistent(stated))
   prove every order in best {
-    consistent.has(order) == not has_conflict(order, name, stated, rules)
+    consistent.has(order) == not has_conflict(order, name, stated, case, rules)
   }
 
   if consistent.is_empty() { best } else { consistent }

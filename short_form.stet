@@ -57,7 +57,7 @@ fn shorten(full: Declined, name: Name, person: Person, case: Case, rules: Rules)
     flag.text == person.name
       and offers_short_forms(
         flag,
-        readings.possible(name, orders, person.gender, rules),
+        readings.possible(name, orders, person.gender, case, rules),
         name,
         case,
         rules,
@@ -123,7 +123,7 @@ fn shorten(full: Declined, name: Name, person: Person, case: Case, rules: Rules)
     return flag_short(:unclear_roles, orders, name, person, case, rules)
   }
 
-  open = readings.possible(name, tried, person.gender, rules)
+  open = readings.possible(name, tried, person.gender, case, rules)
   :declined(Declined {
     text: open[0].short_form(name, case, rules) else panic("the full form was declined"),
     confidence: if full.confidence is :certain { :likely } else { full.confidence },
@@ -172,13 +172,13 @@ fn flag_short(
     and flag.reason == why
     and offers_short_forms(
       flag,
-      readings.possible(name, orders, person.gender, rules),
+      readings.possible(name, orders, person.gender, case, rules),
       name,
       case,
       rules,
     )
 
-  open = readings.possible(name, orders, person.gender, rules)
+  open = readings.possible(name, orders, person.gender, case, rules)
   candidates = open.filter_map(reading => Candidate {
     text: try reading.short_form(name, case, rules),
     gender: reading.gender,
@@ -201,7 +201,7 @@ internal proof fn readings_give_full_form(
   claim if decline(rules, person, case) returns :declined(full)
       and read_name(person, case, rules) returns name
       and orders_of(name, person, case, rules) returns orders
-      and readings.possible(name, orders, person.gender, rules) returns open
+      and readings.possible(name, orders, person.gender, case, rules) returns open
       and open.has(reading)
       and reading.form(name, case, rules) returns form {
     form == full.text
