@@ -217,7 +217,7 @@ fn read_name(person: Person, case: Case, rules: Rules) -> Name {
   claim if succeeds {
     spec written = titles.read(person.name, person.roles?.size, rules)
     own_forms.is_applied(
-      Name { ..result, titles: written.titles },
+      Name { ..result, title_genders: written.title_genders },
       written,
       case,
       person.part_forms,
@@ -229,8 +229,8 @@ fn read_name(person: Person, case: Case, rules: Rules) -> Name {
   claim if succeeds {
     spec written = titles.read(person.name, person.roles?.size, rules)
     every gender: Gender {
-      result.titles.show(gender)
-        == (written.titles.show(gender)
+      result.title_genders.has(gender)
+        == (written.title_genders.has(gender)
           or result.pieces.any(piece => titles.form_shows(piece, gender, case, rules)))
     }
   }
@@ -253,7 +253,7 @@ fn read_name(person: Person, case: Case, rules: Rules) -> Name {
     )
   }
 
-  name.titles = titles.with_supplied(name, case, rules)
+  name.title_genders = titles.with_supplied(name, case, rules)
   name
 }
 
@@ -261,7 +261,7 @@ fn read_name(person: Person, case: Case, rules: Rules) -> Name {
 fn settled_gender(name: Name, person: Person) -> Gender? {
   claim result == counted_gender(name, person)
 
-  person.gender else name.titles.gender()
+  person.gender else name.title_genders.only()
 }
 
 fn orders_of(name: Name, person: Person, case: Case, rules: Rules) -> List<List<Role>> {
@@ -318,7 +318,7 @@ fn infer(name: Name, person: Person, case: Case, rules: Rules) -> Answer {
   // Unless a gender is stated, nobody is declined or described against one that their title shows.
   claim if result is :declined(declined) and person.gender is none {
     every gender: Gender {
-      if name.titles.show(gender) {
+      if name.title_genders.has(gender) {
         declined.confidence is :likely
           and declined.gender != gender.other()
           and every roles in orders_of(name, person, case, rules) {
@@ -501,9 +501,9 @@ fn reason(open: [Reading], name: Name, person: Person, case: Case, rules: Rules)
 fn conflicts_with_title(open: [Reading], name: Name, case: Case, rules: Rules) -> Bool {
   claim result == goes_against_title(open, name, case, rules)
 
-  if open.is_empty() { return name.titles.disagree() }
+  if open.is_empty() { return name.title_genders.has_both() }
 
-  name.titles.show_any() and open.any(reading => {
+  not name.title_genders.is_empty() and open.any(reading => {
     other = reading.with_other_gender()
     open.has(other) and agreed_form([reading, other], name, case, rules) is none
   })

@@ -1,16 +1,15 @@
 // Combines what each word says about the person's gender.
 
-import ./grammar { Case, Gender, Role }
-import ./parts { Name, Piece, Titles }
+import ./grammar { Case, Gender, Genders, Role }
+import ./parts { Name, Piece }
 import ./rules { Rules, Sign, Weight }
 import ./words { Word }
 
 // The genders that the words point to, by sure rules and by rules marked `usually`. Titles are kept
 // apart, since they mustn't count against a stated gender when an order is chosen.
-pub data Evidence { sure: Votes, usual: Votes, titles: Titles }
-pub data Votes { male: Bool, female: Bool }
+pub data Evidence { sure: Genders, usual: Genders, titles: Genders }
 
-// An initial or a particle says nothing, and a title's gender is in `name.titles`.
+// An initial or a particle says nothing, and a title's gender is in `name.title_genders`.
 fn sign_of(piece: Piece, name: Name, roles: [Role], case: Case, rules: Rules) -> Sign? {
   claim every gender: Gender {
     weight_for(piece, name, roles, gender, case, rules)
@@ -103,10 +102,10 @@ pub spec fn tends_to(name: Name, roles: [Role], gender: Gender, case: Case, rule
 
 // A tendency only counts if no title shows the other gender, and no word is sure of it.
 pub spec fn suggests(name: Name, roles: [Role], gender: Gender, case: Case, rules: Rules) -> Bool {
-  name.titles.show(gender)
+  name.title_genders.has(gender)
     or surely_says(name, roles, gender, case, rules)
     or (tends_to(name, roles, gender, case, rules)
-      and not name.titles.show(gender.other())
+      and not name.title_genders.has(gender.other())
       and not surely_says(name, roles, gender.other(), case, rules))
 }
 
@@ -120,9 +119,9 @@ pub fn weigh(name: Name, roles: [Role], case: Case, rules: Rules) -> Evidence {
     result.usual.has(gender) == tends_to(name, roles, gender, case, rules)
   }
 
-  claim result.titles == name.titles
+  claim result.titles == name.title_genders
 
-  var sure = Votes { male: false, female: false }, usual = Votes { male: false, female: false }
+  var sure = Genders {}, usual = Genders {}
   for piece in name.pieces {
     if form_shows(piece, roles, :male, case, rules) { sure.add(:male) }
     if form_shows(piece, roles, :female, case, rules) { sure.add(:female) }
@@ -132,37 +131,19 @@ pub fn weigh(name: Name, roles: [Role], case: Case, rules: Rules) -> Evidence {
     if sign.weight is :usual { usual.add(gender) } else { sure.add(gender) }
   }
 
-  Evidence { sure, usual, titles: name.titles }
-}
-
-fn Votes.add(edit self, gender: Gender) {
-  match gender {
-    :male => @male = true
-    :female => @female = true
-  }
-}
-
-pub fn Votes.has(self, gender: Gender) -> Bool {
-  match gender {
-    :male => @male
-    :female => @female
-  }
+  Evidence { sure, usual, titles: name.title_genders }
 }
 
 // What's usual only counts when nothing is sure. Votes aren't counted, since one part that
 // disagrees with two others is still a reason to ask.
-fn Evidence.deciding(self) -> Votes {
-  firm = Votes {
-    male: @sure.male or @titles.show_male,
-    female: @sure.female or @titles.show_female,
-  }
-
-  if firm.male or firm.female { firm } else { @usual }
+fn Evidence.deciding(self) -> Genders {
+  firm = Genders { male: @sure.male or @titles.male, female: @sure.female or @titles.female }
+  if firm.is_empty() { @usual } else { firm }
 }
 
 pub fn Evidence.points_to(self, gender: Gender) -> Bool { @deciding().has(gender) }
 
-pub fn Evidence.conflicts(self) -> Bool { @deciding().male and @deciding().female }
+pub fn Evidence.conflicts(self) -> Bool { @deciding().has_both() }
 
 // Both genders are possible when the evidence conflicts, and when there's none.
 pub fn Evidence.allows(self, gender: Gender) -> Bool {
@@ -176,9 +157,5 @@ pub fn Evidence.confirms(self, gender: Gender) -> Bool {
 
 // True unless a sure rule goes against another, or against the stated gender.
 pub fn Evidence.is_consistent(self, stated: Gender?) -> Bool {
-  if stated is some(gender) {
-    not @sure.has(gender.other())
-  } else {
-    not (@sure.male and @sure.female)
-  }
+  if stated is some(gender) { not @sure.has(gender.other()) } else { not @sure.has_both() }
 }

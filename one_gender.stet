@@ -24,7 +24,7 @@ pub proof fn supplied_form_keeps_gender(
   if read_name(person, case, rules) returns name
       and supplies_form_of(gender, roles, name, person, case, rules) {
     supplied_form_counts(gender, roles, name, person, case, rules)
-    prove name.titles.show(gender) or evidence.surely_says(name, roles, gender, case, rules)
+    prove name.title_genders.has(gender) or evidence.surely_says(name, roles, gender, case, rules)
   }
 }
 

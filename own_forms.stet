@@ -71,7 +71,7 @@ spec fn has_fixed(name: Name, original: Name, part: Str) -> Bool {
 spec fn has_same_words(name: Name, original: Name) -> Bool {
   name.after == original.after
     and name.part_count == original.part_count
-    and name.titles == original.titles
+    and name.title_genders == original.title_genders
     and name.pieces.size == original.pieces.size
     and every at, piece in name.pieces {
       was = original.pieces[at]

@@ -1,6 +1,6 @@
 // Groups a name's words into parts, such as a given name or a hyphenated family name.
 
-import ./grammar { Case, Gender, Role }
+import ./grammar { Case, Genders, Role }
 import ./rules { Rules, TitleWord }
 import ./words { Word }
 
@@ -36,11 +36,8 @@ pub data Name {
   part_count: Int,
   // The keys of every piece's supplied form together, so that a long name isn't searched for each.
   supplied_keys: Set<Text> = Set(),
-  titles: Titles = Titles {},
+  title_genders: Genders = Genders {},
 }
-
-// Which genders the name's titles show.
-pub data Titles { show_male: Bool = false, show_female: Bool = false }
 
 pub spec fn Name.spelled(self) -> [u8] {
   @pieces.flat_map(piece => piece.word.spelled()) + @after.bytes
@@ -140,21 +137,6 @@ fn kind_of(word: Word, gap: Str?, after: Str, has_lower_case: Bool, rules: Rules
 fn is_whole_surname(word: Word, rules: Rules) -> Bool {
   word.count_without_apostrophes() >= 4
     and rules.sign(word, :family)?.weight is some(:sure | :listed)
-}
-
-pub fn Titles.show(self, gender: Gender) -> Bool {
-  match gender {
-    :male => @show_male
-    :female => @show_female
-  }
-}
-
-pub fn Titles.show_any(self) -> Bool { @show_male or @show_female }
-pub fn Titles.disagree(self) -> Bool { @show_male and @show_female }
-
-// Returns none if they show no gender, or disagree.
-pub fn Titles.gender(self) -> Gender? {
-  Gender.all.first_where(gender => @show(gender) and not @disagree())
 }
 
 // `roles` has a role for each part.

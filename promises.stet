@@ -47,8 +47,8 @@ spec fn rests_on_guess(reading: Reading, name: Name, case: Case, rules: Rules) -
 // The stated gender, or else the one that the titles agree on.
 spec fn counted_gender(name: Name, person: Person) -> Gender? {
   if person.gender is not none { return person.gender }
-  if name.titles.show_male == name.titles.show_female { return none }
-  if name.titles.show_male { Gender.male } else { Gender.female }
+  if name.title_genders.male == name.title_genders.female { return none }
+  if name.title_genders.male { Gender.male } else { Gender.female }
 }
 
 // True if the rules are cautious, nothing is stated or shown by a title, and the words disagree in
@@ -93,16 +93,16 @@ spec fn has_later_title(name: Name, person: Person, case: Case) -> Bool {
 
 // True if a title shows one gender, and another title or a sure word shows the other.
 spec fn contradicts_title(roles: List<Role>, name: Name, case: Case, rules: Rules) -> Bool {
-  (name.titles.show_male and name.titles.show_female)
-    or (name.titles.show_male and evidence.surely_says(name, roles, :female, case, rules))
-    or (name.titles.show_female and evidence.surely_says(name, roles, :male, case, rules))
+  (name.title_genders.male and name.title_genders.female)
+    or (name.title_genders.male and evidence.surely_says(name, roles, :female, case, rules))
+    or (name.title_genders.female and evidence.surely_says(name, roles, :male, case, rules))
 }
 
 // True if both genders are open in spite of a title, and don't give the whole name one form.
 spec fn goes_against_title(open: [Reading], name: Name, case: Case, rules: Rules) -> Bool {
-  if open.size == 0 { return name.titles.show_male and name.titles.show_female }
+  if open.size == 0 { return name.title_genders.male and name.title_genders.female }
 
-  (name.titles.show_male or name.titles.show_female) and any reading in open {
+  (name.title_genders.male or name.title_genders.female) and any reading in open {
     open.has(Reading { roles: reading.roles, gender: reading.gender.other() })
       and (gender_matters(reading.roles, name, case, rules)
         or reading.form(name, case, rules) is none)

@@ -1,7 +1,7 @@
 // Finds the titles at the start of a name, such as "pani" or "г-н", and sets them apart from it.
 
-import ./grammar { Case, Gender }
-import ./parts { Name, Piece, Titles }
+import ./grammar { Case, Gender, Genders }
+import ./parts { Name, Piece }
 import ./rules { Rules, TitleWord }
 
 // A part that the rules list as a title, wherever it stands. Its pieces are `from..to`.
@@ -29,11 +29,11 @@ pub fn read(text: Str, role_count: Int?, rules: Rules) -> Name {
 }
 
 // Adds the genders that titles show by their supplied forms, as dr does if it's supplied as drowi.
-pub fn with_supplied(name: Name, case: Case, rules: Rules) -> Titles {
-  Titles {
-    show_male: name.titles.show_male
+pub fn with_supplied(name: Name, case: Case, rules: Rules) -> Genders {
+  Genders {
+    male: name.title_genders.male
       or name.pieces.any(piece => form_shows(piece, :male, case, rules)),
-    show_female: name.titles.show_female
+    female: name.title_genders.female
       or name.pieces.any(piece => form_shows(piece, :female, case, rules)),
   }
 }
@@ -71,7 +71,8 @@ fn set_apart(leading: [Listed], whole: Name, text: Str, rules: Rules) -> Name {
 
   // Each gender that a title shows is kept, and none is made up.
   claim every gender: Gender {
-    result.titles.show(gender) == any title in leading { rules.title_gender(title.key) == gender }
+    result.title_genders.has(gender)
+      == any title in leading { rules.title_gender(title.key) == gender }
   }
 
   written = whole.pieces[..leading[leading.size - 1].to]
@@ -88,13 +89,13 @@ fn set_apart(leading: [Listed], whole: Name, text: Str, rules: Rules) -> Name {
   // The rest is read again by itself, since a title's lower-case letters would otherwise turn a
   // name of two capitals into an initial.
   rest = parts.read(text[written_size(written)..], rules)
-  titles = Titles {
-    show_male: leading.any(title => rules.title_gender(title.key) == :male),
-    show_female: leading.any(title => rules.title_gender(title.key) == :female),
+  title_genders = Genders {
+    male: leading.any(title => rules.title_gender(title.key) == :male),
+    female: leading.any(title => rules.title_gender(title.key) == :female),
   }
 
   proof flat_map_same(pieces, piece => piece.word.spelled(), written, piece => piece.word.spelled())
-  Name { ..rest, pieces: pieces + rest.pieces, titles }
+  Name { ..rest, pieces: pieces + rest.pieces, title_genders }
 }
 
 fn written_size(pieces: [Piece]) -> Int {
