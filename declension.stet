@@ -231,7 +231,9 @@ fn read_name(person: Person, case: Case, rules: Rules) -> Name {
     every gender: Gender {
       result.title_genders.has(gender)
         == (written.title_genders.has(gender)
-          or result.pieces.any(piece => titles.form_shows(piece, gender, case, rules)))
+          or result.pieces.any(
+            piece => evidence.gender_of_form(piece, none, case, rules) == gender
+          ))
     }
   }
 

@@ -48,18 +48,19 @@ fn supplies_regular_form(
     and name.supplied_keys.has(key)
 }
 
-// True if the word is supplied in a form that its role only has under this gender, as Шамилю is.
-// That's sure evidence, beside any that its spelling gives.
+// Returns the gender whose form the word is supplied in, if the rules leave it unchanged for the
+// other, as with Шамилю or drowi. That's sure evidence, beside any that its spelling gives. A title
+// has no role.
 //
 // As this makes new evidence, only the form of the word's own part counts. Another part's may match
 // by chance, as a woman's Stanisława does the genitive of Stanisław.
-pub fn form_shows(piece: Piece, roles: [Role], gender: Gender, case: Case, rules: Rules) -> Bool {
-  piece.supplied() is not none
-    and piece.role(roles) is some(role)
-    and piece.has_telling_form(
-      rules.inflect(piece.word, role, gender, case),
-      rules.inflect(piece.word, role, gender.other(), case),
-    )
+pub fn gender_of_form(piece: Piece, role: Role?, case: Case, rules: Rules) -> Gender? {
+  supplied = try piece.supplied()
+  his = try words.key_of_word(try piece.regular_form(role, :male, case, rules))
+  hers = try words.key_of_word(try piece.regular_form(role, :female, case, rules))
+  if his == hers { return none }
+  if hers == piece.word.key and supplied.keys.has(his) { return :male }
+  if his == piece.word.key and supplied.keys.has(hers) { :female } else { none }
 }
 
 // Says how strongly a word points to this gender, apart from the code that works it out.
@@ -71,7 +72,7 @@ spec fn weight_for(
   case: Case,
   rules: Rules,
 ) -> Weight? {
-  if piece.kind is :initial | :particle | :title(_) { return none }
+  if piece.kind is :initial | :particle | :title(_) | :abbreviated_title(_) { return none }
   role = try roles.get(try piece.part)
   sign = try rules.sign(piece.word, role)
   if sign.gender != gender { return none }
@@ -92,7 +93,7 @@ pub spec fn surely_says(
 ) -> Bool {
   name.pieces.any(piece => {
     weight_for(piece, name, roles, gender, case, rules) is some(:sure | :listed)
-      or form_shows(piece, roles, gender, case, rules)
+      or (piece.role(roles) is some(role) and gender_of_form(piece, role, case, rules) == gender)
   })
 }
 
@@ -123,8 +124,8 @@ pub fn weigh(name: Name, roles: [Role], case: Case, rules: Rules) -> Evidence {
 
   var sure = Genders {}, usual = Genders {}
   for piece in name.pieces {
-    if form_shows(piece, roles, :male, case, rules) { sure.add(:male) }
-    if form_shows(piece, roles, :female, case, rules) { sure.add(:female) }
+    role = piece.role(roles) else continue
+    if gender_of_form(piece, role, case, rules) is some(shown) { sure.add(shown) }
 
     sign = sign_of(piece, name, roles, case, rules) else continue
     gender = sign.gender else continue

@@ -56,7 +56,7 @@ spec fn key_by_rule(
   case: Case,
   rules: Rules,
 ) -> Text? {
-  if piece.kind is :title(place) {
+  if piece.kind is :title(place) | :abbreviated_title(place) {
     return words.key_of_word(try rules.inflect_title(piece.word, place, gender, case))
   }
 
@@ -75,7 +75,6 @@ proof fn supplied_form_counts(
   require supplies_form_of(gender, roles, name, person, case, rules)
 
   claim any piece in name.pieces {
-    titles.form_shows(piece, gender, case, rules)
-      or evidence.form_shows(piece, roles, gender, case, rules)
+    evidence.gender_of_form(piece, piece.role(roles), case, rules) == gender
   }
 }

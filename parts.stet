@@ -1,12 +1,12 @@
 // Groups a name's words into parts, such as a given name or a hyphenated family name.
 
-import ./grammar { Case, Genders, Role }
+import ./grammar { Case, Gender, Genders, Role }
 import ./rules { Rules, TitleWord }
 import ./words { Word }
 
-// An initial and a particle, such as "фон", never change. An abbreviated title, such as "dr.", is
-// an initial.
-pub type Kind = name | initial | particle | title(TitleWord)
+// An initial and a particle, such as "фон", never change. Nor does an abbreviated title, such as
+// "dr.".
+pub type Kind = name | initial | particle | title(TitleWord) | abbreviated_title(TitleWord)
 
 pub data Piece {
   word: Word,
@@ -166,22 +166,26 @@ pub fn Piece.supplied(self) -> read Supplied? {
 // True if it's spelled out, and the person hasn't said how to write it.
 pub fn Piece.is_plain_name(self) -> Bool { @kind is :name and @own is none }
 
-// Says whether the person has shown a gender by supplying this word. `form` is what the rules give
-// it under that gender, and `other_form` under the other.
-pub fn Piece.has_telling_form(self, form: Str?, other_form: Str?) -> Bool {
-  @supplied() is some(supplied)
-    and form is some(changed)
-    and words.key_of_word(changed) is some(key)
-    and key != @word.key
-    and supplied.keys.has(key)
-    and other_form is some(unchanged)
-    and words.key_of_word(unchanged) == @word.key
+// Returns none unless the word is in one of the titles at the start.
+pub fn Piece.title(self) -> read TitleWord? {
+  if @kind is :title(place) | :abbreviated_title(place) { place } else { none }
+}
+
+// Returns the form that the rules give the word, as a title or else in its role, whether or not
+// it's written that way.
+pub fn Piece.regular_form(self, role: Role?, gender: Gender, case: Case, rules: Rules) -> Text? {
+  if @title() is some(place) { return rules.inflect_title(@word, place, gender, case) }
+  rules.inflect(@word, try role, gender, case)
 }
 
 // Returns the word's form if it takes no rule to know it.
 pub fn Piece.known_form(self, case: Case) -> Text? {
   if @own_form() is some(form) { return form }
-  if @kind is :initial | :particle or case is :nominative { @word.text } else { none }
+  if @kind is :initial | :particle | :abbreviated_title(_) or case is :nominative {
+    @word.text
+  } else {
+    none
+  }
 }
 
 // Returns the whole name's form if it takes no rule to know it.
@@ -197,7 +201,9 @@ pub fn Name.known_form(self, case: Case) -> Text? {
 
 pub spec fn Name.needs_no_rule(self, case: Case) -> Bool {
   @pieces.size > 0 and every piece in @pieces {
-    piece.own is not none or piece.kind is :initial | :particle or case is :nominative
+    piece.own is not none
+      or piece.kind is :initial | :particle | :abbreviated_title(_)
+      or case is :nominative
   }
 }
 

@@ -139,15 +139,16 @@ pub fn Reading.short_form(self, name: Name, case: Case, rules: Rules) -> Text? {
 }
 
 fn Reading.piece_form(self, piece: Piece, case: Case, rules: Rules) -> Text? {
-  if piece.known_form(case) is some(form) { return form }
-  if piece.kind is :title(place) { return rules.inflect_title(piece.word, place, @gender, case) }
-  rules.inflect(piece.word, try piece.role(@roles), @gender, case)
+  piece.known_form(case) else piece.regular_form(piece.role(@roles), @gender, case, rules)
 }
 
 // Says what a word should become, apart from the code that works it out.
 spec fn Reading.word_form(self, piece: Piece, case: Case, rules: Rules) -> Text? {
   if piece.own is not none { return piece.own_form() }
-  if piece.kind is :initial | :particle or case is :nominative { return piece.word.text }
+  if piece.kind is :initial | :particle | :abbreviated_title(_) or case is :nominative {
+    return piece.word.text
+  }
+
   if piece.kind is :title(place) { return rules.inflect_title(piece.word, place, @gender, case) }
   rules.inflect(piece.word, try @roles.get(try piece.part), @gender, case)
 }
@@ -161,7 +162,7 @@ spec fn Reading.written_short(self, at: Int, name: Name, case: Case, rules: Rule
   claim if name.pieces.get(at) is some(piece)
       and (initials.has_role(piece, :family, @roles)
         or piece.part is none
-        or piece.kind is :title(_) | :particle | :initial
+        or piece.kind is :title(_) | :abbreviated_title(_) | :particle | :initial
         or piece.own is not none) {
     result == @written(piece, case, rules)
   }

@@ -1,5 +1,6 @@
 // Finds the titles at the start of a name, such as "pani" or "г-н", and sets them apart from it.
 
+import ./evidence
 import ./grammar { Case, Gender, Genders }
 import ./parts { Name, Piece }
 import ./rules { Rules, TitleWord }
@@ -30,30 +31,12 @@ pub fn read(text: Str, role_count: Int?, rules: Rules) -> Name {
 
 // Adds the genders that titles show by their supplied forms, as dr does if it's supplied as drowi.
 pub fn with_supplied(name: Name, case: Case, rules: Rules) -> Genders {
-  Genders {
-    male: name.title_genders.male
-      or name.pieces.any(piece => form_shows(piece, :male, case, rules)),
-    female: name.title_genders.female
-      or name.pieces.any(piece => form_shows(piece, :female, case, rules)),
+  var genders = name.title_genders
+  for piece in name.pieces {
+    if evidence.gender_of_form(piece, none, case, rules) is some(gender) { genders.add(gender) }
   }
-}
 
-pub fn form_shows(piece: Piece, gender: Gender, case: Case, rules: Rules) -> Bool {
-  piece.supplied() is not none
-    and title_word(piece) is some(place)
-    and piece.has_telling_form(
-      rules.inflect_title(piece.word, place, gender, case),
-      rules.inflect_title(piece.word, place, gender.other(), case),
-    )
-}
-
-// An initial that's in no part is an abbreviated title.
-fn title_word(piece: Piece) -> TitleWord? {
-  match piece.kind {
-    :title(place) => place
-    :initial if piece.part is none => TitleWord { title: piece.word.key, at: 0 }
-    else => none
-  }
+  genders
 }
 
 fn set_apart(leading: [Listed], whole: Name, text: Str, rules: Rules) -> Name {
@@ -78,11 +61,11 @@ fn set_apart(leading: [Listed], whole: Name, text: Str, rules: Rules) -> Name {
   written = whole.pieces[..leading[leading.size - 1].to]
   var pieces = written.map(piece => Piece { ..piece, part: none })
   for title in leading {
-    // An abbreviation, such as "dr.", stays as it's written.
-    if written[title.from..title.to] is [only] and only.kind is :initial { continue }
-
+    // A title of one word that would be an initial, such as "dr.", stays as it's written.
+    is_abbreviated = written[title.from..title.to] is [only] and only.kind is :initial
     for at in title.from..title.to {
-      pieces[at].kind = :title(TitleWord { title: title.key, at: at - title.from })
+      place = TitleWord { title: title.key, at: at - title.from }
+      pieces[at].kind = if is_abbreviated { :abbreviated_title(place) } else { :title(place) }
     }
   }
 
