@@ -216,47 +216,49 @@ fn read_name(person: Person, case: Case, rules: Rules) -> Name {
   // It's the name as it was written, with each form that the person supplied and no others.
   claim if succeeds {
     spec written = titles.read(person.name, person.roles?.size, rules)
-    own_forms.is_applied(
-      Name { ..result, title_genders: written.title_genders },
-      written,
-      case,
-      person.part_forms,
-      person.fixed_parts,
-    )
+    own_forms.is_applied(result.pieces, written.pieces, case, person.part_forms, person.fixed_parts)
+      and result.after == written.after
+      and result.part_count == written.part_count
   }
 
   // The titles show the genders that they're listed with or supplied in, and no others.
   claim if succeeds {
-    spec written = titles.read(person.name, person.roles?.size, rules)
     every gender: Gender {
-      result.title_genders.has(gender)
-        == (written.title_genders.has(gender)
-          or result.pieces.any(
-            piece => evidence.gender_of_form(piece, none, case, rules) == gender
-          ))
+      result.title_genders.has(gender) == result.pieces.any(piece => {
+        titles.is_listed_as(gender, piece, rules)
+          or evidence.gender_of_form(piece, none, case, rules) == gender
+      })
     }
   }
 
-  claim if succeeds { own_forms.keeps_keys(result, case, person.part_forms) }
-  claim if succeeds { own_forms.uses_each(result, case, person.part_forms) }
+  claim if succeeds { own_forms.keeps_keys(result.pieces, case, person.part_forms) }
+  claim if succeeds { own_forms.uses_each(result.pieces, case, person.part_forms) }
   claim if succeeds { own_forms.has_no_blank(case, person.part_forms) }
   claim if person.part_forms.is_empty() and person.fixed_parts.is_empty() { succeeds }
   claim if succeeds and person.part_forms.is_empty() { result.as_supplied() == person.name.bytes }
 
-  var name = titles.read(person.name, person.roles?.size, rules)
-  spec original = name
-  own_forms.apply(edit name, case, person.part_forms, person.fixed_parts)
-  prove if person.part_forms.is_empty() { name.as_supplied() == original.spelled() } by {
+  var written = titles.read(person.name, person.roles?.size, rules)
+  spec original = written.pieces
+  own_forms.apply(edit written.pieces, case, person.part_forms, person.fixed_parts)
+  prove if person.part_forms.is_empty() {
+    written.pieces.flat_map(piece => piece.as_supplied())
+      == original.flat_map(piece => piece.word.spelled())
+  } by {
     flat_map_same(
-      name.pieces,
+      written.pieces,
       piece => piece.as_supplied(),
-      original.pieces,
+      original,
       piece => piece.word.spelled(),
     )
   }
 
-  name.title_genders = titles.with_supplied(name, case, rules)
-  name
+  Name {
+    title_genders: titles.genders(written.pieces, case, rules),
+    supplied_keys: own_forms.all_keys(person.part_forms, case),
+    pieces: written.pieces,
+    after: written.after,
+    part_count: written.part_count,
+  }
 }
 
 // A title's gender counts as if it had been stated, unless one was.

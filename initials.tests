@@ -1,17 +1,20 @@
-import ./own_forms
-import ./readings { Reading }
+import ./declension { Error, Person, decline_short }
 import ./rules { Rules }
 import ./samples
-import ./titles
 
 const russian = Rules.parse(samples.russian)
 
-// Returns none for the wrong number of roles, which `decline` refuses before anything is shortened.
-fn short(text: Str, roles: [Role], fixed: [Text] = []) -> Text? {
-  var name = titles.read(text, roles.size, russian)
-  if name.part_count != roles.size { return none }
-  own_forms.apply(edit name, :nominative, [], fixed)
-  Reading { roles: copy roles, gender: :male }.short_form(name, :nominative, russian)
+// Returns none for the wrong number of roles.
+fn short(name: Str, roles: List<Role>, fixed_parts: List<Text> = []) -> Text? {
+  answer = decline_short(
+    russian,
+    Person { name, roles, fixed_parts },
+    :nominative,
+  ) catch Error(:wrong_role_count(_)) {
+    return none
+  }
+
+  if answer is :declined(form) { form.text } else { none }
 }
 
 test "given names and patronymics become initials, and everything else stays" {

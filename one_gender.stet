@@ -40,7 +40,7 @@ spec fn supplies_form_of(
 ) -> Bool {
   any supplied in person.part_forms {
     supplied.case == case and supplied.form != "" and any at, piece in name.pieces {
-      own_forms.stands_at(supplied.part, name, at)
+      own_forms.stands_at(supplied.part, name.pieces, at)
         and key_by_rule(piece, roles, gender.other(), case, rules) == piece.word.key
         and any word in words.split(supplied.form).words {
           word.key != piece.word.key and key_by_rule(piece, roles, gender, case, rules) == word.key
@@ -71,7 +71,7 @@ proof fn supplied_form_counts(
   case: Case,
   rules: Rules,
 ) {
-  require own_forms.keeps_keys(name, case, person.part_forms)
+  require own_forms.keeps_keys(name.pieces, case, person.part_forms)
   require supplies_form_of(gender, roles, name, person, case, rules)
 
   claim any piece in name.pieces {

@@ -1,7 +1,7 @@
 // Applies the forms that a person has supplied for parts of their name.
 
 import ./grammar { Case }
-import ./parts { Name, Own, Piece, Supplied }
+import ./parts { Own, Piece, Supplied }
 import ./words { Word }
 
 // `part` is a word of the name in the nominative, or several in a row, such as "де Голль". It's
@@ -24,29 +24,31 @@ InvalidPart is Shown {
 spec fn word_count(part: Str) -> Int { words.split(part).words.size }
 
 // True if the name's words from this one on are the part's words.
-pub spec fn stands_at(part: Str, name: Name, from: Int) -> Bool {
+pub spec fn stands_at(part: Str, pieces: [Piece], from: Int) -> Bool {
   wanted = words.split(part).words
   wanted.size > 0
-    and 0 <= from <= name.pieces.size - wanted.size
-    and every at, word in wanted { name.pieces[from + at].word.key == word.key }
+    and 0 <= from <= pieces.size - wanted.size
+    and every at, word in wanted { pieces[from + at].word.key == word.key }
 }
 
-spec fn is_in(part: Str, name: Name) -> Bool {
-  any from in 0..name.pieces.size { stands_at(part, name, from) }
+spec fn is_in(part: Str, pieces: [Piece]) -> Bool {
+  any from in 0..pieces.size { stands_at(part, pieces, from) }
 }
 
 // True if the word at `at` is the part's first word, or a later one, somewhere that it stands.
-spec fn covers(part: Str, name: Name, at: Int) -> Bool {
-  stands_at(part, name, at) or continues(part, name, at)
+spec fn covers(part: Str, pieces: [Piece], at: Int) -> Bool {
+  stands_at(part, pieces, at) or continues(part, pieces, at)
 }
 
-spec fn continues(part: Str, name: Name, at: Int) -> Bool {
-  any from in 0..at { stands_at(part, name, from) and at < from + word_count(part) }
+spec fn continues(part: Str, pieces: [Piece], at: Int) -> Bool {
+  any from in 0..at {
+    stands_at(part, pieces, from) and at < from + word_count(part)
+  }
 }
 
 // True if the form takes the place of the part, wherever that stands in the original name.
-spec fn has_form(name: Name, original: Name, supplied: PartForm) -> Bool {
-  every at, piece in name.pieces {
+spec fn has_form(pieces: [Piece], original: [Piece], supplied: PartForm) -> Bool {
+  every at, piece in pieces {
     (if stands_at(supplied.part, original, at) {
       piece.own_form() == supplied.form and (supplied.form == "" or has_keys(piece, supplied.form))
     })
@@ -61,72 +63,68 @@ spec fn has_keys(piece: Piece, form: Str) -> Bool {
     and every word in words.split(form).words { supplied.keys.has(word.key) }
 }
 
-spec fn has_fixed(name: Name, original: Name, part: Str) -> Bool {
-  every at, piece in name.pieces {
+spec fn has_fixed(pieces: [Piece], original: [Piece], part: Str) -> Bool {
+  every at, piece in pieces {
     if covers(part, original, at) { piece.own_form() == piece.word.text }
   }
 }
 
 // True if they differ only in their supplied forms, and in the text between words.
-spec fn has_same_words(name: Name, original: Name) -> Bool {
-  name.after == original.after
-    and name.part_count == original.part_count
-    and name.title_genders == original.title_genders
-    and name.pieces.size == original.pieces.size
-    and every at, piece in name.pieces {
-      was = original.pieces[at]
-      piece.kind == was.kind
-        and piece.part == was.part
-        and piece.is_later_title == was.is_later_title
-        and piece.word.text == was.word.text
-        and piece.word.key == was.word.key
-        and piece.word.starts == was.word.starts
-        and piece.word.mixes_alphabets() == was.word.mixes_alphabets()
-    }
+spec fn has_same_words(pieces: [Piece], original: [Piece]) -> Bool {
+  pieces.size == original.size and every at, piece in pieces {
+    was = original[at]
+    piece.kind == was.kind
+      and piece.part == was.part
+      and piece.is_later_title == was.is_later_title
+      and piece.word.text == was.word.text
+      and piece.word.key == was.word.key
+      and piece.word.starts == was.word.starts
+      and piece.word.mixes_alphabets() == was.word.mixes_alphabets()
+  }
 }
 
-// True if `name` is `original` with all that the person asked for in this case, and nothing else.
+// True if `pieces` is `original` with all that the person asked for in this case, and nothing else.
 pub spec fn is_applied(
-  name: Name,
-  original: Name,
+  pieces: [Piece],
+  original: [Piece],
   case: Case,
   forms: [PartForm],
   fixed: [Text],
 ) -> Bool {
-  has_same_words(name, original)
+  has_same_words(pieces, original)
     and every supplied in forms {
-      if supplied.case == case { has_form(name, original, supplied) }
+      if supplied.case == case { has_form(pieces, original, supplied) }
     }
-    and every part in fixed { has_fixed(name, original, part) }
-    and every at, piece in name.pieces {
-      piece.own_form() == original.pieces[at].own_form()
+    and every part in fixed { has_fixed(pieces, original, part) }
+    and every at, piece in pieces {
+      piece.own_form() == original[at].own_form()
         or any supplied in forms {
           supplied.case == case and covers(supplied.part, original, at)
         }
         or any part in fixed { covers(part, original, at) }
     }
-    and every at, piece in name.pieces {
-      piece.word.before == original.pieces[at].word.before or any supplied in forms {
+    and every at, piece in pieces {
+      piece.word.before == original[at].word.before or any supplied in forms {
         supplied.case == case and continues(supplied.part, original, at)
       }
     }
 }
 
-// True if the name knows the words of each form that was supplied for it in this case.
-pub spec fn keeps_keys(name: Name, case: Case, forms: [PartForm]) -> Bool {
+// True if the pieces know the words of each form that was supplied for them in this case.
+pub spec fn keeps_keys(pieces: [Piece], case: Case, forms: [PartForm]) -> Bool {
   every supplied in forms {
-    every at, piece in name.pieces {
-      if supplied.case == case and supplied.form != "" and stands_at(supplied.part, name, at) {
+    every at, piece in pieces {
+      if supplied.case == case and supplied.form != "" and stands_at(supplied.part, pieces, at) {
         has_keys(piece, supplied.form)
       }
     }
   }
 }
 
-pub spec fn uses_each(name: Name, case: Case, forms: [PartForm]) -> Bool {
+pub spec fn uses_each(pieces: [Piece], case: Case, forms: [PartForm]) -> Bool {
   every supplied in forms {
     if supplied.case == case {
-      any piece in name.pieces { piece.own_form() == supplied.form }
+      any piece in pieces { piece.own_form() == supplied.form }
     }
   }
 }
@@ -137,61 +135,61 @@ pub spec fn has_no_blank(case: Case, forms: [PartForm]) -> Bool {
   }
 }
 
-pub fn apply(edit name: Name, case: Case, forms: [PartForm], fixed: [Text]) fails InvalidPart {
-  claim if succeeds { is_applied(name, old name, case, forms, fixed) }
-  claim if succeeds { uses_each(name, case, forms) }
-  claim if succeeds { keeps_keys(name, case, forms) }
+pub fn apply(edit pieces: List<Piece>, case: Case, forms: [PartForm], fixed: [Text])
+    fails InvalidPart {
+  claim if succeeds { is_applied(pieces, old pieces, case, forms, fixed) }
+  claim if succeeds { uses_each(pieces, case, forms) }
+  claim if succeeds { keeps_keys(pieces, case, forms) }
   claim if succeeds { has_no_blank(case, forms) }
 
   claim if forms.is_empty() and fixed.is_empty() { succeeds }
 
   // A part that isn't in the name is never ignored.
   claim if succeeds {
-    every supplied in forms { is_in(supplied.part, old name) }
-      and every part in fixed { is_in(part, old name) }
+    every supplied in forms { is_in(supplied.part, old pieces) }
+      and every part in fixed { is_in(part, old pieces) }
   }
 
   for done, supplied in forms {
-    invariant is_applied(name, old name, case, forms[..done], [])
-    invariant every earlier in forms[..done] { is_in(earlier.part, old name) }
+    invariant is_applied(pieces, old pieces, case, forms[..done], [])
+    invariant every earlier in forms[..done] { is_in(earlier.part, old pieces) }
 
-    places = find(name, supplied.part)
+    places = find(pieces, supplied.part)
     prove every (from, to) in places {
-      stands_at(supplied.part, old name, from) and to == from + word_count(supplied.part)
+      stands_at(supplied.part, old pieces, from) and to == from + word_count(supplied.part)
     }
 
-    prove every at in 0..name.pieces.size {
-      if places.any(place => place.0 < at < place.1) { continues(supplied.part, old name, at) }
+    prove every at in 0..pieces.size {
+      if places.any(place => place.0 < at < place.1) { continues(supplied.part, old pieces, at) }
     }
 
-    prove stands_at(supplied.part, old name, places[0].0)
+    prove stands_at(supplied.part, old pieces, places[0].0)
     if supplied.case == case {
       if not words.has_word(supplied.form) { fail InvalidPart.blank_form(supplied.part) }
-      replace_part(edit name, places, supplied)
+      replace_part(edit pieces, places, supplied)
     }
   }
 
   for done, part in fixed {
-    invariant is_applied(name, old name, case, forms, fixed[..done])
-    invariant every earlier in fixed[..done] { is_in(earlier, old name) }
+    invariant is_applied(pieces, old pieces, case, forms, fixed[..done])
+    invariant every earlier in fixed[..done] { is_in(earlier, old pieces) }
 
-    places = find(name, part)
+    places = find(pieces, part)
     prove every (from, to) in places {
-      stands_at(part, old name, from) and to == from + word_count(part)
+      stands_at(part, old pieces, from) and to == from + word_count(part)
     }
 
-    prove every at in 0..name.pieces.size {
-      if places.any(place => place.0 <= at < place.1) { covers(part, old name, at) }
+    prove every at in 0..pieces.size {
+      if places.any(place => place.0 <= at < place.1) { covers(part, old pieces, at) }
     }
 
-    prove stands_at(part, old name, places[0].0)
-    fix_part(edit name, places, part)
+    prove stands_at(part, old pieces, places[0].0)
+    fix_part(edit pieces, places, part)
   }
-
-  name.supplied_keys = all_keys(forms, case)
 }
 
-fn all_keys(forms: [PartForm], case: Case) -> Set<Text> {
+// Returns the keys of the words in all the forms that are supplied for this case.
+pub fn all_keys(forms: [PartForm], case: Case) -> Set<Text> {
   var keys = Set<Text>()
   for supplied in forms {
     if supplied.case == case { keys.add_all(keys_of(supplied.form)) }
@@ -203,11 +201,11 @@ fn all_keys(forms: [PartForm], case: Case) -> Set<Text> {
 fn keys_of(form: Str) -> Set<Text> { Set.of(words.split(form).words.map(word => word.key)) }
 
 // The form stands for all of the part's words, and for the spaces or hyphens between them.
-fn replace_part(edit name: Name, places: [(Int, Int)], supplied: PartForm) {
-  claim has_same_words(name, old name)
+fn replace_part(edit pieces: List<Piece>, places: [(Int, Int)], supplied: PartForm) {
+  claim has_same_words(pieces, old pieces)
   claim if succeeds {
-    every at, piece in name.pieces {
-      was = (old name).pieces[at]
+    every at, piece in pieces {
+      was = (old pieces)[at]
       is_first = places.any(place => place.0 == at and at < place.1)
       is_later = places.any(place => place.0 < at < place.1)
       (if is_first {
@@ -229,18 +227,18 @@ fn replace_part(edit name: Name, places: [(Int, Int)], supplied: PartForm) {
   for (from, to) in places {
     for at in from..to {
       own: Own = if at == from { :supplied(form) } else { :continued(form) }
-      check_agrees(name.pieces[at], own, supplied.part)
-      name.pieces[at].own = own
-      if at > from { name.pieces[at].word.before = "" }
+      check_agrees(pieces[at], own, supplied.part)
+      pieces[at].own = own
+      if at > from { pieces[at].word.before = "" }
     }
   }
 }
 
-fn fix_part(edit name: Name, places: [(Int, Int)], part: Str) {
-  claim has_same_words(name, old name)
+fn fix_part(edit pieces: List<Piece>, places: [(Int, Int)], part: Str) {
+  claim has_same_words(pieces, old pieces)
   claim if succeeds {
-    every at, piece in name.pieces {
-      was = (old name).pieces[at]
+    every at, piece in pieces {
+      was = (old pieces)[at]
       is_fixed = places.any(place => place.0 <= at < place.1)
       piece.word.before == was.word.before
         and (if is_fixed { piece.own_form() == piece.word.text })
@@ -249,7 +247,7 @@ fn fix_part(edit name: Name, places: [(Int, Int)], part: Str) {
   }
 
   for (from, to) in places {
-    for edit piece in name.pieces[from..to] {
+    for edit piece in pieces[from..to] {
       check_agrees(piece, :fixed, part)
 
       // A word that's supplied too stays supplied.
@@ -265,17 +263,17 @@ fn check_agrees(piece: Piece, own: Own, part: Str) {
 }
 
 // Lists each range of pieces that spells the part.
-fn find(name: Name, part: Str) -> List<(Int, Int)> {
+fn find(pieces: [Piece], part: Str) -> List<(Int, Int)> {
   claim if succeeds { result.size > 0 }
   claim if succeeds {
     every (from, to) in result {
-      stands_at(part, name, from) and to == from + words.split(part).words.size
+      stands_at(part, pieces, from) and to == from + words.split(part).words.size
     }
   }
 
   claim if succeeds {
-    every from in 0..name.pieces.size {
-      if stands_at(part, name, from) {
+    every from in 0..pieces.size {
+      if stands_at(part, pieces, from) {
         any range in result { range.0 == from }
       }
     }
@@ -289,8 +287,8 @@ fn find(name: Name, part: Str) -> List<(Int, Int)> {
   if size > 0
       and words.shows_nothing(wanted.words[0].before)
       and words.shows_nothing(wanted.after) {
-    for from in 0..=name.pieces.size - size {
-      if spells(name.pieces[from..from + size], wanted.words) { ranges.push((from, from + size)) }
+    for from in 0..=pieces.size - size {
+      if spells(pieces[from..from + size], wanted.words) { ranges.push((from, from + size)) }
     }
   }
 

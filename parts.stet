@@ -29,17 +29,20 @@ pub type Own =
 // The form that was supplied for a part, and the keys of that form's words.
 pub data Supplied { text: Text, keys: Set<Text> }
 
+// A name as it was written. `after` follows its last word, and titles aren't counted as parts.
+pub data Written { pieces: List<Piece>, after: Text, part_count: Int }
+
+// A written name with all that the person has supplied for one case, ready to be declined.
 pub data Name {
   pieces: List<Piece>,
   after: Text,
-  // Titles aren't counted.
   part_count: Int,
   // The keys of every piece's supplied form together, so that a long name isn't searched for each.
-  supplied_keys: Set<Text> = Set(),
-  title_genders: Genders = Genders {},
+  supplied_keys: Set<Text>,
+  title_genders: Genders,
 }
 
-pub spec fn Name.spelled(self) -> [u8] {
+pub spec fn Written.spelled(self) -> [u8] {
   @pieces.flat_map(piece => piece.word.spelled()) + @after.bytes
 }
 
@@ -77,7 +80,7 @@ spec fn due_kind(word: Word, gap: Str?, after: Str, name: Str, rules: Rules) -> 
   }
 }
 
-pub fn read(text: Str, rules: Rules) -> Name {
+pub fn read(text: Str, rules: Rules) -> Written {
   // No text is lost, added or moved.
   claim result.spelled() == text.bytes
   claim every piece in result.pieces { piece.own is none }
@@ -113,7 +116,7 @@ pub fn read(text: Str, rules: Rules) -> Name {
     pieces.push(Piece { word, kind, part: if kind is :particle { none } else { part_count - 1 } })
   }
 
-  Name { pieces, after: spelling.after, part_count }
+  Written { pieces, after: spelling.after, part_count }
 }
 
 // `gap` comes before the next word, if there is one, and `after` ends the name.

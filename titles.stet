@@ -2,14 +2,14 @@
 
 import ./evidence
 import ./grammar { Case, Gender, Genders }
-import ./parts { Name, Piece }
+import ./parts { Kind, Piece, Written }
 import ./rules { Rules, TitleWord }
 
 // A part that the rules list as a title, wherever it stands. Its pieces are `from..to`.
-data Listed { key: Text, from: Int, to: Int }
+data Listed { key: Text, from: Int, to: Int } where from < to
 
 // `role_count` is the number of roles that the person has stated, if any.
-pub fn read(text: Str, role_count: Int?, rules: Rules) -> Name {
+pub fn read(text: Str, role_count: Int?, rules: Rules) -> Written {
   // No text is lost, added or moved.
   claim result.spelled() == text.bytes
   claim every piece in result.pieces { piece.own is none }
@@ -29,18 +29,30 @@ pub fn read(text: Str, role_count: Int?, rules: Rules) -> Name {
   name
 }
 
-// Adds the genders that titles show by their supplied forms, as dr does if it's supplied as drowi.
-pub fn with_supplied(name: Name, case: Case, rules: Rules) -> Genders {
-  var genders = name.title_genders
-  for piece in name.pieces {
-    if evidence.gender_of_form(piece, none, case, rules) is some(gender) { genders.add(gender) }
+// Returns the genders that the titles are listed with, and those that they show by a supplied form,
+// as dr does if it's supplied as drowi.
+pub fn genders(pieces: [Piece], case: Case, rules: Rules) -> Genders {
+  var shown = Genders {}
+  for piece in pieces {
+    place = piece.title() else continue
+    if rules.title_gender(place.title) is some(gender) { shown.add(gender) }
+    if evidence.gender_of_form(piece, none, case, rules) is some(gender) { shown.add(gender) }
   }
 
-  genders
+  shown
 }
 
-fn set_apart(leading: [Listed], whole: Name, text: Str, rules: Rules) -> Name {
-  proved require leading.size > 0 and whole.spelled() == text.bytes
+pub spec fn is_listed_as(gender: Gender, piece: Piece, rules: Rules) -> Bool {
+  piece.title() is some(place) and rules.title_gender(place.title) == gender
+}
+
+// True if the first of these starts the name, and each other follows the one before it.
+spec fn are_leading(listed: [Listed]) -> Bool {
+  every at, title in listed { title.from == (listed.get(at - 1)?.to else 0) }
+}
+
+fn set_apart(leading: [Listed], whole: Written, text: Str, rules: Rules) -> Written {
+  proved require leading.size > 0 and are_leading(leading) and whole.spelled() == text.bytes
   proved require every piece in whole.pieces { piece.own is none }
 
   claim result.spelled() == text.bytes
@@ -54,31 +66,28 @@ fn set_apart(leading: [Listed], whole: Name, text: Str, rules: Rules) -> Name {
 
   // Each gender that a title shows is kept, and none is made up.
   claim every gender: Gender {
-    result.title_genders.has(gender)
+    result.pieces.any(piece => is_listed_as(gender, piece, rules))
       == any title in leading { rules.title_gender(title.key) == gender }
   }
 
-  written = whole.pieces[..leading[leading.size - 1].to]
-  var pieces = written.map(piece => Piece { ..piece, part: none })
+  var pieces = List<Piece>()
   for title in leading {
     // A title of one word that would be an initial, such as "dr.", stays as it's written.
-    is_abbreviated = written[title.from..title.to] is [only] and only.kind is :initial
+    is_abbreviated = whole.pieces[title.from..title.to] is [only] and only.kind is :initial
     for at in title.from..title.to {
       place = TitleWord { title: title.key, at: at - title.from }
-      pieces[at].kind = if is_abbreviated { :abbreviated_title(place) } else { :title(place) }
+      kind: Kind = if is_abbreviated { :abbreviated_title(place) } else { :title(place) }
+      pieces.push(Piece { word: whole.pieces[at].word, kind, part: none })
     }
   }
 
   // The rest is read again by itself, since a title's lower-case letters would otherwise turn a
   // name of two capitals into an initial.
+  written = whole.pieces[..pieces.size]
   rest = parts.read(text[written_size(written)..], rules)
-  title_genders = Genders {
-    male: leading.any(title => rules.title_gender(title.key) == :male),
-    female: leading.any(title => rules.title_gender(title.key) == :female),
-  }
 
   proof flat_map_same(pieces, piece => piece.word.spelled(), written, piece => piece.word.spelled())
-  Name { ..rest, pieces: pieces + rest.pieces, title_genders }
+  Written { ..rest, pieces: pieces + rest.pieces }
 }
 
 fn written_size(pieces: [Piece]) -> Int {
@@ -89,12 +98,12 @@ fn written_size(pieces: [Piece]) -> Int {
   size
 }
 
-fn mark_later(edit name: Name, later: [Listed]) {
+fn mark_later(edit name: Written, later: [Listed]) {
   claim if later.is_empty() { name == old name }
   claim name.spelled() == (old name).spelled()
 
   // Nothing changes but the marks.
-  claim name == Name { ..old name, pieces: name.pieces }
+  claim name == Written { ..old name, pieces: name.pieces }
   claim name.pieces.size == (old name).pieces.size and every at, piece in name.pieces {
     piece == Piece { ..(old name).pieces[at], is_later_title: piece.is_later_title }
   }
@@ -104,7 +113,7 @@ fn mark_later(edit name: Name, later: [Listed]) {
   }
 }
 
-fn listed_parts(name: Name, rules: Rules) -> List<Listed> {
+fn listed_parts(name: Written, rules: Rules) -> List<Listed> {
   var listed = List<Listed>(), from = 0
   for to in 1..=name.pieces.size {
     if name.pieces.get(to) is some(next) and next.word.follows_hyphen() { continue }
@@ -130,6 +139,7 @@ fn key_of(pieces: [Piece]) -> Text? {
 // Counts the listed parts that have only others before them, up to `most`.
 fn leading_count(listed: [Listed], most: Int) -> Int {
   claim 0 <= result <= listed.size and result <= max(most, 0)
+  claim are_leading(listed[..result])
 
   var end = 0
   for count, title in listed {
