@@ -3,7 +3,7 @@
 
 pub module
 
-part short_form, promises, caution, as_if_stated, one_gender
+part short_form, promises, short_promises, caution, as_if_stated, one_gender
 
 import ./cautious_rivals { has_dispute }
 import ./evidence
@@ -158,10 +158,12 @@ pub fn decline(rules: Rules, person: Person, case: Case) -> Answer fails Error |
 
   // A name is flagged if it needs a form for a word that mixes alphabets, and no rule lists one.
   claim if succeeds and not person.forms.has(case) {
-    if has_mixed_word(read_name(person, case, rules), case, rules) {
+    spec read = read_name(person, case, rules)
+    if has_mixed_word(read, case, rules) {
+      spec open = open_readings(read, person, case, rules)
       result is :flagged(flag)
         and (flag.reason is :no_rule | :no_order
-          or title_reason(read_name(person, case, rules), person, case, rules) == flag.reason)
+          or title_reason(open, read, person, case, rules) == flag.reason)
     }
   }
 
@@ -317,7 +319,7 @@ fn infer(name: Name, person: Person, case: Case, rules: Rules) -> Answer {
 
   claim if is_disputed(name, person, case, rules) { result is :flagged(_) }
 
-  claim if has_later_title(name, person, case) { result is :flagged(_) }
+  claim if has_later_title(name, person) { result is :flagged(_) }
 
   // Unless a gender is stated, nobody is declined or described against one that their title shows.
   claim if result is :declined(declined) and person.gender is none {
@@ -343,7 +345,7 @@ fn infer(name: Name, person: Person, case: Case, rules: Rules) -> Answer {
   claim every text: Text {
     spec possible =
       readings.possible(name, orders_of(name, person, case, rules), person.gender, case, rules)
-    if not has_later_title(name, person, case)
+    if not has_later_title(name, person)
         and possible.size > 0
         and possible.all(reading => reading.form(name, case, rules) == text) {
       result is :declined(declined) and declined.text == text
@@ -381,16 +383,11 @@ fn infer(name: Name, person: Person, case: Case, rules: Rules) -> Answer {
 
   // A flag offers the form of each open reading that has one, and no others.
   claim if result is :flagged(flag) {
-    spec open = open_readings(name, person, case, rules)
-    every candidate in flag.candidates {
-      reading = Reading { roles: candidate.roles, gender: candidate.gender }
-      open.has(reading) and reading.form(name, case, rules) == candidate.text
-    }
-      and every reading in open {
-        if reading.form(name, case, rules) is some(text) {
-          flag.candidates.has(Candidate { text, gender: reading.gender, roles: reading.roles })
-        }
-      }
+    offers(
+      flag,
+      open_readings(name, person, case, rules),
+      reading => reading.form(name, case, rules),
+    )
   }
 
   claim if result is :flagged(flag) {
@@ -410,38 +407,53 @@ fn infer(name: Name, person: Person, case: Case, rules: Rules) -> Answer {
 
   orders = orders_of(name, person, case, rules)
   open = readings.possible(name, orders, person.gender, case, rules)
-  if not doubts_later_title(name, person, case)
-      and agreed_form(open, name, case, rules) is some(text) {
+  if not doubts_later_title(name, person) and agreed_form(open, name, case, rules) is some(text) {
     is_guess = settled_gender(name, person) is none
       and open.any(reading => is_guessed(reading, name, case, rules))
 
-    return :declined(Declined {
-      text,
-      confidence: if is_guess { :guessed } else { :likely },
-      gender: agreed_gender(open),
-      roles: if orders is [only] { only } else { none },
-    })
+    return declined_as(text, if is_guess { :guessed } else { :likely }, open, orders)
   }
 
+  why = reason(open, name, person, case, rules)
+  flagged_for(why, open, person, reading => reading.form(name, case, rules))
+}
+
+// Names the gender and the roles, if the open readings and their orders agree on them.
+fn declined_as(
+  take text: Text,
+  confidence: Confidence,
+  open: [Reading],
+  orders: [List<Role>],
+) -> Answer {
+  :declined(Declined {
+    text,
+    confidence,
+    gender: agreed_gender(open),
+    roles: if orders is [only] { only } else { none },
+  })
+}
+
+// Offers the form of each open reading that has one.
+fn flagged_for(
+  why: Reason,
+  open: [Reading],
+  person: Person,
+  form_of: fn(Reading) -> Text?,
+) -> Answer {
   candidates = open.filter_map(reading => Candidate {
-    text: try reading.form(name, case, rules),
+    text: try form_of(reading),
     gender: reading.gender,
     roles: reading.roles,
   })
 
-  :flagged(Flagged {
-    text: person.name,
-    reason: reason(open, name, person, case, rules),
-    candidates,
-  })
+  :flagged(Flagged { text: person.name, reason: why, candidates })
 }
 
 // A title that isn't at the start may be a surname, as in "Jan Ksiądz", and their forms differ.
-fn doubts_later_title(name: Name, person: Person, case: Case) -> Bool {
-  claim result == has_later_title(name, person, case)
+fn doubts_later_title(name: Name, person: Person) -> Bool {
+  claim result == has_later_title(name, person)
 
-  person.roles is none
-    and name.pieces.any(piece => piece.is_later_title and piece.known_form(case) is none)
+  person.roles is none and name.pieces.any(piece => piece.is_later_title and piece.is_plain_name())
 }
 
 fn certain(text: Str, person: Person) -> Answer {
@@ -481,7 +493,7 @@ fn reason(open: [Reading], name: Name, person: Person, case: Case, rules: Rules)
     return :conflicting_gender
   }
 
-  if doubts_later_title(name, person, case) { return :unclear_roles }
+  if doubts_later_title(name, person) { return :unclear_roles }
   if open.is_empty() { return :no_order }
 
   undecided = open.filter(reading => {

@@ -84,10 +84,11 @@ spec fn words_disagree(roles: List<Role>, name: Name, case: Case, rules: Rules) 
     and evidence.suggests(name, roles, :female, case, rules)
 }
 
-// True if no roles are stated, and a listed title that isn't at the start needs a rule.
-spec fn has_later_title(name: Name, person: Person, case: Case) -> Bool {
-  person.roles is none and case is not :nominative and any piece in name.pieces {
-    piece.is_later_title and piece.own is none and piece.kind is not :initial | :particle
+// True if no roles are stated, and a listed title that isn't at the start is spelled out, and
+// neither supplied nor fixed.
+spec fn has_later_title(name: Name, person: Person) -> Bool {
+  person.roles is none and any piece in name.pieces {
+    piece.is_later_title and piece.kind is :name and piece.own is none
   }
 }
 
@@ -109,13 +110,18 @@ spec fn goes_against_title(open: [Reading], name: Name, case: Case, rules: Rules
   }
 }
 
-spec fn title_reason(name: Name, person: Person, case: Case, rules: Rules) -> Reason? {
-  open = open_readings(name, person, case, rules)
+spec fn title_reason(
+  open: [Reading],
+  name: Name,
+  person: Person,
+  case: Case,
+  rules: Rules,
+) -> Reason? {
   if person.gender is none and goes_against_title(open, name, case, rules) {
     return Reason.conflicting_gender
   }
 
-  if has_later_title(name, person, case) { Reason.unclear_roles } else { none }
+  if has_later_title(name, person) { Reason.unclear_roles } else { none }
 }
 
 // Where several reasons apply, the first of these is given.
@@ -126,11 +132,7 @@ spec fn due_reason(
   case: Case,
   rules: Rules,
 ) -> Reason {
-  if person.gender is none and goes_against_title(open, name, case, rules) {
-    return :conflicting_gender
-  }
-
-  if has_later_title(name, person, case) { return :unclear_roles }
+  if title_reason(open, name, person, case, rules) is some(why) { return why }
   if open.size == 0 { return :no_order }
   if any reading in open {
     is_undecided(reading, open, name, case, rules)
@@ -150,59 +152,14 @@ spec fn due_reason(
   }
 }
 
-spec fn shortens_any(name: Name, roles: [Role]) -> Bool {
-  any piece in name.pieces { initials.is_shortened(piece, name, roles) }
-}
-
-spec fn shortens_false_patronymic(name: Name, roles: [Role], rules: Rules) -> Bool {
-  any piece in name.pieces {
-    initials.is_shortened(piece, name, roles)
-      and initials.has_role(piece, :patronymic, roles)
-      and not rules.covers(piece.word, :patronymic)
-  }
-}
-
-// Says why a short form is flagged though the full one isn't.
-spec fn short_reason(name: Name, person: Person, case: Case, rules: Rules) -> Reason? {
-  if not initials.depend_on_roles(name) { return none }
-  if person.roles is none and any piece in name.pieces {
-    piece.is_later_title and piece.kind is :name and piece.own is none
-  } {
-    return Reason.unclear_roles
-  }
-
-  orders = short_orders(orders_of(name, person, case, rules), name, person, rules)
-  if orders.size == 0 { return Reason.no_order }
-  is_agreed = every roles in orders {
-    every piece in name.pieces {
-      initials.is_shortened(piece, name, roles) == initials.is_shortened(piece, name, orders[0])
-    }
-  }
-
-  if not is_agreed { return Reason.unclear_roles }
-  if person.roles is none and any roles in orders_of(name, person, case, rules) {
-    shortens_false_patronymic(name, roles, rules)
-  } {
-    Reason.unclear_roles
-  } else {
-    none
-  }
-}
-
-// True if the candidates are the short form of each of these readings that has one, and no others.
-spec fn offers_short_forms(
-  flag: Flagged,
-  open: [Reading],
-  name: Name,
-  case: Case,
-  rules: Rules,
-) -> Bool {
+// True if the candidates are the form of each of these readings that has one, and no others.
+spec fn offers(flag: Flagged, open: [Reading], form_of: fn(Reading) -> Text?) -> Bool {
   every candidate in flag.candidates {
     reading = Reading { roles: candidate.roles, gender: candidate.gender }
-    open.has(reading) and reading.short_form(name, case, rules) == candidate.text
+    open.has(reading) and form_of(reading) == candidate.text
   }
     and every reading in open {
-      if reading.short_form(name, case, rules) is some(text) {
+      if form_of(reading) is some(text) {
         flag.candidates.has(Candidate { text, gender: reading.gender, roles: reading.roles })
       }
     }

@@ -102,8 +102,7 @@ fn shorten(full: Declined, name: Name, person: Person, case: Case, rules: Rules)
   orders = short_orders(tried, name, person, rules)
 
   // The full nominative doesn't depend on whether a later title is a name, but the short one does.
-  if person.roles is none
-      and name.pieces.any(piece => piece.is_later_title and piece.is_plain_name()) {
+  if doubts_later_title(name, person) {
     return flag_short(:unclear_roles, orders, name, person, case, rules)
   }
 
@@ -124,12 +123,13 @@ fn shorten(full: Declined, name: Name, person: Person, case: Case, rules: Rules)
   }
 
   open = readings.possible(name, tried, person.gender, case, rules)
-  :declined(Declined {
-    text: open[0].short_form(name, case, rules) else panic("the full form was declined"),
-    confidence: if full.confidence is :certain { :likely } else { full.confidence },
-    gender: agreed_gender(open),
-    roles: if tried is [only] { only } else { none },
-  })
+  text = open[0].short_form(name, case, rules) else panic("the full form was declined")
+  declined_as(
+    text,
+    if full.confidence is :certain { :likely } else { full.confidence },
+    open,
+    tried,
+  )
 }
 
 fn has_unmatched_patronymic(name: Name, roles: [Role], rules: Rules) -> Bool {
@@ -179,13 +179,7 @@ fn flag_short(
     )
 
   open = readings.possible(name, orders, person.gender, case, rules)
-  candidates = open.filter_map(reading => Candidate {
-    text: try reading.short_form(name, case, rules),
-    gender: reading.gender,
-    roles: reading.roles,
-  })
-
-  :flagged(Flagged { text: person.name, reason: why, candidates })
+  flagged_for(why, open, person, reading => reading.short_form(name, case, rules))
 }
 
 // Whichever open reading is shortened, its full form is the one that `decline` gives. That holds
