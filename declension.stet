@@ -8,7 +8,6 @@ part short_form, promises, short_promises, caution, as_if_stated, one_gender
 import ./cautious_rivals { has_dispute }
 import ./evidence
 import ./grammar
-import ./initials
 import ./listed_rivals { doubts_initials, is_listed_rival, is_short_rival }
 import ./own_forms
 import ./parts { Name }
@@ -16,6 +15,7 @@ import ./readings { Reading, depends_on_gender, gender_matters }
 import ./rivals { caution_only_adds_orders, open_orders, with_role, with_short_rivals }
 import ./roles { best_orders, is_best }
 import ./rules as rulebook
+import ./shortening
 import ./titles
 import ./words
 

@@ -1,11 +1,11 @@
 // What rules without `cautious` doubt: a surname that's a listed given name, as in "Георгий Роман".
 
 import ./grammar { Case, Gender, Role }
-import ./initials
 import ./parts { Name }
 import ./readings { Reading }
 import ./rivals { Trial, with_rivals, with_role }
 import ./rules { Rules }
+import ./shortening
 
 // Lists the best orders, and then those that put them in doubt.
 pub fn open_orders(
@@ -108,7 +108,7 @@ pub spec fn may_be_given(part: Int, orders: [List<Role>], name: Name, rules: Rul
 
 spec fn spells_patronymic(order: [Role], name: Name) -> Bool {
   any piece in name.pieces {
-    piece.kind is :name and initials.has_role(piece, :patronymic, order)
+    piece.kind is :name and shortening.has_role(piece, :patronymic, order)
   }
 }
 
@@ -156,8 +156,8 @@ pub spec fn doubts_initials(
   may_be_given(part, orders, name, rules)
     and not spells_patronymic(order, name)
     and any piece in name.pieces {
-      initials.is_shortened(piece, name, with_role(order, part, :given))
-        != initials.is_shortened(piece, name, order)
+      shortening.is_shortened(piece, name, with_role(order, part, :given))
+        != shortening.is_shortened(piece, name, order)
     }
 }
 

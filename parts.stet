@@ -127,10 +127,10 @@ fn kind_of(word: Word, gap: Str?, after: Str, has_lower_case: Bool, rules: Rules
   // A last dot may be a full stop, so it only marks a word as short as "Вл.".
   is_abbreviated = match gap {
     some(text) => words.starts_with_dot(text) and not is_whole_surname(word, rules)
-    none => words.starts_with_dot(after) and word.letter_count() <= 2
+    none => words.starts_with_dot(after) and word.key_length() <= 2
   }
 
-  if is_abbreviated or word.letter_count() == 1 { return :initial }
+  if is_abbreviated or word.key_length() == 1 { return :initial }
 
   looks_like_initials = word.is_numeral() or (has_lower_case and word.is_two_capitals())
   if looks_like_initials and not rules.lists(word) { :initial } else { :name }

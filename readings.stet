@@ -2,9 +2,9 @@
 
 import ./evidence
 import ./grammar { Case, Gender, Role }
-import ./initials
 import ./parts { Name, Piece }
 import ./rules { Rules }
+import ./shortening
 
 // There's one gender for the whole name, so its parts can't be declined under different ones.
 pub data Reading { roles: List<Role>, gender: Gender }
@@ -130,9 +130,9 @@ pub fn Reading.short_form(self, name: Name, case: Case, rules: Rules) -> Text? {
 
   if @form(name, case, rules) is none { return none }
 
-  chosen = initials.chosen(name, @roles)
+  chosen = shortening.chosen(name, @roles)
   name.write((at, piece) => if chosen[at] {
-    initials.initial(name, at)
+    shortening.initial(name, at)
   } else {
     @piece_form(piece, case, rules)
   })
@@ -160,7 +160,7 @@ spec fn Reading.written(self, piece: Piece, case: Case, rules: Rules) -> [u8] {
 spec fn Reading.written_short(self, at: Int, name: Name, case: Case, rules: Rules) -> [u8] {
   // A surname, a title, a particle, an initial and a supplied word are as in the full form.
   claim if name.pieces.get(at) is some(piece)
-      and (initials.has_role(piece, :family, @roles)
+      and (shortening.has_role(piece, :family, @roles)
         or piece.part is none
         or piece.kind is :title(_) | :abbreviated_title(_) | :particle | :initial
         or piece.own is not none) {
@@ -168,8 +168,8 @@ spec fn Reading.written_short(self, at: Int, name: Name, case: Case, rules: Rule
   }
 
   piece = name.pieces.get(at) else return []
-  if initials.is_shortened(piece, name, @roles) {
-    piece.word.before.bytes + initials.due_initial(name, at)
+  if shortening.is_shortened(piece, name, @roles) {
+    piece.word.before.bytes + shortening.due_initial(name, at)
   } else {
     @written(piece, case, rules)
   }

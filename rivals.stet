@@ -6,12 +6,12 @@
 
 import ./cautious_rivals { has_dispute }
 import ./grammar { Case, Gender, Role }
-import ./initials
 import ./listed_rivals { doubts_initials, is_listed_rival, is_short_rival }
 import ./parts { Name }
 import ./readings { Reading }
 import ./roles { best_orders, is_best }
 import ./rules { Rules }
+import ./shortening
 
 // One part of an order, to be tried in another role.
 pub data Trial { order: List<Role>, part: Int, role: Role }
@@ -35,10 +35,10 @@ pub fn Trial.changes_form(self, possible: [Reading], name: Name, case: Case, rul
 
 fn Trial.changes_initials(self, name: Name) -> Bool {
   claim result == any piece in name.pieces {
-    initials.is_shortened(piece, name, @rival()) != initials.is_shortened(piece, name, @order)
+    shortening.is_shortened(piece, name, @rival()) != shortening.is_shortened(piece, name, @order)
   }
 
-  initials.chosen(name, @rival()) != initials.chosen(name, @order)
+  shortening.chosen(name, @rival()) != shortening.chosen(name, @order)
 }
 
 pub fn with_rivals(orders: List<List<Role>>, trials: [Trial]) -> List<List<Role>> {

@@ -142,7 +142,7 @@ fn Rules.patterns_of(self, word: Word, role: Role) -> List<Pattern> {
   // A look-alike from the other alphabet may hide the right ending, and let a wrong one match.
   if word.mixes_alphabets() { return patterns }
 
-  for size in reverse 0..=min(@longest_ending, word.letter_count() - 1) {
+  for size in reverse 0..=min(@longest_ending, word.key_length() - 1) {
     patterns.push(Pattern { role, is_whole: false, key: word.last_letters(size) })
   }
 

@@ -21,12 +21,12 @@ pub fn decline_short(rules: Rules, person: Person, case: Case) -> Answer fails E
       and offers_short_forms(flag, open_readings(name, person, case, rules), name, case, rules)
   }
 
-  // Any other answer is the one that `shorten` gave, so its claims hold here too.
+  // Any other answer is the one that `short_answer` gave, so its claims hold here too.
   claim if succeeds
       and not person.forms.has(case)
       and decline(rules, person, case) returns :declined(full) {
     spec name = read_name(person, case, rules)
-    result == shorten(full, name, person, case, rules)
+    result == short_answer(full, name, person, case, rules)
   }
 
   // A name is never declined without a form that the person supplied for part of it.
@@ -43,11 +43,11 @@ pub fn decline_short(rules: Rules, person: Person, case: Case) -> Answer fails E
   match full {
     :flagged(flag) =>
       flag_short(flag.reason, orders_of(name, person, case, rules), name, person, case, rules)
-    :declined(declined) => shorten(declined, name, person, case, rules)
+    :declined(declined) => short_answer(declined, name, person, case, rules)
   }
 }
 
-fn shorten(full: Declined, name: Name, person: Person, case: Case, rules: Rules) -> Answer {
+fn short_answer(full: Declined, name: Name, person: Person, case: Case, rules: Rules) -> Answer {
   // It's flagged just when it's in doubt which words to shorten, or no order can say.
   claim (if result is :flagged(flag) { some(flag.reason) } else { none })
     == short_reason(name, person, case, rules)
@@ -96,7 +96,7 @@ fn shorten(full: Declined, name: Name, person: Person, case: Case, rules: Rules)
 
   claim if result is :declined(short) { short == full or name.has_own_forms_in(short.text.bytes) }
 
-  if not initials.depend_on_roles(name) { return :declined(full) }
+  if not shortening.depend_on_roles(name) { return :declined(full) }
 
   tried = orders_of(name, person, case, rules)
   orders = short_orders(tried, name, person, rules)
@@ -110,8 +110,8 @@ fn shorten(full: Declined, name: Name, person: Person, case: Case, rules: Rules)
     return flag_short(:no_order, orders, name, person, case, rules)
   }
 
-  chosen = initials.chosen(name, orders[0])
-  if orders[1..].any(roles => initials.chosen(name, roles) != chosen) {
+  chosen = shortening.chosen(name, orders[0])
+  if orders[1..].any(roles => shortening.chosen(name, roles) != chosen) {
     return flag_short(:unclear_roles, orders, name, person, case, rules)
   }
 

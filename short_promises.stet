@@ -3,27 +3,27 @@
 part of declension
 
 spec fn shortens_any(name: Name, roles: [Role]) -> Bool {
-  any piece in name.pieces { initials.is_shortened(piece, name, roles) }
+  any piece in name.pieces { shortening.is_shortened(piece, name, roles) }
 }
 
 spec fn shortens_false_patronymic(name: Name, roles: [Role], rules: Rules) -> Bool {
   any piece in name.pieces {
-    initials.is_shortened(piece, name, roles)
-      and initials.has_role(piece, :patronymic, roles)
+    shortening.is_shortened(piece, name, roles)
+      and shortening.has_role(piece, :patronymic, roles)
       and not rules.covers(piece.word, :patronymic)
   }
 }
 
 // Says why a short form is flagged though the full one isn't.
 spec fn short_reason(name: Name, person: Person, case: Case, rules: Rules) -> Reason? {
-  if not initials.depend_on_roles(name) { return none }
+  if not shortening.depend_on_roles(name) { return none }
   if has_later_title(name, person) { return Reason.unclear_roles }
 
   orders = short_orders(orders_of(name, person, case, rules), name, person, rules)
   if orders.size == 0 { return Reason.no_order }
   is_agreed = every roles in orders {
     every piece in name.pieces {
-      initials.is_shortened(piece, name, roles) == initials.is_shortened(piece, name, orders[0])
+      shortening.is_shortened(piece, name, roles) == shortening.is_shortened(piece, name, orders[0])
     }
   }
 

@@ -128,23 +128,22 @@ fn has_letter_in(text: Str, script: unicode.Script) -> Bool {
   text.chars.any(c => unicode.script(c) == script and unicode.is_letter(c))
 }
 
-// An apostrophe is counted too, since an ending can match or replace it.
-pub fn Word.letter_count(self) -> Int { @starts.size }
+// Counts the letters and the apostrophes, since an ending can match or replace either.
+pub fn Word.key_length(self) -> Int { @starts.size }
 
-pub fn Word.count_without_apostrophes(self) -> Int { @letter_count() - @key.count("'") }
+pub fn Word.count_without_apostrophes(self) -> Int { @key_length() - @key.count("'") }
 
 // Returns the first letter that shows, with its marks. If none shows, the word is kept whole.
 pub fn Word.first_letter(self) -> Str { unicode.graphemes(@text).first_where(has_word) else @text }
 
 pub fn Word.is_two_capitals(self) -> Bool {
-  @letter_count() == 2
-    and @text.char_list().count(c => unicode.category(c) is :uppercase_letter) == 2
+  @key_length() == 2 and @text.char_list().count(c => unicode.category(c) is :uppercase_letter) == 2
 }
 
 // The key rules out most words quickly. NFC joins a letter to its accent, so İ isn't counted as I.
 pub fn Word.is_numeral(self) -> Bool {
   @key.chars.all(c => c is 'i' | 'v' | 'x')
-    and unicode.nfc(@text).char_list().count(c => c is 'I' | 'V' | 'X') == @letter_count()
+    and unicode.nfc(@text).char_list().count(c => c is 'I' | 'V' | 'X') == @key_length()
 }
 
 pub fn Word.mixes_alphabets(self) -> Bool { @has_latin and @has_cyrillic }

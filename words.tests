@@ -52,7 +52,7 @@ test "splitting loses nothing among marks and punctuation" (picks: List<u8>) {
   name = picks.map(pick => awkward[Int(pick) % awkward.size]).join("")
   spelling = split(name)
   expect joined(spelling) == name
-  expect spelling.words.all(found => found.key.char_count() == found.letter_count())
+  expect spelling.words.all(found => found.key.char_count() == found.key_length())
 }
 
 fn all_chars() -> List<Char> {
