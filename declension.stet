@@ -226,10 +226,8 @@ fn read_name(person: Person, case: Case, rules: Rules) -> Name {
   // The titles show the genders that they're listed with or supplied in, and no others.
   claim if succeeds {
     every gender: Gender {
-      result.title_genders.has(gender) == result.pieces.any(piece => {
-        titles.is_listed_as(gender, piece, rules)
-          or evidence.gender_of_form(piece, none, case, rules) == gender
-      })
+      result.title_genders.has(gender)
+        == result.pieces.any(piece => titles.shows(gender, piece, case, rules))
     }
   }
 
@@ -408,6 +406,17 @@ fn infer(name: Name, person: Person, case: Case, rules: Rules) -> Answer {
   orders = orders_of(name, person, case, rules)
   open = readings.possible(name, orders, person.gender, case, rules)
   if not doubts_later_title(name, person) and agreed_form(open, name, case, rules) is some(text) {
+    prove every roles in orders {
+      every gender: Gender {
+        if readings.leaves_open(name, roles, gender, person.gender, case, rules) {
+          Reading { roles, gender }.form(name, case, rules) == text
+        }
+      }
+    }
+
+    prove every roles in orders { fits_order(text, roles, name, person.gender, case, rules) }
+    prove respects_gender(text, name, person, case, rules)
+
     is_guess = settled_gender(name, person) is none
       and open.any(reading => is_guessed(reading, name, case, rules))
 
@@ -440,6 +449,11 @@ fn flagged_for(
   person: Person,
   form_of: fn(Reading) -> Text?,
 ) -> Answer {
+  claim result is :flagged(flag)
+    and flag.text == person.name
+    and flag.reason == why
+    and offers(flag, open, form_of)
+
   candidates = open.filter_map(reading => Candidate {
     text: try form_of(reading),
     gender: reading.gender,

@@ -84,6 +84,18 @@ spec fn weight_for(
   if not fits_this { none } else if fits_other { Weight.usual } else { sign.weight }
 }
 
+pub spec fn form_says(
+  piece: Piece,
+  roles: [Role],
+  gender: Gender,
+  case: Case,
+  rules: Rules,
+) -> Bool {
+  piece.part is some(part)
+    and roles.get(part) is some(role)
+    and gender_of_form(piece, role, case, rules) == gender
+}
+
 pub spec fn surely_says(
   name: Name,
   roles: [Role],
@@ -93,7 +105,7 @@ pub spec fn surely_says(
 ) -> Bool {
   name.pieces.any(piece => {
     weight_for(piece, name, roles, gender, case, rules) is some(:sure | :listed)
-      or (piece.role(roles) is some(role) and gender_of_form(piece, role, case, rules) == gender)
+      or form_says(piece, roles, gender, case, rules)
   })
 }
 

@@ -75,6 +75,7 @@ proof fn supplied_form_counts(
   require supplies_form_of(gender, roles, name, person, case, rules)
 
   claim any piece in name.pieces {
-    evidence.gender_of_form(piece, piece.role(roles), case, rules) == gender
+    titles.shows(gender, piece, case, rules)
+      or evidence.form_says(piece, roles, gender, case, rules)
   }
 }

@@ -181,13 +181,16 @@ pub fn Piece.regular_form(self, role: Role?, gender: Gender, case: Case, rules: 
   rules.inflect(@word, try role, gender, case)
 }
 
-// Returns the word's form if it takes no rule to know it.
+// Returns the word's form if it takes no rule to know it. Calling `own_form` here would cost an
+// allocation for each word.
 pub fn Piece.known_form(self, case: Case) -> Text? {
-  if @own_form() is some(form) { return form }
-  if @kind is :initial | :particle | :abbreviated_title(_) or case is :nominative {
-    @word.text
-  } else {
-    none
+  match @own {
+    some(:fixed) => @word.text
+    some(:supplied(form)) => form.text
+    some(:continued(_)) => ""
+    none if @kind is :initial | :particle | :abbreviated_title(_) or case is :nominative =>
+      @word.text
+    none => none
   }
 }
 
@@ -195,9 +198,7 @@ pub fn Piece.known_form(self, case: Case) -> Text? {
 pub fn Name.known_form(self, case: Case) -> Text? {
   claim (result is not none) == @needs_no_rule(case)
   claim if result is some(text) { text.bytes == @as_supplied() }
-  claim if result is some(text) { @has_own_forms_in(text.bytes) } by {
-    keeps_own_forms(self, piece => piece.as_supplied())
-  }
+  claim if result is some(text) { @has_own_forms_in(text.bytes) }
 
   if @pieces.is_empty() { none } else { @write((_, piece) => piece.known_form(case)) }
 }
@@ -235,24 +236,5 @@ pub fn Name.write(self, form_of: fn(Int, Piece) -> Text?) -> Text? {
 pub spec fn Name.has_own_forms_in(self, text: [u8]) -> Bool {
   every piece in @pieces {
     if piece.own_form() is some(form) { text.contains(form.bytes) }
-  }
-}
-
-// However the other words are written, each supplied form is somewhere in the whole.
-pub proof fn keeps_own_forms(name: Name, written: fn(Piece) -> [u8]) {
-  require every piece in name.pieces {
-    if piece.own_form() is some(form) { written(piece) == piece.word.before.bytes + form.bytes }
-  }
-
-  claim name.has_own_forms_in(name.pieces.flat_map(written) + name.after.bytes)
-
-  text = name.pieces.flat_map(written) + name.after.bytes
-  prove every at, piece in name.pieces {
-    if piece.own_form() is some(form) { text.contains(form.bytes) }
-  } by {
-    if piece.own_form() is some(form) {
-      head = name.pieces[..at].flat_map(written) + piece.word.before.bytes
-      prove appears_at(text, form.bytes, head.size)
-    }
   }
 }

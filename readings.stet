@@ -108,9 +108,7 @@ pub fn Reading.form(self, name: Name, case: Case, rules: Rules) -> Text? {
     text.bytes == name.pieces.flat_map(piece => @written(piece, case, rules)) + name.after.bytes
   }
 
-  claim if result is some(text) { name.has_own_forms_in(text.bytes) } by {
-    parts.keeps_own_forms(name, piece => @written(piece, case, rules))
-  }
+  claim if result is some(text) { name.has_own_forms_in(text.bytes) }
 
   name.write((_, piece) => @piece_form(piece, case, rules))
 }
@@ -139,7 +137,8 @@ pub fn Reading.short_form(self, name: Name, case: Case, rules: Rules) -> Text? {
 }
 
 fn Reading.piece_form(self, piece: Piece, case: Case, rules: Rules) -> Text? {
-  piece.known_form(case) else piece.regular_form(piece.role(@roles), @gender, case, rules)
+  if piece.known_form(case) is some(form) { return form }
+  piece.regular_form(piece.role(@roles), @gender, case, rules)
 }
 
 // Says what a word should become, apart from the code that works it out.

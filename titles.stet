@@ -32,6 +32,10 @@ pub fn read(text: Str, role_count: Int?, rules: Rules) -> Written {
 // Returns the genders that the titles are listed with, and those that they show by a supplied form,
 // as dr does if it's supplied as drowi.
 pub fn genders(pieces: [Piece], case: Case, rules: Rules) -> Genders {
+  claim every gender: Gender {
+    result.has(gender) == pieces.any(piece => shows(gender, piece, case, rules))
+  }
+
   var shown = Genders {}
   for piece in pieces {
     place = piece.title() else continue
@@ -42,7 +46,12 @@ pub fn genders(pieces: [Piece], case: Case, rules: Rules) -> Genders {
   shown
 }
 
-pub spec fn is_listed_as(gender: Gender, piece: Piece, rules: Rules) -> Bool {
+pub spec fn shows(gender: Gender, piece: Piece, case: Case, rules: Rules) -> Bool {
+  is_listed_as(gender, piece, rules)
+    or (piece.title() is not none and evidence.gender_of_form(piece, none, case, rules) == gender)
+}
+
+spec fn is_listed_as(gender: Gender, piece: Piece, rules: Rules) -> Bool {
   piece.title() is some(place) and rules.title_gender(place.title) == gender
 }
 
@@ -71,10 +80,31 @@ fn set_apart(leading: [Listed], whole: Written, text: Str, rules: Rules) -> Writ
   }
 
   var pieces = List<Piece>()
-  for title in leading {
+  for done, title in leading {
+    invariant pieces.size == (leading.get(done - 1)?.to else 0) and pieces.size <= whole.pieces.size
+    invariant every at, piece in pieces {
+      piece.word == whole.pieces[at].word and piece.part is none and piece.own is none
+    }
+
+    invariant every gender: Gender {
+      pieces.any(piece => is_listed_as(gender, piece, rules))
+        == leading[..done].any(earlier => rules.title_gender(earlier.key) == gender)
+    }
+
     // A title of one word that would be an initial, such as "dr.", stays as it's written.
     is_abbreviated = whole.pieces[title.from..title.to] is [only] and only.kind is :initial
     for at in title.from..title.to {
+      invariant pieces.size == at
+      invariant every before, piece in pieces {
+        piece.word == whole.pieces[before].word and piece.part is none and piece.own is none
+      }
+
+      invariant every gender: Gender {
+        pieces.any(piece => is_listed_as(gender, piece, rules))
+          == (leading[..done].any(earlier => rules.title_gender(earlier.key) == gender)
+            or (at > title.from and rules.title_gender(title.key) == gender))
+      }
+
       place = TitleWord { title: title.key, at: at - title.from }
       kind: Kind = if is_abbreviated { :abbreviated_title(place) } else { :title(place) }
       pieces.push(Piece { word: whole.pieces[at].word, kind, part: none })
