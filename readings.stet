@@ -1,7 +1,7 @@
 // The ways in which a name could be read, and the form that each of them gives.
 
 import ./evidence
-import ./grammar { Case, Gender, Role }
+import ./grammar { Case, Gender, Genders, Role }
 import ./parts { Name, Piece }
 import ./rules { Rules }
 import ./shortening
@@ -59,29 +59,26 @@ pub fn possible(
 
   var open = List<Reading>()
   for roles in orders {
+    genders = open_genders(name, roles, stated, case, rules)
     for gender in Gender.all {
-      if is_open(name, roles, gender, stated, case, rules) { open.push(Reading { roles, gender }) }
+      if genders.has(gender) { open.push(Reading { roles, gender }) }
     }
   }
 
   open
 }
 
-fn is_open(
-  name: Name,
-  roles: [Role],
-  gender: Gender,
-  stated: Gender?,
-  case: Case,
-  rules: Rules,
-) -> Bool {
-  claim result == leaves_open(name, roles, gender, stated, case, rules)
-
-  if stated is some(only) {
-    gender == only
-  } else {
-    evidence.weigh(name, roles, case, rules).allows(gender)
+fn open_genders(name: Name, roles: [Role], stated: Gender?, case: Case, rules: Rules) -> Genders {
+  claim every gender: Gender {
+    result.has(gender) == leaves_open(name, roles, gender, stated, case, rules)
   }
+
+  if stated is not none {
+    return Genders { male: stated == :male, female: stated == :female }
+  }
+
+  found = evidence.weigh(name, roles, case, rules)
+  Genders { male: found.allows(:male), female: found.allows(:female) }
 }
 
 pub fn Reading.with_other_gender(self) -> Reading {
