@@ -1,8 +1,5 @@
 import ./declension { Error, Person, decline_short }
-import ./rules { Rules }
-import ./samples
-
-const russian = Rules.parse(samples.russian)
+import ./tests/helpers { russian }
 
 // Returns none for the wrong number of roles.
 fn short(name: Str, roles: List<Role>, fixed_parts: List<Text> = []) -> Text? {

@@ -1,12 +1,9 @@
 // Gives the sample rules awkward names with any mix of stated facts. The proofs only cover calls
 // that return, so these look for a panic too.
 
-import declension { Case, Error, Gender, InvalidPart, PartForm, Person, Role, Rules, decline }
+import declension { Case, Error, Gender, InvalidPart, PartForm, Person, Role, decline }
 
-import ../samples
-
-const russian = Rules.parse(samples.russian)
-const polish = Rules.parse(samples.polish)
+import ./helpers { polish, russian }
 
 const scraps: List<Text> = [
   "Лев",

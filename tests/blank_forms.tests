@@ -1,11 +1,9 @@
 // Supplies forms that have no word in them, as an empty database column does.
 
-import declension { Case, Declined, PartForm, Person, Rules, decline }
+import declension { Case, Declined, PartForm, Person, decline }
 import unicode
 
-import ../samples
-
-const polish = Rules.parse(samples.polish)
+import ./helpers { polish }
 
 // Returns the answer's text, or the error's.
 fn outcome(person: Person, case: Case) -> Text {

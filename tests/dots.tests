@@ -3,10 +3,7 @@
 import declension { Answer, Case, Declined, Person, Rules, decline, decline_short }
 
 import ../samples
-import ./paradigms { paradigm }
-
-const russian = Rules.parse(samples.russian)
-const polish = Rules.parse(samples.polish)
+import ./helpers { paradigm, polish, russian, shown_with_gender }
 
 fn dative(rules: Rules, name: Str) -> Text { paradigm(rules, name, [:dative]) }
 
@@ -39,12 +36,8 @@ test "a title that ends like a surname is no abbreviation either, but a numeral 
     == "Janowi VIII. Nowakowi"
 }
 
-// Gives the whole answer, apart from its dots, commas and candidates.
 fn without_dots(answer: Answer) -> Text {
-  match answer {
-    :declined(form) => "{form.text.replace(".", "").replace(",", "")} {form.confidence} {form.gender?.name else "either"}"
-    :flagged(flag) => flag.reason.name
-  }
+  shown_with_gender(answer).replace(".", "").replace(",", "")
 }
 
 const russian_surnames: List<Text> = [

@@ -1,13 +1,9 @@
 // Characters that are ignored inside a word, such as a soft hyphen or a zero-width space.
 
-import declension { PartForm, Person, Rules, decline }
+import declension { PartForm, Person, decline }
 import unicode
 
-import ../samples
-import ./paradigms { paradigm }
-
-const russian = Rules.parse(samples.russian)
-const polish = Rules.parse(samples.polish)
+import ./helpers { paradigm, polish, russian }
 
 test "an invisible character doesn't hide an abbreviation's dot" {
   expect paradigm(russian, "Вл\u{200b}. Иванов", [:dative]) == "Вл\u{200b}. Иванову"

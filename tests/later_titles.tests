@@ -1,12 +1,8 @@
 // A listed title that isn't at the start of a name, where it may be a surname.
 
-import declension { Candidate, Flagged, PartForm, Person, Rules, decline }
+import declension { Candidate, Flagged, PartForm, Person, decline }
 
-import ../samples
-import ./paradigms { paradigm }
-
-const russian = Rules.parse(samples.russian)
-const polish = Rules.parse(samples.polish)
+import ./helpers { paradigm, polish, russian }
 
 fn in_polish(name: Str) -> Text { paradigm(polish, name, [:dative]) }
 fn in_russian(name: Str) -> Text { paradigm(russian, name, [:dative]) }

@@ -1,20 +1,9 @@
 // A listed given name that fits best as the surname.
 
-import declension { Answer, Case, Gender, Person, Role, Rules, decline, decline_short }
+import declension { Case, Gender, Person, Role, Rules, decline, decline_short }
 
 import ../samples
-import ./paradigms { offer }
-
-const russian = Rules.parse(samples.russian)
-
-// Gives the confidence too, unless it's `likely`.
-fn shown(answer: Answer) -> Text {
-  match answer {
-    :declined(form) if form.confidence is :likely => form.text
-    :declined(form) => "{form.text} ({form.confidence})"
-    :flagged(flag) => flag.reason.name
-  }
-}
+import ./helpers { offer, polish, russian, shown }
 
 fn full(name: Str, case: Case = :dative) -> Text { shown(decline(russian, Person { name }, case)) }
 
@@ -89,8 +78,7 @@ test "the gender that it would show as a given name isn't held against it" {
 // This is the limit that README.md gives.
 test "an unlisted given name can still be taken for a surname" {
   expect full("Василина Коваль") == "Василиной Коваль"
-  expect decline_short(Rules.parse(samples.polish), Person { name: "Jan Izaak Nowak" }, :dative)
-      .text()
+  expect decline_short(polish, Person { name: "Jan Izaak Nowak" }, :dative).text()
     == "J. Izaakowi Nowakowi"
 }
 

@@ -1,11 +1,10 @@
 // The marks that people type for an apostrophe or a stress mark, such as a backtick.
 
-import declension { Answer, Case, Person, Rules, decline, decline_short }
+import declension { Answer, Case, Person, decline, decline_short }
 import unicode
 
-import ../samples
+import ./helpers { polish, russian, shown }
 
-const russian = Rules.parse(samples.russian)
 const marks: List<Text> = ["\u{60}", "\u{b4}", "\u{2018}", "\u{2032}"]
 
 fn full(name: Str) -> Text { decline(russian, Person { name }, :dative).text() }
@@ -44,13 +43,7 @@ test "any other mark between letters still splits a word" {
   expect full("Лук\"янов") == "Луку\"янову"
 }
 
-// Gives the text without the mark, or else the flag's reason.
-fn without(mark: Str, answer: Answer) -> Text {
-  match answer {
-    :declined(form) => "{form.text.replace(mark, "")} ({form.confidence})"
-    :flagged(flag) => flag.reason.name
-  }
-}
+fn without(mark: Str, answer: Answer) -> Text { shown(answer).replace(mark, "") }
 
 test "a mark between any two letters of a name changes no form or flag" {
   mark = each(marks + ["\u{60}\u{b4}", "\u{ad}\u{2032}"])
@@ -60,7 +53,7 @@ test "a mark between any two letters of a name changes no form or flag" {
     (russian, "Людвиг ван Бетховен"),
     (russian, "Иванов.Вл.Ив."),
     (russian, "АС Шмидт"),
-    (Rules.parse(samples.polish), "pan Paweł III Kowalski"),
+    (polish, "pan Paweł III Kowalski"),
   )
 
   case = each(Case.nominative, Case.dative)

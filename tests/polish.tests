@@ -1,17 +1,17 @@
 import declension { Answer, Case, Declined, Gender, Person, Rules, decline }
 
 import ../samples
-import ./paradigms { paradigm }
+import ./helpers { paradigm, polish }
 
-fn forms(name: Str) -> Text { paradigm(Rules.parse(samples.polish), name, Case.all[1..]) }
+fn forms(name: Str) -> Text { paradigm(polish, name, Case.all[1..]) }
 
 fn form(name: Str, case: Case, gender: Gender? = none) -> Text {
-  paradigm(Rules.parse(samples.polish), name, [case], gender)
+  paradigm(polish, name, [case], gender)
 }
 
 fn to(name: Str, gender: Gender? = none) -> Text { form(name, :dative, gender) }
 
-fn genitive(person: Person) -> Answer { decline(Rules.parse(samples.polish), person, :genitive) }
+fn genitive(person: Person) -> Answer { decline(polish, person, :genitive) }
 
 test "Polish given names" {
   expect forms("Piotr") == "Piotra, Piotrowi, Piotra, Piotrem, Piotrze, Piotrze"
@@ -134,13 +134,12 @@ fn adjectives() -> List<Text> {
 }
 
 test "each adjective has a woman's forms wherever it stands, and settles her gender" {
-  rules = Rules.parse(samples.polish)
   (before, after) = each(("", ""), ("A. ", ""), ("", " A. M."), ("A. Nowak ", ""), ("", "-Król A."))
   for surname in adjectives() {
     stem = surname.trim_suffix("a")
     expected = ["ej", "ej", "ą", "ą", "ej", "a"].map(ending => "{before}{stem}{ending}{after}")
-    expect paradigm(rules, "{before}{surname}{after}", Case.all[1..]) == expected.join(", ")
-    expect paradigm(rules, "Jan {surname}", [:genitive]) == "conflicting_gender"
+    expect paradigm(polish, "{before}{surname}{after}", Case.all[1..]) == expected.join(", ")
+    expect paradigm(polish, "Jan {surname}", [:genitive]) == "conflicting_gender"
   }
 }
 

@@ -4,6 +4,7 @@
 import declension { Answer, Case, Declined, Gender, Person, Role, Rules, decline, decline_short }
 
 import ../samples
+import ./helpers { polish }
 
 const listed_names: List<Text> = ["Anna", "Ola", "Jan", "Paweł"]
 const given_names: List<Text> = listed_names + ["Oliwia", "Leon", "Zosia", "A."]
@@ -68,13 +69,12 @@ fn FullName.surname_in(self, answer: Answer, order: Order) -> Text? {
 }
 
 test "with listed given names, a name is declined as if its roles were stated" {
-  rules = Rules.parse(samples.polish)
   order = each(Order.all)
   gender: Gender? = each(none, some(Gender.male), some(Gender.female))
   for full in full_names(listed_names, surnames) {
     name = full.written(order)
-    answer = decline(rules, Person { name, gender }, :genitive)
-    expected = decline(rules, Person { name, gender, roles: full.roles(order) }, :genitive)
+    answer = decline(polish, Person { name, gender }, :genitive)
+    expected = decline(polish, Person { name, gender, roles: full.roles(order) }, :genitive)
 
     // A surname in the middle may fit as well as a second given name.
     if full.family.size == 2 and answer is :flagged(flag) and flag.reason is :unclear_roles {
@@ -87,11 +87,10 @@ test "with listed given names, a name is declined as if its roles were stated" {
 
 // Returns how many of the names were declined in both orders.
 fn compare_orders(names: [FullName], case: Case, gender: Gender?) -> Int {
-  rules = Rules.parse(samples.polish)
   var compared = 0
   for full in names {
     forms = Order.all.filter_map(order => {
-      full.surname_in(decline(rules, Person { name: full.written(order), gender }, case), order)
+      full.surname_in(decline(polish, Person { name: full.written(order), gender }, case), order)
     })
 
     if forms is [last, first] {
@@ -114,7 +113,6 @@ test "a surname has the same form before the given names as after them, unless i
 }
 
 test "a name whose parts disagree about gender is flagged in either order, if it matters" {
-  rules = Rules.parse(samples.polish)
   case = each(Case.genitive, Case.vocative)
   order = each(Order.all)
   var conflicts = 0
@@ -133,7 +131,7 @@ test "a name whose parts disagree about gender is flagged in either order, if it
     hers = decline(fuller, Person { name, gender: :female, roles: full.roles(order) }, case)
     if his.text() == hers.text() { continue }
 
-    answer = decline(rules, Person { name }, case)
+    answer = decline(polish, Person { name }, case)
     expect (answer is :flagged(_), answer.text()) == (true, name)
     conflicts += 1
   }
@@ -167,13 +165,15 @@ test "so does a surname that's spelled like a title" {
 }
 
 test "so does a surname after a title" {
-  rules = Rules.parse(samples.polish)
   title = each("pan", "pani", "dr")
   var compared = 0
   for full in full_names(given_names + odd_given_names, surnames + odd_surnames + ["Marek"]) {
     forms = Order.all.filter_map(order => {
-      :declined(titled) =
-        decline(rules, Person { name: "{title} {full.written(order)}" }, :genitive) else return none
+      :declined(titled) = decline(
+        polish,
+        Person { name: "{title} {full.written(order)}" },
+        :genitive,
+      ) else return none
       full.surname_in(:declined(Declined { ..titled, text: try titled.text.cut(' ').1 }), order)
     })
 
@@ -187,7 +187,6 @@ test "so does a surname after a title" {
 }
 
 test "so does a surname in the short form, so its place never decides whether it's shortened" {
-  rules = Rules.parse(samples.polish)
   case = each(Case.nominative, Case.genitive)
   gender: Gender? = each(none, some(Gender.male), some(Gender.female))
   names = full_names(
@@ -198,7 +197,7 @@ test "so does a surname in the short form, so its place never decides whether it
   var compared = 0
   for full in names {
     forms = Order.all.filter_map(order => {
-      answer = decline_short(rules, Person { name: full.written(order), gender }, case)
+      answer = decline_short(polish, Person { name: full.written(order), gender }, case)
       full.surname_in(answer, order)
     })
 
@@ -212,7 +211,6 @@ test "so does a surname in the short form, so its place never decides whether it
 }
 
 test "so does a surname in a short form that has a title or a fixed word" {
-  rules = Rules.parse(samples.polish)
   case = each(Case.nominative, Case.genitive)
   title = each("dr", "pani")
   names = full_names(
@@ -224,7 +222,7 @@ test "so does a surname in a short form that has a title or a fixed word" {
     for fixed in [full.given[0], full.family[0]].filter(word => not word.has('.')) {
       forms = Order.all.filter_map(order => {
         person = Person { name: "{title} {full.written(order)}", fixed_parts: [fixed] }
-        :declined(titled) = decline_short(rules, person, case) else return none
+        :declined(titled) = decline_short(polish, person, case) else return none
         full.surname_in(:declined(Declined { ..titled, text: try titled.text.cut(' ').1 }), order)
       })
 

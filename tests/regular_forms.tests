@@ -4,22 +4,22 @@
 import declension { Case, Declined, PartForm, Person, Role, Rules, decline }
 import unicode
 
-import ../samples
+import ./helpers { polish, russian }
 
 data Language { rules: Rules, cases: List<Case>, given: List<Text>, family: List<Text> }
 
-fn russian() -> Language {
+fn russian_sample() -> Language {
   Language {
-    rules: Rules.parse(samples.russian),
+    rules: russian,
     cases: Case.all[1..6],
     given: ["Иван", "Жаклин", "Мишель", "Саша", "Эстер", "Мустафа", "Эльвира-Эстер"],
     family: ["Петров", "Петрова", "Толстая", "Шмидт", "Шмидт-Петров", "Шмидт-Петрова"],
   }
 }
 
-fn polish() -> Language {
+fn polish_sample() -> Language {
   Language {
-    rules: Rules.parse(samples.polish),
+    rules: polish,
     cases: Case.all[1..],
     given: ["Jan", "Miriam", "Nikol", "Nikita", "Oliwia-Nikol"],
     family: ["Kowalski", "Kowalska", "Konieczna", "Nowak", "Nowak-Górski", "Nowak-Górska"],
@@ -41,7 +41,7 @@ fn forms_in(name: Str, declined: Str, case: Case) -> List<PartForm> {
 }
 
 test "supplying the form that a part would get anyway never changes another part's" {
-  language = each(russian(), polish())
+  language = each(russian_sample(), polish_sample())
   in_capitals = each(false, true)
   var compared = 0
   for name in language.given.flat_map(first => language.family.map(last => "{first} {last}")) {
@@ -73,10 +73,10 @@ test "supplying the form that a part would get anyway never changes another part
 test "a man whose surname looks like a woman's is declined as a man once he supplies its forms" {
   forms = ["Головы", "Голове", "Голову", "Головой", "Голове"]
   given = ["Ивана", "Ивану", "Ивана", "Иваном", "Иване"]
-  for at, case in russian().cases {
+  for at, case in russian_sample().cases {
     supplied = PartForm { part: "Голова", case, form: forms[at] }
     person = Person { name: "Иван Голова", part_forms: [supplied] }
-    expect decline(russian().rules, person, case).text() == "{given[at]} {forms[at]}"
+    expect decline(russian, person, case).text() == "{given[at]} {forms[at]}"
   }
 }
 
@@ -87,6 +87,6 @@ test "a regular form of another case is no evidence" {
   ]
 
   person = Person { name: "Иван Голова", part_forms }
-  expect decline(russian().rules, person, :dative)
+  expect decline(russian, person, :dative)
     is :declined(Declined { text: "Ивану Голове", confidence: :likely, .. })
 }

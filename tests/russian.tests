@@ -1,14 +1,14 @@
-import declension { Case, Gender, Rules }
+import declension { Case, Gender }
 
 import ../samples
-import ./paradigms { paradigm }
+import ./helpers { paradigm, russian }
 
 const cases: List<Case> = [:genitive, :dative, :accusative, :instrumental, :locative]
 
-fn forms(name: Str) -> Text { paradigm(Rules.parse(samples.russian), name, cases) }
+fn forms(name: Str) -> Text { paradigm(russian, name, cases) }
 
 fn by(name: Str, gender: Gender? = none) -> Text {
-  paradigm(Rules.parse(samples.russian), name, [:instrumental], gender)
+  paradigm(russian, name, [:instrumental], gender)
 }
 
 test "Russian given names" {

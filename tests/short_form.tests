@@ -1,31 +1,18 @@
 // The short form, with the sample rules.
 
 import declension {
-  Answer, Candidate, Case, Declined, Error, Flagged, PartForm, Person, Rules, decline,
-  decline_short,
+  Candidate, Case, Declined, Error, Flagged, PartForm, Person, Rules, decline, decline_short,
 }
 
 import ../samples
-import ./paradigms { offer }
-
-const russian = Rules.parse(samples.russian)
-const polish = Rules.parse(samples.polish)
-
-// Gives the confidence too, unless it's `likely`.
-fn show(answer: Answer) -> Text {
-  match answer {
-    :declined(form) if form.confidence is :likely => form.text
-    :declined(form) => "{form.text} ({form.confidence})"
-    :flagged(flag) => flag.reason.name
-  }
-}
+import ./helpers { offer, polish, russian, shown }
 
 fn in_russian(name: Str, case: Case = :dative) -> Text {
-  show(decline_short(russian, Person { name }, case))
+  shown(decline_short(russian, Person { name }, case))
 }
 
 fn in_polish(name: Str, case: Case = :dative) -> Text {
-  show(decline_short(polish, Person { name }, case))
+  shown(decline_short(polish, Person { name }, case))
 }
 
 test "the words that are shortened still show the gender and the roles" {
@@ -89,17 +76,17 @@ test "a word that no patronymic rule matches isn't shortened as one, until the r
 
   expect in_russian(name, :nominative) == "unclear_roles"
   expect in_russian(name, :dative) == "no_rule"
-  expect show(decline(russian, Person { name }, :nominative)) == "{name} (certain)"
+  expect shown(decline(russian, Person { name }, :nominative)) == "{name} (certain)"
 
   bach = Person { name: "Иоганн Себастьян Бах", roles: [:given, :given, :family] }
-  expect show(decline_short(russian, bach, :nominative)) == "И. С. Бах"
+  expect shown(decline_short(russian, bach, :nominative)) == "И. С. Бах"
   expect in_russian("Иван Петрович Сидоров", :nominative) == "И. П. Сидоров"
 }
 
 test "each half of a patronymic needs a rule, unless it isn't shortened" {
   name = "Иван Петрович-Оглы Сидоров"
   expect in_russian(name, :nominative) == "unclear_roles"
-  expect show(decline_short(russian, Person { name, fixed_parts: ["Оглы"] }, :nominative))
+  expect shown(decline_short(russian, Person { name, fixed_parts: ["Оглы"] }, :nominative))
     == "И. П.-Оглы Сидоров"
 }
 
@@ -122,7 +109,7 @@ test "a name is flagged if it's in doubt which words to shorten, until its roles
     ],
   })
 
-  expect show(decline_short(polish, Person { ..person, roles: [:given, :family] }, :dative))
+  expect shown(decline_short(polish, Person { ..person, roles: [:given, :family] }, :dative))
     == "L. Kozłowi (guessed)"
 }
 
@@ -141,7 +128,7 @@ test "a flag of the full form keeps its reason, and its candidates are short" {
     ],
   })
 
-  expect show(decline_short(russian, Person { name: "Саша Шмидт", gender: :male }, :dative))
+  expect shown(decline_short(russian, Person { name: "Саша Шмидт", gender: :male }, :dative))
     == "С. Шмидту"
   expect in_russian("Иван Петрова") == "conflicting_gender"
   expect in_russian(each("", " - "), each(Case.dative, Case.nominative)) == "no_order"
@@ -154,14 +141,14 @@ test "a word with no rule gets a name flagged, though only its initial would be 
 
 test "a person's own form of the whole name comes back whole" {
   forms: Map<Case, Text> = Map.of_pairs([(:dative, "Jankowi Nowakowi")])
-  expect show(decline_short(polish, Person { name: "Jan Nowak", forms }, :dative))
+  expect shown(decline_short(polish, Person { name: "Jan Nowak", forms }, :dative))
     == "Jankowi Nowakowi (certain)"
-  expect show(decline_short(polish, Person { name: "Jan Nowak", forms }, :genitive)) == "J. Nowaka"
+  expect shown(decline_short(polish, Person { name: "Jan Nowak", forms }, :genitive)) == "J. Nowaka"
 }
 
 fn with_own(name: Str, part: Str, form: Str, case: Case = :dative) -> Text {
   part_forms: List<PartForm> = [PartForm { part, case: :dative, form }]
-  show(decline_short(polish, Person { name, part_forms }, case))
+  shown(decline_short(polish, Person { name, part_forms }, case))
 }
 
 test "a supplied or fixed word is written as the person said, in any role" {
@@ -169,8 +156,9 @@ test "a supplied or fixed word is written as the person said, in any role" {
   expect with_own("Jan van Gogh", "van Gogh", "van Goghowi") == "J. van Goghowi"
   expect with_own("Jan Piotr Nowak", "Jan", "Jankowi") == "Jankowi P. Nowakowi"
   expect with_own("Jan Piotr Nowak", "Jan", "Jankowi", :genitive) == "J. P. Nowaka"
-  expect show(decline_short(polish, Person { name: "JRR Kowalski", fixed_parts: ["JRR"] }, :dative))
-    == "JRR Kowalskiemu"
+  expect shown(
+    decline_short(polish, Person { name: "JRR Kowalski", fixed_parts: ["JRR"] }, :dative)
+  ) == "JRR Kowalskiemu"
   expect with_own("Jan Piotr Leon Nowak", "Jan Piotr Leon Nowak", "Jankowi") == "Jankowi (certain)"
 }
 
@@ -212,7 +200,7 @@ test "a later title isn't in doubt if it's abbreviated or fixed, has a role, or 
     Person { name: "Jan Ksiądz", roles: [:given, :family] },
     Person { name: "Jan Ksiądz", fixed_parts: ["Ksiądz"] },
   )
-  expect show(decline_short(polish, person, :nominative)) == "J. Ksiądz"
+  expect shown(decline_short(polish, person, :nominative)) == "J. Ksiądz"
 }
 
 test "cautious rules don't shorten a part that's only a given name because of where it stands" {
@@ -224,7 +212,8 @@ test "cautious rules don't shorten a part that's only a given name because of wh
 
   expect in_polish("Oliwia Anna Nowak") == "unclear_roles"
   fuller = Rules.parse(samples.polish + "[given]\nfemale Oliwia")
-  expect show(decline_short(fuller, Person { name: "Oliwia Anna Nowak" }, :dative)) == "O. A. Nowak"
+  expect shown(decline_short(fuller, Person { name: "Oliwia Anna Nowak" }, :dative))
+    == "O. A. Nowak"
 }
 
 // These are the limits that README.md gives.
@@ -233,8 +222,9 @@ test "a misread surname is shortened, and an unlisted given name is in doubt" {
   expect in_polish("Jan Leon Nowak") == "unclear_roles"
 
   fuller = Rules.parse(samples.polish + "[given]\nfemale Oliwia\nmale Leon")
-  expect show(decline_short(fuller, Person { name: "Jan Leon Nowak" }, :dative)) == "J. L. Nowakowi"
-  expect show(decline_short(fuller, Person { name: "Oliwia Marek" }, :dative)) == "unclear_roles"
+  expect shown(decline_short(fuller, Person { name: "Jan Leon Nowak" }, :dative))
+    == "J. L. Nowakowi"
+  expect shown(decline_short(fuller, Person { name: "Oliwia Marek" }, :dative)) == "unclear_roles"
 
   person = Person { name: "Oliwia Marek", roles: [:given, :family] }
   expect decline_short(polish, person, :dative).text() == "O. Marek"

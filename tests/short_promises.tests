@@ -5,9 +5,7 @@ import declension {
 }
 
 import ../samples
-
-const russian = Rules.parse(samples.russian)
-const polish = Rules.parse(samples.polish)
+import ./helpers { polish, russian }
 
 const russian_words: List<Text> = [
   "Анна", "ИВАН", "Петрова", "Петрович", "Шмидт", "Злата", "Лев", "Жан-Поль", "О.", "фон", "доктор",

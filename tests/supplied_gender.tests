@@ -3,22 +3,15 @@
 import declension { Answer, Case, Gender, PartForm, Person, Role, Rules, decline, decline_short }
 
 import ../samples
-
-const russian = Rules.parse(samples.russian)
-const polish = Rules.parse(samples.polish)
-
-fn shown(answer: Answer) -> Text {
-  match answer {
-    :declined(form) => "{form.text} ({form.confidence}, {form.gender?.name else "either"})"
-    :flagged(flag) => flag.reason.name
-  }
-}
+import ./helpers { polish, russian, shown_with_gender }
 
 fn supplying(name: Str, part: Str, form: Str) -> Person {
   Person { name, part_forms: [PartForm { part, case: :dative, form }] }
 }
 
-fn dative(rules: Rules, person: Person) -> Text { shown(decline(rules, person, :dative)) }
+fn dative(rules: Rules, person: Person) -> Text {
+  shown_with_gender(decline(rules, person, :dative))
+}
 
 test "a form that only a man's word takes shows that he's a man" {
   expect dative(polish, supplying("Ilja Nowak-Lis", "Nowak", "Nowakowi"))
@@ -35,8 +28,9 @@ test "so does a form that only a man's title takes" {
 test "a supplied title shows it with a dot after it, and in the short form" {
   expect dative(polish, supplying("dr. Nikita Nowak", "dr", "drowi"))
     == "drowi. Nikicie Nowakowi (likely, male)"
-  expect shown(decline_short(polish, supplying("dr Nikita Nowak", "dr", "drowi"), :dative))
-    == "drowi N. Nowakowi (likely, male)"
+  expect shown_with_gender(
+    decline_short(polish, supplying("dr Nikita Nowak", "dr", "drowi"), :dative)
+  ) == "drowi N. Nowakowi (likely, male)"
 }
 
 test "a title's form for another case says nothing" {
@@ -54,8 +48,9 @@ test "a supplied word can conflict with another, until the gender is stated" {
   person = supplying("Шамиль Щербина", "Шамиль", "Шамилю")
   expect dative(russian, person) == "conflicting_gender"
   expect dative(russian, Person { ..person, gender: :male }) == "Шамилю Щербине (likely, male)"
-  expect shown(decline_short(russian, supplying("Тарас Щербина", "Тарас", "Тарасу"), :dative))
-    == "conflicting_gender"
+  expect shown_with_gender(
+    decline_short(russian, supplying("Тарас Щербина", "Тарас", "Тарасу"), :dative)
+  ) == "conflicting_gender"
 }
 
 test "an irregular, a shared or an unchanged form says nothing" {
@@ -119,7 +114,7 @@ test "a form that's supplied for another word says nothing, though it's this one
     roles: [:given, :family],
   }
 
-  expect shown(decline(polish, person, :genitive)) == "unknown_gender"
+  expect shown_with_gender(decline(polish, person, :genitive)) == "unknown_gender"
 }
 
 data Sample { text: Text, titles: List<Text>, given: List<Text>, family: List<Text> }

@@ -3,10 +3,7 @@
 import declension { Case, Declined, Gender, Person, Rules, decline }
 
 import ../samples
-import ./paradigms { paradigm }
-
-const russian = Rules.parse(samples.russian)
-const polish = Rules.parse(samples.polish)
+import ./helpers { paradigm, polish, russian }
 
 // `forms` are a man's, from the genitive on.
 data Surname { word: Text, forms: Text }

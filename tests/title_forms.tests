@@ -4,10 +4,7 @@ import declension { Answer, Case, Declined, Gender, Person, Role, Rules, decline
 import unicode
 
 import ../samples
-import ./paradigms { paradigm }
-
-const russian = Rules.parse(samples.russian)
-const polish = Rules.parse(samples.polish)
+import ./helpers { paradigm, polish, russian }
 
 fn dative(rules: Rules, name: Str, gender: Gender? = none) -> Text {
   paradigm(rules, name, [:dative], gender)

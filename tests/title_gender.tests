@@ -1,29 +1,22 @@
 // The gender that a title shows, beside one that's stated and one that the name shows.
 
-import declension { Answer, Candidate, Flagged, PartForm, Person, Rules, decline }
+import declension { Candidate, Flagged, PartForm, Person, decline }
 
-import ../samples
+import ./helpers { polish, russian, shown_with_gender }
 
-const russian = Rules.parse(samples.russian)
-const polish = Rules.parse(samples.polish)
-
-fn shown(answer: Answer) -> Text {
-  match answer {
-    :declined(form) => "{form.text} ({form.confidence}, {form.gender?.name else "either"})"
-    :flagged(flag) => flag.reason.name
-  }
-}
-
-fn dative(person: Person) -> Text { shown(decline(polish, person, :dative)) }
+fn dative(person: Person) -> Text { shown_with_gender(decline(polish, person, :dative)) }
 fn in_polish(name: Str) -> Text { dative(Person { name }) }
-fn in_russian(name: Str) -> Text { shown(decline(russian, Person { name }, :dative)) }
+
+fn in_russian(name: Str) -> Text {
+  shown_with_gender(decline(russian, Person { name }, :dative))
+}
 
 test "a title shows the gender" {
   expect in_polish("Pan Nowak") == "Panu Nowakowi (likely, male)"
   expect decline(polish, Person { name: "Pan Nowak" }, :dative) is :declined(form)
     and form.roles == [:family]
   expect in_polish("pani Nowak") == "pani Nowak (likely, female)"
-  expect shown(decline(polish, Person { name: "pani Anna Kowalska" }, :accusative))
+  expect shown_with_gender(decline(polish, Person { name: "pani Anna Kowalska" }, :accusative))
     == "panią Annę Kowalską (likely, female)"
   expect in_russian("г\u{2011}н Шмидт О.Ю.") == "г\u{2011}ну Шмидту О.Ю. (likely, male)"
   expect in_polish("Pan. Nowak") == "Pan. Nowakowi (likely, male)"
@@ -31,7 +24,7 @@ test "a title shows the gender" {
 
 test "it shows it for the other titles too" {
   answer = decline(polish, Person { name: "Szanowny Pan Profesor" }, :vocative)
-  expect shown(answer) == "Szanowny Panie Profesorze (likely, male)"
+  expect shown_with_gender(answer) == "Szanowny Panie Profesorze (likely, male)"
   expect answer is :declined(form) and form.roles == []
   expect in_polish("dr pani Nowak") == "dr pani Nowak (likely, female)"
 }
@@ -60,8 +53,9 @@ test "a title that disagrees with another, or with a sure word, is a conflict" {
     (polish, "pan pani Jan Maria Adam Nowak"),
   )
 
-  expect shown(decline(rules, Person { name }, :dative)) == "conflicting_gender"
-  expect shown(decline(rules, Person { name }, :nominative)) == "{name} (certain, either)"
+  expect shown_with_gender(decline(rules, Person { name }, :dative)) == "conflicting_gender"
+  expect shown_with_gender(decline(rules, Person { name }, :nominative))
+    == "{name} (certain, either)"
 }
 
 test "a conflict offers the form for each gender that has one" {
@@ -105,18 +99,19 @@ test "a title that shows no gender can still make it matter" {
 
 test "a title can be supplied like any part" {
   person = Person { name: "dr Jan Nowak" }
-  expect shown(decline(polish, person, :genitive)) == "dra Jana Nowaka (likely, male)"
+  expect shown_with_gender(decline(polish, person, :genitive)) == "dra Jana Nowaka (likely, male)"
 
   part_forms: List<PartForm> = [PartForm { part: "dr", case: :genitive, form: "dr." }]
-  expect shown(decline(polish, Person { ..person, part_forms }, :genitive))
+  expect shown_with_gender(decline(polish, Person { ..person, part_forms }, :genitive))
     == "dr. Jana Nowaka (likely, male)"
 }
 
 test "a title that's supplied or fixed still shows its gender" {
-  expect shown(decline(polish, Person { name: "pani Nowak", fixed_parts: ["pani"] }, :accusative))
-    == "pani Nowak (likely, female)"
+  expect shown_with_gender(
+    decline(polish, Person { name: "pani Nowak", fixed_parts: ["pani"] }, :accusative)
+  ) == "pani Nowak (likely, female)"
 
   (part, form) = each(("г-н", "мистеру"), ("г-н Иоганн", "герру Иоганну"))
   person = Person { name: "{part} Шмидт", part_forms: [PartForm { part, case: :dative, form }] }
-  expect shown(decline(russian, person, :dative)) == "{form} Шмидту (likely, male)"
+  expect shown_with_gender(decline(russian, person, :dative)) == "{form} Шмидту (likely, male)"
 }

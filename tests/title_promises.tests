@@ -1,8 +1,9 @@
 // What a title must never do, tried with the sample rules by comparing one call with another.
 
-import declension { Answer, Case, Error, Gender, PartForm, Person, Role, Rules, decline }
+import declension { Case, Error, Gender, PartForm, Person, Role, Rules, decline }
 
 import ../samples
+import ./helpers { polish, russian }
 
 data Title { text: Text, shows: Gender? = none }
 data Language { rules: Rules, cases: List<Case>, titles: List<Title>, names: List<Text> }
@@ -12,8 +13,8 @@ fn names_from(words: [Text]) -> List<Text> {
   words + pairs + pairs.flat_map(pair => words[..6].map(third => "{pair} {third}"))
 }
 
-const polish = Language {
-  rules: Rules.parse(samples.polish),
+const polish_sample = Language {
+  rules: polish,
   cases: [:genitive, :vocative],
   titles: [
     Title { text: "pan", shows: :male },
@@ -28,8 +29,8 @@ const polish = Language {
   ]),
 }
 
-const russian = Language {
-  rules: Rules.parse(samples.russian),
+const russian_sample = Language {
+  rules: russian,
   cases: [:dative, :instrumental],
   titles: [
     Title { text: "г-н", shows: :male },
@@ -55,7 +56,7 @@ fn separately(rules: Rules, title: Title, person: Person, gender: Gender, case: 
 }
 
 test "a title changes the rest of a name only by its gender, and both are declined under one" {
-  language = each(polish, russian)
+  language = each(polish_sample, russian_sample)
   gender: Gender? = each(none, some(Gender.male), some(Gender.female))
   case = each(language.cases)
   var compared = 0
@@ -82,7 +83,7 @@ test "a title changes the rest of a name only by its gender, and both are declin
 }
 
 test "with a stated gender, a title that has a form never gets a name flagged" {
-  language = each(polish, russian)
+  language = each(polish_sample, russian_sample)
   gender = each(Gender.all)
   case = language.cases[0]
   for title in language.titles {
@@ -95,7 +96,7 @@ test "with a stated gender, a title that has a form never gets a name flagged" {
 }
 
 test "a title that's the same for everyone changes nothing in the answer but the text" {
-  language = each(polish, russian)
+  language = each(polish_sample, russian_sample)
   title = (language.titles.last() else panic("there are titles")).text
   for name in language.names {
     alone = decline(language.rules, Person { name }, :dative)
@@ -115,13 +116,12 @@ test "a supplied form wins over a title's, even under the other gender" {
   person = Person { name, gender: :female }
   case = each(Case.all)
   part_forms: List<PartForm> = [PartForm { part, case, form: "Own" }]
-  expect form(polish.rules, Person { ..person, part_forms }, case) == "Own" + name[part.size..]
-  expect form(polish.rules, Person { ..person, forms: Map.of_pairs([(case, "Own")]) }, case)
-    == "Own"
+  expect form(polish, Person { ..person, part_forms }, case) == "Own" + name[part.size..]
+  expect form(polish, Person { ..person, forms: Map.of_pairs([(case, "Own")]) }, case) == "Own"
 }
 
 test "a name with no listed title gets the answer that it would without the section" {
-  (language, text) = each((polish, samples.polish), (russian, samples.russian))
+  (language, text) = each((polish_sample, samples.polish), (russian_sample, samples.russian))
   (head, tail) = text.cut_text("[title]")
   without = Rules.parse(head + "[given family]" + (tail?.cut_text("[given family]").1 else ""))
   for name in language.names {
@@ -169,7 +169,7 @@ test "titles among any spaces and marks leave those as they were" (
   rest = picks.map(pick => scraps[Int(pick) % scraps.size]).join("")
   roles = role_count.map(count => List.filled(Int(count) % 4, Role.family))
   for name in [rest, "г-н {rest}", "dr{rest}"] {
-    for rules in [russian.rules, polish.rules] {
+    for rules in [russian, polish] {
       answer = decline(rules, Person { name, gender, roles }, :dative) catch mistake {
         expect mistake is Error(:wrong_role_count(_))
         continue

@@ -1,55 +1,44 @@
 // Initials that have no dots, and numerals.
 
-import declension {
-  Answer, Candidate, Case, Declined, Flagged, Gender, PartForm, Person, Rules, decline,
-}
+import declension { Answer, Candidate, Declined, Flagged, Gender, PartForm, Person, Rules, decline }
 import unicode
 
 import ../samples
+import ./helpers { polish, russian, shown }
 
-const russian = Rules.parse(samples.russian)
-const polish = Rules.parse(samples.polish)
-
-fn shown(rules: Rules, person: Person, case: Case) -> Text {
-  match decline(rules, person, case) {
-    :declined(form) => "{form.text} ({form.confidence})"
-    :flagged(flag) => flag.reason.name
-  }
-}
-
-fn genitive(name: Str) -> Text { shown(polish, Person { name }, :genitive) }
-fn dative(name: Str) -> Text { shown(russian, Person { name }, :dative) }
+fn genitive(name: Str) -> Text { shown(decline(polish, Person { name }, :genitive)) }
+fn dative(name: Str) -> Text { shown(decline(russian, Person { name }, :dative)) }
 
 test "two capitals are an initial" {
-  expect dative("АС Пушкин") == "АС Пушкину (likely)"
-  expect dative("Иванова АА") == "Ивановой АА (likely)"
-  expect genitive("JK Kowalski") == "JK Kowalskiego (likely)"
+  expect dative("АС Пушкин") == "АС Пушкину"
+  expect dative("Иванова АА") == "Ивановой АА"
+  expect genitive("JK Kowalski") == "JK Kowalskiego"
   expect genitive("JK Nowak") == "unknown_gender"
 }
 
 test "a numeral is an initial, even in a name that's all capitals" {
-  expect genitive("Jan III Sobieski") == "Jana III Sobieskiego (likely)"
-  expect genitive("Jan Paweł II") == "Jana Pawła II (likely)"
-  expect genitive("JAN III SOBIESKI") == "JANA III SOBIESKIEGO (likely)"
-  expect dative("Николай II") == "Николаю II (likely)"
+  expect genitive("Jan III Sobieski") == "Jana III Sobieskiego"
+  expect genitive("Jan Paweł II") == "Jana Pawła II"
+  expect genitive("JAN III SOBIESKI") == "JANA III SOBIESKIEGO"
+  expect dative("Николай II") == "Николаю II"
 }
 
 test "other words in capitals are still declined" {
-  expect genitive("Jan KOT") == "Jana KOTA (likely)"
-  expect genitive("JRR Kowalski") == "JRRA Kowalskiego (likely)"
-  expect dative("ВИКТОР АН") == "ВИКТОРУ АНУ (likely)"
-  expect dative("ИЯ Петрова") == "ИИ Петровой (likely)"
+  expect genitive("Jan KOT") == "Jana KOTA"
+  expect genitive("JRR Kowalski") == "JRRA Kowalskiego"
+  expect dative("ВИКТОР АН") == "ВИКТОРУ АНУ"
+  expect dative("ИЯ Петрова") == "ИИ Петровой"
 }
 
 test "a surname of two capitals is taken for initials, unless it's supplied or listed" {
   name = "Виктор АН"
-  expect dative(name) == "Виктору АН (likely)"
+  expect dative(name) == "Виктору АН"
 
   supplied = Person { name, part_forms: [PartForm { part: "АН", case: :dative, form: "АНУ" }] }
-  expect shown(russian, supplied, :dative) == "Виктору АНУ (likely)"
+  expect shown(decline(russian, supplied, :dative)) == "Виктору АНУ"
 
   listing = Rules.parse(samples.russian + "either Ан")
-  expect shown(listing, Person { name }, :dative) == "Виктору АНУ (likely)"
+  expect shown(decline(listing, Person { name }, :dative)) == "Виктору АНУ"
 }
 
 // These rules give an ending to every word that isn't an initial.
@@ -116,9 +105,10 @@ test "a rule for an ending doesn't make it a name" {
 }
 
 test "a particle in capitals takes no place in the order, but is an initial at the end" {
-  expect shown(russian, Person { name: "Иван ДЕ Бройль", roles: [:given, :family] }, :dative)
-    == "Ивану ДЕ Бройлю (likely)"
-  expect dative("Иван ДЕ") == "Ивану ДЕ (likely)"
+  expect shown(
+    decline(russian, Person { name: "Иван ДЕ Бройль", roles: [:given, :family] }, :dative)
+  ) == "Ивану ДЕ Бройлю"
+  expect dative("Иван ДЕ") == "Ивану ДЕ"
 }
 
 fn respelled(answer: Answer, from: Str, to: Str) -> Answer {
