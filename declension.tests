@@ -1,3 +1,5 @@
+import ./tests/helpers { assemble, punctuation }
+
 const small_russian = """
   cases genitive dative
   order given
@@ -278,12 +280,11 @@ const scraps: List<Text> = [
   "’",
 ]
 
-fn assemble(picks: [u8]) -> Text { picks.map(pick => scraps[Int(pick) % scraps.size]).join("") }
-fn punctuation(text: Str) -> List<Char> { text.chars.filter(c => c is ' ' | '-' | '.' | ',') }
+const marks = " -.,"
 
 test "declining never moves a space, a hyphen or a dot" (picks: List<u8>, gender: Gender?) {
-  name = assemble(picks)
-  expect punctuation(dative(Person { name, gender }).text()) == punctuation(name)
+  name = assemble(scraps, picks)
+  expect punctuation(dative(Person { name, gender }).text(), marks) == punctuation(name, marks)
 }
 
 test "a supplied form is used, flagged or refused" (
@@ -291,8 +292,8 @@ test "a supplied form is used, flagged or refused" (
   part: [u8; 2],
   after: [u8; 2],
 ) {
-  name = assemble(before) + assemble(part) + assemble(after)
-  answer = with_own(name, [(assemble(part), "OWN")]) catch InvalidPart(_) { return }
+  name = assemble(scraps, before) + assemble(scraps, part) + assemble(scraps, after)
+  answer = with_own(name, [(assemble(scraps, part), "OWN")]) catch InvalidPart(_) { return }
   expect answer is :flagged(_) or answer.text().contains("OWN")
 }
 

@@ -1,3 +1,5 @@
+import ./tests/helpers { assemble, assigned_chars }
+
 fn keys(name: Str) -> List<Text> { split(name).words.map(word => word.key) }
 fn word(text: Str) -> Word { split(text).words[0] }
 
@@ -49,26 +51,15 @@ test "splitting loses nothing" (name: Text) { expect joined(split(name)) == name
 const awkward: List<Text> = ["и", "Z", " ", "-", ".", "’", "\u{ad}", "\u{301}", "\u{306}", "7", "İ"]
 
 test "splitting loses nothing among marks and punctuation" (picks: List<u8>) {
-  name = picks.map(pick => awkward[Int(pick) % awkward.size]).join("")
+  name = assemble(awkward, picks)
   spelling = split(name)
   expect joined(spelling) == name
   expect spelling.words.all(found => found.key.char_count() == found.key_length())
 }
 
-fn all_chars() -> List<Char> {
-  var chars = List<Char>()
-  for code in 0..=0x10ffff {
-    if Char.of(u32(code)) is some(c) and unicode.category(c) is not :unassigned | :private_use {
-      chars.push(c)
-    }
-  }
-
-  chars
-}
-
 // Only a word's text is ever rewritten, so a space or a hyphen is safe if it's never in one.
 test "every space and dash in Unicode ends a word" {
-  marks = all_chars().filter(c => c.is_space() or unicode.category(c) is :dash_punctuation)
+  marks = assigned_chars().filter(c => c.is_space() or unicode.category(c) is :dash_punctuation)
   expect marks.size > 40
   for mark in marks {
     expect split("Ан{mark}на").words.map(found => found.text) == ["Ан", "на"]
@@ -76,7 +67,7 @@ test "every space and dash in Unicode ends a word" {
 }
 
 test "no character takes the space, hyphen or dot beside it into a word" {
-  greedy = all_chars().filter(c => {
+  greedy = assigned_chars().filter(c => {
     split("а{c} {c}б{c}-{c}в{c}.{c}").words
       .any(found => " -.".bytes.any(mark => found.text.has(mark)))
   })
@@ -95,14 +86,14 @@ test "no stress mark changes the key of a Cyrillic vowel, however it's encoded" 
 }
 
 test "every capital in Unicode has the key of its small letter" {
-  for capital in all_chars().filter(c => unicode.lower_char(c) != c) {
+  for capital in assigned_chars().filter(c => unicode.lower_char(c) != c) {
     expect (capital, keys("{capital}")) == (capital, keys("{unicode.lower_char(capital)}"))
   }
 }
 
 test "a mark that's typed for an apostrophe joins any two letters in Unicode, and isn't in the key" {
   mark = each("\u{60}", "\u{b4}", "\u{2018}", "\u{2032}")
-  for letter in all_chars().filter(c => keys("{c}").size == 1) {
+  for letter in assigned_chars().filter(c => keys("{c}").size == 1) {
     text = "{letter}{mark}{letter}"
     key = keys("{letter}")[0]
     expect split(text).words.map(found => (found.text, found.key)) == [(text, key + key)]
@@ -110,5 +101,5 @@ test "a mark that's typed for an apostrophe joins any two letters in Unicode, an
 }
 
 test "whatever is blank shows nothing" {
-  expect all_chars().filter(c => "{c}".is_blank() and not shows_nothing("{c}")).is_empty()
+  expect assigned_chars().filter(c => "{c}".is_blank() and not shows_nothing("{c}")).is_empty()
 }

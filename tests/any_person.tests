@@ -3,7 +3,7 @@
 
 import declension { Case, Error, Gender, InvalidPart, PartForm, Person, Role, decline }
 
-import ./helpers { polish, russian }
+import ./helpers { assemble, polish, punctuation, russian }
 
 const scraps: List<Text> = [
   "Лев",
@@ -34,11 +34,7 @@ const scraps: List<Text> = [
 
 type Picks = List<u8> where it.size <= 8
 
-fn assemble(picks: [u8]) -> Text { picks.map(pick => scraps[Int(pick) % scraps.size]).join("") }
-
-fn punctuation(text: Str) -> List<Char> {
-  text.chars.filter(c => c is ' ' | '\u{a0}' | '-' | '–' | '.' | ',')
-}
+const marks = " \u{a0}-–.,"
 
 test "every form and candidate keeps the name's spaces, dashes and dots" (
   picks: Picks,
@@ -46,9 +42,9 @@ test "every form and candidate keeps the name's spaces, dashes and dots" (
   role: Role?,
   own: u8?,
 ) {
-  name = assemble(picks)
+  name = assemble(scraps, picks)
   supplied = if own is some(pick) and picks.size > 0 {
-    [assemble([picks[Int(pick) % picks.size]])]
+    [assemble(scraps, [picks[Int(pick) % picks.size]])]
   } else {
     List<Text>()
   }
@@ -68,9 +64,11 @@ test "every form and candidate keeps the name's spaces, dashes and dots" (
           continue
         }
 
-        expect punctuation(answer.text()) == punctuation(name)
+        expect punctuation(answer.text(), marks) == punctuation(name, marks)
         if answer is :flagged(flag) {
-          expect flag.candidates.all(candidate => punctuation(candidate.text) == punctuation(name))
+          expect flag.candidates.all(
+            candidate => punctuation(candidate.text, marks) == punctuation(name, marks)
+          )
         }
       }
     }

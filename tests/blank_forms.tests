@@ -3,7 +3,7 @@
 import declension { Case, Declined, PartForm, Person, decline }
 import unicode
 
-import ./helpers { polish }
+import ./helpers { assemble, assigned_chars, polish }
 
 // Returns the answer's text, or the error's.
 fn outcome(person: Person, case: Case) -> Text {
@@ -45,16 +45,14 @@ fn is_readable(c: Char) -> Bool {
 }
 
 test "a form of any one character is used if it can be read, and otherwise refused" {
-  for code in 0..=0x10ffff {
-    c = Char.of(u32(code)) else continue
-    if unicode.category(c) is :unassigned | :private_use { continue }
-
+  for c in assigned_chars() {
     whole = outcome(with_whole("{c}"), :genitive)
     part = outcome(with_part("Jan Nowak", "{c}"), :genitive)
     if is_readable(c) {
       expect (whole, part) == ("{c}", "{c}")
     } else {
-      expect (code, whole.ends_with("is blank"), part.ends_with("is blank")) == (code, true, true)
+      expect (Int(c), whole.ends_with("is blank"), part.ends_with("is blank"))
+        == (Int(c), true, true)
     }
   }
 }
@@ -65,7 +63,7 @@ test "no run of spaces and marks replaces any part, beside any other supplied fo
   picks: List<u8>,
   others: List<Case>,
 ) {
-  form = picks.map(pick => fillers[Int(pick) % fillers.size]).join("")
+  form = assemble(fillers, picks)
   usable = others.map(case => PartForm { part: "Jan", case, form: "Janka" })
   for part in ["van", "Nowak", "Nowak-Górski", "A"] {
     blank: List<PartForm> = [PartForm { part, case: :genitive, form }]

@@ -3,7 +3,7 @@
 import declension { PartForm, Person, decline }
 import unicode
 
-import ./helpers { paradigm, polish, russian }
+import ./helpers { chars_where, paradigm, polish, russian }
 
 test "an invisible character doesn't hide an abbreviation's dot" {
   expect paradigm(russian, "Вл\u{200b}. Иванов", [:dative]) == "Вл\u{200b}. Иванову"
@@ -13,12 +13,11 @@ test "an invisible character doesn't hide an abbreviation's dot" {
 
 fn dative(name: Str) -> Text { paradigm(russian, name, [:dative]) }
 
+fn is_ignored(c: Char) -> Bool { unicode.is_default_ignorable(c) and not unicode.is_letter(c) }
+
 test "every character that's ignored inside a word is ignored before a dot, and stays there" {
   var ignored = 0
-  for code in 0..=0x10ffff {
-    c = Char.of(u32(code)) else continue
-    if not unicode.is_default_ignorable(c) or unicode.is_letter(c) { continue }
-
+  for c in chars_where(is_ignored) {
     expect dative("Пё{c}тр") == "Петру"
     for run in ["{c}", "{c}\u{200b}{c}"] {
       expect dative("Влад{run}. Иванов") == "Влад{run}. Иванову"
@@ -56,10 +55,7 @@ test "a word can be fixed just as the name has it, with a direction mark after i
 }
 
 test "every invisible character may stand around a supplied or fixed part, but hides no punctuation" {
-  for code in 0..=0x10ffff {
-    c = Char.of(u32(code)) else continue
-    if not unicode.is_default_ignorable(c) or unicode.is_letter(c) { continue }
-
+  for c in chars_where(is_ignored) {
     for part in ["{c}Петров", "Петров{c}", "{c} {c}Петров{c} {c}"] {
       fixing = Person { name: "Иван {part}", fixed_parts: [part] }
       expect decline(russian, fixing, :dative).text() == "Ивану {part}"

@@ -4,7 +4,7 @@ import declension { PartForm, Person, Rules, decline }
 import unicode
 
 import ../samples
-import ./helpers { russian, shown }
+import ./helpers { chars_where, russian, shown }
 
 const petrova = "Петр\u{f3}ва"
 
@@ -55,11 +55,8 @@ fn has_no_rule(name: Str) -> Bool {
 
 test "no ending matches a word with any Latin letter and any Cyrillic one, wherever they stand" {
   var mixed = 0
-  for code in 0..=0x10ffff {
-    c = Char.of(u32(code)) else continue
+  for c in chars_where(c => unicode.is_letter(c) and unicode.script(c) is :latin | :cyrillic) {
     is_latin = unicode.script(c) is :latin
-    if not (unicode.is_letter(c) and (is_latin or unicode.script(c) is :cyrillic)) { continue }
-
     (own, other) = if is_latin { ("ka", "ка") } else { ("ка", "ka") }
     for name in [
       "{c}{other}",

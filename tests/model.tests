@@ -7,6 +7,8 @@ import declension {
   decline_short,
 }
 
+import ./helpers { names_from, with_another }
+
 const rule_text = """
   cases dative
   particles фон
@@ -515,16 +517,9 @@ fn short_model(language: Language, person: Person, full: Answer) -> Answer {
   }
 }
 
-fn with_another_word(names: [Text]) -> List<Text> {
-  names.flat_map(
-    name => vocabulary.map(word => "{name} {word}") + vocabulary.map(word => "{name}-{word}")
-  )
-}
+const gaps: List<Text> = [" ", "-"]
 
-fn short_names() -> List<Text> {
-  pairs = with_another_word(vocabulary)
-  vocabulary + pairs + with_another_word(pairs)
-}
+fn short_names() -> List<Text> { names_from(vocabulary, vocabulary, gaps) }
 
 fn compare(language: Language, people: [Person]) {
   rules = language.rules()
@@ -578,12 +573,9 @@ test "so is every short name with one word supplied or fixed" {
 // Names of up to three words after these titles, some of which have another title later on.
 fn titled_names(titles: Str) -> List<Text> {
   words = vocabulary + ["пан", "др"]
-  pairs = with_another_word(words) + words.flat_map(word => ["{word} пан", "{word}-пан"])
-  triples = pairs
-    .filter(pair => not pair.has('-'))
-    .flat_map(pair => vocabulary[..8].map(word => "{pair} {word}"))
-
-  [titles] + (words + pairs + triples).map(name => "{titles} {name}")
+  pairs = with_another(words, vocabulary, gaps) + with_another(words, ["пан"], gaps)
+  triples = with_another(pairs.filter(pair => not pair.has('-')), vocabulary[..8])
+  [titles] + with_another([titles], words + pairs + triples)
 }
 
 test "so is every short name with titles" {

@@ -3,14 +3,12 @@
 
 import declension { InvalidPart, PartForm, Person, Rules, decline }
 
+import ./helpers { with_another, words_of }
+
 const vocabulary: List<Text> = ["Ян", "Ко", "А"]
 
 // `form` is none for a part that's fixed.
 data Wish { words: List<Text>, form: Text? }
-
-fn with_another_word(runs: [List<Text>]) -> List<List<Text>> {
-  runs.flat_map(run => vocabulary.map(word => run + [word]))
-}
 
 // The words are joined by each of these in turn.
 const gaps: List<Text> = ["", "-", ", ", " "]
@@ -68,16 +66,17 @@ fn outcome(words: [Text], wishes: [Wish]) -> Text {
 }
 
 test "supplied parts replace just their own words, and are only refused if missing, blank or at odds" {
-  singles = with_another_word([[]])
-  pairs = with_another_word(singles)
-  triples = with_another_word(pairs)
+  pairs = with_another(vocabulary, vocabulary)
+  triples = with_another(pairs, vocabulary)
+  parts = (vocabulary + pairs).map(words_of)
+  names = parts + (triples + with_another(triples, vocabulary)).map(words_of)
   first_form: Text? = each(some("X"), none)
   second_form: Text? = each(some("X"), some("Y"), some("Ян"), some(""), none)
 
   var accepted = 0
-  for words in singles + pairs + triples + with_another_word(triples) {
-    for first in singles + pairs {
-      for second in singles + pairs {
+  for words in names {
+    for first in parts {
+      for second in parts {
         // The package looks at forms before fixed parts, and reports the first mistake.
         wishes = [
           Wish { words: first, form: first_form },

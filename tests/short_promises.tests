@@ -5,7 +5,7 @@ import declension {
 }
 
 import ../samples
-import ./helpers { polish, russian }
+import ./helpers { assemble, names_from, polish, punctuation, russian, with_another }
 
 const russian_words: List<Text> = [
   "Анна", "ИВАН", "Петрова", "Петрович", "Шмидт", "Злата", "Лев", "Жан-Поль", "О.", "фон", "доктор",
@@ -17,11 +17,6 @@ const polish_words: List<Text> = [
   "Ksiądz",
 ]
 
-fn names_from(words: [Text]) -> List<Text> {
-  pairs = words.flat_map(first => words.map(second => "{first} {second}"))
-  words + pairs + pairs.flat_map(pair => words.map(third => "{pair} {third}"))
-}
-
 fn as_initials(part: Str) -> Text {
   part.split('-').map(word => "{word.char_list()[0]}.").join("-")
 }
@@ -31,7 +26,7 @@ test "only given names and patronymics differ from the full form, and flags and 
   start = each("", title)
   case = each(Case.nominative, Case.instrumental)
   var shortened = 0
-  for name in names_from(words) {
+  for name in names_from(words, words) {
     person = Person { name: start + name }
     match (decline(rules, person, case), decline_short(rules, person, case)) {
       (:flagged(full), short) => {
@@ -75,8 +70,8 @@ fn compare_parts(name: Str, full: Str, short: Str, roles: List<Role>?) {
 test "with stated roles, a name is flagged just if its full form is" {
   roles: List<Role> = [each(Role.all), each(Role.all)]
   case = each(Case.nominative, Case.dative)
-  for name in names_from(russian_words.filter(word => word != "фон"))
-      .filter(name => name.count(" ") == 1) {
+  words = russian_words.filter(word => word != "фон")
+  for name in with_another(words, words) {
     person = Person { name: "г-жа {name}", roles }
     expect (name, decline_short(russian, person, case) is :flagged(_))
       == (name, decline(russian, person, case) is :flagged(_))
@@ -86,7 +81,7 @@ test "with stated roles, a name is flagged just if its full form is" {
 test "cautious rules only ever turn a short form into a flag" {
   plain = Rules.parse(samples.polish.replace("\ncautious", ""))
   case = each(Case.nominative, Case.genitive)
-  for name in names_from(polish_words) {
+  for name in names_from(polish_words, polish_words) {
     if decline_short(polish, Person { name }, case) is :declined(short) {
       expect decline_short(plain, Person { name }, case) is :declined(same)
         and same.text == short.text
@@ -121,7 +116,7 @@ const scraps: List<Text> = [
 
 type Picks = List<u8> where it.size <= 8
 
-fn punctuation(text: Str) -> List<Char> { text.chars.filter(c => c is ' ' | '-' | ',') }
+const marks = " -,"
 
 fn texts(answer: Answer) -> List<Text> {
   match answer {
@@ -136,7 +131,7 @@ test "every short form and candidate keeps the name's spaces and marks, and doub
   stated: List<Role>?,
   is_fixed: Bool,
 ) {
-  rest = picks.map(pick => scraps[Int(pick) % scraps.size]).join("")
+  rest = assemble(scraps, picks)
   roles = stated.map(all => copy all.first_items(3))
   fixed_parts: List<Text> = if is_fixed { ["Лев"] } else { [] }
   for name in [rest, "Петров {rest}", "{rest} Kowalska"] {
@@ -152,7 +147,7 @@ test "every short form and candidate keeps the name's spaces and marks, and doub
         }
 
         for text in texts(answer) {
-          expect punctuation(text) == punctuation(name)
+          expect punctuation(text, marks) == punctuation(name, marks)
           expect text.count(".") >= name.count(".") and text.count("..") == name.count("..")
         }
       }

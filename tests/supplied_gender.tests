@@ -3,7 +3,7 @@
 import declension { Answer, Case, Gender, PartForm, Person, Role, Rules, decline, decline_short }
 
 import ../samples
-import ./helpers { polish, russian, shown_with_gender }
+import ./helpers { polish, russian, shown_with_gender, words_of }
 
 fn supplying(name: Str, part: Str, form: Str) -> Person {
   Person { name, part_forms: [PartForm { part, case: :dative, form }] }
@@ -138,8 +138,6 @@ const polish_sample = Sample {
 fn with_genders_swapped(rules: Str) -> Rules {
   Rules.parse(rules.replace("female", "@").replace("male", "female").replace("@", "male"))
 }
-
-fn words_of(name: Str) -> List<Text> { name.replace("-", " ").words().map(word => "{word}") }
 
 // Lists each word that's changed in `one` and not in `other`, alone and with the word after it.
 fn telling_forms(name: Str, one: Str, other: Str, case: Case) -> List<PartForm> {

@@ -4,7 +4,7 @@ import declension { Answer, Case, Declined, Gender, Person, Role, Rules, decline
 import unicode
 
 import ../samples
-import ./helpers { paradigm, polish, russian }
+import ./helpers { chars_where, paradigm, polish, russian }
 
 fn dative(rules: Rules, name: Str, gender: Gender? = none) -> Text {
   paradigm(rules, name, [:dative], gender)
@@ -93,11 +93,7 @@ test "a title keeps its capitals, whichever ones the rules have" {
 }
 
 test "a title's hyphen matches any one dash, and keeps it" {
-  dashes = List
-    .filled_by(0x110000, code => code)
-    .filter_map(code => Char.of(u32(code)))
-    .filter(c => unicode.category(c) is :dash_punctuation)
-
+  dashes = chars_where(c => unicode.category(c) is :dash_punctuation)
   expect dashes.has('\u{2011}')
   for dash in dashes {
     expect dative(russian, "г{dash}н Шмидт О.Ю.", :male) == "г{dash}ну Шмидту О.Ю."

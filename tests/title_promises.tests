@@ -3,15 +3,14 @@
 import declension { Case, Error, Gender, PartForm, Person, Role, Rules, decline }
 
 import ../samples
-import ./helpers { polish, russian }
+import ./helpers { assemble, names_from, polish, punctuation, russian }
 
 data Title { text: Text, shows: Gender? = none }
 data Language { rules: Rules, cases: List<Case>, titles: List<Title>, names: List<Text> }
 
-fn names_from(words: [Text]) -> List<Text> {
-  pairs = words.flat_map(first => words.map(second => "{first} {second}"))
-  words + pairs + pairs.flat_map(pair => words[..6].map(third => "{pair} {third}"))
-}
+const polish_words: List<Text> = [
+  "Anna", "Marek", "Iga", "Wróbel", "Kowalska", "LI", "Kowalski", "Sikora", "Leon", "A.", "van",
+]
 
 const polish_sample = Language {
   rules: polish,
@@ -24,10 +23,12 @@ const polish_sample = Language {
     Title { text: "dr" },
     Title { text: "prof. inż" },
   ],
-  names: names_from([
-    "Anna", "Marek", "Iga", "Wróbel", "Kowalska", "LI", "Kowalski", "Sikora", "Leon", "A.", "van",
-  ]),
+  names: names_from(polish_words, polish_words[..6]),
 }
+
+const russian_words: List<Text> = [
+  "Анна", "ИВАН", "АН", "Петрова", "Петрович", "Шмидт", "Саша", "Злата", "О.", "фон", "Smith",
+]
 
 const russian_sample = Language {
   rules: russian,
@@ -38,9 +39,7 @@ const russian_sample = Language {
     Title { text: "доктор" },
     Title { text: "тов." },
   ],
-  names: names_from([
-    "Анна", "ИВАН", "АН", "Петрова", "Петрович", "Шмидт", "Саша", "Злата", "О.", "фон", "Smith",
-  ]),
+  names: names_from(russian_words, russian_words[..6]),
 }
 
 // Returns none if the name is flagged.
@@ -157,16 +156,14 @@ const scraps: List<Text> = [
 
 type Picks = List<u8> where it.size <= 10
 
-fn punctuation(text: Str) -> List<Char> {
-  text.chars.filter(c => c is ' ' | '-' | '\u{2011}' | '.' | ',')
-}
+const marks = " -\u{2011}.,"
 
 test "titles among any spaces and marks leave those as they were" (
   picks: Picks,
   gender: Gender?,
   role_count: u8?,
 ) {
-  rest = picks.map(pick => scraps[Int(pick) % scraps.size]).join("")
+  rest = assemble(scraps, picks)
   roles = role_count.map(count => List.filled(Int(count) % 4, Role.family))
   for name in [rest, "г-н {rest}", "dr{rest}"] {
     for rules in [russian, polish] {
@@ -175,7 +172,7 @@ test "titles among any spaces and marks leave those as they were" (
         continue
       }
 
-      expect punctuation(answer.text()) == punctuation(name)
+      expect punctuation(answer.text(), marks) == punctuation(name, marks)
     }
   }
 }

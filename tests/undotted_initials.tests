@@ -4,7 +4,7 @@ import declension { Answer, Candidate, Declined, Flagged, Gender, PartForm, Pers
 import unicode
 
 import ../samples
-import ./helpers { polish, russian, shown }
+import ./helpers { polish, russian, shown, with_another, words_of }
 
 fn genitive(name: Str) -> Text { shown(decline(polish, Person { name }, :genitive)) }
 fn dative(name: Str) -> Text { shown(decline(russian, Person { name }, :dative)) }
@@ -63,18 +63,14 @@ fn is_kept(word: Str, surname: Str, rules: Rules = greedy) -> Bool {
   false
 }
 
-fn with_another(letters: [Text], runs: [List<Text>]) -> List<List<Text>> {
-  runs.flat_map(run => letters.map(letter => run + [letter]))
-}
-
 test "a word is kept just if it's a numeral, or two capitals beside a lower-case letter" {
   capitals: List<Text> = ["I", "V", "X", "J", "Ż", "İ", "Í", "А", "Х", "І", "Σ"]
   letters = capitals + ["i", "x", "а", "7", "李"]
   surname = each("Kot", "KOT", "McKOT", "van KOT", "李李")
   has_lower_case = surname is not "KOT" | "李李"
 
-  pairs = with_another(letters, with_another(letters, [[]]))
-  for spelling in pairs + with_another(letters, pairs) {
+  pairs = with_another(letters, letters)
+  for spelling in (pairs + with_another(pairs, letters)).map(words_of) {
     is_numeral = spelling.all(letter => letter is "I" | "V" | "X")
     is_pair = spelling.size == 2 and spelling.all(letter => capitals.has(letter))
     expected = is_numeral or (is_pair and has_lower_case)
