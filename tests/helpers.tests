@@ -1,12 +1,17 @@
 // What the tests share. Each test file keeps its own inputs.
 
-import declension { Answer, Case, Gender, Person, Rules, decline }
+import declension { Answer, Case, Gender, Person, Rules, decline, decline_short }
 import unicode
 
 import ../samples
 
 pub const russian = Rules.parse(samples.russian)
 pub const polish = Rules.parse(samples.polish)
+
+// Asks for the full form or the short one.
+pub fn ask(rules: Rules, person: Person, case: Case, is_short: Bool) -> Answer {
+  if is_short { decline_short(rules, person, case) } else { decline(rules, person, case) }
+}
 
 fn text_or_reason(answer: Answer) -> Text {
   if answer is :flagged(flag) { flag.reason.name } else { answer.text() }

@@ -1,10 +1,10 @@
 // Tries every Polish name of up to three parts that a few words can make, with the surnames after
 // the given names and before them.
 
-import declension { Answer, Case, Declined, Gender, Person, Role, Rules, decline, decline_short }
+import declension { Case, Gender, Person, Role, Rules, decline }
 
 import ../samples
-import ./helpers { polish }
+import ./helpers { ask, polish }
 
 const listed_names: List<Text> = ["Anna", "Ola", "Jan", "Paweł"]
 const given_names: List<Text> = listed_names + ["Oliwia", "Leon", "Zosia", "A."]
@@ -57,10 +57,27 @@ fn FullName.roles(self, order: Order) -> List<Role> {
   if order is :given_first { given + family } else { family + given }
 }
 
+// How each name is asked for. `title` is one word.
+data Request {
+  case: Case,
+  gender: Gender? = none,
+  title: Text? = none,
+  fixed_parts: List<Text> = [],
+  is_short: Bool = false,
+}
+
 // Returns none if the name is flagged.
-fn FullName.surname_in(self, answer: Answer, order: Order) -> Text? {
-  if answer is :flagged(_) { return none }
-  parts = answer.text().split(' ').list()
+fn FullName.declined_surname(self, order: Order, request: Request) -> Text? {
+  start = if request.title is some(title) { "{title} " } else { "" }
+  person = Person {
+    name: start + @written(order),
+    gender: request.gender,
+    fixed_parts: request.fixed_parts,
+  }
+
+  :declined(form) = ask(polish, person, request.case, request.is_short) else return none
+
+  parts = form.text.split(' ').list()[start.count(" ")..]
   if order is :given_first {
     parts[@given.size..].join(" ")
   } else {
@@ -86,15 +103,11 @@ test "with listed given names, a name is declined as if its roles were stated" {
 }
 
 // Returns how many of the names were declined in both orders.
-fn compare_orders(names: [FullName], case: Case, gender: Gender?) -> Int {
+fn compare_orders(names: [FullName], request: Request) -> Int {
   var compared = 0
   for full in names {
-    forms = Order.all.filter_map(order => {
-      full.surname_in(decline(polish, Person { name: full.written(order), gender }, case), order)
-    })
-
-    if forms is [last, first] {
-      expect (full, last) == (full, first)
+    if Order.all.filter_map(order => full.declined_surname(order, request)) is [last, first] {
+      expect (full, request, last) == (full, request, first)
       compared += 1
     }
   }
@@ -106,10 +119,10 @@ test "a surname has the same form before the given names as after them, unless i
   case = each(Case.genitive, Case.vocative)
   gender: Gender? = each(none, some(Gender.male), some(Gender.female))
   plain = full_names(given_names, surnames)
-  expect compare_orders(plain, case, gender) > plain.size / 3
+  expect compare_orders(plain, Request { case, gender }) > plain.size / 3
 
   all = full_names(given_names + odd_given_names, surnames + odd_surnames + listed_names)
-  expect compare_orders(all, case, gender) > all.size / 4
+  expect compare_orders(all, Request { case, gender }) > all.size / 4
 }
 
 test "a name whose parts disagree about gender is flagged in either order, if it matters" {
@@ -145,7 +158,8 @@ test "each listed particle has one form wherever it stands, alone or beside a su
   names = full_names(["Anna", "Jan", "A."], particles + ["Nowak", "Kowalska"])
   gender: Gender? = each(none, some(Gender.male), some(Gender.female))
   expect particles.size > 0
-  expect compare_orders(names, each(Case.all[1..]), gender) > names.size / 3
+  case = each(Case.all[1..])
+  expect compare_orders(names, Request { case, gender }) > names.size / 3
 }
 
 test "so does a surname beside two capitals or a numeral, and so does an irregular one" {
@@ -155,35 +169,21 @@ test "so does a surname beside two capitals or a numeral, and so does an irregul
   )
 
   gender: Gender? = each(none, some(Gender.male), some(Gender.female))
-  expect compare_orders(names, each(Case.genitive, Case.vocative), gender) > names.size / 4
+  case = each(Case.genitive, Case.vocative)
+  expect compare_orders(names, Request { case, gender }) > names.size / 4
 }
 
 test "so does a surname that's spelled like a title" {
   names = full_names(["Anna", "Jan", "Leon", "A."], ["Nowak", "Wróbel", "Ksiądz", "Doktor", "DR"])
   gender: Gender? = each(none, some(Gender.male), some(Gender.female))
-  expect compare_orders(names, each(Case.genitive, Case.vocative), gender) > names.size / 10
+  case = each(Case.genitive, Case.vocative)
+  expect compare_orders(names, Request { case, gender }) > names.size / 10
 }
 
 test "so does a surname after a title" {
   title = each("pan", "pani", "dr")
-  var compared = 0
-  for full in full_names(given_names + odd_given_names, surnames + odd_surnames + ["Marek"]) {
-    forms = Order.all.filter_map(order => {
-      :declined(titled) = decline(
-        polish,
-        Person { name: "{title} {full.written(order)}" },
-        :genitive,
-      ) else return none
-      full.surname_in(:declined(Declined { ..titled, text: try titled.text.cut(' ').1 }), order)
-    })
-
-    if forms is [last, first] {
-      expect (full, last) == (full, first)
-      compared += 1
-    }
-  }
-
-  expect compared > 500
+  names = full_names(given_names + odd_given_names, surnames + odd_surnames + ["Marek"])
+  expect compare_orders(names, Request { case: :genitive, title }) > 500
 }
 
 test "so does a surname in the short form, so its place never decides whether it's shortened" {
@@ -194,20 +194,7 @@ test "so does a surname in the short form, so its place never decides whether it
     surnames + odd_surnames + listed_names + ["Kozioł", "Ksiądz", "K."],
   )
 
-  var compared = 0
-  for full in names {
-    forms = Order.all.filter_map(order => {
-      answer = decline_short(polish, Person { name: full.written(order), gender }, case)
-      full.surname_in(answer, order)
-    })
-
-    if forms is [last, first] {
-      expect (full, last) == (full, first)
-      compared += 1
-    }
-  }
-
-  expect compared > names.size / 10
+  expect compare_orders(names, Request { case, gender, is_short: true }) > names.size / 10
 }
 
 test "so does a surname in a short form that has a title or a fixed word" {
@@ -220,16 +207,12 @@ test "so does a surname in a short form that has a title or a fixed word" {
   var compared = 0
   for full in names {
     for fixed in [full.given[0], full.family[0]].filter(word => not word.has('.')) {
-      forms = Order.all.filter_map(order => {
-        person = Person { name: "{title} {full.written(order)}", fixed_parts: [fixed] }
-        :declined(titled) = decline_short(polish, person, case) else return none
-        full.surname_in(:declined(Declined { ..titled, text: try titled.text.cut(' ').1 }), order)
+      compared += compare_orders([full], Request {
+        case,
+        title,
+        fixed_parts: [fixed],
+        is_short: true,
       })
-
-      if forms is [last, first] {
-        expect (full, fixed, last) == (full, fixed, first)
-        compared += 1
-      }
     }
   }
 

@@ -1,9 +1,9 @@
 // The gender that a person shows by the form that they supply for one word.
 
-import declension { Answer, Case, Gender, PartForm, Person, Role, Rules, decline, decline_short }
+import declension { Case, Gender, PartForm, Person, Role, Rules, decline, decline_short }
 
 import ../samples
-import ./helpers { polish, russian, shown_with_gender, words_of }
+import ./helpers { ask, polish, russian, shown_with_gender, words_of }
 
 fn supplying(name: Str, part: Str, form: Str) -> Person {
   Person { name, part_forms: [PartForm { part, case: :dative, form }] }
@@ -189,10 +189,6 @@ test "whoever supplies a form that only one gender has is never declined under t
   }
 
   expect declined > 200
-}
-
-fn ask(rules: Rules, person: Person, case: Case, is_short: Bool) -> Answer {
-  if is_short { decline_short(rules, person, case) } else { decline(rules, person, case) }
 }
 
 test "whatever is supplied for a patronymic, the rest of the name is declined as it was without it" {
