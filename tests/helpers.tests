@@ -1,12 +1,16 @@
 // What the tests share. Each test file keeps its own inputs.
 
-import declension { Answer, Case, Gender, Person, Rules, decline, decline_short }
+import declension { Answer, Case, Gender, PartForm, Person, Rules, decline, decline_short }
 import unicode
 
 import ../samples
 
 pub const russian = Rules.parse(samples.russian)
 pub const polish = Rules.parse(samples.polish)
+
+pub fn supplying(name: Str, part: Str, form: Str, case: Case = :dative) -> Person {
+  Person { name, part_forms: [PartForm { part, case, form }] }
+}
 
 // Asks for the full form or the short one.
 pub fn ask(rules: Rules, person: Person, case: Case, is_short: Bool) -> Answer {

@@ -3,11 +3,7 @@
 import declension { Case, Gender, PartForm, Person, Role, Rules, decline, decline_short }
 
 import ../samples
-import ./helpers { ask, polish, russian, shown_with_gender, words_of }
-
-fn supplying(name: Str, part: Str, form: Str) -> Person {
-  Person { name, part_forms: [PartForm { part, case: :dative, form }] }
-}
+import ./helpers { ask, polish, russian, shown_with_gender, supplying, words_of }
 
 fn dative(rules: Rules, person: Person) -> Text {
   shown_with_gender(decline(rules, person, :dative))
