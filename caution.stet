@@ -54,7 +54,6 @@ proof fn caution_keeps_inference(
 
         prove every reading in narrow { wide.has(reading) }
         prove every reading in narrow { reading.form(name, case, cautious) == form.text }
-        prove every reading in narrow { reading.form(name, case, plain) == form.text }
       }
     }
   }

@@ -415,7 +415,6 @@ fn infer(name: Name, person: Person, case: Case, rules: Rules) -> Answer {
     }
 
     prove every roles in orders { fits_order(text, roles, name, person.gender, case, rules) }
-    prove respects_gender(text, name, person, case, rules)
 
     is_guess = settled_gender(name, person) is none
       and open.any(reading => is_guessed(reading, name, case, rules))

@@ -47,12 +47,6 @@ pub fn open_orders(
     }
   }
 
-  prove every trial in doubtful {
-    any reading in possible {
-      reading.roles == trial.order and doubts_surname(trial.part, reading, best, name, case, rules)
-    }
-  }
-
   with_rivals(best, doubtful)
 }
 

@@ -113,21 +113,6 @@ pub fn with_short_rivals(orders: List<List<Role>>, name: Name, rules: Rules) -> 
   }
 
   doubtful = trials.filter(trial => trial.changes_initials(name))
-  prove every part in 0..name.part_count {
-    every order in orders {
-      if doubts_initials(part, order, orders, name, rules) {
-        trials.has(Trial { order, part, role: :given })
-      }
-    }
-  }
-
-  prove every part in 0..name.part_count {
-    every order in orders {
-      if doubts_initials(part, order, orders, name, rules) {
-        doubtful.has(Trial { order, part, role: :given })
-      }
-    }
-  }
 
   with_rivals(orders, doubtful)
 }

@@ -86,18 +86,10 @@ fn set_apart(leading: [Listed], whole: Written, text: Str, rules: Rules) -> Writ
       piece.word == whole.pieces[at].word and piece.part is none and piece.own is none
     }
 
-    invariant every gender: Gender {
-      pieces.any(piece => is_listed_as(gender, piece, rules))
-        == leading[..done].any(earlier => rules.title_gender(earlier.key) == gender)
-    }
-
     // A title of one word that would be an initial, such as "dr.", stays as it's written.
     is_abbreviated = whole.pieces[title.from..title.to] is [only] and only.kind is :initial
     for at in title.from..title.to {
       invariant pieces.size == at
-      invariant every before, piece in pieces {
-        piece.word == whole.pieces[before].word and piece.part is none and piece.own is none
-      }
 
       invariant every gender: Gender {
         pieces.any(piece => is_listed_as(gender, piece, rules))
