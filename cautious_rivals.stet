@@ -3,10 +3,10 @@
 
 import ./evidence
 import ./grammar { Case, Gender, Role }
-import ./listed_rivals { doubts_surname, is_listed_given, is_listed_rival, may_be_given }
+import ./listed_rivals { is_listed_given, is_listed_rival, may_be_given, tries_each_doubt }
 import ./parts { Name }
 import ./readings { Reading }
-import ./rivals { Trial, with_rivals, with_role }
+import ./rivals { Trial, with_rivals }
 import ./roles { part_fit }
 import ./rules { Rules }
 
@@ -52,6 +52,7 @@ pub fn open_orders(
   open + listed.filter(order => shows_conflict(order, name, case, rules))
 }
 
+// Adds each rival that changes the form, or shows another gender.
 fn with_likely_roles(
   best: List<List<Role>>,
   name: Name,
@@ -76,21 +77,8 @@ fn with_likely_roles(
       or (stated is none and changes_gender(trial, possible, name, case, rules))
   })
 
-  prove every part in 0..name.part_count {
-    every reading in possible {
-      if doubts_surname(part, reading, best, name, case, rules) {
-        all.has(Trial { order: reading.roles, part, role: :given })
-      }
-    }
-  }
-
-  prove every part in 0..name.part_count {
-    every reading in possible {
-      if doubts_surname(part, reading, best, name, case, rules) {
-        doubtful.has(Trial { order: reading.roles, part, role: :given })
-      }
-    }
-  }
+  prove tries_each_doubt(all, possible, best, name, case, rules)
+  prove tries_each_doubt(doubtful, possible, best, name, case, rules)
 
   with_rivals(best, doubtful)
 }

@@ -34,7 +34,7 @@ fn sign_of(piece: Piece, name: Name, roles: [Role], case: Case, rules: Rules) ->
 // True if the person has supplied the very form that the rules give this word under this gender.
 //
 // It may have been supplied for any part of the name, as when the forms of Петрова and Котова are
-// swapped. That's safe here, since it only lets the word keep what its own spelling says.
+// swapped. Unlike `gender_of_form`, this only lets the word keep what its own spelling says.
 fn supplies_regular_form(
   name: Name,
   word: Word,

@@ -31,21 +31,8 @@ pub fn open_orders(
 
   possible = readings.possible(name, best, stated, case, rules)
   doubtful = all.filter(trial => trial.changes_form(possible, name, case, rules))
-  prove every part in 0..name.part_count {
-    every reading in possible {
-      if doubts_surname(part, reading, best, name, case, rules) {
-        all.has(Trial { order: reading.roles, part, role: :given })
-      }
-    }
-  }
-
-  prove every part in 0..name.part_count {
-    every reading in possible {
-      if doubts_surname(part, reading, best, name, case, rules) {
-        doubtful.has(Trial { order: reading.roles, part, role: :given })
-      }
-    }
-  }
+  prove tries_each_doubt(all, possible, best, name, case, rules)
+  prove tries_each_doubt(doubtful, possible, best, name, case, rules)
 
   with_rivals(best, doubtful)
 }
@@ -108,7 +95,7 @@ spec fn spells_patronymic(order: [Role], name: Name) -> Bool {
 
 // True if a reading of the best orders has no patronymic to vouch for its surname, and reading that
 // as a listed given name changes its form.
-pub spec fn doubts_surname(
+spec fn doubts_surname(
   part: Int,
   reading: Reading,
   best: [List<Role>],
@@ -120,6 +107,24 @@ pub spec fn doubts_surname(
     and not spells_patronymic(reading.roles, name)
     and Reading { ..reading, roles: with_role(reading.roles, part, :given) }.form(name, case, rules)
       != reading.form(name, case, rules)
+}
+
+// True if there's a trial for each surname that one of these readings leaves in doubt.
+pub spec fn tries_each_doubt(
+  tried: [Trial],
+  possible: [Reading],
+  best: [List<Role>],
+  name: Name,
+  case: Case,
+  rules: Rules,
+) -> Bool {
+  every part in 0..name.part_count {
+    every reading in possible {
+      if doubts_surname(part, reading, best, name, case, rules) {
+        tried.has(Trial { order: reading.roles, part, role: :given })
+      }
+    }
+  }
 }
 
 // True if the order is such a reading's, with that surname as a given name. Any rules try these.

@@ -113,7 +113,6 @@ pub fn with_short_rivals(orders: List<List<Role>>, name: Name, rules: Rules) -> 
   }
 
   doubtful = trials.filter(trial => trial.changes_initials(name))
-
   with_rivals(orders, doubtful)
 }
 

@@ -90,7 +90,6 @@ fn set_apart(leading: [Listed], whole: Written, text: Str, rules: Rules) -> Writ
     is_abbreviated = whole.pieces[title.from..title.to] is [only] and only.kind is :initial
     for at in title.from..title.to {
       invariant pieces.size == at
-
       invariant every gender: Gender {
         pieces.any(piece => is_listed_as(gender, piece, rules))
           == (leading[..done].any(earlier => rules.title_gender(earlier.key) == gender)
